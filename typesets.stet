@@ -1,0 +1,3 @@
+// Descriptions of data shapes, each of which stands for the set of values that it allows.
+
+pub module
