@@ -1,0 +1,100 @@
+// Sets of the values that have no parts.
+
+import ./integers { Integers }
+import ./texts { Texts }
+import ./values { Value }
+
+pub data Scalars {
+  has_null: Bool = false,
+  has_false: Bool = false,
+  has_true: Bool = false,
+  integers: Integers = Integers.empty(),
+  texts: Texts = Texts.empty(),
+}
+
+pub spec fn Scalars.has(self, value: Value) -> Bool {
+  match value {
+    :null => @has_null
+    :boolean(truth) => if truth { @has_true } else { @has_false }
+    :integer(number) => @integers.has(number)
+    :text(text) => @texts.allows(text)
+    :tuple(_) | :record(_) => false
+  }
+}
+
+pub fn Scalars.allows(self, value: Value) -> Bool {
+  claim result == @has(value)
+
+  match value {
+    :null => @has_null
+    :boolean(truth) => if truth { @has_true } else { @has_false }
+    :integer(number) => @integers.allows(number)
+    :text(text) => @texts.allows(text)
+    :tuple(_) | :record(_) => false
+  }
+}
+
+pub fn Scalars.is_empty(self) -> Bool {
+  not (@has_null or @has_false or @has_true) and @integers.ranges.is_empty() and @texts.is_empty()
+}
+
+pub fn Scalars.example(self) -> Value? {
+  claim (result is none) == @is_empty()
+  claim if result is some(value) { @has(value) }
+
+  if @has_null { return :null }
+  if @has_false or @has_true { return :boolean(not @has_false) }
+  if @integers.example() is some(number) { return :integer(number) }
+  :text(try @texts.example())
+}
+
+// Returns the other scalars.
+pub fn Scalars.complement(self) -> Scalars {
+  claim every value: Value {
+    result.has(value) == (value is not (:tuple(_) | :record(_)) and not @has(value))
+  }
+
+  Scalars {
+    has_null: not @has_null,
+    has_false: not @has_false,
+    has_true: not @has_true,
+    integers: @integers.complement(),
+    texts: @texts.complement(),
+  }
+}
+
+pub fn Scalars.union(self, other: Scalars) -> Scalars {
+  claim every value: Value { result.has(value) == (@has(value) or other.has(value)) }
+
+  Scalars {
+    has_null: @has_null or other.has_null,
+    has_false: @has_false or other.has_false,
+    has_true: @has_true or other.has_true,
+    integers: @integers.union(other.integers),
+    texts: @texts.union(other.texts),
+  }
+}
+
+pub fn Scalars.intersection(self, other: Scalars) -> Scalars {
+  claim every value: Value { result.has(value) == (@has(value) and other.has(value)) }
+
+  Scalars {
+    has_null: @has_null and other.has_null,
+    has_false: @has_false and other.has_false,
+    has_true: @has_true and other.has_true,
+    integers: @integers.intersection(other.integers),
+    texts: @texts.intersection(other.texts),
+  }
+}
+
+pub fn Scalars.difference(self, other: Scalars) -> Scalars {
+  claim every value: Value { result.has(value) == (@has(value) and not other.has(value)) }
+
+  Scalars {
+    has_null: @has_null and not other.has_null,
+    has_false: @has_false and not other.has_false,
+    has_true: @has_true and not other.has_true,
+    integers: @integers.difference(other.integers),
+    texts: @texts.difference(other.texts),
+  }
+}

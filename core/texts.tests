@@ -1,0 +1,18 @@
+fn set_of(texts: [Text]) -> Texts { Texts { is_complement: false, listed: Set.of(texts) } }
+
+test "the operations follow logic, for finite sets and their complements" {
+  a = Texts { ..set_of(["both", "a"]), is_complement: each(false, true) }
+  b = Texts { ..set_of(["b", "both", "b again"]), is_complement: each(false, true) }
+  text = each("both", "a", "b", "neither")
+  expect a.complement().allows(text) == not a.allows(text)
+  expect a.union(b).allows(text) == (a.allows(text) or b.allows(text))
+  expect a.intersection(b).allows(text) == (a.allows(text) and b.allows(text))
+  expect a.difference(b).allows(text) == (a.allows(text) and not b.allows(text))
+}
+
+test "a complement's example avoids what's listed" {
+  expect Texts.empty().example() is none
+  expect Texts.only("a").example() == "a"
+  expect Texts.only("a").complement().example() == ""
+  expect set_of(["", "other", "other2"]).complement().example() == "other3"
+}
