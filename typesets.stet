@@ -1,9 +1,200 @@
 // Descriptions of data shapes, each of which stands for the set of values that it allows.
+//
+// Build types with the functions below, combine them by `union`, `intersection`, `difference` and
+// `complement`, and then ask about them. Every answer goes by what a type allows, and not by how it
+// was written. A type never changes, and copying one is cheap.
 
 pub module
 
+import ./core/integers { Integers }
+import ./core/members { Members }
+import ./core/scalars { Scalars }
+import ./core/texts { Texts }
 import ./core/values
 
+pub type Value = values.Value
 pub type Key = values.Key
 
-pub type Value = values.Value
+// A set of values. Compare two with `is_equivalent_to`.
+pub type Type { internal is_complement: Bool, internal members: Frozen<Members> }
+
+// What `allows` returns, in the form that claims use.
+pub spec fn Type.has(self, value: Value) -> Bool { @is_complement != @members.value.has(value) }
+
+fn type_of(take members: Members) -> Type {
+  Type { is_complement: false, members: Frozen.of(members) }
+}
+
+fn scalar_type(take scalars: Scalars) -> Type { type_of(Members { scalars }) }
+
+pub fn nothing() -> Type {
+  claim every value: Value { not result.has(value) }
+
+  type_of(Members {})
+}
+
+pub fn anything() -> Type {
+  claim every value: Value { result.has(value) }
+
+  nothing().complement()
+}
+
+pub fn null() -> Type {
+  claim every value: Value { result.has(value) == (value is :null) }
+
+  scalar_type(Scalars { has_null: true })
+}
+
+pub fn boolean(truth: Bool) -> Type {
+  claim every value: Value { result.has(value) == (value is :boolean(it) and it == truth) }
+
+  scalar_type(Scalars { has_false: not truth, has_true: truth })
+}
+
+pub fn any_boolean() -> Type {
+  claim every value: Value { result.has(value) == (value is :boolean(_)) }
+
+  scalar_type(Scalars { has_false: true, has_true: true })
+}
+
+pub fn integer(number: Int) -> Type {
+  claim every value: Value {
+    result.has(value) == (value is :integer(it) and it == number)
+  }
+
+  range(number, number)
+}
+
+// The integers from low to high, including both. It's empty if low is above high. Leave out either
+// end to leave that side unlimited, as in `range(1)` or `range(high: 0)`.
+pub fn range(low: Int = Int.min_value(), high: Int = Int.max_value()) -> Type {
+  claim every value: Value {
+    result.has(value) == (value is :integer(it) and low <= it <= high)
+  }
+
+  scalar_type(Scalars { integers: Integers.between(low, high) })
+}
+
+pub fn any_integer() -> Type {
+  claim every value: Value { result.has(value) == (value is :integer(_)) }
+
+  range()
+}
+
+pub fn text(content: Str) -> Type {
+  claim every value: Value { result.has(value) == (value is :text(it) and it == content) }
+
+  scalar_type(Scalars { texts: Texts.only(content) })
+}
+
+pub fn any_text() -> Type {
+  claim every value: Value { result.has(value) == (value is :text(_)) }
+
+  scalar_type(Scalars { texts: Texts.empty().complement() })
+}
+
+pub fn Type.complement(self) -> Type {
+  claim every value: Value { result.has(value) == not @has(value) }
+
+  Type { is_complement: not @is_complement, members: @members }
+}
+
+pub fn Type.intersection(self, other: Type) -> Type {
+  claim every value: Value { result.has(value) == (@has(value) and other.has(value)) }
+
+  if @members.is_empty() {
+    return if @is_complement { other } else { self }
+  }
+
+  if other.members.is_empty() {
+    return if other.is_complement { self } else { other }
+  }
+
+  match (@is_complement, other.is_complement) {
+    (false, false) => type_of(@members.intersection(other.members.value))
+    (false, true) => type_of(@members.difference(other.members.value))
+    (true, false) => type_of(other.members.difference(@members.value))
+    (true, true) => type_of(@members.union(other.members.value)).complement()
+  }
+}
+
+pub fn Type.difference(self, other: Type) -> Type {
+  claim every value: Value { result.has(value) == (@has(value) and not other.has(value)) }
+
+  @intersection(other.complement())
+}
+
+pub fn Type.union(self, other: Type) -> Type {
+  claim every value: Value { result.has(value) == (@has(value) or other.has(value)) }
+
+  @complement().difference(other).complement()
+}
+
+// The union of all the types. For a long list, this is faster than adding them one at a time.
+pub fn union_of(types: [Type]) -> Type {
+  decreases types.size
+  claim every value: Value {
+    result.has(value) == any each_type in types { each_type.has(value) }
+  }
+
+  match types {
+    [] => nothing()
+    [only] => only
+    else => union_of(types[..types.size / 2]).union(union_of(types[types.size / 2..]))
+  }
+}
+
+pub fn Type.allows(self, value: Value) -> Bool {
+  claim result == @has(value)
+
+  @is_complement != @members.allows(value)
+}
+
+// Returns a value that the type allows, or none if it's empty.
+pub fn Type.example(self) -> Value? {
+  claim (result is none) == @is_empty()
+  claim if result is some(value) {
+    @has(value)
+  } else {
+    every value: Value { not @has(value) }
+  }
+
+  if @is_complement { @members.outsider() } else { @members.example() }
+}
+
+pub fn Type.is_empty(self) -> Bool {
+  claim if result {
+    every value: Value { not @has(value) }
+  }
+
+  not @is_complement and @members.is_empty()
+}
+
+// Returns a value that this type allows and the other rejects, or none if the other allows them
+// all.
+pub fn Type.example_outside(self, other: Type) -> Value? {
+  claim if result is some(value) {
+    @has(value) and not other.has(value)
+  } else {
+    every value: Value {
+      if @has(value) { other.has(value) }
+    }
+  }
+
+  @difference(other).example()
+}
+
+// Whether the other type allows all that this one does. If it doesn't, `example_outside` says why.
+pub fn Type.is_subset_of(self, other: Type) -> Bool {
+  claim result == every value: Value {
+    if @has(value) { other.has(value) }
+  }
+
+  @example_outside(other) is none
+}
+
+pub fn Type.is_equivalent_to(self, other: Type) -> Bool {
+  claim result == every value: Value { @has(value) == other.has(value) }
+
+  @is_subset_of(other) and other.is_subset_of(self)
+}
