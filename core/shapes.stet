@@ -1,0 +1,182 @@
+// A shape is one tuple type or one record type. It limits each part of a value on its own, with no
+// regard to the other parts.
+
+import ../typesets { Type }
+import ./slots { Slot, absent, unrestricted }
+import ./values { Key, Value }
+
+pub type Outline = tuple(Size) | open_record | closed_record
+
+pub type Shape { pub readonly outline: Outline, pub readonly slots: Frozen<Map<Key, Slot>> }
+  claim every key, slot in @slots.value { fits(@outline, key, slot) }
+  claim every key: Key {
+    if @outline is :tuple(size) and key is :position(at) and 0 <= at < size { @slots.has(key) }
+  }
+
+// A tuple has every position below its size and no other, and a record has only names.
+pub spec fn fits(outline: Outline, key: Key, slot: Slot) -> Bool {
+  match outline {
+    :tuple(size) => key is :position(at) and 0 <= at < size and not slot.is_optional
+    :open_record | :closed_record => key is :name(_)
+  }
+}
+
+pub spec fn Outline.has(self, value: Value) -> Bool {
+  match self {
+    :tuple(size) => value is :tuple(items) and items.size == size
+    :open_record | :closed_record => value is :record(_)
+  }
+}
+
+pub spec fn Shape.has(self, value: Value) -> Bool {
+  @outline.has(value) and every key: Key { @admits(key, value.part(key)) }
+}
+
+pub spec fn Shape.admits(self, key: Key, part: Value?) -> Bool {
+  if @slots.get(key) is some(slot) {
+    slot.has(part)
+  } else {
+    part is none or @outline is :open_record
+  }
+}
+
+pub fn Shape.tuple(items: [Type]) -> Shape {
+  claim every value: Value {
+    result.has(value)
+      == (value is :tuple(parts)
+        and parts.size == items.size
+        and every at, item in items { item.has(parts[at]) })
+  }
+
+  var slots = Map<Key, Slot>()
+  for at, item in items {
+    invariant every key: Key {
+      identical(
+        slots.get(key),
+        if key is :position(i) and 0 <= i < at { some(Slot { values: items[i] }) } else { none },
+      )
+    }
+
+    slots[:position(at)] = Slot { values: item }
+  }
+
+  Shape { outline: :tuple(items.size), slots: Frozen.of(slots) }
+}
+
+pub fn Shape.record(fields: Map<Text, Slot>, is_open: Bool) -> Shape {
+  claim every value: Value {
+    result.has(value)
+      == (value is :record(parts)
+        and (every name, slot in fields { slot.has(parts.get(name)) })
+        and (is_open or every name, _ in parts { fields.has(name) }))
+  }
+
+  var slots = Map<Key, Slot>()
+  for name, slot in fields {
+    invariant every key: Key {
+      identical(
+        slots.get(key),
+        if key is :name(it) and not _rest.has(it) { fields.get(it) } else { none },
+      )
+    }
+
+    slots[:name(name)] = slot
+  }
+
+  shape = Shape {
+    outline: if is_open { :open_record } else { :closed_record },
+    slots: Frozen.of(slots),
+  }
+
+  prove every name, slot in fields { identical(shape.slots.get(:name(name)), some(slot)) }
+  prove every value: Value {
+    if value is :record(parts) and shape.has(value) {
+      (every name, _ in fields { shape.admits(:name(name), parts.get(name)) })
+        and every name, _ in parts { shape.admits(:name(name), parts.get(name)) }
+    }
+  }
+
+  shape
+}
+
+// Returns what the shape says of a part, whether or not it names it.
+pub fn Shape.slot(self, key: Key) -> Slot {
+  claim every part: Value? { result.has(part) == @admits(key, part) }
+  claim if @slots.get(key) is some(slot) { identical(result, slot) }
+
+  @slots.get(key) else if @outline is :open_record { unrestricted() } else { absent() }
+}
+
+pub fn Shape.allows(self, value: Value) -> Bool {
+  claim result == @has(value)
+
+  has_outline = match (@outline, value) {
+    (:tuple(size), :tuple(items)) => items.size == size
+    (:open_record, :record(_)) => true
+    (:closed_record, :record(fields)) => fields.all((name, _) => @slots.has(:name(name)))
+    else => false
+  }
+
+  has_outline and @slots.all((key, slot) => slot.allows(value.part(key)))
+}
+
+// Returns a value with as few fields as the shape allows, or none if it's empty.
+pub fn Shape.example(self) -> Value? {
+  claim if result is some(value) {
+    @has(value)
+  } else {
+    every value: Value { not @has(value) }
+  }
+
+  if @outline is :tuple(size) {
+    var items = List<Value>()
+    for at in 0..size { items.push(try @slots.value[:position(at)].values.example()) }
+    return :tuple(items)
+  }
+
+  var fields = Map<Text, Value>()
+  for key, slot in @slots.value {
+    if key is :name(name) and not slot.is_optional { fields[name] = try slot.values.example() }
+  }
+
+  :record(fields)
+}
+
+// Returns none if no value has both shapes.
+pub fn Shape.intersection(self, other: Shape) -> Shape? {
+  claim every value: Value {
+    (@has(value) and other.has(value)) == (result is some(common) and common.has(value))
+  }
+
+  outline = try @outline.intersection(other.outline)
+  var slots = Map<Key, Slot>()
+  keys = @keys_with(other)
+  for at, key in keys {
+    invariant every done: Key { slots.has(done) == keys[..at].has(done) }
+    invariant every done, slot in slots {
+      fits(outline, done, slot) and every part: Value? {
+        slot.has(part) == (@admits(done, part) and other.admits(done, part))
+      }
+    }
+
+    slot = @slot(key).intersection(other.slot(key))
+    if slot.is_empty() { return none }
+    slots[key] = slot
+  }
+
+  Shape { outline, slots: Frozen.of(slots) }
+}
+
+fn Outline.intersection(self, other: Outline) -> Outline? {
+  match (self, other) {
+    (:open_record, :closed_record) | (:closed_record, :open_record) => :closed_record
+    else => if self == other { self } else { none }
+  }
+}
+
+// Returns the keys that either shape names.
+fn Shape.keys_with(self, other: Shape) -> List<Key> {
+  claim every key: Key { result.has(key) == (@slots.has(key) or other.slots.has(key)) }
+
+  @slots.keys() + other.slots.keys().filter(key => not @slots.has(key))
+}

@@ -1,0 +1,51 @@
+// What one field of a record, or one item of a tuple, can be.
+
+import ../typesets { Type, anything, nothing }
+import ./values { Value }
+
+// A set of values, which may have "absent" as one more member.
+pub data Slot { values: Type, is_optional: Bool = false }
+
+pub spec fn Slot.has(self, part: Value?) -> Bool {
+  if part is some(value) { @values.has(value) } else { @is_optional }
+}
+
+// What an open record says of a field that it doesn't name.
+pub fn unrestricted() -> Slot { Slot { values: anything(), is_optional: true } }
+
+// What a closed record says of one.
+pub fn absent() -> Slot { Slot { values: nothing(), is_optional: true } }
+
+internal fn Slot.allows(self, part: read Value?) -> Bool {
+  claim result == @has(part)
+
+  if part is some(value) { @values.allows(value) } else { @is_optional }
+}
+
+internal fn Slot.is_empty(self) -> Bool {
+  claim if result {
+    every part: Value? { not @has(part) }
+  }
+
+  not @is_optional and @values.is_empty()
+}
+
+internal fn Slot.intersection(self, other: Slot) -> Slot {
+  claim every part: Value? { result.has(part) == (@has(part) and other.has(part)) }
+  claim result.is_optional == (@is_optional and other.is_optional)
+
+  Slot {
+    values: @values.intersection(other.values),
+    is_optional: @is_optional and other.is_optional,
+  }
+}
+
+internal fn Slot.difference(self, other: Slot) -> Slot {
+  claim every part: Value? { result.has(part) == (@has(part) and not other.has(part)) }
+  claim result.is_optional == (@is_optional and not other.is_optional)
+
+  Slot {
+    values: @values.difference(other.values),
+    is_optional: @is_optional and not other.is_optional,
+  }
+}
