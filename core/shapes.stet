@@ -3,6 +3,7 @@
 
 import ../typesets { Type }
 import ./slots { Slot, absent, unrestricted }
+import ./texts { unused_name }
 import ./values { Key, Value }
 
 pub type Outline = tuple(Size) | open_record | closed_record
@@ -172,6 +173,80 @@ fn Outline.intersection(self, other: Outline) -> Outline? {
     (:open_record, :closed_record) | (:closed_record, :open_record) => :closed_record
     else => if self == other { self } else { none }
   }
+}
+
+// What's left of a shape once another is taken away from it.
+pub type Remainder =
+  | everything
+  | nothing
+  | narrower(Shape)  // Just one part can fall outside the other shape, so it has to.
+  | forked(Fork)
+  | extra_fields  // An open record lost a closed one, so at least its larger records are left.
+
+// A shape cut in two, on one of the several parts that can fall outside another shape.
+pub data Fork { ways_out: Int, inside: Shape, outside: Shape }
+
+pub spec fn Fork.divides(self, shape: Shape, other: Shape) -> Bool {
+  every value: Value {
+    shape.has(value) == (@inside.has(value) or @outside.has(value))
+      and not (@outside.has(value) and other.has(value))
+  }
+}
+
+// Each part's type is subtracted only once here, and callers reuse the pieces. Doing it again at
+// each level would take time exponential in how deeply types are nested.
+pub fn Shape.without(self, other: Shape) -> Remainder {
+  claim match result {
+    :everything => every value: Value { not (@has(value) and other.has(value)) }
+    :nothing => every value: Value {
+      if @has(value) { other.has(value) }
+    }
+    :narrower(left) => every value: Value {
+      left.has(value) == (@has(value) and not other.has(value))
+    }
+    :forked(fork) => fork.divides(self, other)
+    :extra_fields => @outline is :open_record and other.outline is :closed_record
+  }
+
+  common = @intersection(other) else return :everything
+  if common.outline != @outline { return :extra_fields }
+
+  var ways_out = List<(Key, Slot)>()
+  for key in @keys_with(other) {
+    outside = @slot(key).difference(other.slot(key))
+    if not outside.is_empty() { ways_out.push((key, outside)) }
+  }
+
+  [(key, slot), ..] = ways_out else return :nothing
+  outside = @with_slot(key, slot)
+  if ways_out.size == 1 { return :narrower(outside) }
+  :forked(Fork { ways_out: ways_out.size, inside: @with_slot(key, common.slot(key)), outside })
+}
+
+pub fn Shape.with_slot(self, key: Key, slot: Slot) -> Shape {
+  proved require fits(@outline, key, slot)
+  claim result.outline == @outline
+  claim every any_key: Key {
+    every part: Value? {
+      result.admits(any_key, part)
+        == if any_key == key { slot.has(part) } else { @admits(any_key, part) }
+    }
+  }
+
+  var slots = copy @slots.value
+  slots[key] = slot
+  Shape { outline: @outline, slots: Frozen.of(slots) }
+}
+
+// Returns a name that neither this shape nor any of the others has.
+pub fn Shape.unused_name(self, others: [Shape]) -> Text {
+  claim not @slots.has(:name(result))
+  claim every other in others { not other.slots.has(:name(result)) }
+
+  unused_name(name => {
+    key = Key.name(name)
+    @slots.has(key) or others.any(other => other.slots.has(key))
+  })
 }
 
 // Returns the keys that either shape names.

@@ -1,0 +1,116 @@
+// A clause is a shape with some others taken away from it.
+//
+// The exceptions are kept as they are, because writing the same set as a union of plain shapes can
+// take exponentially many, and an open record less a closed one can't be written that way at all.
+// So it takes a search to tell whether a clause is empty. That's done when it's built.
+
+import ./shapes { Fork, Shape }
+import ./values { Value }
+
+// A clause is never empty, and carries a value that shows it.
+pub type Clause {
+  pub readonly base: Shape,
+  pub readonly exceptions: List<Shape>,
+  pub readonly example: Frozen<Value>,
+}
+  claim is_left(@base, @exceptions, @example.value)
+
+pub spec fn is_left(base: Shape, exceptions: [Shape], value: Value) -> Bool {
+  base.has(value) and every exception in exceptions { not exception.has(value) }
+}
+
+pub spec fn Clause.has(self, value: Value) -> Bool { is_left(@base, @exceptions, value) }
+
+// Returns none if the exceptions leave nothing of the base.
+pub fn Clause.of(base: Shape, exceptions: [Shape]) -> Clause? {
+  claim every value: Value {
+    is_left(base, exceptions, value) == (result is some(clause) and clause.has(value))
+  }
+
+  draft = try Draft.of(base, exceptions)
+  example = try draft.search()
+  Clause { base: draft.base, exceptions: draft.exceptions, example: Frozen.of(example) }
+}
+
+pub fn Clause.allows(self, value: Value) -> Bool {
+  claim result == @has(value)
+
+  @base.allows(value) and not @exceptions.any(exception => exception.allows(value))
+}
+
+// A clause that may be empty. Each exception that could be dropped or folded into the base has
+// been.
+type Draft { base: Shape, exceptions: List<Shape>, choice: Choice? }
+  claim if @choice is some(choice) {
+    choice.exception < @exceptions.size
+      and choice.fork.divides(@base, @exceptions[choice.exception])
+  } else {
+    every exception in @exceptions {
+      @base.outline is :open_record and exception.outline is :closed_record
+    }
+  }
+
+// Where a search should branch next. It picks the exception with the fewest ways out, since that
+// reaches a dead end soonest.
+type Choice { exception: Size, fork: Fork }
+
+spec fn Draft.has(self, value: Value) -> Bool { is_left(@base, @exceptions, value) }
+
+// Returns none if it's plain without a search that nothing is left.
+// allow(may-not-terminate): it only starts again after folding an exception into the base.
+fn Draft.of(shape: Shape, exceptions: [Shape]) -> Draft? {
+  claim every value: Value {
+    is_left(shape, exceptions, value) == (result is some(draft) and draft.has(value))
+  }
+
+  var base = shape, kept = List<Shape>(), choice: Choice? = none, has_narrowed = false
+  for exception in exceptions {
+    match base.without(exception) {
+      :everything => {}
+      :nothing => return none
+      :narrower(left) => {
+        base = left
+        has_narrowed = true
+      }
+      :forked(fork) => {
+        is_best = choice is not some(best) or fork.ways_out < best.fork.ways_out
+        if is_best { choice = Choice { exception: kept.size, fork } }
+        kept.push(exception)
+      }
+      :extra_fields => kept.push(exception)
+    }
+  }
+
+  // A narrower base may settle exceptions that were passed over earlier.
+  if has_narrowed { Draft.of(base, kept) } else { Draft { base, exceptions: kept, choice } }
+}
+
+// The two sides of a choice have the draft's values between them.
+fn Draft.outside(self, choice: Choice) -> Draft? {
+  var others = copy @exceptions
+  _ = others.remove(choice.exception)
+  Draft.of(choice.fork.outside, others)
+}
+
+fn Draft.inside(self, choice: Choice) -> Draft? { Draft.of(choice.fork.inside, @exceptions) }
+
+// allow(may-not-terminate): each branch drops an exception, or closes one of its ways out.
+fn Draft.search(self) -> Value? {
+  claim if result is some(value) {
+    @has(value)
+  } else {
+    every value: Value { not @has(value) }
+  }
+
+  simplest = try @base.example()
+  if not @exceptions.any(exception => exception.allows(simplest)) { return simplest }
+  choice = @choice else return with_field(simplest, @base.unused_name(@exceptions))
+  @outside(choice)?.search() else @inside(choice)?.search()
+}
+
+fn with_field(take record: Value, name: Str) -> Value {
+  proved require record is :record(_)
+
+  if edit record is :record(fields) { fields[name] = :null }
+  record
+}
