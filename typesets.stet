@@ -6,14 +6,18 @@
 
 pub module
 
+import ./core/clauses { Clause }
 import ./core/integers { Integers }
 import ./core/members { Members }
 import ./core/scalars { Scalars }
+import ./core/shapes { Shape }
+import ./core/slots
 import ./core/texts { Texts }
 import ./core/values
 
 pub type Value = values.Value
 pub type Key = values.Key
+pub type Slot = slots.Slot
 
 // A set of values. Compare two with `is_equivalent_to`.
 pub type Type { internal is_complement: Bool, internal members: Frozen<Members> }
@@ -26,6 +30,12 @@ fn type_of(take members: Members) -> Type {
 }
 
 fn scalar_type(take scalars: Scalars) -> Type { type_of(Members { scalars }) }
+
+fn shape_type(shape: Shape) -> Type {
+  claim every value: Value { result.has(value) == shape.has(value) }
+
+  type_of(Members { clauses: if Clause.of(shape, []) is some(clause) { [clause] } else { [] } })
+}
 
 pub fn nothing() -> Type {
   claim every value: Value { not result.has(value) }
@@ -91,6 +101,78 @@ pub fn any_text() -> Type {
   claim every value: Value { result.has(value) == (value is :text(_)) }
 
   scalar_type(Scalars { texts: Texts.empty().complement() })
+}
+
+// The tuples of just this size, each of whose items has the type at its position.
+pub fn tuple(items: [Type]) -> Type {
+  claim every value: Value {
+    result.has(value)
+      == (value is :tuple(parts)
+        and parts.size == items.size
+        and every at, item in items { item.has(parts[at]) })
+  }
+
+  shape_type(Shape.tuple(items))
+}
+
+// One line of a record type, from `required` or `optional`.
+pub data Field { name: Text, slot: Slot }
+
+pub fn required(name: Str, allowed: Type) -> Field {
+  Field { name, slot: Slot { values: allowed } }
+}
+
+// A field that may be absent, which isn't the same as holding null.
+pub fn optional(name: Str, allowed: Type) -> Field {
+  Field { name, slot: Slot { values: allowed, is_optional: true } }
+}
+
+// The records that have these fields and any others. If a name is listed twice, both rules apply.
+pub fn open_record(fields: [Field]) -> Type {
+  claim every value: Value {
+    result.has(value)
+      == (value is :record(parts)
+        and every field in fields { field.slot.has(parts.get(field.name)) })
+  }
+
+  shape_type(Shape.record(slots_by_name(fields), is_open: true))
+}
+
+// The records that have these fields and no others. If a name is listed twice, both rules apply.
+pub fn closed_record(fields: [Field]) -> Type {
+  claim every value: Value {
+    result.has(value)
+      == (value is :record(parts)
+        and (every field in fields { field.slot.has(parts.get(field.name)) })
+        and every name, _ in parts {
+          any field in fields { field.name == name }
+        })
+  }
+
+  shape_type(Shape.record(slots_by_name(fields), is_open: false))
+}
+
+fn slots_by_name(fields: [Field]) -> Map<Text, Slot> {
+  var by_name = Map<Text, Slot>()
+  for field in fields {
+    by_name[field.name] = by_name.get(field.name)?.intersection(field.slot) else field.slot
+  }
+
+  by_name
+}
+
+// The type that allows this value and no other.
+pub fn literal(value: Value) -> Type {
+  tested claim every other: Value { result.has(other) == (other == value) }
+
+  match value {
+    :null => null()
+    :boolean(truth) => boolean(truth)
+    :integer(number) => integer(number)
+    :text(content) => text(content)
+    :tuple(items) => tuple(items.map(item => literal(item)))
+    :record(fields) => closed_record(fields.map((name, part) => required(name, literal(part))))
+  }
 }
 
 pub fn Type.complement(self) -> Type {

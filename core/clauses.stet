@@ -38,6 +38,38 @@ pub fn Clause.allows(self, value: Value) -> Bool {
   @base.allows(value) and not @exceptions.any(exception => exception.allows(value))
 }
 
+pub fn Clause.intersection(self, other: Clause) -> Clause? {
+  claim every value: Value {
+    (@has(value) and other.has(value)) == (result is some(common) and common.has(value))
+  }
+
+  Clause.of(try @base.intersection(other.base), @exceptions + other.exceptions)
+}
+
+// Returns clauses whose union is what's left. A value gets past the other clause by being outside
+// its base, or else inside one of its exceptions.
+pub fn Clause.without(self, other: Clause) -> List<Clause> {
+  claim every value: Value {
+    in_any(result, value) == (@has(value) and not other.has(value))
+  }
+
+  var left = List<Clause>()
+  if Clause.of(@base, @exceptions + [other.base]) is some(outside) { left.push(outside) }
+  if other.exceptions.is_empty() { return left }
+
+  common = @base.intersection(other.base) else return left
+  for exception in other.exceptions {
+    base = common.intersection(exception) else continue
+    if Clause.of(base, @exceptions) is some(excepted) { left.push(excepted) }
+  }
+
+  left
+}
+
+pub spec fn in_any(clauses: [Clause], value: Value) -> Bool {
+  any clause in clauses { clause.has(value) }
+}
+
 // A clause that may be empty. Each exception that could be dropped or folded into the base has
 // been.
 type Draft { base: Shape, exceptions: List<Shape>, choice: Choice? }

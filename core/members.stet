@@ -1,49 +1,68 @@
 // The sets that can be written without a complement at the top. A Type is one of these, or all of
 // the values outside one.
 
+import ./clauses { Clause, in_any }
 import ./scalars { Scalars }
 import ./values { Value }
 
-pub data Members { scalars: Scalars = Scalars {} }
+// The tuples and records are the union of the clauses.
+pub data Members { scalars: Scalars = Scalars {}, clauses: List<Clause> = [] }
 
-pub spec fn Members.has(self, value: Value) -> Bool { @scalars.has(value) }
+pub spec fn Members.has(self, value: Value) -> Bool {
+  @scalars.has(value) or in_any(@clauses, value)
+}
 
 pub fn Members.allows(self, value: Value) -> Bool {
   claim result == @has(value)
 
-  @scalars.allows(value)
+  @scalars.allows(value) or @clauses.any(clause => clause.allows(value))
 }
 
-pub fn Members.is_empty(self) -> Bool { @scalars.is_empty() }
+pub fn Members.is_empty(self) -> Bool { @scalars.is_empty() and @clauses.is_empty() }
 
 pub fn Members.example(self) -> Value? {
   claim (result is none) == @is_empty()
   claim if result is some(value) { @has(value) }
 
-  @scalars.example()
+  @scalars.example() else (try @clauses.first()).example.value
 }
 
 // Returns a value that isn't a member. There always is one, since tuples come in every size.
 pub fn Members.outsider(self) -> Value {
   claim not @has(result)
 
-  @scalars.complement().example() else :tuple([])
+  if @scalars.complement().example() is some(scalar) { return scalar }
+  var size: Size = 0
+  while @clauses.any(clause => clause.base.outline == :tuple(size)) { size += 1 }
+  :tuple(List.filled(size, Value.null))
 }
 
 pub fn Members.union(self, other: Members) -> Members {
   claim every value: Value { result.has(value) == (@has(value) or other.has(value)) }
 
-  Members { scalars: @scalars.union(other.scalars) }
+  Members { scalars: @scalars.union(other.scalars), clauses: @clauses + other.clauses }
 }
 
 pub fn Members.intersection(self, other: Members) -> Members {
   claim every value: Value { result.has(value) == (@has(value) and other.has(value)) }
 
-  Members { scalars: @scalars.intersection(other.scalars) }
+  var clauses = List<Clause>()
+  for clause in @clauses {
+    for other_clause in other.clauses {
+      if clause.intersection(other_clause) is some(common) { clauses.push(common) }
+    }
+  }
+
+  Members { scalars: @scalars.intersection(other.scalars), clauses }
 }
 
 pub fn Members.difference(self, other: Members) -> Members {
   claim every value: Value { result.has(value) == (@has(value) and not other.has(value)) }
 
-  Members { scalars: @scalars.difference(other.scalars) }
+  var clauses = copy @clauses
+  for removed in other.clauses {
+    clauses = clauses.flat_map(clause => clause.without(removed))
+  }
+
+  Members { scalars: @scalars.difference(other.scalars), clauses }
 }

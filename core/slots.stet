@@ -16,13 +16,13 @@ pub fn unrestricted() -> Slot { Slot { values: anything(), is_optional: true } }
 // What a closed record says of one.
 pub fn absent() -> Slot { Slot { values: nothing(), is_optional: true } }
 
-internal fn Slot.allows(self, part: read Value?) -> Bool {
+pub fn Slot.allows(self, part: read Value?) -> Bool {
   claim result == @has(part)
 
   if part is some(value) { @values.allows(value) } else { @is_optional }
 }
 
-internal fn Slot.is_empty(self) -> Bool {
+pub fn Slot.is_empty(self) -> Bool {
   claim if result {
     every part: Value? { not @has(part) }
   }
@@ -30,7 +30,7 @@ internal fn Slot.is_empty(self) -> Bool {
   not @is_optional and @values.is_empty()
 }
 
-internal fn Slot.intersection(self, other: Slot) -> Slot {
+pub fn Slot.intersection(self, other: Slot) -> Slot {
   claim every part: Value? { result.has(part) == (@has(part) and other.has(part)) }
   claim result.is_optional == (@is_optional and other.is_optional)
 
@@ -40,7 +40,7 @@ internal fn Slot.intersection(self, other: Slot) -> Slot {
   }
 }
 
-internal fn Slot.difference(self, other: Slot) -> Slot {
+pub fn Slot.difference(self, other: Slot) -> Slot {
   claim every part: Value? { result.has(part) == (@has(part) and not other.has(part)) }
   claim result.is_optional == (@is_optional and not other.is_optional)
 
