@@ -1,0 +1,185 @@
+// A plain model of types, written from the spec. A type is kept as it was written, and the only
+// question is whether it allows a value.
+
+import random
+import typesets { Field, Type, Value }
+
+pub type Written =
+  | anything
+  | nothing
+  | null
+  | boolean(Bool)
+  | range(Int, Int)
+  | text(Text)
+  | any_text
+  | tuple(List<Written>)
+  | record(List<Line>, Bool)  // The Bool says whether it's open.
+  | either(Written, Written)
+  | both(Written, Written)
+  | minus(Written, Written)
+  | complement(Written)
+
+pub data Line { name: Text, allowed: Written, is_optional: Bool }
+
+pub fn Written.allows(self, value: Value) -> Bool {
+  match self {
+    :anything => true
+    :nothing => false
+    :null => value is :null
+    :boolean(truth) => value == :boolean(truth)
+    :range(low, high) => value is :integer(number) and low <= number <= high
+    :text(content) => value == :text(content)
+    :any_text => value is :text(_)
+    :tuple(items) => {
+      :tuple(parts) = value else return false
+      if parts.size != items.size { return false }
+      for at, item in items {
+        if not item.allows(parts[at]) { return false }
+      }
+
+      true
+    }
+    :record(lines, is_open) => {
+      :record(parts) = value else return false
+      lines.all(line => if parts.get(line.name) is some(part) {
+        line.allowed.allows(part)
+      } else {
+        line.is_optional
+      }) and (is_open or parts.all((name, _) => lines.any(line => line.name == name)))
+    }
+    :either(a, b) => a.allows(value) or b.allows(value)
+    :both(a, b) => a.allows(value) and b.allows(value)
+    :minus(a, b) => a.allows(value) and not b.allows(value)
+    :complement(a) => not a.allows(value)
+  }
+}
+
+// Builds the same type with the package.
+pub fn Written.build(self) -> Type {
+  match self {
+    :anything => typesets.anything()
+    :nothing => typesets.nothing()
+    :null => typesets.null()
+    :boolean(truth) => typesets.boolean(truth)
+    :range(low, high) => typesets.range(low, high)
+    :text(content) => typesets.text(content)
+    :any_text => typesets.any_text()
+    :tuple(items) => typesets.tuple(items.map(item => item.build()))
+    :record(lines, true) => typesets.open_record(lines.map(field_of))
+    :record(lines, false) => typesets.closed_record(lines.map(field_of))
+    :either(a, b) => a.build().union(b.build())
+    :both(a, b) => a.build().intersection(b.build())
+    :minus(a, b) => a.build().difference(b.build())
+    :complement(a) => a.build().complement()
+  }
+}
+
+fn field_of(line: Line) -> Field {
+  if line.is_optional {
+    typesets.optional(line.name, line.allowed.build())
+  } else {
+    typesets.required(line.name, line.allowed.build())
+  }
+}
+
+// Types drawn evenly would seldom overlap, so each run favors one family and uses few literals.
+type Family = pairs | records | mixed
+
+pub type Drawer { rng: random.Rng, family: Family }
+
+pub fn Drawer.new(seed: u32) -> Drawer {
+  Drawer { rng: random.new(seed), family: Family.all[seed % 3] }
+}
+
+// Draws up to 2^operators shapes, joined by operators, with shapes nested up to `depth` deep.
+pub fn Drawer.draw(edit self, operators: Int = 3, depth: Int = 2) -> Written {
+  if operators == 0 or @rng.below(8) == 0 { return @draw_simple(depth) }
+  first = @draw(operators - 1, depth)
+  match @rng.below(8) {
+    0 => :complement(first)
+    1 => :both(first, @draw(operators - 1, depth))
+    2..=4 => :minus(first, @draw(operators - 1, depth))
+    else => :either(first, @draw(operators - 1, depth))
+  }
+}
+
+fn Drawer.draw_simple(edit self, depth: Int) -> Written {
+  if depth == 0 or @rng.below(10) == 0 { return @draw_scalar() }
+  match if @family is :mixed { @rng.below(6) } else if @family is :pairs { 2 } else { 3 } {
+    0 => :tuple([])
+    1 => :tuple([@draw_part(depth)])
+    2 => :tuple([@draw_part(depth), @draw_part(depth)])
+    else => {
+      var lines = List<Line>()
+      for name in ["a", "b"] {
+        if @rng.below(4) > 0 {
+          lines.push(Line { name, allowed: @draw_part(depth), is_optional: @rng.below(3) == 0 })
+        }
+      }
+
+      :record(lines, @rng.below(2) == 0)
+    }
+  }
+}
+
+fn Drawer.draw_part(edit self, depth: Int) -> Written {
+  operators = @rng.below(2)
+  @draw(operators, if @rng.below(4) == 0 { depth - 1 } else { 0 })
+}
+
+fn Drawer.draw_scalar(edit self) -> Written {
+  match @rng.below(16) {
+    0 => :null
+    1 => :boolean(@rng.below(2) == 0)
+    2 => :text("x")
+    3 => :any_text
+    4 => :nothing
+    5..=7 => :anything
+    else => {
+      low = @rng.below(3)
+      :range(low, low + @rng.below(3 - low))
+    }
+  }
+}
+
+// One value from each class that the drawn scalars can tell apart, and a few that have parts.
+pub fn sample_parts() -> List<Value> {
+  [
+    :null,
+    :boolean(false),
+    :boolean(true),
+    :integer(0),
+    :integer(1),
+    :integer(2),
+    :integer(9),
+    :text("x"),
+    :text("y"),
+    :tuple([]),
+    :tuple([:integer(1), :integer(1)]),
+    :record(Map.of_pairs([("a", Value.integer(1))])),
+  ]
+}
+
+// Two types that are drawn with a depth of 1 can only differ if they differ on one of these.
+pub fn sample_values() -> List<Value> {
+  parts = sample_parts()
+  var values = copy parts
+  var records: List<Map<Text, Value>> = [Map(), Map.of_pairs([("c", Value.null)])]
+  values.push(:tuple([:null, :null, :null]))
+  for first in parts {
+    values.push(:tuple([first]))
+    for second in parts { values.push(:tuple([first, second])) }
+  }
+
+  for name in ["a", "b"] {
+    for record in copy records {
+      for part in parts {
+        var larger = copy record
+        larger[name] = part
+        records.push(larger)
+      }
+    }
+  }
+
+  values + records.map(record => Value.record(record))
+}
