@@ -43,7 +43,7 @@ pub fn Clause.intersection(self, other: Clause) -> Clause? {
     (@has(value) and other.has(value)) == (result is some(common) and common.has(value))
   }
 
-  Clause.of(try @base.intersection(other.base), @exceptions + other.exceptions)
+  Clause.of(try @base.intersection(other.base), joined(@exceptions, other.exceptions))
 }
 
 // Returns clauses whose union is what's left. A value gets past the other clause by being outside
@@ -54,7 +54,7 @@ pub fn Clause.without(self, other: Clause) -> List<Clause> {
   }
 
   var left = List<Clause>()
-  if Clause.of(@base, @exceptions + [other.base]) is some(outside) { left.push(outside) }
+  if Clause.of(@base, joined(@exceptions, [other.base])) is some(outside) { left.push(outside) }
   if other.exceptions.is_empty() { return left }
 
   common = @base.intersection(other.base) else return left
@@ -64,6 +64,37 @@ pub fn Clause.without(self, other: Clause) -> List<Clause> {
   }
 
   left
+}
+
+// Leaves out repeats, or else intersecting a clause with itself would double its exceptions.
+fn joined(exceptions: [Shape], more: [Shape]) -> List<Shape> {
+  claim every value: Value {
+    (any shape in result { shape.has(value) })
+      == ((any shape in exceptions { shape.has(value) }) or any shape in more { shape.has(value) })
+  }
+
+  exceptions + more.filter(shape => not exceptions.any(known => shape.without(known) is :nothing))
+}
+
+pub fn Clause.is_within(self, other: Clause) -> Bool {
+  claim if result {
+    every value: Value {
+      if @has(value) { other.has(value) }
+    }
+  }
+
+  // The example settles most cases at little cost.
+  other.allows(@example.value) and @without(other).is_empty()
+}
+
+// Returns the union of two plain clauses that differ in at most one part.
+pub fn Clause.merged_with(self, other: Clause) -> Clause? {
+  claim if result is some(merged) {
+    every value: Value { merged.has(value) == (@has(value) or other.has(value)) }
+  }
+
+  if not (@exceptions.is_empty() and other.exceptions.is_empty()) { return none }
+  Clause.of(try @base.merged_with(other.base), [])
 }
 
 pub spec fn in_any(clauses: [Clause], value: Value) -> Bool {

@@ -3,6 +3,7 @@
 
 import ./clauses { Clause, in_any }
 import ./scalars { Scalars }
+import ./unions
 import ./values { Value }
 
 // The tuples and records are the union of the clauses.
@@ -40,29 +41,23 @@ pub fn Members.outsider(self) -> Value {
 pub fn Members.union(self, other: Members) -> Members {
   claim every value: Value { result.has(value) == (@has(value) or other.has(value)) }
 
-  Members { scalars: @scalars.union(other.scalars), clauses: @clauses + other.clauses }
+  Members { scalars: @scalars.union(other.scalars), clauses: unions.union(@clauses, other.clauses) }
 }
 
 pub fn Members.intersection(self, other: Members) -> Members {
   claim every value: Value { result.has(value) == (@has(value) and other.has(value)) }
 
-  var clauses = List<Clause>()
-  for clause in @clauses {
-    for other_clause in other.clauses {
-      if clause.intersection(other_clause) is some(common) { clauses.push(common) }
-    }
+  Members {
+    scalars: @scalars.intersection(other.scalars),
+    clauses: unions.intersection(@clauses, other.clauses),
   }
-
-  Members { scalars: @scalars.intersection(other.scalars), clauses }
 }
 
 pub fn Members.difference(self, other: Members) -> Members {
   claim every value: Value { result.has(value) == (@has(value) and not other.has(value)) }
 
-  var clauses = copy @clauses
-  for removed in other.clauses {
-    clauses = clauses.flat_map(clause => clause.without(removed))
+  Members {
+    scalars: @scalars.difference(other.scalars),
+    clauses: unions.difference(@clauses, other.clauses),
   }
-
-  Members { scalars: @scalars.difference(other.scalars), clauses }
 }

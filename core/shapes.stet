@@ -223,6 +223,24 @@ pub fn Shape.without(self, other: Shape) -> Remainder {
   :forked(Fork { ways_out: ways_out.size, inside: @with_slot(key, common.slot(key)), outside })
 }
 
+// Returns the union of two shapes that differ in at most one part.
+pub fn Shape.merged_with(self, other: Shape) -> Shape? {
+  claim if result is some(merged) {
+    every value: Value { merged.has(value) == (@has(value) or other.has(value)) }
+  }
+
+  if @outline != other.outline { return none }
+  var differing: Key? = none
+  for key in @keys_with(other) {
+    if @slot(key).is_equivalent_to(other.slot(key)) { continue }
+    if differing is not none { return none }
+    differing = key
+  }
+
+  key = differing else return self
+  @with_slot(key, @slot(key).union(other.slot(key)))
+}
+
 pub fn Shape.with_slot(self, key: Key, slot: Slot) -> Shape {
   proved require fits(@outline, key, slot)
   claim result.outline == @outline

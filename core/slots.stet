@@ -49,3 +49,18 @@ pub fn Slot.difference(self, other: Slot) -> Slot {
     is_optional: @is_optional and not other.is_optional,
   }
 }
+
+pub fn Slot.union(self, other: Slot) -> Slot {
+  claim every part: Value? { result.has(part) == (@has(part) or other.has(part)) }
+  claim result.is_optional == (@is_optional or other.is_optional)
+
+  Slot { values: @values.union(other.values), is_optional: @is_optional or other.is_optional }
+}
+
+pub fn Slot.is_equivalent_to(self, other: Slot) -> Bool {
+  claim if result {
+    every part: Value? { @has(part) == other.has(part) }
+  }
+
+  @is_optional == other.is_optional and @values.is_equivalent_to(other.values)
+}

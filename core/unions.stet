@@ -1,0 +1,62 @@
+// Operations on a union of clauses. They keep it short, since repeated operations would otherwise
+// multiply its size with clauses that add nothing.
+
+import ./clauses { Clause, in_any }
+import ./values { Value }
+
+// Adds a clause, unless another covers it. It replaces any that it covers or can be merged with.
+// allow(may-not-terminate): it only starts again after removing a clause.
+pub fn add(edit clauses: List<Clause>, clause: Clause) {
+  claim every value: Value {
+    in_any(clauses, value) == (in_any(old clauses, value) or clause.has(value))
+  }
+
+  if clauses.any(other => clause.is_within(other)) { return }
+  clauses.retain(other => not other.is_within(clause))
+  for at in 0..clauses.size {
+    if clauses[at].merged_with(clause) is some(merged) {
+      _ = clauses.remove(at)
+      return add(edit clauses, merged)
+    }
+  }
+
+  clauses.push(clause)
+}
+
+pub fn union(a: [Clause], b: [Clause]) -> List<Clause> {
+  claim every value: Value {
+    in_any(result, value) == (in_any(a, value) or in_any(b, value))
+  }
+
+  var clauses = copy a
+  for clause in b { add(edit clauses, clause) }
+  clauses
+}
+
+pub fn intersection(a: [Clause], b: [Clause]) -> List<Clause> {
+  claim every value: Value {
+    in_any(result, value) == (in_any(a, value) and in_any(b, value))
+  }
+
+  var clauses = List<Clause>()
+  for clause in a {
+    for other in b {
+      if clause.intersection(other) is some(common) { add(edit clauses, common) }
+    }
+  }
+
+  clauses
+}
+
+pub fn difference(a: [Clause], b: [Clause]) -> List<Clause> {
+  claim every value: Value {
+    in_any(result, value) == (in_any(a, value) and not in_any(b, value))
+  }
+
+  var clauses = copy a
+  for removed in b {
+    clauses = union([], clauses.flat_map(clause => clause.without(removed)))
+  }
+
+  clauses
+}
