@@ -280,3 +280,43 @@ pub fn Type.is_equivalent_to(self, other: Type) -> Bool {
 
   @is_subset_of(other) and other.is_subset_of(self)
 }
+
+// Returns the values that a field holds among this type's records, and whether the type has a value
+// without that field. A value that isn't a record counts as being without it.
+pub fn Type.field(self, name: Str) -> Slot {
+  claim every value: Value {
+    if @has(value) { result.has(value.part(:name(name))) }
+  }
+
+  if not @is_complement { return @members.part(:name(name)) }
+
+  // A complement always has tuples, which have no fields.
+  records = @intersection(open_record([]))
+  Slot { values: records.members.part(:name(name)).values, is_optional: true }
+}
+
+// The same as `field`, for the item of a tuple. The first position is 0.
+pub fn Type.item(self, position: Size) -> Slot {
+  claim every value: Value {
+    if @has(value) { result.has(value.part(:position(position))) }
+  }
+
+  if not @is_complement { return @members.part(:position(position)) }
+
+  // A complement has every tuple of all but a few sizes.
+  Slot { values: anything(), is_optional: @has_non_tuple() or @has_tuple_up_to(position) }
+}
+
+fn Type.has_non_tuple(self) -> Bool {
+  non_tuples = scalar_type(Scalars {}.complement()).union(open_record([]))
+  not @intersection(non_tuples).is_empty()
+}
+
+// For a complement, this stops at the first size that it doesn't mention, if not before.
+fn Type.has_tuple_up_to(self, largest: Size) -> Bool {
+  for size in 0..=largest {
+    if not @intersection(tuple(List.filled(size, anything()))).is_empty() { return true }
+  }
+
+  false
+}

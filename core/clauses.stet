@@ -5,7 +5,8 @@
 // So it takes a search to tell whether a clause is empty. That's done when it's built.
 
 import ./shapes { Fork, Shape }
-import ./values { Value }
+import ./slots { Slot, absent }
+import ./values { Key, Value }
 
 // A clause is never empty, and carries a value that shows it.
 pub type Clause {
@@ -95,6 +96,43 @@ pub fn Clause.merged_with(self, other: Clause) -> Clause? {
 
   if not (@exceptions.is_empty() and other.exceptions.is_empty()) { return none }
   Clause.of(try @base.merged_with(other.base), [])
+}
+
+// Returns `found`, along with all that one part can be among this clause's values.
+pub fn Clause.gather(self, key: Key, found: Slot) -> Slot {
+  claim every part: Value? {
+    if found.has(part) { result.has(part) }
+  }
+
+  claim every value: Value {
+    if @has(value) { result.has(value.part(key)) }
+  }
+
+  if @base.can_have(key) {
+    gather_left(@base, @exceptions, key, found)
+  } else {
+    found.union(absent())
+  }
+}
+
+// It only looks for what hasn't been found yet, which spares it most branches.
+// allow(may-not-terminate): it branches as Draft.search does.
+fn gather_left(base: Shape, exceptions: [Shape], key: Key, found: Slot) -> Slot {
+  proved require base.can_have(key)
+  claim every part: Value? {
+    if found.has(part) { result.has(part) }
+  }
+
+  claim every value: Value {
+    if is_left(base, exceptions, value) { result.has(value.part(key)) }
+  }
+
+  unseen = base.slot(key).difference(found)
+  if unseen.is_empty() { return found }
+  draft = Draft.of(base.with_slot(key, unseen), exceptions) else return found
+  choice = draft.choice else return found.union(draft.base.slot(key))
+  with_inside = gather_left(choice.fork.inside, draft.exceptions, key, found)
+  gather_left(choice.fork.outside, draft.exceptions, key, with_inside)
 }
 
 pub spec fn in_any(clauses: [Clause], value: Value) -> Bool {

@@ -1,10 +1,12 @@
 // The sets that can be written without a complement at the top. A Type is one of these, or all of
 // the values outside one.
 
+import ../typesets { nothing }
 import ./clauses { Clause, in_any }
 import ./scalars { Scalars }
+import ./slots { Slot }
 import ./unions
-import ./values { Value }
+import ./values { Key, Value }
 
 // The tuples and records are the union of the clauses.
 pub data Members { scalars: Scalars = Scalars {}, clauses: List<Clause> = [] }
@@ -60,4 +62,15 @@ pub fn Members.difference(self, other: Members) -> Members {
     scalars: @scalars.difference(other.scalars),
     clauses: unions.difference(@clauses, other.clauses),
   }
+}
+
+// Returns all that one part can be among the members.
+pub fn Members.part(self, key: Key) -> Slot {
+  claim every value: Value {
+    if @has(value) { result.has(value.part(key)) }
+  }
+
+  var found = Slot { values: nothing(), is_optional: not @scalars.is_empty() }
+  for clause in @clauses { found = clause.gather(key, found) }
+  found
 }

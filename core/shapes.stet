@@ -100,6 +100,11 @@ pub fn Shape.record(fields: Map<Text, Slot>, is_open: Bool) -> Shape {
   shape
 }
 
+// Whether a value with this outline could have such a part.
+pub fn Shape.can_have(self, key: Key) -> Bool {
+  if @outline is :tuple(size) { key is :position(at) and 0 <= at < size } else { key is :name(_) }
+}
+
 // Returns what the shape says of a part, whether or not it names it.
 pub fn Shape.slot(self, key: Key) -> Slot {
   claim every part: Value? { result.has(part) == @admits(key, part) }

@@ -1,0 +1,108 @@
+import typesets {
+  Slot, Type, Value, any_boolean, any_integer, any_text, anything, boolean, closed_record, integer,
+  literal, nothing, null, open_record, optional, range, required, text, tuple, union_of,
+}
+import ./model { Drawer, sample_parts }
+
+fn is_always(slot: Slot, expected: Type) -> Bool {
+  not slot.is_optional and slot.values.is_equivalent_to(expected)
+}
+
+fn is_sometimes(slot: Slot, expected: Type) -> Bool {
+  slot.is_optional and slot.values.is_equivalent_to(expected)
+}
+
+test "a field's type narrows as cases are handled" {
+  ok = closed_record([required("status", integer(200)), required("body", any_text())])
+  failed = closed_record([required("status", range(400, 599))])
+  reply = ok.union(failed)
+  expect is_always(reply.field("status"), integer(200).union(range(400, 599)))
+  expect is_sometimes(reply.field("body"), any_text())
+
+  left = reply.difference(open_record([required("status", range(400))]))
+  expect is_always(left.field("body"), any_text())
+}
+
+test "a field that isn't named is absent from a closed record, and anything in an open one" {
+  expect is_sometimes(closed_record([]).field("a"), nothing())
+  expect is_sometimes(open_record([]).field("a"), anything())
+}
+
+test "a value that isn't a record has no fields, and an empty type has no values at all" {
+  expect is_sometimes(open_record([required("a", integer(1))]).union(null()).field("a"), integer(1))
+  expect is_sometimes(tuple([null()]).field("0"), nothing())
+  expect is_always(nothing().field("a"), nothing())
+}
+
+test "exceptions can rule out a value together" {
+  grid = tuple([range(1, 3), any_boolean(), any_boolean()])
+  taken = union_of([
+    tuple([integer(2), boolean(true), boolean(true)]),
+    tuple([range(2, 3), boolean(true), boolean(false)]),
+    tuple([range(1, 2), boolean(false), any_boolean()]),
+  ])
+
+  expect is_always(grid.difference(taken).item(0), integer(1).union(integer(3)))
+  expect is_sometimes(grid.difference(taken).item(3), nothing())
+}
+
+test "an extra field is the only way past a closed record" {
+  left = open_record([]).difference(closed_record([optional("other", anything())]))
+  expect is_sometimes(left.field("other"), anything())
+}
+
+test "a complement has fields and items too" {
+  not_numbered = open_record([required("a", any_integer())]).complement()
+  expect is_sometimes(not_numbered.field("a"), any_integer().complement())
+
+  short = union_of([null(), any_boolean(), any_integer(), any_text(), open_record([]), tuple([])])
+  expect is_always(short.complement().item(0), anything())
+  expect is_sometimes(short.complement().item(each(1, 1_000_000_000_000)), anything())
+}
+
+test "a field can be a value just when some record of the type holds it there" (seed: u32) {
+  var drawer = Drawer(seed)
+  built = drawer.draw().build()
+  for name in ["a", "b", "c"] {
+    slot = built.field(name)
+    expect slot.is_optional == not built.is_subset_of(open_record([required(name, anything())]))
+    expect built.intersection(open_record([required(name, slot.values.complement())])).is_empty()
+    for part in sample_parts() + examples_of(slot) {
+      holders = built.intersection(open_record([required(name, literal(part))]))
+      expect slot.values.allows(part) == not holders.is_empty()
+    }
+  }
+}
+
+test "an item can be a value just when some tuple of the type holds it there" (seed: u32) {
+  var drawer = Drawer(seed)
+  built = drawer.draw().build()
+  for position in 0..3 {
+    slot = built.item(position)
+    shorter = tuples_sized(0, position, position, anything())
+    non_tuples = union_of([null(), any_boolean(), any_integer(), any_text(), open_record([])])
+    expect slot.is_optional == not built.intersection(non_tuples.union(shorter)).is_empty()
+    for part in sample_parts() + examples_of(slot) {
+      holders = built.intersection(tuples_sized(position + 1, 3, position, literal(part)))
+      expect slot.values.allows(part) == not holders.is_empty()
+    }
+  }
+}
+
+fn examples_of(slot: Slot) -> List<Value> {
+  if slot.values.example() is some(value) { [value] } else { [] }
+}
+
+// The tuples of these sizes, with a given type at one position if they reach it.
+fn tuples_sized(smallest: Int, largest: Int, position: Int, item: Type) -> Type {
+  var tuples = nothing()
+  for size in smallest..=largest {
+    tuples = tuples.union(tuple(List.filled_by(size, at => if at == position {
+      item
+    } else {
+      anything()
+    })))
+  }
+
+  tuples
+}
