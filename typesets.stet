@@ -7,6 +7,7 @@
 pub module
 
 import ./core/clauses { Clause }
+import ./core/describe { describe }
 import ./core/integers { Integers }
 import ./core/members { Members }
 import ./core/scalars { Scalars }
@@ -20,7 +21,7 @@ pub type Key = values.Key
 pub type Slot = slots.Slot
 
 // A set of values. Compare two with `is_equivalent_to`.
-pub type Type { internal is_complement: Bool, internal members: Frozen<Members> }
+pub type Type { is_complement: Bool, members: Frozen<Members> }
 
 // What `allows` returns, in the form that claims use.
 pub spec fn Type.has(self, value: Value) -> Bool { @is_complement != @members.value.has(value) }
@@ -319,4 +320,9 @@ fn Type.has_tuple_up_to(self, largest: Size) -> Bool {
   }
 
   false
+}
+
+// A type prints as a simplified description, such as `null | {id: 1.., name?: text, ...}`.
+pub Type is Shown {
+  fn text(self) -> Text { describe(@is_complement, @members.value).text }
 }

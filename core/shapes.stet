@@ -272,6 +272,10 @@ pub fn Shape.unused_name(self, others: [Shape]) -> Text {
   })
 }
 
+pub fn Shape.names(self) -> List<Text> {
+  @slots.filter_map((key, _) => if key is :name(name) { name } else { none })
+}
+
 // Returns the keys that either shape names.
 fn Shape.keys_with(self, other: Shape) -> List<Key> {
   claim every key: Key { result.has(key) == (@slots.has(key) or other.slots.has(key)) }
