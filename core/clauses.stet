@@ -135,6 +135,35 @@ fn gather_left(base: Shape, exceptions: [Shape], key: Key, found: Slot) -> Slot 
   gather_left(choice.fork.outside, draft.exceptions, key, with_inside)
 }
 
+// Cuts the clause into pieces that need no exceptions, apart from closed records that are taken
+// from open ones. Returns none if there would be more than `limit`.
+pub fn Clause.pieces(self, limit: Int) -> List<Clause>? {
+  claim if result is some(pieces) {
+    every value: Value { in_any(pieces, value) == @has(value) }
+  }
+
+  var pieces = List<Clause>()
+  if add_pieces(@base, @exceptions, limit, edit pieces) { pieces } else { none }
+}
+
+// allow(may-not-terminate): it branches as Draft.search does.
+fn add_pieces(base: Shape, exceptions: [Shape], limit: Int, edit pieces: List<Clause>) -> Bool {
+  claim if result {
+    every value: Value {
+      in_any(pieces, value) == (in_any(old pieces, value) or is_left(base, exceptions, value))
+    }
+  }
+
+  draft = Draft.of(base, exceptions) else return true
+  if draft.choice is some(choice) {
+    return add_pieces(choice.fork.inside, draft.exceptions, limit, edit pieces)
+      and add_pieces(choice.fork.outside, draft.exceptions, limit, edit pieces)
+  }
+
+  if Clause.of(draft.base, draft.exceptions) is some(piece) { pieces.push(piece) }
+  pieces.size <= limit
+}
+
 pub spec fn in_any(clauses: [Clause], value: Value) -> Bool {
   any clause in clauses { clause.has(value) }
 }

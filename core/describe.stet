@@ -5,6 +5,7 @@ import ./integers { Integers, Range }
 import ./members { Members }
 import ./scalars { Scalars }
 import ./shapes { Shape }
+import ./simplify { simplified }
 import ./slots { Slot }
 import ./texts { Texts }
 import ./values { Value, name_text, record_text, tuple_text }
@@ -32,7 +33,8 @@ fn Phrase.except(self, exceptions: [Phrase]) -> Phrase {
 }
 
 pub fn describe(is_complement: Bool, members: Members) -> Phrase {
-  choices = scalar_phrases(members.scalars) + in_order(members.clauses.map(clause_phrase))
+  choices =
+    scalar_phrases(members.scalars) + in_order(simplified(members.clauses).map(clause_phrase))
   if is_complement { word("any").except(choices) } else { one_of(choices) }
 }
 

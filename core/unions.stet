@@ -60,3 +60,14 @@ pub fn difference(a: [Clause], b: [Clause]) -> List<Clause> {
 
   clauses
 }
+
+pub fn covers(clauses: [Clause], clause: Clause) -> Bool {
+  claim if result {
+    every value: Value {
+      if clause.has(value) { in_any(clauses, value) }
+    }
+  }
+
+  clauses.any(other => other.allows(clause.example.value))
+    and difference([clause], clauses).is_empty()
+}

@@ -43,6 +43,26 @@ test "shapes that are covered or alike are joined" {
   expect simplified(`{a: 1} | {a: 1, b: 2}`) == `{a: 1, b?: 2}`
 }
 
+test "what's left is listed, when that's no longer than what was taken away" {
+  expect simplified("(bool, bool) except (true, true)") == "(false, bool) | (true, false)"
+  expect simplified("(1..=3, 1..=3) except ((1, 1) | (2, 2) | (3, 3))")
+    == "(1, 2..=3) | (2, 1 | 3) | (3, 1..=2)"
+  expect simplified("(bool, bool, bool) except (true, true, true)")
+    == "(bool, bool, bool) except (true, true, true)"
+}
+
+test "an exception that's given back, or that others cover, is dropped" {
+  expect simplified(`({...} except {}) | {}`) == `{...}`
+  expect simplified("((int, int, int) except (0, 0, 0)) | (0, 0, 0)") == "(int, int, int)"
+  expect simplified("((int, int, int) except (0, 0, 0)) except (0..=1, 0..=1, 0)")
+    == "(int, int, int) except (0..=1, 0..=1, 0)"
+}
+
+test "a shape that others cover between them is dropped" {
+  expect simplified("(1..=2, 0) | (0..=1, 0..=1) | (2..=3, -1..=0)")
+    == "(0..=1, 0..=1) | (2..=3, -1..=0)"
+}
+
 test "fields that say nothing are left out" {
   expect simplified(`{a: int, b?: never}`) == `{a: int}`
   expect simplified(`{a: int, ...} | {a?: any except int, ...}`) == `{...}`

@@ -1,0 +1,73 @@
+// Rewrites a union of clauses for people to read. This looks at the union as a whole, which costs
+// too much to do after every operation.
+
+import ./clauses { Clause, in_any }
+import ./shapes { Shape }
+import ./unions
+import ./values { Value }
+
+pub fn simplified(clauses: [Clause]) -> List<Clause> {
+  claim every value: Value { in_any(result, value) == in_any(clauses, value) }
+
+  var rewritten = List<Clause>()
+  for clause in clauses {
+    for piece in shortest_form(widened(clause, clauses)) { unions.add(edit rewritten, piece) }
+  }
+
+  without_spares(rewritten)
+}
+
+// Drops each exception that keeps nothing out of the whole union.
+fn widened(clause: Clause, whole: [Clause]) -> Clause {
+  claim every value: Value {
+    if clause.has(value) { result.has(value) }
+  }
+
+  claim every value: Value {
+    if result.has(value) { clause.has(value) or in_any(whole, value) }
+  }
+
+  if clause.exceptions.is_empty() { return clause }
+  var needed = merged(clause.exceptions)
+  for at in reverse 0..needed.size {
+    exception = needed.remove(at)
+    if keeps_something_out(clause.base, exception, needed, whole) { needed.insert(at, exception) }
+  }
+
+  Clause.of(clause.base, needed) else panic("a clause can't be emptied by dropping exceptions")
+}
+
+fn keeps_something_out(base: Shape, exception: Shape, others: [Shape], whole: [Clause]) -> Bool {
+  common = base.intersection(exception) else return false
+  Clause.of(common, others) is some(kept_out) and not unions.covers(whole, kept_out)
+}
+
+fn merged(shapes: [Shape]) -> List<Shape> {
+  unions.union([], shapes.filter_map(shape => Clause.of(shape, []))).map(clause => clause.base)
+}
+
+// Lists what's left in place of what was taken away, unless that takes more shapes.
+fn shortest_form(clause: Clause) -> List<Clause> {
+  claim every value: Value { in_any(result, value) == clause.has(value) }
+
+  if clause.exceptions.is_empty() { return [clause] }
+
+  // Pieces often merge, so it's worth finding a few times as many as could be accepted.
+  pieces = clause.pieces(limit: 4 * shape_count(clause)) else return [clause]
+  listed = unions.union([], pieces)
+  if listed.sum(shape_count) <= shape_count(clause) { listed } else { [clause] }
+}
+
+fn shape_count(clause: Clause) -> Int { 1 + clause.exceptions.size }
+
+// Drops each clause that the others cover between them.
+fn without_spares(take clauses: List<Clause>) -> List<Clause> {
+  claim every value: Value { in_any(result, value) == in_any(old clauses, value) }
+
+  for at in reverse 0..clauses.size {
+    clause = clauses.remove(at)
+    if not unions.covers(clauses, clause) { clauses.insert(at, clause) }
+  }
+
+  clauses
+}
