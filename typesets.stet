@@ -21,7 +21,7 @@ pub type Key = values.Key
 pub type Slot = slots.Slot
 
 // A set of values. Compare two with `is_equivalent_to`.
-pub type Type { is_complement: Bool, members: Frozen<Members> }
+pub type Type { internal is_complement: Bool, internal members: Frozen<Members> }
 
 // What `allows` returns, in the form that claims use.
 pub spec fn Type.has(self, value: Value) -> Bool { @is_complement != @members.value.has(value) }

@@ -29,7 +29,7 @@ pub fn Clause.of(base: Shape, exceptions: [Shape]) -> Clause? {
   }
 
   draft = try Draft.of(base, exceptions)
-  example = try draft.search()
+  example = try draft.example()
   Clause { base: draft.base, exceptions: draft.exceptions, example: Frozen.of(example) }
 }
 
@@ -47,6 +47,15 @@ pub fn Clause.intersection(self, other: Clause) -> Clause? {
   Clause.of(try @base.intersection(other.base), joined(@exceptions, other.exceptions))
 }
 
+pub fn Clause.without_shapes(self, shapes: [Shape]) -> Clause? {
+  claim every value: Value {
+    (@has(value) and every shape in shapes { not shape.has(value) })
+      == (result is some(left) and left.has(value))
+  }
+
+  Clause.of(@base, joined(@exceptions, shapes))
+}
+
 // Returns clauses whose union is what's left. A value gets past the other clause by being outside
 // its base, or else inside one of its exceptions.
 pub fn Clause.without(self, other: Clause) -> List<Clause> {
@@ -55,7 +64,7 @@ pub fn Clause.without(self, other: Clause) -> List<Clause> {
   }
 
   var left = List<Clause>()
-  if Clause.of(@base, joined(@exceptions, [other.base])) is some(outside) { left.push(outside) }
+  if @without_shapes([other.base]) is some(outside) { left.push(outside) }
   if other.exceptions.is_empty() { return left }
 
   common = @base.intersection(other.base) else return left
@@ -130,9 +139,14 @@ fn gather_left(base: Shape, exceptions: [Shape], key: Key, found: Slot) -> Slot 
   unseen = base.slot(key).difference(found)
   if unseen.is_empty() { return found }
   draft = Draft.of(base.with_slot(key, unseen), exceptions) else return found
-  choice = draft.choice else return found.union(draft.base.slot(key))
-  with_inside = gather_left(choice.fork.inside, draft.exceptions, key, found)
-  gather_left(choice.fork.outside, draft.exceptions, key, with_inside)
+  (first, second) = draft.branches() else return found.union(draft.base.slot(key))
+  if draft.example() is none { return found }
+  gather_left(
+    second.base,
+    second.exceptions,
+    key,
+    gather_left(first.base, first.exceptions, key, found),
+  )
 }
 
 // Cuts the clause into pieces that need no exceptions, apart from closed records that are taken
@@ -155,9 +169,9 @@ fn add_pieces(base: Shape, exceptions: [Shape], limit: Int, edit pieces: List<Cl
   }
 
   draft = Draft.of(base, exceptions) else return true
-  if draft.choice is some(choice) {
-    return add_pieces(choice.fork.inside, draft.exceptions, limit, edit pieces)
-      and add_pieces(choice.fork.outside, draft.exceptions, limit, edit pieces)
+  if draft.branches() is some((first, second)) {
+    return add_pieces(first.base, first.exceptions, limit, edit pieces)
+      and add_pieces(second.base, second.exceptions, limit, edit pieces)
   }
 
   if Clause.of(draft.base, draft.exceptions) is some(piece) { pieces.push(piece) }
@@ -180,15 +194,31 @@ type Draft { base: Shape, exceptions: List<Shape>, choice: Choice? }
     }
   }
 
-// Where a search should branch next. It picks the exception with the fewest ways out, since that
-// reaches a dead end soonest.
-type Choice { exception: Size, fork: Fork }
+// Where a search should branch next.
+type Choice { exception: Size, fork: Fork, ways_out: Size, cost: F64 }
+
+// How often a search has branched on each part, and found nothing on either side.
+type DeadEnds = Map<Key, Int>
+
+// An exception with few ways out reaches a dead end soonest, and so does a part that has led to one
+// before. Without the second rule, a search would find the same dead end again under every
+// combination of the choices that have nothing to do with it.
+fn Choice.of(exception: Size, forks: [Fork], dead_ends: DeadEnds) -> Choice {
+  fork = forks.max_by(each_fork => dead_ends.get(each_fork.key) else 0)
+    else panic("there's no way out to choose")
+  Choice {
+    exception,
+    fork,
+    ways_out: forks.size,
+    cost: F64(forks.size) / F64(1 + (dead_ends.get(fork.key) else 0)),
+  }
+}
 
 spec fn Draft.has(self, value: Value) -> Bool { is_left(@base, @exceptions, value) }
 
 // Returns none if it's plain without a search that nothing is left.
 // allow(may-not-terminate): it only starts again after folding an exception into the base.
-fn Draft.of(shape: Shape, exceptions: [Shape]) -> Draft? {
+fn Draft.of(shape: Shape, exceptions: [Shape], dead_ends: DeadEnds = DeadEnds()) -> Draft? {
   claim every value: Value {
     is_left(shape, exceptions, value) == (result is some(draft) and draft.has(value))
   }
@@ -202,9 +232,9 @@ fn Draft.of(shape: Shape, exceptions: [Shape]) -> Draft? {
         base = left
         has_narrowed = true
       }
-      :forked(fork) => {
-        is_best = choice is not some(best) or fork.ways_out < best.fork.ways_out
-        if is_best { choice = Choice { exception: kept.size, fork } }
+      :forked(forks) => {
+        offered = Choice.of(kept.size, forks, dead_ends)
+        if choice is not some(best) or offered.cost < best.cost { choice = offered }
         kept.push(exception)
       }
       :extra_fields => kept.push(exception)
@@ -212,20 +242,49 @@ fn Draft.of(shape: Shape, exceptions: [Shape]) -> Draft? {
   }
 
   // A narrower base may settle exceptions that were passed over earlier.
-  if has_narrowed { Draft.of(base, kept) } else { Draft { base, exceptions: kept, choice } }
+  if has_narrowed {
+    Draft.of(base, kept, dead_ends)
+  } else {
+    Draft { base, exceptions: kept, choice }
+  }
 }
 
-// The two sides of a choice have the draft's values between them.
-fn Draft.outside(self, choice: Choice) -> Draft? {
-  var others = copy @exceptions
-  _ = others.remove(choice.exception)
-  Draft.of(choice.fork.outside, others)
+// One side of a choice.
+type Branch { base: Shape, exceptions: List<Shape> }
+
+spec fn Branch.has(self, value: Value) -> Bool { is_left(@base, @exceptions, value) }
+
+// Returns both sides of the choice, or none if there's no choice to make. The first is the one that
+// can end sooner: going inside uses up the ways out, and going outside uses up the exceptions.
+fn Draft.branches(self) -> (Branch, Branch)? {
+  claim (result is none) == (@choice is none)
+  claim if result is some((first, second)) {
+    every value: Value { @has(value) == (first.has(value) or second.has(value)) }
+  }
+
+  choice = try @choice
+  inside = Branch {
+    base: @base.with_slot(choice.fork.key, choice.fork.inside),
+    exceptions: @exceptions,
+  }
+
+  var outside = Branch {
+    base: @base.with_slot(choice.fork.key, choice.fork.outside),
+    exceptions: @exceptions,
+  }
+
+  _ = outside.exceptions.remove(choice.exception)
+  if choice.ways_out < @exceptions.size { (inside, outside) } else { (outside, inside) }
 }
 
-fn Draft.inside(self, choice: Choice) -> Draft? { Draft.of(choice.fork.inside, @exceptions) }
+// Returns none if the exceptions leave nothing of the base.
+fn Draft.example(self) -> Value? {
+  var dead_ends = DeadEnds()
+  @search(edit dead_ends)
+}
 
 // allow(may-not-terminate): each branch drops an exception, or closes one of its ways out.
-fn Draft.search(self) -> Value? {
+fn Draft.search(self, edit dead_ends: DeadEnds) -> Value? {
   claim if result is some(value) {
     @has(value)
   } else {
@@ -234,8 +293,14 @@ fn Draft.search(self) -> Value? {
 
   simplest = try @base.example()
   if not @exceptions.any(exception => exception.allows(simplest)) { return simplest }
-  choice = @choice else return with_field(simplest, @base.unused_name(@exceptions))
-  @outside(choice)?.search() else @inside(choice)?.search()
+  (first, second) = @branches() else return with_field(simplest, @base.unused_name(@exceptions))
+  for branch in [first, second] {
+    draft = Draft.of(branch.base, branch.exceptions, dead_ends) else continue
+    if draft.search(edit dead_ends) is some(value) { return value }
+  }
+
+  if @choice is some(choice) { dead_ends.increment(choice.fork.key) }
+  none
 }
 
 fn with_field(take record: Value, name: Str) -> Value {

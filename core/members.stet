@@ -74,3 +74,15 @@ pub fn Members.part(self, key: Key) -> Slot {
   for clause in @clauses { found = clause.gather(key, found) }
   found
 }
+
+// See Shape.is_plainly_apart_from.
+pub fn Members.is_plainly_apart_from(self, other: Members) -> Bool {
+  claim if result {
+    every value: Value { not (@has(value) and other.has(value)) }
+  }
+
+  not @scalars.overlaps(other.scalars)
+    and @clauses.all(
+      clause => other.clauses.all(each_other => clause.base.is_plainly_apart_from(each_other.base))
+    )
+}

@@ -98,3 +98,15 @@ pub fn Scalars.difference(self, other: Scalars) -> Scalars {
     texts: @texts.difference(other.texts),
   }
 }
+
+pub fn Scalars.overlaps(self, other: Scalars) -> Bool {
+  claim if not result {
+    every value: Value { not (@has(value) and other.has(value)) }
+  }
+
+  (@has_null and other.has_null)
+    or (@has_false and other.has_false)
+    or (@has_true and other.has_true)
+    or not @integers.intersection(other.integers).ranges.is_empty()
+    or not @texts.intersection(other.texts).is_empty()
+}

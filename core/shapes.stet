@@ -148,12 +148,29 @@ pub fn Shape.example(self) -> Value? {
   :record(fields)
 }
 
+// A quick test that builds nothing. If it's true, no value has both shapes, but it misses some such
+// pairs. It's what keeps a union of many tagged records fast.
+pub fn Shape.is_plainly_apart_from(self, other: Shape) -> Bool {
+  claim if result {
+    every value: Value { not (@has(value) and other.has(value)) }
+  }
+
+  @outline.intersection(other.outline) is none or @slots.any((key, slot) => {
+    if other.slots.get(key) is some(other_slot) {
+      slot.is_plainly_apart_from(other_slot)
+    } else {
+      not slot.is_optional and other.outline is :closed_record
+    }
+  })
+}
+
 // Returns none if no value has both shapes.
 pub fn Shape.intersection(self, other: Shape) -> Shape? {
   claim every value: Value {
     (@has(value) and other.has(value)) == (result is some(common) and common.has(value))
   }
 
+  if @is_plainly_apart_from(other) { return none }
   outline = try @outline.intersection(other.outline)
   var slots = Map<Key, Slot>()
   keys = @keys_with(other)
@@ -185,17 +202,19 @@ pub type Remainder =
   | everything
   | nothing
   | narrower(Shape)  // Just one part can fall outside the other shape, so it has to.
-  | forked(Fork)
+  | forked(List<Fork>)  // There are several ways out.
   | extra_fields  // An open record lost a closed one, so at least its larger records are left.
 
-// A shape cut in two, on one of the several parts that can fall outside another shape.
-pub data Fork { ways_out: Int, inside: Shape, outside: Shape }
+// One part of a shape, cut into what another shape allows there and what it doesn't.
+pub data Fork { key: Key, inside: Slot, outside: Slot }
 
 pub spec fn Fork.divides(self, shape: Shape, other: Shape) -> Bool {
-  every value: Value {
-    shape.has(value) == (@inside.has(value) or @outside.has(value))
-      and not (@outside.has(value) and other.has(value))
-  }
+  fits(shape.outline, @key, @inside)
+    and fits(shape.outline, @key, @outside)
+    and every part: Value? {
+      @inside.has(part) == (shape.admits(@key, part) and other.admits(@key, part))
+        and @outside.has(part) == (shape.admits(@key, part) and not other.admits(@key, part))
+    }
 }
 
 // Each part's type is subtracted only once here, and callers reuse the pieces. Doing it again at
@@ -209,23 +228,28 @@ pub fn Shape.without(self, other: Shape) -> Remainder {
     :narrower(left) => every value: Value {
       left.has(value) == (@has(value) and not other.has(value))
     }
-    :forked(fork) => fork.divides(self, other)
+    :forked(forks) => not forks.is_empty() and every fork in forks { fork.divides(self, other) }
     :extra_fields => @outline is :open_record and other.outline is :closed_record
   }
 
-  common = @intersection(other) else return :everything
-  if common.outline != @outline { return :extra_fields }
+  if other.is_plainly_apart_from(self) { return :everything }
+  has_extra_fields = @outline is :open_record and other.outline is :closed_record
 
-  var ways_out = List<(Key, Slot)>()
-  for key in @keys_with(other) {
-    outside = @slot(key).difference(other.slot(key))
-    if not outside.is_empty() { ways_out.push((key, outside)) }
+  // An open record only limits the fields that it names.
+  keys = if other.outline is :open_record { other.slots.keys() } else { @keys_with(other) }
+  var forks = List<Fork>()
+  for key in keys {
+    (slot, other_slot) = (@slot(key), other.slot(key))
+    inside = slot.intersection(other_slot)
+    if inside.is_empty() { return :everything }
+    if has_extra_fields { continue }
+    outside = slot.difference(other_slot)
+    if not outside.is_empty() { forks.push(Fork { key, inside, outside }) }
   }
 
-  [(key, slot), ..] = ways_out else return :nothing
-  outside = @with_slot(key, slot)
-  if ways_out.size == 1 { return :narrower(outside) }
-  :forked(Fork { ways_out: ways_out.size, inside: @with_slot(key, common.slot(key)), outside })
+  if has_extra_fields { return :extra_fields }
+  if forks is [only] { return :narrower(@with_slot(only.key, only.outside)) }
+  if forks.is_empty() { :nothing } else { :forked(forks) }
 }
 
 // Returns the union of two shapes that differ in at most one part.

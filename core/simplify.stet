@@ -53,12 +53,24 @@ fn shortest_form(clause: Clause) -> List<Clause> {
   if clause.exceptions.is_empty() { return [clause] }
 
   // Pieces often merge, so it's worth finding a few times as many as could be accepted.
-  pieces = clause.pieces(limit: 4 * shape_count(clause)) else return [clause]
+  pieces = clause.pieces(limit: 4 * (1 + clause.exceptions.size)) else return [clause]
   listed = unions.union([], pieces)
-  if listed.sum(shape_count) <= shape_count(clause) { listed } else { [clause] }
+  if shape_count(listed) <= shape_count([clause]) { listed } else { [clause] }
 }
 
-fn shape_count(clause: Clause) -> Int { 1 + clause.exceptions.size }
+// Counts nested shapes too, since each piece repeats the parts that it wasn't cut on.
+// allow(may-not-terminate): it only calls itself on the types of parts.
+fn shape_count(clauses: [Clause]) -> Int {
+  var count = 0
+  for clause in clauses {
+    for shape in [clause.base] + clause.exceptions {
+      count += 1
+      for _, slot in shape.slots.value { count += shape_count(slot.values.members.clauses) }
+    }
+  }
+
+  count
+}
 
 // Drops each clause that the others cover between them.
 fn without_spares(take clauses: List<Clause>) -> List<Clause> {

@@ -64,3 +64,14 @@ pub fn Slot.is_equivalent_to(self, other: Slot) -> Bool {
 
   @is_optional == other.is_optional and @values.is_equivalent_to(other.values)
 }
+
+// See Shape.is_plainly_apart_from.
+internal fn Slot.is_plainly_apart_from(self, other: Slot) -> Bool {
+  claim if result {
+    every part: Value? { not (@has(part) and other.has(part)) }
+  }
+
+  if @is_optional and other.is_optional { return false }
+  if @values.is_complement or other.values.is_complement { return false }
+  @values.members.is_plainly_apart_from(other.values.members.value)
+}

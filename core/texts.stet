@@ -75,8 +75,16 @@ pub fn Texts.difference(self, other: Texts) -> Texts {
 fn common(a: Set<Text>, is_not_a: Bool, b: Set<Text>, is_not_b: Bool) -> Set<Text> {
   match (is_not_a, is_not_b) {
     (false, false) => if a.size <= b.size { a.intersection(b) } else { b.intersection(a) }
-    (false, true) => a.difference(b)
-    (true, false) => b.difference(a)
-    (true, true) => a.union(b)
+    (false, true) => without(a, b)
+    (true, false) => without(b, a)
+    (true, true) => (copy a).union(b)
   }
+}
+
+// Copying a large set and removing a few texts is much faster than hashing all that are kept.
+fn without(texts: Set<Text>, removed: Set<Text>) -> Set<Text> {
+  if texts.size <= removed.size { return texts.difference(removed) }
+  var left = copy texts
+  for text in removed { left.swap_remove(text) }
+  left
 }

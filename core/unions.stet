@@ -53,12 +53,34 @@ pub fn difference(a: [Clause], b: [Clause]) -> List<Clause> {
     in_any(result, value) == (in_any(a, value) and not in_any(b, value))
   }
 
-  var clauses = copy a
-  for removed in b {
-    clauses = union([], clauses.flat_map(clause => clause.without(removed)))
+  // Handling one case of a large union leaves most clauses alone, and those needn't be added again.
+  var untouched = List<Clause>(), changed = List<Clause>()
+  for clause in a {
+    near = b.filter(other => not clause.base.is_plainly_apart_from(other.base))
+    if near.is_empty() { untouched.push(clause) } else { changed.append(left_of(clause, near)) }
   }
 
-  clauses
+  union(untouched, changed)
+}
+
+// allow(may-not-terminate): it only calls `difference` with one clause to remove.
+fn left_of(clause: Clause, removed: [Clause]) -> List<Clause> {
+  claim every value: Value {
+    in_any(result, value) == (clause.has(value) and not in_any(removed, value))
+  }
+
+  if removed is [only] { return clause.without(only) }
+
+  // The plain clauses are all taken away in one search.
+  plain = removed.filter(other => other.exceptions.is_empty()).map(other => other.base)
+  var left: List<Clause> = [clause]
+  if not plain.is_empty() { left = [clause.without_shapes(plain) else return []] }
+
+  for other in removed {
+    if not other.exceptions.is_empty() { left = difference(left, [other]) }
+  }
+
+  left
 }
 
 pub fn covers(clauses: [Clause], clause: Clause) -> Bool {

@@ -49,6 +49,8 @@ test "what's left is listed, when that's no longer than what was taken away" {
     == "(1, 2..=3) | (2, 1 | 3) | (3, 1..=2)"
   expect simplified("(bool, bool, bool) except (true, true, true)")
     == "(bool, bool, bool) except (true, true, true)"
+  expect simplified("(bool, (int, int)) except (true, (0, 0))")
+    == "(bool, (int, int)) except (true, (0, 0))"
 }
 
 test "an exception that's given back, or that others cover, is dropped" {
