@@ -154,12 +154,27 @@ pub fn closed_record(fields: [Field]) -> Type {
 }
 
 fn slots_by_name(fields: [Field]) -> Map<Text, Slot> {
+  claim gathers(result, fields)
+
   var by_name = Map<Text, Slot>()
-  for field in fields {
+  for at, field in fields {
+    invariant gathers(by_name, fields[..at])
+
     by_name[field.name] = by_name.get(field.name)?.intersection(field.slot) else field.slot
   }
 
   by_name
+}
+
+// Each name that's listed has one slot, which applies all of that name's rules.
+spec fn gathers(by_name: Map<Text, Slot>, fields: [Field]) -> Bool {
+  (every field in fields { by_name.has(field.name) }) and every name, slot in by_name {
+    (any field in fields { field.name == name }) and every part: Value? {
+      slot.has(part) == every field in fields {
+        if field.name == name { field.slot.has(part) }
+      }
+    }
+  }
 }
 
 // The type that allows this value and no other.
@@ -182,6 +197,7 @@ pub fn Type.complement(self) -> Type {
   Type { is_complement: not @is_complement, members: @members }
 }
 
+// allow(may-not-terminate): it only comes back here for the types of parts, which are less deep.
 pub fn Type.intersection(self, other: Type) -> Type {
   claim every value: Value { result.has(value) == (@has(value) and other.has(value)) }
 
@@ -309,20 +325,37 @@ pub fn Type.item(self, position: Size) -> Slot {
 }
 
 fn Type.has_non_tuple(self) -> Bool {
+  claim result == any value: Value { @has(value) and value is not :tuple(_) }
+
   non_tuples = scalar_type(Scalars {}.complement()).union(open_record([]))
-  not @intersection(non_tuples).is_empty()
+  @overlaps(non_tuples)
 }
 
 // For a complement, this stops at the first size that it doesn't mention, if not before.
 fn Type.has_tuple_up_to(self, largest: Size) -> Bool {
-  for size in 0..=largest {
-    if not @intersection(tuple(List.filled(size, anything()))).is_empty() { return true }
+  claim result == any value: Value {
+    @has(value) and value is :tuple(items) and items.size <= largest
+  }
+
+  for size in 0..largest + 1 {
+    invariant every value: Value {
+      if value is :tuple(items) and items.size < size { not @has(value) }
+    }
+
+    if @overlaps(tuple(List.filled(size, anything()))) { return true }
   }
 
   false
 }
 
+fn Type.overlaps(self, other: Type) -> Bool {
+  claim result == any value: Value { @has(value) and other.has(value) }
+
+  @intersection(other).example() is not none
+}
+
 // A type prints as a simplified description, such as `null | {id: 1.., name?: text, ...}`.
 pub Type is Shown {
+  // allow(may-not-terminate): it only comes back here for the types of parts, which are less deep.
   fn text(self) -> Text { describe(@is_complement, @members.value).text }
 }

@@ -28,6 +28,8 @@ pub fn Clause.of(base: Shape, exceptions: [Shape]) -> Clause? {
     is_left(base, exceptions, value) == (result is some(clause) and clause.has(value))
   }
 
+  claim if result is some(clause) { clause.exceptions.size <= exceptions.size }
+
   draft = try Draft.of(base, exceptions)
   example = try draft.example()
   Clause { base: draft.base, exceptions: draft.exceptions, example: Frozen.of(example) }
@@ -102,6 +104,8 @@ pub fn Clause.merged_with(self, other: Clause) -> Clause? {
   claim if result is some(merged) {
     every value: Value { merged.has(value) == (@has(value) or other.has(value)) }
   }
+
+  claim if result is some(merged) { merged.exceptions.is_empty() }
 
   if not (@exceptions.is_empty() and other.exceptions.is_empty()) { return none }
   Clause.of(try @base.merged_with(other.base), [])
@@ -223,6 +227,8 @@ fn Draft.of(shape: Shape, exceptions: [Shape], dead_ends: DeadEnds = DeadEnds())
     is_left(shape, exceptions, value) == (result is some(draft) and draft.has(value))
   }
 
+  claim if result is some(draft) { draft.exceptions.size <= exceptions.size }
+
   var base = shape, kept = List<Shape>(), choice: Choice? = none, has_narrowed = false
   for exception in exceptions {
     match base.without(exception) {
@@ -274,6 +280,23 @@ fn Draft.branches(self) -> (Branch, Branch)? {
   }
 
   _ = outside.exceptions.remove(choice.exception)
+  prove every value: Value {
+    inside.base.has(value)
+      == (@base.has(value) and choice.fork.inside.has(value.part(choice.fork.key)))
+  }
+
+  prove every value: Value {
+    outside.base.has(value) == (@base.has(value) and not inside.base.has(value))
+  }
+
+  prove every value: Value {
+    if outside.base.has(value) { not @exceptions[choice.exception].has(value) }
+  }
+
+  prove every value: Value {
+    outside.has(value) == is_left(outside.base, @exceptions, value)
+  }
+
   if choice.ways_out < @exceptions.size { (inside, outside) } else { (outside, inside) }
 }
 

@@ -32,7 +32,6 @@ fn Phrase.except(self, exceptions: [Phrase]) -> Phrase {
   Phrase { text: "{@operand()} except {one_of(exceptions).operand()}", has_operator: true }
 }
 
-// allow(may-not-terminate): it only calls itself, through Type.text, on the types of parts.
 pub fn describe(is_complement: Bool, members: Members) -> Phrase {
   choices =
     scalar_phrases(members.scalars) + in_order(simplified(members.clauses).map(clause_phrase))

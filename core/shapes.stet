@@ -30,9 +30,16 @@ pub spec fn Outline.has(self, value: Value) -> Bool {
 }
 
 pub spec fn Shape.has(self, value: Value) -> Bool {
-  @outline.has(value) and every key: Key { @admits(key, value.part(key)) }
+  @outline.has(value) and every key: Key {
+    if @slots.get(key) is some(slot) {
+      if value.part(key) is some(part) { slot.values.has(part) } else { slot.is_optional }
+    } else {
+      value.part(key) is none or @outline is :open_record
+    }
+  }
 }
 
+// What `has` asks of each part. If `has` called this, the prover couldn't see its recursion end.
 pub spec fn Shape.admits(self, key: Key, part: Value?) -> Bool {
   if @slots.get(key) is some(slot) {
     slot.has(part)
@@ -136,12 +143,25 @@ pub fn Shape.example(self) -> Value? {
 
   if @outline is :tuple(size) {
     var items = List<Value>()
-    for at in 0..size { items.push(try @slots.value[:position(at)].values.example()) }
+    for at in 0..size {
+      invariant items.size == at and every done, item in items { @admits(:position(done), item) }
+
+      items.push(try @slots.value[:position(at)].values.example())
+    }
+
     return :tuple(items)
   }
 
   var fields = Map<Text, Value>()
   for key, slot in @slots.value {
+    invariant every name, part in fields {
+      @slots.get(:name(name)) is some(it) and it.values.has(part)
+    }
+
+    invariant every done, it in @slots.value {
+      if done is :name(name) and not _rest.has(done) { it.is_optional or fields.has(name) }
+    }
+
     if key is :name(name) and not slot.is_optional { fields[name] = try slot.values.example() }
   }
 
@@ -238,7 +258,12 @@ pub fn Shape.without(self, other: Shape) -> Remainder {
   // An open record only limits the fields that it names.
   keys = if other.outline is :open_record { other.slots.keys() } else { @keys_with(other) }
   var forks = List<Fork>()
-  for key in keys {
+  for at, key in keys {
+    invariant every fork in forks { fork.divides(self, other) }
+    invariant has_extra_fields or every done in keys[..at] {
+      @is_within_at(done, other) or any fork in forks { fork.key == done }
+    }
+
     (slot, other_slot) = (@slot(key), other.slot(key))
     inside = slot.intersection(other_slot)
     if inside.is_empty() { return :everything }
@@ -248,8 +273,24 @@ pub fn Shape.without(self, other: Shape) -> Remainder {
   }
 
   if has_extra_fields { return :extra_fields }
+  prove every key: Key {
+    @is_within_at(key, other) or any fork in forks { fork.key == key }
+  }
+
+  prove every value: Value {
+    if @has(value) {
+      other.has(value) == every fork in forks { other.admits(fork.key, value.part(fork.key)) }
+    }
+  }
+
   if forks is [only] { return :narrower(@with_slot(only.key, only.outside)) }
   if forks.is_empty() { :nothing } else { :forked(forks) }
+}
+
+spec fn Shape.is_within_at(self, key: Key, other: Shape) -> Bool {
+  every part: Value? {
+    if @admits(key, part) { other.admits(key, part) }
+  }
 }
 
 // Returns the union of two shapes that differ in at most one part.
@@ -260,10 +301,20 @@ pub fn Shape.merged_with(self, other: Shape) -> Shape? {
 
   if @outline != other.outline { return none }
   var differing: Key? = none
-  for key in @keys_with(other) {
+  keys = @keys_with(other)
+  for at, key in keys {
+    invariant if differing is some(it) { keys.has(it) }
+    invariant every done in keys[..at] {
+      differing == done or every part: Value? { @admits(done, part) == other.admits(done, part) }
+    }
+
     if @slot(key).is_equivalent_to(other.slot(key)) { continue }
     if differing is not none { return none }
     differing = key
+  }
+
+  prove every key: Key {
+    differing == key or every part: Value? { @admits(key, part) == other.admits(key, part) }
   }
 
   key = differing else return self

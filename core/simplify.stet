@@ -1,7 +1,7 @@
 // Rewrites a union of clauses for people to read. This looks at the union as a whole, which costs
 // too much to do after every operation.
 
-import ./clauses { Clause, in_any }
+import ./clauses { Clause, in_any, is_left }
 import ./shapes { Shape }
 import ./unions
 import ./values { Value }
@@ -10,8 +10,16 @@ pub fn simplified(clauses: [Clause]) -> List<Clause> {
   claim every value: Value { in_any(result, value) == in_any(clauses, value) }
 
   var rewritten = List<Clause>()
-  for clause in clauses {
-    for piece in shortest_form(widened(clause, clauses)) { unions.add(edit rewritten, piece) }
+  for at, clause in clauses {
+    invariant every value: Value {
+      if in_any(rewritten, value) { in_any(clauses, value) }
+    }
+
+    invariant every value: Value {
+      if in_any(clauses[..at], value) { in_any(rewritten, value) }
+    }
+
+    unions.add_all(edit rewritten, shortest_form(widened(clause, clauses)))
   }
 
   without_spares(rewritten)
@@ -30,6 +38,15 @@ fn widened(clause: Clause, whole: [Clause]) -> Clause {
   if clause.exceptions.is_empty() { return clause }
   var needed = merged(clause.exceptions)
   for at in reverse 0..needed.size {
+    invariant at <= needed.size
+    invariant every value: Value {
+      if clause.has(value) { is_left(clause.base, needed, value) }
+    }
+
+    invariant every value: Value {
+      if is_left(clause.base, needed, value) { clause.has(value) or in_any(whole, value) }
+    }
+
     exception = needed.remove(at)
     if keeps_something_out(clause.base, exception, needed, whole) { needed.insert(at, exception) }
   }
@@ -38,11 +55,21 @@ fn widened(clause: Clause, whole: [Clause]) -> Clause {
 }
 
 fn keeps_something_out(base: Shape, exception: Shape, others: [Shape], whole: [Clause]) -> Bool {
+  claim if not result {
+    every value: Value {
+      if is_left(base, others, value) and exception.has(value) { in_any(whole, value) }
+    }
+  }
+
   common = base.intersection(exception) else return false
   Clause.of(common, others) is some(kept_out) and not unions.covers(whole, kept_out)
 }
 
 fn merged(shapes: [Shape]) -> List<Shape> {
+  claim every value: Value {
+    (any shape in result { shape.has(value) }) == any shape in shapes { shape.has(value) }
+  }
+
   unions.union([], shapes.filter_map(shape => Clause.of(shape, []))).map(clause => clause.base)
 }
 

@@ -4,6 +4,11 @@
 import ./clauses { Clause, in_any }
 import ./values { Value }
 
+// A plain clause is just its base.
+pub spec fn are_plain(clauses: [Clause]) -> Bool {
+  every clause in clauses { clause.exceptions.is_empty() }
+}
+
 // Adds a clause, unless another covers it. It replaces any that it covers or can be merged with.
 // allow(may-not-terminate): it only starts again after removing a clause.
 pub fn add(edit clauses: List<Clause>, clause: Clause) {
@@ -11,10 +16,16 @@ pub fn add(edit clauses: List<Clause>, clause: Clause) {
     in_any(clauses, value) == (in_any(old clauses, value) or clause.has(value))
   }
 
-  if clauses.any(other => clause.is_within(other)) { return }
-  clauses.retain(other => not other.is_within(clause))
+  claim if are_plain(old clauses) and clause.exceptions.is_empty() { are_plain(clauses) }
+
+  for other in clauses {
+    if clause.is_within(other) { return }
+  }
+
+  drop_within(edit clauses, clause)
   for at in 0..clauses.size {
     if clauses[at].merged_with(clause) is some(merged) {
+      proof removing(clauses, at)
       _ = clauses.remove(at)
       return add(edit clauses, merged)
     }
@@ -23,13 +34,47 @@ pub fn add(edit clauses: List<Clause>, clause: Clause) {
   clauses.push(clause)
 }
 
+fn drop_within(edit clauses: List<Clause>, cover: Clause) {
+  claim every value: Value {
+    cover.has(value) or in_any(clauses, value) == in_any(old clauses, value)
+  }
+
+  claim if are_plain(old clauses) { are_plain(clauses) }
+
+  for at in reverse 0..clauses.size {
+    if clauses[at].is_within(cover) {
+      proof removing(clauses, at)
+      _ = clauses.remove(at)
+    }
+  }
+}
+
+pub proof fn removing(clauses: [Clause], at: Int) {
+  require 0 <= at < clauses.size
+  claim every value: Value {
+    in_any(clauses, value) == (clauses[at].has(value) or in_any(clauses.without(at), value))
+  }
+}
+
+pub fn add_all(edit clauses: List<Clause>, more: [Clause]) {
+  claim every value: Value {
+    in_any(clauses, value) == (in_any(old clauses, value) or in_any(more, value))
+  }
+
+  claim if are_plain(old clauses) and are_plain(more) { are_plain(clauses) }
+
+  for clause in more { add(edit clauses, clause) }
+}
+
 pub fn union(a: [Clause], b: [Clause]) -> List<Clause> {
   claim every value: Value {
     in_any(result, value) == (in_any(a, value) or in_any(b, value))
   }
 
+  claim if are_plain(a) and are_plain(b) { are_plain(result) }
+
   var clauses = copy a
-  for clause in b { add(edit clauses, clause) }
+  add_all(edit clauses, b)
   clauses
 }
 
@@ -55,8 +100,17 @@ pub fn difference(a: [Clause], b: [Clause]) -> List<Clause> {
 
   // Handling one case of a large union leaves most clauses alone, and those needn't be added again.
   var untouched = List<Clause>(), changed = List<Clause>()
-  for clause in a {
+  for at, clause in a {
+    invariant every value: Value {
+      (in_any(untouched, value) or in_any(changed, value))
+        == (in_any(a[..at], value) and not in_any(b, value))
+    }
+
     near = b.filter(other => not clause.base.is_plainly_apart_from(other.base))
+    prove every value: Value {
+      if clause.has(value) { in_any(near, value) == in_any(b, value) }
+    }
+
     if near.is_empty() { untouched.push(clause) } else { changed.append(left_of(clause, near)) }
   }
 
@@ -76,7 +130,14 @@ fn left_of(clause: Clause, removed: [Clause]) -> List<Clause> {
   var left: List<Clause> = [clause]
   if not plain.is_empty() { left = [clause.without_shapes(plain) else return []] }
 
-  for other in removed {
+  for at, other in removed {
+    invariant every value: Value {
+      in_any(left, value)
+        == (clause.has(value)
+          and (every shape in plain { not shape.has(value) })
+          and not in_any(removed[..at], value))
+    }
+
     if not other.exceptions.is_empty() { left = difference(left, [other]) }
   }
 
