@@ -157,9 +157,7 @@ fn slots_by_name(fields: [Field]) -> Map<Text, Slot> {
   claim gathers(result, fields)
 
   var by_name = Map<Text, Slot>()
-  for at, field in fields {
-    invariant gathers(by_name, fields[..at])
-
+  for field in fields {
     by_name[field.name] = by_name.get(field.name)?.intersection(field.slot) else field.slot
   }
 

@@ -289,14 +289,6 @@ fn Draft.branches(self) -> (Branch, Branch)? {
     outside.base.has(value) == (@base.has(value) and not inside.base.has(value))
   }
 
-  prove every value: Value {
-    if outside.base.has(value) { not @exceptions[choice.exception].has(value) }
-  }
-
-  prove every value: Value {
-    outside.has(value) == is_left(outside.base, @exceptions, value)
-  }
-
   if choice.ways_out < @exceptions.size { (inside, outside) } else { (outside, inside) }
 }
 

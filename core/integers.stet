@@ -54,7 +54,6 @@ pub fn Integers.complement(self) -> Integers {
   var gaps = List<Range>(), start = Int.min_value()
   for at, range in @ranges {
     invariant start == if at == 0 { Int.min_value() } else { @ranges[at - 1].high + 1 }
-    invariant are_spaced(gaps) and every gap in gaps { gap.high + 1 < start }
     invariant every number: Int {
       covers(gaps, number) == (number < start and not @has(number))
     }

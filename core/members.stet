@@ -81,8 +81,17 @@ pub fn Members.is_plainly_apart_from(self, other: Members) -> Bool {
     every value: Value { not (@has(value) and other.has(value)) }
   }
 
-  not @scalars.overlaps(other.scalars)
-    and @clauses.all(
-      clause => other.clauses.all(each_other => clause.base.is_plainly_apart_from(each_other.base))
-    )
+  if @scalars.overlaps(other.scalars) { return false }
+  for clause in @clauses {
+    for other_clause in other.clauses {
+      if not clause.base.is_plainly_apart_from(other_clause.base) { return false }
+    }
+  }
+
+  // No clause has a scalar, so the two halves can be compared separately.
+  prove every value: Value {
+    if in_any(@clauses, value) or in_any(other.clauses, value) { value is :tuple(_) | :record(_) }
+  }
+
+  true
 }

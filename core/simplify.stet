@@ -38,7 +38,6 @@ fn widened(clause: Clause, whole: [Clause]) -> Clause {
   if clause.exceptions.is_empty() { return clause }
   var needed = merged(clause.exceptions)
   for at in reverse 0..needed.size {
-    invariant at <= needed.size
     invariant every value: Value {
       if clause.has(value) { is_left(clause.base, needed, value) }
     }

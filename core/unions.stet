@@ -25,7 +25,6 @@ pub fn add(edit clauses: List<Clause>, clause: Clause) {
   drop_within(edit clauses, clause)
   for at in 0..clauses.size {
     if clauses[at].merged_with(clause) is some(merged) {
-      proof removing(clauses, at)
       _ = clauses.remove(at)
       return add(edit clauses, merged)
     }
@@ -42,17 +41,7 @@ fn drop_within(edit clauses: List<Clause>, cover: Clause) {
   claim if are_plain(old clauses) { are_plain(clauses) }
 
   for at in reverse 0..clauses.size {
-    if clauses[at].is_within(cover) {
-      proof removing(clauses, at)
-      _ = clauses.remove(at)
-    }
-  }
-}
-
-pub proof fn removing(clauses: [Clause], at: Int) {
-  require 0 <= at < clauses.size
-  claim every value: Value {
-    in_any(clauses, value) == (clauses[at].has(value) or in_any(clauses.without(at), value))
+    if clauses[at].is_within(cover) { _ = clauses.remove(at) }
   }
 }
 
@@ -107,10 +96,6 @@ pub fn difference(a: [Clause], b: [Clause]) -> List<Clause> {
     }
 
     near = b.filter(other => not clause.base.is_plainly_apart_from(other.base))
-    prove every value: Value {
-      if clause.has(value) { in_any(near, value) == in_any(b, value) }
-    }
-
     if near.is_empty() { untouched.push(clause) } else { changed.append(left_of(clause, near)) }
   }
 
