@@ -121,36 +121,39 @@ pub fn Clause.gather(self, key: Key, found: Slot) -> Slot {
     if @has(value) { result.has(value.part(key)) }
   }
 
-  if @base.can_have(key) {
-    gather_left(@base, @exceptions, key, found)
-  } else {
-    found.union(absent())
+  if not @base.can_have(key) { return found.union(absent()) }
+
+  // Each pass finds a value whose part is new, and with it all the parts that could stand there.
+  var gathered = found, left = self
+
+  // allow(may-not-terminate): the exceptions only cut the part's type into so many pieces.
+  loop {
+    invariant left.base.can_have(key)
+    invariant every part: Value? {
+      if found.has(part) { gathered.has(part) }
+    }
+
+    invariant every value: Value {
+      if @has(value) { gathered.has(value.part(key)) or left.has(value) }
+    }
+
+    unseen = left.base.slot(key).difference(gathered)
+    if unseen.is_empty() { return gathered }
+    left = Clause.of(left.base.with_slot(key, unseen), left.exceptions) else return gathered
+    gathered = gathered.union(left.substitutes(key))
   }
 }
 
-// It only looks for what hasn't been found yet, which spares it most branches.
-// allow(may-not-terminate): it branches as Draft.search does.
-fn gather_left(base: Shape, exceptions: [Shape], key: Key, found: Slot) -> Slot {
-  proved require base.can_have(key)
-  claim every part: Value? {
-    if found.has(part) { result.has(part) }
+// Returns all that could replace one part of the example, and leave it in the clause.
+fn Clause.substitutes(self, key: Key) -> Slot {
+  var slot = @base.slot(key)
+  for exception in @exceptions {
+    if exception.allows_apart_from(key, @example.value) {
+      slot = slot.difference(exception.slot(key))
+    }
   }
 
-  claim every value: Value {
-    if is_left(base, exceptions, value) { result.has(value.part(key)) }
-  }
-
-  unseen = base.slot(key).difference(found)
-  if unseen.is_empty() { return found }
-  draft = Draft.of(base.with_slot(key, unseen), exceptions) else return found
-  (first, second) = draft.branches() else return found.union(draft.base.slot(key))
-  if draft.example() is none { return found }
-  gather_left(
-    second.base,
-    second.exceptions,
-    key,
-    gather_left(first.base, first.exceptions, key, found),
-  )
+  slot
 }
 
 // Cuts the clause into pieces that need no exceptions, apart from closed records that are taken

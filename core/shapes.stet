@@ -123,14 +123,34 @@ pub fn Shape.slot(self, key: Key) -> Slot {
 pub fn Shape.allows(self, value: Value) -> Bool {
   claim result == @has(value)
 
+  @allows_apart_from(none, value)
+}
+
+// Whether the shape allows all of a value but one part, which it may or may not allow.
+pub fn Shape.allows_apart_from(self, ignored: Key?, value: Value) -> Bool {
+  claim result
+    == (@outline.has(value) and every key: Key { ignored == key or @admits(key, value.part(key)) })
+
   has_outline = match (@outline, value) {
     (:tuple(size), :tuple(items)) => items.size == size
     (:open_record, :record(_)) => true
-    (:closed_record, :record(fields)) => fields.all((name, _) => @slots.has(:name(name)))
+    (:closed_record, :record(fields)) =>
+      fields.all((name, _) => @slots.has(:name(name)) or ignored == Key.name(name))
     else => false
   }
 
-  has_outline and @slots.all((key, slot) => slot.allows(value.part(key)))
+  if not has_outline { return false }
+  for key, slot in @slots.value {
+    invariant every done: Key {
+      if @slots.has(done) and not _rest.has(done) {
+        ignored == done or @admits(done, value.part(done))
+      }
+    }
+
+    if ignored != key and not slot.allows(value.part(key)) { return false }
+  }
+
+  true
 }
 
 // Returns a value with as few fields as the shape allows, or none if it's empty.

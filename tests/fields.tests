@@ -46,6 +46,14 @@ test "exceptions can rule out a value together" {
   expect is_sometimes(grid.difference(taken).item(3), nothing())
 }
 
+test "a part's values may each need different neighbors" {
+  grid = tuple([range(1, 3), range(1, 3)])
+  diagonal = union_of([1, 2, 3].map(n => tuple([integer(n), integer(n)])))
+  others = union_of([1, 2, 3].map(n => tuple([integer(n), integer(n).complement()])))
+  expect grid.difference(others).is_equivalent_to(diagonal)
+  expect is_always(grid.difference(others).item(each(0, 1)), range(1, 3))
+}
+
 test "an extra field is the only way past a closed record" {
   left = open_record([]).difference(closed_record([optional("other", anything())]))
   expect is_sometimes(left.field("other"), anything())
