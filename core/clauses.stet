@@ -4,7 +4,8 @@
 // take exponentially many, and an open record less a closed one can't be written that way at all.
 // So it takes a search to tell whether a clause is empty. That's done when it's built.
 
-import ./shapes { Fork, Shape }
+import ./choices { Choice, Weights }
+import ./shapes { Shape }
 import ./slots { Slot, absent }
 import ./values { Key, Value }
 
@@ -30,8 +31,9 @@ pub fn Clause.of(base: Shape, exceptions: [Shape]) -> Clause? {
 
   claim if result is some(clause) { clause.exceptions.size <= exceptions.size }
 
-  draft = try Draft.of(base, exceptions)
-  example = try draft.example()
+  var weights = Weights.of(exceptions)
+  draft = try Draft.of(base, exceptions, weights)
+  example = try draft.search(edit weights)
   Clause { base: draft.base, exceptions: draft.exceptions, example: Frozen.of(example) }
 }
 
@@ -164,21 +166,31 @@ pub fn Clause.pieces(self, limit: Int) -> List<Clause>? {
   }
 
   var pieces = List<Clause>()
-  if add_pieces(@base, @exceptions, limit, edit pieces) { pieces } else { none }
+  if add_pieces(@base, @exceptions, Weights.of(@exceptions), limit, edit pieces) {
+    pieces
+  } else {
+    none
+  }
 }
 
 // allow(may-not-terminate): it branches as Draft.search does.
-fn add_pieces(base: Shape, exceptions: [Shape], limit: Int, edit pieces: List<Clause>) -> Bool {
+fn add_pieces(
+  base: Shape,
+  exceptions: [Shape],
+  weights: Weights,
+  limit: Int,
+  edit pieces: List<Clause>,
+) -> Bool {
   claim if result {
     every value: Value {
       in_any(pieces, value) == (in_any(old pieces, value) or is_left(base, exceptions, value))
     }
   }
 
-  draft = Draft.of(base, exceptions) else return true
+  draft = Draft.of(base, exceptions, weights) else return true
   if draft.branches() is some((first, second)) {
-    return add_pieces(first.base, first.exceptions, limit, edit pieces)
-      and add_pieces(second.base, second.exceptions, limit, edit pieces)
+    return add_pieces(first.base, first.exceptions, weights, limit, edit pieces)
+      and add_pieces(second.base, second.exceptions, weights, limit, edit pieces)
   }
 
   if Clause.of(draft.base, draft.exceptions) is some(piece) { pieces.push(piece) }
@@ -201,31 +213,11 @@ type Draft { base: Shape, exceptions: List<Shape>, choice: Choice? }
     }
   }
 
-// Where a search should branch next.
-type Choice { exception: Size, fork: Fork, ways_out: Size, cost: F64 }
-
-// How often a search has branched on each part, and found nothing on either side.
-type DeadEnds = Map<Key, Int>
-
-// An exception with few ways out reaches a dead end soonest, and so does a part that has led to one
-// before. Without the second rule, a search would find the same dead end again under every
-// combination of the choices that have nothing to do with it.
-fn Choice.of(exception: Size, forks: [Fork], dead_ends: DeadEnds) -> Choice {
-  fork = forks.max_by(each_fork => dead_ends.get(each_fork.key) else 0)
-    else panic("there's no way out to choose")
-  Choice {
-    exception,
-    fork,
-    ways_out: forks.size,
-    cost: F64(forks.size) / F64(1 + (dead_ends.get(fork.key) else 0)),
-  }
-}
-
 spec fn Draft.has(self, value: Value) -> Bool { is_left(@base, @exceptions, value) }
 
 // Returns none if it's plain without a search that nothing is left.
 // allow(may-not-terminate): it only starts again after folding an exception into the base.
-fn Draft.of(shape: Shape, exceptions: [Shape], dead_ends: DeadEnds = DeadEnds()) -> Draft? {
+fn Draft.of(shape: Shape, exceptions: [Shape], weights: Weights) -> Draft? {
   claim every value: Value {
     is_left(shape, exceptions, value) == (result is some(draft) and draft.has(value))
   }
@@ -242,7 +234,7 @@ fn Draft.of(shape: Shape, exceptions: [Shape], dead_ends: DeadEnds = DeadEnds())
         has_narrowed = true
       }
       :forked(forks) => {
-        offered = Choice.of(kept.size, forks, dead_ends)
+        offered = weights.choose(kept.size, forks)
         if choice is not some(best) or offered.cost < best.cost { choice = offered }
         kept.push(exception)
       }
@@ -252,7 +244,7 @@ fn Draft.of(shape: Shape, exceptions: [Shape], dead_ends: DeadEnds = DeadEnds())
 
   // A narrower base may settle exceptions that were passed over earlier.
   if has_narrowed {
-    Draft.of(base, kept, dead_ends)
+    Draft.of(base, kept, weights)
   } else {
     Draft { base, exceptions: kept, choice }
   }
@@ -295,14 +287,8 @@ fn Draft.branches(self) -> (Branch, Branch)? {
   if choice.ways_out < @exceptions.size { (inside, outside) } else { (outside, inside) }
 }
 
-// Returns none if the exceptions leave nothing of the base.
-fn Draft.example(self) -> Value? {
-  var dead_ends = DeadEnds()
-  @search(edit dead_ends)
-}
-
 // allow(may-not-terminate): each branch drops an exception, or closes one of its ways out.
-fn Draft.search(self, edit dead_ends: DeadEnds) -> Value? {
+fn Draft.search(self, edit weights: Weights) -> Value? {
   claim if result is some(value) {
     @has(value)
   } else {
@@ -313,11 +299,11 @@ fn Draft.search(self, edit dead_ends: DeadEnds) -> Value? {
   if not @exceptions.any(exception => exception.allows(simplest)) { return simplest }
   (first, second) = @branches() else return with_field(simplest, @base.unused_name(@exceptions))
   for branch in [first, second] {
-    draft = Draft.of(branch.base, branch.exceptions, dead_ends) else continue
-    if draft.search(edit dead_ends) is some(value) { return value }
+    draft = Draft.of(branch.base, branch.exceptions, weights) else continue
+    if draft.search(edit weights) is some(value) { return value }
   }
 
-  if @choice is some(choice) { dead_ends.increment(choice.fork.key) }
+  if @choice is some(choice) { weights.count_dead_end(choice) }
   none
 }
 

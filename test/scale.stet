@@ -91,6 +91,7 @@ fn unknown_variants(count: Size) -> Bool {
   left.is_equivalent_to(stepped)
     and left.field("tag").values.is_equivalent_to(range(0, count))
     and "{left}".count("data") == count
+    and "{open_record([]).difference(union_of(variants))}".count("data") == count
     and union_of(variants).complement().field("tag").values.complement().is_empty()
 }
 
