@@ -120,11 +120,17 @@ pub fn tuple(items: [Type]) -> Type {
 pub data Field { name: Text, slot: Slot }
 
 pub fn required(name: Str, allowed: Type) -> Field {
+  claim result.name == name and not result.slot.has(none)
+  claim every value: Value { result.slot.has(value) == allowed.has(value) }
+
   Field { name, slot: Slot { values: allowed } }
 }
 
 // A field that may be absent, which isn't the same as holding null.
 pub fn optional(name: Str, allowed: Type) -> Field {
+  claim result.name == name and result.slot.has(none)
+  claim every value: Value { result.slot.has(value) == allowed.has(value) }
+
   Field { name, slot: Slot { values: allowed, is_optional: true } }
 }
 
