@@ -13,3 +13,10 @@
 4. Types that allow the same values are equivalent, however I wrote them.
 5. The type of a field has everything that the field can hold, and nothing that it can't.
 6. A printed description means the same set as the type that it describes.
+
+## Other rules that a user would notice
+- An absent field isn't the same as one that holds null.
+- If a record type lists a name twice, both rules apply.
+- A range whose low end is above its high end is empty, and isn't an error.
+- The order of a record's fields never matters, and they print in the order of their names.
+- Where an example needs a text or an extra field that the types don't name, it makes one up, such as `"other"` or `other2: null`.

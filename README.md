@@ -1,2 +1,73 @@
 # typesets
-Descriptions of data shapes, treated as sets of values. SPEC.md says what the package is for.
+A Stet package for descriptions of data shapes, treated as sets of values. Build types from literals, integer ranges, tuples and records, and combine them by union, intersection, difference and complement. Then ask what's left, or whether one type fits inside another. The answers go by meaning, and a failed inclusion comes with a value that shows it.
+
+Add it to your project with `stet add PATH/TO/THIS/FOLDER local/typesets`.
+
+```stet
+import local/typesets { any_text, closed_record, integer, open_record, range, required }
+
+fn main() {
+  ok = closed_record([required("status", integer(200)), required("body", any_text())])
+  failed = closed_record([required("status", range(400, 599))])
+  reply = ok.union(failed)
+  handled = open_record([required("status", range(200, 499))])
+
+  left = reply.difference(handled)
+  Console.print("{left}")  // {status: 500..=599}
+  Console.print("{reply.field("status").values}")  // 200 | 400..=599
+
+  if reply.example_outside(handled) is some(value) {
+    Console.print("not handled: {value}")  // not handled: {status: 500}
+  }
+}
+```
+demo/main.stet is a longer program, which checks a handler's cases and a schema's upgrade.
+
+## Building types
+A `Value` is `:null`, `:boolean(Bool)`, `:integer(Int)`, `:text(Text)`, `:tuple(List<Value>)` or `:record(Map<Text, Value>)`. A `Type` is a set of those. It never changes, and it's cheap to copy.
+
+| Call | Allows | Prints as |
+|-|-|-|
+| `nothing()`, `anything()` | No value, or every value | `never`, `any` |
+| `null()`, `boolean(true)`, `integer(7)`, `text("a")`, `literal(value)` | That one value | `null`, `true`, `7`, `"a"` |
+| `any_boolean()`, `any_integer()`, `any_text()` | Every value of that kind | `bool`, `int`, `text` |
+| `range(1, 9)`, `range(1)`, `range(high: 9)` | Those integers, including the ends | `1..=9`, `1..`, `..=9` |
+| `tuple([a, b])` | Tuples of just that size | `(a, b)`, `(a,)`, `()` |
+| `closed_record([required("x", a), optional("y", b)])` | Records with those fields and no others | `{x: a, y?: b}` |
+| `open_record([required("x", a)])` | Records with those fields and any others | `{x: a, ...}` |
+| `a.union(b)`, `union_of([a, b])` | What either allows | `a \| b` |
+| `a.intersection(b)` | What both allow | What they have in common |
+| `a.difference(b)`, `b.complement()` | What `b` rejects, out of `a` or of everything | `a except b`, `any except b` |
+
+A description is simplified, so `1..=9` less `5` prints as `1..=4 | 6..=9`. Where `|` and `except` meet, there are always parentheses. Texts are quoted as in JSON, and so is a field's name unless it's a plain word.
+
+## Asking about them
+| Call | Returns |
+|-|-|
+| `a.allows(value)` | Whether the value belongs to `a` |
+| `a.is_empty()` | Whether no value does |
+| `a.example()` | A value that does, or none |
+| `a.is_subset_of(b)` | Whether `b` allows all that `a` does |
+| `a.example_outside(b)` | A value that `a` allows and `b` rejects, or none |
+| `a.is_equivalent_to(b)` | Whether they allow the same values. Types have no `==` |
+| `a.field("x")`, `a.item(0)` | A `Slot`, whose `values` is the type of that field or tuple item, and whose `is_optional` says whether some value of `a` lacks it |
+| `"{a}"` | The description |
+
+## Speed
+Deciding inclusion is as hard as Boolean satisfiability, so some types take exponential time, and there's no time limit. The work is done as types are combined, and again as they're printed. Unions of records take time quadratic in their number. Building, comparing and printing a union of 200,000 literals or 1,000 tagged records, a record of 10,000 fields, or records nested 50 deep each takes about a second or less. The calls recurse as deeply as a type is nested, so limit the size and depth of schemas that you don't trust.
+
+## What's proved
+These hold for every call that returns:
+- Each way to build a type, apart from `literal`, allows just the values that the table says.
+- A value belongs to a union, an intersection, a difference or a complement exactly as ordinary logic says.
+- A type is only called empty if it allows no value. Otherwise `example` returns a value that it allows.
+- One type is called a subset of another exactly when it is one. Otherwise `example_outside` returns a value that the first allows and the second rejects.
+- Two types are called equivalent exactly when they allow the same values.
+- The type of a field or an item has everything that it can hold, and it's optional if it can be absent.
+- Merging, splitting and dropping a union's tuples and records before they're printed doesn't change what it allows.
+
+## What's only tested
+- That the type of a field or an item has nothing more than it can hold, and is only optional if it can be absent.
+- That the printed text means the same set as its type. The tests read it back into a plain model. How short it is has only examples.
+- That `literal` allows its value and no other.
+- That calls end and don't panic, and how long they take (test/scale.stet). Indexes and counters that aren't proved safe are checked at run time.
