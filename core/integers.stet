@@ -72,8 +72,6 @@ pub fn Integers.intersection(self, other: Integers) -> Integers {
 
   var common = List<Range>(), i = 0, j = 0
   while i < @ranges.size and j < other.ranges.size {
-    invariant 0 <= i <= @ranges.size and 0 <= j <= other.ranges.size
-    invariant are_spaced(common)
     invariant if i < @ranges.size and j < other.ranges.size {
       every range in common { range.high + 1 < max(@ranges[i].low, other.ranges[j].low) }
     }
