@@ -38,7 +38,7 @@ fn passes(case: Case) -> Bool {
     :one_case_at_a_time => one_case_at_a_time(1_000)
     :unknown_variants => unknown_variants(1_000)
     :variants_with_exceptions => variants_with_exceptions(300)
-    :unrelated_cases => unrelated_cases(100)
+    :unrelated_cases => unrelated_cases(300)
     :shared_tags => shared_tags(500)
     :wide_records => wide_records(10_000)
     :deep_records => deep_records(50)
