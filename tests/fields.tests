@@ -68,6 +68,15 @@ test "a complement has fields and items too" {
   expect is_sometimes(short.complement().item(each(1, 1_000_000_000_000)), anything())
 }
 
+test "a complement's field holds only what its records do" {
+  expect is_sometimes(open_record([]).complement().field("a"), nothing())
+  expect is_sometimes(open_record([required("a", anything())]).complement().field("a"), nothing())
+
+  one_record = closed_record([required("a", integer(1))])
+  left = open_record([]).difference(one_record).complement()
+  expect is_sometimes(left.field("a"), integer(1)) and is_sometimes(left.field("b"), nothing())
+}
+
 test "a field can be a value just when some record of the type holds it there" (seed: u32) {
   var drawer = Drawer(seed)
   built = drawer.draw().build()

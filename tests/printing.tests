@@ -1,4 +1,4 @@
-import typesets { Value, literal }
+import typesets { Value, any_integer, literal, range }
 import ./model { Drawer, sample_values }
 import ./reader { read_description }
 
@@ -11,6 +11,7 @@ test "a description that's already simple prints as it was written" {
     `null | bool | ..=-1 | 3 | 5..=9 | "a" | "b"`,
     "false | 10..",
     "-9223372036854775808",
+    "9223372036854775807",
     "int except (0 | 5..=9)",
     `true | (text except "a")`,
     "any except null",
@@ -24,6 +25,20 @@ test "a description that's already simple prints as it was written" {
   )
 
   expect simplified(description) == description
+}
+
+const lowest = Int.min_value()
+const highest = Int.max_value()
+const inner_ends = [lowest + 1, -(1 << 32), -1_000_001, -1, 0, 1, 1_000_001, 1 << 53, highest - 1]
+
+test "a range leaves out an end only if no integer is past it" {
+  (low, high) = (each(inner_ends), each(inner_ends))
+  expect "{range(low)}" == "{low}.."
+  expect "{range(high: high)}" == "..={high}"
+  if low < high {
+    expect "{range(low, high)}" == "{low}..={high}"
+    expect "{any_integer().difference(range(low, high))}" == "int except {low}..={high}"
+  }
 }
 
 test "scalars are joined and put in order" {
