@@ -2,7 +2,7 @@ import typesets {
   Slot, Type, Value, any_boolean, any_integer, any_text, anything, boolean, closed_record, integer,
   literal, nothing, null, open_record, optional, range, required, text, tuple, union_of,
 }
-import ./model { Drawer, sample_parts }
+import ./model { Drawer, Written }
 
 fn is_always(slot: Slot, expected: Type) -> Bool {
   not slot.is_optional and slot.values.is_equivalent_to(expected)
@@ -80,15 +80,36 @@ test "a complement's field holds only what its records do" {
 test "a field can be a value just when some record of the type holds it there" (seed: u32) {
   var drawer = Drawer(seed)
   built = drawer.draw().build()
-  for name in ["a", "b", "c"] {
+  for name in drawer.vocabulary.names {
     slot = built.field(name)
     expect slot.is_optional == not built.is_subset_of(open_record([required(name, anything())]))
     expect built.intersection(open_record([required(name, slot.values.complement())])).is_empty()
-    for part in sample_parts() + examples_of(slot) {
+    for part in drawer.vocabulary.sample_parts() + examples_of(slot) {
       holders = built.intersection(open_record([required(name, literal(part))]))
       expect slot.values.allows(part) == not holders.is_empty()
     }
   }
+}
+
+test "a flat type's field holds just what it does among the model's values" (seed: u32) {
+  var drawer = Drawer(seed)
+  drawn = drawer.draw(depth: 1)
+
+  // The second has the same records as the first, but is kept as a complement.
+  written = each(drawn, Written.complement(:minus(:record([], true), drawn)))
+  allowed = drawer.vocabulary.sample_values().filter(value => written.allows(value))
+  for name in drawer.vocabulary.names[..2] {
+    slot = written.build().field(name)
+    held = allowed.filter_map(value => field_of(value, name))
+    expect slot.is_optional == (held.size < allowed.size)
+    for part in drawer.vocabulary.sample_parts() {
+      expect slot.values.allows(part) == held.has(part)
+    }
+  }
+}
+
+fn field_of(value: Value, name: Str) -> Value? {
+  if value is :record(fields) { fields.get(name) } else { none }
 }
 
 test "an item can be a value just when some tuple of the type holds it there" (seed: u32) {
@@ -99,7 +120,7 @@ test "an item can be a value just when some tuple of the type holds it there" (s
     shorter = tuples_sized(0, position, position, anything())
     non_tuples = union_of([null(), any_boolean(), any_integer(), any_text(), open_record([])])
     expect slot.is_optional == not built.intersection(non_tuples.union(shorter)).is_empty()
-    for part in sample_parts() + examples_of(slot) {
+    for part in drawer.vocabulary.sample_parts() + examples_of(slot) {
       holders = built.intersection(tuples_sized(position + 1, 3, position, literal(part)))
       expect slot.values.allows(part) == not holders.is_empty()
     }

@@ -1,11 +1,13 @@
 import typesets { anything, nothing }
-import ./model { Drawer, sample_values }
+import ./model { Drawer }
 
 test "a type allows what the model does" (seed: u32) {
   var drawer = Drawer(seed)
   written = drawer.draw()
   built = written.build()
-  for value in sample_values() { expect built.allows(value) == written.allows(value) }
+  for value in drawer.vocabulary.sample_values() {
+    expect built.allows(value) == written.allows(value)
+  }
 }
 
 test "an inclusion holds in the model, or else its example fails there" (seed: u32) {
@@ -17,14 +19,15 @@ test "an inclusion holds in the model, or else its example fails there" (seed: u
   if example is some(value) {
     expect a.allows(value) and not b.allows(value)
   } else {
-    expect sample_values().all(value => b.allows(value) or not a.allows(value))
+    expect drawer.vocabulary.sample_values().all(value => b.allows(value) or not a.allows(value))
   }
 }
 
 test "a flat type is empty just when no sample is in it" (seed: u32) {
   var drawer = Drawer(seed)
   written = drawer.draw(operators: 4, depth: 1)
-  expect written.build().is_empty() == not sample_values().any(value => written.allows(value))
+  expect written.build().is_empty()
+    == not drawer.vocabulary.sample_values().any(value => written.allows(value))
 }
 
 test "the laws of sets hold, however a type is written" (seed: u32) {

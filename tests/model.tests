@@ -3,6 +3,7 @@
 
 import random
 import typesets { Field, Type, Value }
+import ./vocabulary { Vocabulary }
 
 pub type Written =
   | anything
@@ -85,10 +86,12 @@ fn field_of(line: Line) -> Field {
 // Types drawn evenly would seldom overlap, so each run favors one family and uses few literals.
 type Family = pairs | records | mixed
 
-pub type Drawer { rng: random.Rng, family: Family }
+pub type Drawer { rng: random.Rng, family: Family, pub readonly vocabulary: Vocabulary }
 
+// The test that calls this runs twice, with a plain vocabulary and with an awkward one.
 pub fn Drawer.new(seed: u32) -> Drawer {
-  Drawer { rng: random.new(seed), family: Family.all[seed % 3] }
+  vocabulary = if each(false, true) { Vocabulary.awkward(seed) } else { Vocabulary.plain() }
+  Drawer { rng: random.new(seed), family: Family.all[seed % 3], vocabulary }
 }
 
 // Draws up to 2^operators shapes, joined by operators, with shapes nested up to `depth` deep.
@@ -111,7 +114,7 @@ fn Drawer.draw_simple(edit self, depth: Int) -> Written {
     2 => :tuple([@draw_part(depth), @draw_part(depth)])
     else => {
       var lines = List<Line>()
-      for name in ["a", "b"] {
+      for name in copy @vocabulary.names[..2] {
         if @rng.below(4) > 0 {
           lines.push(Line { name, allowed: @draw_part(depth), is_optional: @rng.below(3) == 0 })
         }
@@ -131,55 +134,14 @@ fn Drawer.draw_scalar(edit self) -> Written {
   match @rng.below(16) {
     0 => :null
     1 => :boolean(@rng.below(2) == 0)
-    2 => :text("x")
+    2 => :text(@vocabulary.texts[0])
     3 => :any_text
     4 => :nothing
     5..=7 => :anything
     else => {
       low = @rng.below(3)
-      :range(low, low + @rng.below(3 - low))
+      high = low + @rng.below(3 - low)
+      :range(@vocabulary.numbers[low], @vocabulary.numbers[high])
     }
   }
-}
-
-// One value from each class that the drawn scalars can tell apart, and a few that have parts.
-pub fn sample_parts() -> List<Value> {
-  [
-    :null,
-    :boolean(false),
-    :boolean(true),
-    :integer(0),
-    :integer(1),
-    :integer(2),
-    :integer(9),
-    :text("x"),
-    :text("y"),
-    :tuple([]),
-    :tuple([:integer(1), :integer(1)]),
-    :record(Map.of_pairs([("a", Value.integer(1))])),
-  ]
-}
-
-// Two types that are drawn with a depth of 1 can only differ if they differ on one of these.
-pub fn sample_values() -> List<Value> {
-  parts = sample_parts()
-  var values = copy parts
-  var records: List<Map<Text, Value>> = [Map(), Map.of_pairs([("c", Value.null)])]
-  values.push(:tuple([:null, :null, :null]))
-  for first in parts {
-    values.push(:tuple([first]))
-    for second in parts { values.push(:tuple([first, second])) }
-  }
-
-  for name in ["a", "b"] {
-    for record in copy records {
-      for part in parts {
-        var larger = copy record
-        larger[name] = part
-        records.push(larger)
-      }
-    }
-  }
-
-  values + records.map(record => Value.record(record))
 }

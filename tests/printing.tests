@@ -1,5 +1,5 @@
 import typesets { Value, any_integer, literal, range }
-import ./model { Drawer, sample_values }
+import ./model { Drawer }
 import ./reader { read_description }
 
 fn simplified(description: Str) -> Text { "{read_description(description).build()}" }
@@ -96,5 +96,6 @@ test "a description means the same set as its type" (seed: u32) {
   built = written.build()
   described = read_description("{built}")
   expect described.build().is_equivalent_to(built)
-  expect sample_values().all(value => described.allows(value) == written.allows(value))
+  expect drawer.vocabulary.sample_values()
+    .all(value => described.allows(value) == written.allows(value))
 }
