@@ -183,6 +183,7 @@ spec fn gathers(by_name: Map<Text, Slot>, fields: [Field]) -> Bool {
 
 // The type that allows this value and no other.
 pub fn literal(value: Value) -> Type {
+  claim every other: Value { result.has(other) == value.is_same_as(other) }
   tested claim every other: Value { result.has(other) == (other == value) }
 
   match value {
@@ -190,9 +191,30 @@ pub fn literal(value: Value) -> Type {
     :boolean(truth) => boolean(truth)
     :integer(number) => integer(number)
     :text(content) => text(content)
-    :tuple(items) => tuple(items.map(item => literal(item)))
-    :record(fields) => closed_record(fields.map((name, part) => required(name, literal(part))))
+    :tuple(items) => tuple(literal_items(items))
+    :record(fields) => shape_type(Shape.record(literal_fields(fields), is_open: false))
   }
+}
+
+fn literal_items(items: [Value]) -> List<Type> {
+  claim result.size == items.size and every at, item in items {
+    every other: Value { result[at].has(other) == item.is_same_as(other) }
+  }
+
+  items.map(item => literal(item))
+}
+
+fn literal_fields(fields: Map<Text, Value>) -> Map<Text, Slot> {
+  claim every name: Text { result.has(name) == fields.has(name) }
+  claim every name, slot in result {
+    fields.get(name) is some(field)
+      and not slot.is_optional
+      and every other: Value { slot.values.has(other) == field.is_same_as(other) }
+  }
+
+  var by_name = Map<Text, Slot>()
+  for name, field in fields { by_name[name] = Slot { values: literal(field) } }
+  by_name
 }
 
 pub fn Type.complement(self) -> Type {

@@ -22,6 +22,23 @@ pub fn Value.part(self, key: Key) -> read Value? {
   }
 }
 
+// What `==` means, written out because the prover can't follow `==` into a Map of values. The order
+// of a record's fields doesn't matter.
+pub spec fn Value.is_same_as(self, other: Value) -> Bool {
+  match self {
+    :null => other is :null
+    :boolean(truth) => other is :boolean(it) and it == truth
+    :integer(number) => other is :integer(it) and it == number
+    :text(content) => other is :text(it) and it == content
+    :tuple(items) => other is :tuple(parts)
+      and parts.size == items.size
+      and every at, item in items { item.is_same_as(parts[at]) }
+    :record(fields) => other is :record(parts)
+      and (every name, _ in parts { fields.has(name) })
+      and every name, field in fields { parts.get(name) is some(part) and field.is_same_as(part) }
+  }
+}
+
 // A value prints as the description of the type that allows only that value.
 pub Value is Shown {
   fn text(self) -> Text {

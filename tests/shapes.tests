@@ -2,6 +2,7 @@ import typesets {
   Type, Value, any_boolean, any_integer, any_text, anything, boolean, closed_record, integer,
   literal, nothing, null, open_record, optional, range, required, text, tuple, union_of,
 }
+import ./vocabulary { Vocabulary }
 
 fn outside(a: Type, b: Type) -> Text? { "{try a.example_outside(b)}" }
 
@@ -54,4 +55,17 @@ test "a literal allows its value and no other" (value: Value, other: Value) {
   expect literal(value).example() == value
   expect literal(value).allows(value)
   expect literal(value).allows(other) == (other == value)
+}
+
+test "a literal rejects the values that differ from it in one part" {
+  values = Vocabulary.plain().sample_values()
+  for value in values {
+    only = literal(value)
+    expect values.all(other => only.allows(other) == (other == value))
+  }
+}
+
+test "a literal allows its fields in any order" {
+  fields: List<(Text, Value)> = [("a", :null), ("b", :integer(1))]
+  expect literal(:record(Map.of_pairs(fields))).allows(:record(Map.of_pairs(fields.reversed())))
 }
