@@ -324,6 +324,11 @@ pub fn Type.is_equivalent_to(self, other: Type) -> Bool {
   @is_subset_of(other) and other.is_subset_of(self)
 }
 
+// Whether some value of the type has just this part there, or for none, has nothing there.
+pub spec fn Type.can_hold(self, key: Key, part: Value?) -> Bool {
+  any value: Value { @has(value) and identical(value.part(key), part) }
+}
+
 // Returns the values that a field holds among this type's records, and whether the type has a value
 // without that field. A value that isn't a record counts as being without it.
 pub fn Type.field(self, name: Str) -> Slot {
@@ -331,9 +336,14 @@ pub fn Type.field(self, name: Str) -> Slot {
     if @has(value) { result.has(value.part(:name(name))) }
   }
 
+  claim every part: Value? {
+    if result.has(part) { @can_hold(:name(name), part) }
+  }
+
   if not @is_complement { return @members.part(:name(name)) }
 
   // A complement always has tuples, which have no fields.
+  proof complement_has_long_tuples(self, 0, :null)
   records = @intersection(open_record([]))
   Slot { values: records.members.part(:name(name)).values, is_optional: true }
 }
@@ -344,10 +354,35 @@ pub fn Type.item(self, position: Size) -> Slot {
     if @has(value) { result.has(value.part(:position(position))) }
   }
 
+  claim every part: Value? {
+    if result.has(part) and position < longest_tuple { @can_hold(:position(position), part) }
+  }
+
   if not @is_complement { return @members.part(:position(position)) }
 
   // A complement has every tuple of all but a few sizes.
+  prove every item: Value {
+    if position < longest_tuple { @can_hold(:position(position), item) }
+  } by {
+    complement_has_long_tuples(self, position, item)
+  }
+
   Slot { values: anything(), is_optional: @has_non_tuple() or @has_tuple_up_to(position) }
+}
+
+// A List has no room for more items.
+const longest_tuple = 1 << 48
+
+proof fn complement_has_long_tuples(outside: Type, position: Int, item: Value) {
+  require outside.is_complement, 0 <= position < longest_tuple
+  claim outside.can_hold(:position(position), item)
+
+  long = Value.tuple(range_list(0, longest_tuple).map(_ => item))
+  prove every value: Value {
+    if value is :tuple(items) and items.size == longest_tuple { outside.has(value) }
+  }
+
+  prove outside.has(long) and identical(long.part(:position(position)), some(item))
 }
 
 fn Type.has_non_tuple(self) -> Bool {

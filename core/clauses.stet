@@ -23,6 +23,10 @@ pub spec fn is_left(base: Shape, exceptions: [Shape], value: Value) -> Bool {
 
 pub spec fn Clause.has(self, value: Value) -> Bool { is_left(@base, @exceptions, value) }
 
+pub spec fn Clause.can_hold(self, key: Key, part: Value?) -> Bool {
+  any value: Value { @has(value) and identical(value.part(key), part) }
+}
+
 // Returns none if the exceptions leave nothing of the base.
 pub fn Clause.of(base: Shape, exceptions: [Shape]) -> Clause? {
   claim every value: Value {
@@ -123,6 +127,10 @@ pub fn Clause.gather(self, key: Key, found: Slot) -> Slot {
     if @has(value) { result.has(value.part(key)) }
   }
 
+  claim every part: Value? {
+    if result.has(part) { found.has(part) or @can_hold(key, part) }
+  }
+
   if not @base.can_have(key) { return found.union(absent()) }
 
   // Each pass finds a value whose part is new, and with it all the parts that could stand there.
@@ -136,20 +144,47 @@ pub fn Clause.gather(self, key: Key, found: Slot) -> Slot {
     }
 
     invariant every value: Value {
-      if @has(value) { gathered.has(value.part(key)) or left.has(value) }
+      if @has(value) {
+        gathered.has(value.part(key)) or left.has(value)
+      } else {
+        not left.has(value)
+      }
+    }
+
+    invariant every part: Value? {
+      if gathered.has(part) { found.has(part) or @can_hold(key, part) }
     }
 
     unseen = left.base.slot(key).difference(gathered)
     if unseen.is_empty() { return gathered }
     left = Clause.of(left.base.with_slot(key, unseen), left.exceptions) else return gathered
+    prove every value: Value {
+      if left.has(value) { @has(value) }
+    }
+
+    prove every part: Value? {
+      if left.can_hold(key, part) { @can_hold(key, part) }
+    }
+
     gathered = gathered.union(left.substitutes(key))
   }
 }
 
-// Returns all that could replace one part of the example, and leave it in the clause.
+// Returns all that could replace one part of the example, and leave it in the clause. It doesn't
+// try adding or removing that part.
 fn Clause.substitutes(self, key: Key) -> Slot {
-  var slot = @base.slot(key)
-  for exception in @exceptions {
+  claim every part: Value? {
+    if result.has(part) { @can_hold(key, part) }
+  }
+
+  if @example.part(key) is none { return absent() }
+  var slot = Slot { values: @base.slot(key).values }
+  for at, exception in @exceptions {
+    invariant not slot.is_optional
+    invariant every part: Value {
+      slot.has(part) == is_left(@base, @exceptions[..at], @example.with_part(key, part))
+    }
+
     if exception.allows_apart_from(key, @example.value) {
       slot = slot.difference(exception.slot(key))
     }

@@ -64,14 +64,29 @@ pub fn Members.difference(self, other: Members) -> Members {
   }
 }
 
+pub spec fn Members.can_hold(self, key: Key, part: Value?) -> Bool {
+  any value: Value { @has(value) and identical(value.part(key), part) }
+}
+
 // Returns all that one part can be among the members.
 pub fn Members.part(self, key: Key) -> Slot {
   claim every value: Value {
     if @has(value) { result.has(value.part(key)) }
   }
 
-  var found = Slot { values: nothing(), is_optional: not @scalars.is_empty() }
-  for clause in @clauses { found = clause.gather(key, found) }
+  claim every part: Value? {
+    if result.has(part) { @can_hold(key, part) }
+  }
+
+  var found = Slot { values: nothing(), is_optional: @scalars.example() is not none }
+  for clause in @clauses {
+    invariant every part: Value? {
+      if found.has(part) { @can_hold(key, part) }
+    }
+
+    found = clause.gather(key, found)
+  }
+
   found
 }
 

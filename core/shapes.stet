@@ -13,6 +13,8 @@ pub type Shape { pub readonly outline: Outline, pub readonly slots: Frozen<Map<K
   claim every key: Key {
     if @outline is :tuple(size) and key is :position(at) and 0 <= at < size { @slots.has(key) }
   }
+  // A Map has no room for more.
+  claim if @outline is :tuple(size) { size < 1 << 32 }
 
 // A tuple has every position below its size and no other, and a record has only names.
 pub spec fn fits(outline: Outline, key: Key, slot: Slot) -> Bool {
@@ -58,6 +60,7 @@ pub fn Shape.tuple(items: [Type]) -> Shape {
 
   var slots = Map<Key, Slot>()
   for at, item in items {
+    invariant slots.size == at
     invariant every key: Key {
       identical(
         slots.get(key),

@@ -22,6 +22,29 @@ pub fn Value.part(self, key: Key) -> read Value? {
   }
 }
 
+// Replaces a part, if the value has it. Only proofs use this, but a spec function can't edit a Map.
+pub fn Value.with_part(self, key: Key, part: Value) -> Value {
+  claim never panics
+  claim if @part(key) is not none {
+    every other: Key {
+      identical(result.part(other), if other == key { some(part) } else { @part(other) })
+    }
+  }
+
+  claim (result is :record(_)) == (self is :record(_))
+  claim if self is :tuple(items) { result is :tuple(parts) and parts.size == items.size }
+
+  var changed = self
+  match key {
+    :position(at) => if edit changed is :tuple(items) and 0 <= at < items.size { items[at] = part }
+    :name(name) => if edit changed is :record(fields) {
+      if edit fields.get(name) is some(field) { field = part }
+    }
+  }
+
+  changed
+}
+
 // What `==` means, written out because the prover can't follow `==` into a Map of values. The order
 // of a record's fields doesn't matter.
 pub spec fn Value.is_same_as(self, other: Value) -> Bool {
