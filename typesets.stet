@@ -6,6 +6,8 @@
 
 pub module
 
+must only panic explicitly
+
 import ./core/clauses { Clause }
 import ./core/describe { describe }
 import ./core/integers { Integers }

@@ -29,6 +29,13 @@ fn Weights.of_fork(self, fork: Fork) -> Int { @by_key.get(fork.key) else 0 }
 
 // An exception with few ways out costs less, since it reaches a dead end sooner.
 pub fn Weights.choose(self, exception: Size, forks: [Fork]) -> Choice {
-  fork = forks.max_by(each_fork => @of_fork(each_fork)) else panic("there's no way out to choose")
-  Choice { exception, fork, ways_out: forks.size, cost: F64(forks.size) / F64(1 + @of_fork(fork)) }
+  proved require not forks.is_empty()
+
+  fork = forks.max_by(each_fork => @of_fork(each_fork)) else never
+  Choice {
+    exception,
+    fork,
+    ways_out: forks.size,
+    cost: F64(forks.size) / (1.0 + F64(@of_fork(fork))),
+  }
 }

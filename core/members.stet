@@ -33,10 +33,17 @@ pub fn Members.example(self) -> Value? {
 // Returns a value that isn't a member. There always is one, since tuples come in every size.
 pub fn Members.outsider(self) -> Value {
   claim not @has(result)
+  claim terminates
+  claim never panics
 
   if @scalars.complement().example() is some(scalar) { return scalar }
   var size: Size = 0
-  while @clauses.any(clause => clause.base.outline == :tuple(size)) { size += 1 }
+  while @clauses.any(clause => clause.base.outline == :tuple(size)) {
+    decreases (1 << 32) - size
+
+    size += 1
+  }
+
   :tuple(List.filled(size, Value.null))
 }
 

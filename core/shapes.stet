@@ -364,13 +364,14 @@ pub fn Shape.unused_name(self, others: [Shape]) -> Text {
   claim not @slots.has(:name(result))
   claim every other in others { not other.slots.has(:name(result)) }
 
-  unused_name(name => {
-    key = Key.name(name)
-    @slots.has(key) or others.any(other => other.slots.has(key))
-  })
+  var taken = Set.of(@names())
+  for other in others { taken.extend(other.names()) }
+  unused_name(taken)
 }
 
 pub fn Shape.names(self) -> List<Text> {
+  claim every name: Text { result.has(name) == @slots.has(:name(name)) }
+
   @slots.filter_map((key, _) => if key is :name(name) { name } else { none })
 }
 

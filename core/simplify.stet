@@ -50,7 +50,8 @@ fn widened(clause: Clause, whole: [Clause]) -> Clause {
     if keeps_something_out(clause.base, exception, needed, whole) { needed.insert(at, exception) }
   }
 
-  Clause.of(clause.base, needed) else panic("a clause can't be emptied by dropping exceptions")
+  // The clause's example is still left.
+  Clause.of(clause.base, needed) else never
 }
 
 fn keeps_something_out(base: Shape, exception: Shape, others: [Shape], whole: [Clause]) -> Bool {
@@ -84,14 +85,17 @@ fn shortest_form(clause: Clause) -> List<Clause> {
   if shape_count(listed) <= shape_count([clause]) { listed } else { [clause] }
 }
 
-// Counts nested shapes too, since each piece repeats the parts that it wasn't cut on.
+// Counts nested shapes too, since each piece repeats the parts that it wasn't cut on. The count
+// only chooses between two right answers, so it can stop at the largest Int.
 // allow(may-not-terminate): it only calls itself on the types of parts.
 fn shape_count(clauses: [Clause]) -> Int {
   var count = 0
   for clause in clauses {
     for shape in [clause.base] + clause.exceptions {
-      count += 1
-      for _, slot in shape.slots.value { count += shape_count(slot.values.members.clauses) }
+      count = count.saturating_add(1)
+      for _, slot in shape.slots.value {
+        count = count.saturating_add(shape_count(slot.values.members.clauses))
+      }
     }
   }
 

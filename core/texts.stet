@@ -22,18 +22,35 @@ pub fn Texts.example(self) -> Text? {
   }
 
   if not @listed.has("") { return "" }
-  unused_name(name => @listed.has(name))
+  unused_name(@listed)
 }
 
 // Returns the first of "other", "other2", "other3" and so on that isn't taken.
-pub fn unused_name(is_taken: fn(Str) -> Bool) -> Text {
-  var name: Text = "other", number = 1
-  while is_taken(name) {
-    number += 1
+pub fn unused_name(taken: Set<Text>) -> Text {
+  claim not taken.has(result)
+  claim terminates
+  claim never panics
+
+  if not taken.has("other") { return "other" }
+  for number in 2..taken.size + 3 {
+    invariant every tried in 2..number { taken.has("other{tried}") }
+
     name = "other{number}"
+    if not taken.has(name) { return name }
   }
 
-  name
+  // That tried more names than are taken.
+  proof {
+    prove every a in 2..taken.size + 3 {
+      every b in 2..a { "other{a}" != "other{b}" }
+    } by {
+      distinct_ints_print_differently(a, b)
+    }
+
+    pigeonhole(range_list(2, taken.size + 3), number => "other{number}", taken.keys())
+  }
+
+  never
 }
 
 pub fn Texts.complement(self) -> Texts {
