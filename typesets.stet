@@ -9,6 +9,7 @@ pub module
 must only panic explicitly
 
 import ./core/clauses { Clause }
+import ./core/depths
 import ./core/describe { describe }
 import ./core/integers { Integers }
 import ./core/members { Members }
@@ -27,6 +28,8 @@ pub type Type { internal is_complement: Bool, internal members: Frozen<Members> 
 
 // What `allows` returns, in the form that claims use.
 pub spec fn Type.has(self, value: Value) -> Bool { @is_complement != @members.value.has(value) }
+
+internal spec fn Type.depth(self) -> Int { depths.of_type(self) }
 
 fn type_of(take members: Members) -> Type {
   Type { is_complement: false, members: Frozen.of(members) }
@@ -227,6 +230,7 @@ pub fn Type.complement(self) -> Type {
 
 // allow(may-not-terminate): it only comes back here for the types of parts, which are less deep.
 pub fn Type.intersection(self, other: Type) -> Type {
+  claim result.depth() <= max(@depth(), other.depth())
   claim every value: Value { result.has(value) == (@has(value) and other.has(value)) }
 
   if @members.is_empty() {
@@ -246,12 +250,14 @@ pub fn Type.intersection(self, other: Type) -> Type {
 }
 
 pub fn Type.difference(self, other: Type) -> Type {
+  claim result.depth() <= max(@depth(), other.depth())
   claim every value: Value { result.has(value) == (@has(value) and not other.has(value)) }
 
   @intersection(other.complement())
 }
 
 pub fn Type.union(self, other: Type) -> Type {
+  claim result.depth() <= max(@depth(), other.depth())
   claim every value: Value { result.has(value) == (@has(value) or other.has(value)) }
 
   @complement().difference(other).complement()

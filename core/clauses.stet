@@ -5,6 +5,7 @@
 // So it takes a search to tell whether a clause is empty. That's done when it's built.
 
 import ./choices { Choice, Weights }
+import ./depths
 import ./shapes { Shape }
 import ./slots { Slot, absent }
 import ./values { Key, Value }
@@ -23,12 +24,19 @@ pub spec fn is_left(base: Shape, exceptions: [Shape], value: Value) -> Bool {
 
 pub spec fn Clause.has(self, value: Value) -> Bool { is_left(@base, @exceptions, value) }
 
+pub spec fn Clause.depth(self) -> Int { depths.of_clause(self) }
+
+spec fn depth_of(base: Shape, exceptions: [Shape]) -> Int {
+  max(base.depth(), depths.of_shapes(exceptions))
+}
+
 pub spec fn Clause.can_hold(self, key: Key, part: Value?) -> Bool {
   any value: Value { @has(value) and identical(value.part(key), part) }
 }
 
 // Returns none if the exceptions leave nothing of the base.
 pub fn Clause.of(base: Shape, exceptions: [Shape]) -> Clause? {
+  claim if result is some(clause) { clause.depth() <= depth_of(base, exceptions) }
   claim every value: Value {
     is_left(base, exceptions, value) == (result is some(clause) and clause.has(value))
   }
@@ -48,6 +56,7 @@ pub fn Clause.allows(self, value: Value) -> Bool {
 }
 
 pub fn Clause.intersection(self, other: Clause) -> Clause? {
+  claim if result is some(common) { common.depth() <= max(@depth(), other.depth()) }
   claim every value: Value {
     (@has(value) and other.has(value)) == (result is some(common) and common.has(value))
   }
@@ -56,6 +65,7 @@ pub fn Clause.intersection(self, other: Clause) -> Clause? {
 }
 
 pub fn Clause.without_shapes(self, shapes: [Shape]) -> Clause? {
+  claim if result is some(left) { left.depth() <= max(@depth(), depths.of_shapes(shapes)) }
   claim every value: Value {
     (@has(value) and every shape in shapes { not shape.has(value) })
       == (result is some(left) and left.has(value))
@@ -67,6 +77,7 @@ pub fn Clause.without_shapes(self, shapes: [Shape]) -> Clause? {
 // Returns clauses whose union is what's left. A value gets past the other clause by being outside
 // its base, or else inside one of its exceptions.
 pub fn Clause.without(self, other: Clause) -> List<Clause> {
+  claim depths.of_clauses(result) <= max(@depth(), other.depth())
   claim every value: Value {
     in_any(result, value) == (@has(value) and not other.has(value))
   }
@@ -86,6 +97,7 @@ pub fn Clause.without(self, other: Clause) -> List<Clause> {
 
 // Leaves out repeats, or else intersecting a clause with itself would double its exceptions.
 fn joined(exceptions: [Shape], more: [Shape]) -> List<Shape> {
+  claim depths.of_shapes(result) <= max(depths.of_shapes(exceptions), depths.of_shapes(more))
   claim every value: Value {
     (any shape in result { shape.has(value) })
       == ((any shape in exceptions { shape.has(value) }) or any shape in more { shape.has(value) })
@@ -107,6 +119,7 @@ pub fn Clause.is_within(self, other: Clause) -> Bool {
 
 // Returns the union of two plain clauses that differ in at most one part.
 pub fn Clause.merged_with(self, other: Clause) -> Clause? {
+  claim if result is some(merged) { merged.depth() <= max(@depth(), other.depth()) }
   claim if result is some(merged) {
     every value: Value { merged.has(value) == (@has(value) or other.has(value)) }
   }
@@ -157,7 +170,12 @@ pub fn Clause.gather(self, key: Key, found: Slot) -> Slot {
 
     unseen = left.base.slot(key).difference(gathered)
     if unseen.is_empty() { return gathered }
-    left = Clause.of(left.base.with_slot(key, unseen), left.exceptions) else return gathered
+    base = left.base.with_slot(key, unseen)
+    prove every value: Value {
+      base.has(value) == (left.base.has(value) and not gathered.has(value.part(key)))
+    }
+
+    left = Clause.of(base, left.exceptions) else return gathered
     prove every value: Value {
       if left.has(value) { @has(value) }
     }
@@ -196,6 +214,7 @@ fn Clause.substitutes(self, key: Key) -> Slot {
 // Cuts the clause into pieces that need no exceptions, apart from closed records that are taken
 // from open ones. Returns none if there would be more than `limit`.
 pub fn Clause.pieces(self, limit: Int) -> List<Clause>? {
+  claim if result is some(pieces) { depths.of_clauses(pieces) <= @depth() }
   claim if result is some(pieces) {
     every value: Value { in_any(pieces, value) == @has(value) }
   }
@@ -216,6 +235,7 @@ fn add_pieces(
   limit: Int,
   edit pieces: List<Clause>,
 ) -> Bool {
+  claim depths.of_clauses(pieces) <= max(depths.of_clauses(old pieces), depth_of(base, exceptions))
   claim if result {
     every value: Value {
       in_any(pieces, value) == (in_any(old pieces, value) or is_left(base, exceptions, value))
@@ -250,9 +270,12 @@ type Draft { base: Shape, exceptions: List<Shape>, choice: Choice? }
 
 spec fn Draft.has(self, value: Value) -> Bool { is_left(@base, @exceptions, value) }
 
+spec fn Draft.depth(self) -> Int { depth_of(@base, @exceptions) }
+
 // Returns none if it's plain without a search that nothing is left.
 // allow(may-not-terminate): it only starts again after folding an exception into the base.
 fn Draft.of(shape: Shape, exceptions: [Shape], weights: Weights) -> Draft? {
+  claim if result is some(draft) { draft.depth() <= depth_of(shape, exceptions) }
   claim every value: Value {
     is_left(shape, exceptions, value) == (result is some(draft) and draft.has(value))
   }
@@ -290,9 +313,12 @@ type Branch { base: Shape, exceptions: List<Shape> }
 
 spec fn Branch.has(self, value: Value) -> Bool { is_left(@base, @exceptions, value) }
 
+spec fn Branch.depth(self) -> Int { depth_of(@base, @exceptions) }
+
 // Returns both sides of the choice, or none if there's no choice to make. The first is the one that
 // can end sooner: going inside uses up the ways out, and going outside uses up the exceptions.
 fn Draft.branches(self) -> (Branch, Branch)? {
+  claim if result is some((first, second)) { max(first.depth(), second.depth()) <= @depth() }
   claim (result is none) == (@choice is none)
   claim if result is some((first, second)) {
     every value: Value { @has(value) == (first.has(value) or second.has(value)) }

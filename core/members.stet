@@ -3,6 +3,7 @@
 
 import ../typesets { nothing }
 import ./clauses { Clause, in_any }
+import ./depths
 import ./scalars { Scalars }
 import ./slots { Slot }
 import ./unions
@@ -14,6 +15,8 @@ pub data Members { scalars: Scalars = Scalars {}, clauses: List<Clause> = [] }
 pub spec fn Members.has(self, value: Value) -> Bool {
   @scalars.has(value) or in_any(@clauses, value)
 }
+
+pub spec fn Members.depth(self) -> Int { depths.of_clauses(@clauses) }
 
 pub fn Members.allows(self, value: Value) -> Bool {
   claim result == @has(value)
@@ -48,12 +51,14 @@ pub fn Members.outsider(self) -> Value {
 }
 
 pub fn Members.union(self, other: Members) -> Members {
+  claim result.depth() <= max(@depth(), other.depth())
   claim every value: Value { result.has(value) == (@has(value) or other.has(value)) }
 
   Members { scalars: @scalars.union(other.scalars), clauses: unions.union(@clauses, other.clauses) }
 }
 
 pub fn Members.intersection(self, other: Members) -> Members {
+  claim result.depth() <= max(@depth(), other.depth())
   claim every value: Value { result.has(value) == (@has(value) and other.has(value)) }
 
   Members {
@@ -63,6 +68,7 @@ pub fn Members.intersection(self, other: Members) -> Members {
 }
 
 pub fn Members.difference(self, other: Members) -> Members {
+  claim result.depth() <= max(@depth(), other.depth())
   claim every value: Value { result.has(value) == (@has(value) and not other.has(value)) }
 
   Members {

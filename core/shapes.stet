@@ -2,6 +2,7 @@
 // regard to the other parts.
 
 import ../typesets { Type }
+import ./depths
 import ./slots { Slot, absent, unrestricted }
 import ./texts { unused_name }
 import ./values { Key, Value }
@@ -49,6 +50,8 @@ pub spec fn Shape.admits(self, key: Key, part: Value?) -> Bool {
     part is none or @outline is :open_record
   }
 }
+
+pub spec fn Shape.depth(self) -> Int { depths.of_shape(self) }
 
 pub fn Shape.tuple(items: [Type]) -> Shape {
   claim every value: Value {
@@ -117,6 +120,7 @@ pub fn Shape.can_have(self, key: Key) -> Bool {
 
 // Returns what the shape says of a part, whether or not it names it.
 pub fn Shape.slot(self, key: Key) -> Slot {
+  claim result.depth() < @depth()
   claim every part: Value? { result.has(part) == @admits(key, part) }
   claim if @slots.get(key) is some(slot) { identical(result, slot) }
 
@@ -209,6 +213,7 @@ pub fn Shape.is_plainly_apart_from(self, other: Shape) -> Bool {
 
 // Returns none if no value has both shapes.
 pub fn Shape.intersection(self, other: Shape) -> Shape? {
+  claim if result is some(common) { common.depth() <= max(@depth(), other.depth()) }
   claim every value: Value {
     (@has(value) and other.has(value)) == (result is some(common) and common.has(value))
   }
@@ -219,6 +224,7 @@ pub fn Shape.intersection(self, other: Shape) -> Shape? {
   keys = @keys_with(other)
   for at, key in keys {
     invariant every done: Key { slots.has(done) == keys[..at].has(done) }
+    invariant every _, slot in slots { slot.depth() < max(@depth(), other.depth()) }
     invariant every done, slot in slots {
       fits(outline, done, slot) and every part: Value? {
         slot.has(part) == (@admits(done, part) and other.admits(done, part))
@@ -254,6 +260,7 @@ pub data Fork { key: Key, inside: Slot, outside: Slot }
 pub spec fn Fork.divides(self, shape: Shape, other: Shape) -> Bool {
   fits(shape.outline, @key, @inside)
     and fits(shape.outline, @key, @outside)
+    and max(@inside.depth(), @outside.depth()) < max(shape.depth(), other.depth())
     and every part: Value? {
       @inside.has(part) == (shape.admits(@key, part) and other.admits(@key, part))
         and @outside.has(part) == (shape.admits(@key, part) and not other.admits(@key, part))
@@ -263,6 +270,7 @@ pub spec fn Fork.divides(self, shape: Shape, other: Shape) -> Bool {
 // Each part's type is subtracted only once here, and callers reuse the pieces. Doing it again at
 // each level would take time exponential in how deeply types are nested.
 pub fn Shape.without(self, other: Shape) -> Remainder {
+  claim if result is :narrower(left) { left.depth() <= max(@depth(), other.depth()) }
   claim match result {
     :everything => every value: Value { not (@has(value) and other.has(value)) }
     :nothing => every value: Value {
@@ -318,6 +326,7 @@ spec fn Shape.is_within_at(self, key: Key, other: Shape) -> Bool {
 
 // Returns the union of two shapes that differ in at most one part.
 pub fn Shape.merged_with(self, other: Shape) -> Shape? {
+  claim if result is some(merged) { merged.depth() <= max(@depth(), other.depth()) }
   claim if result is some(merged) {
     every value: Value { merged.has(value) == (@has(value) or other.has(value)) }
   }
@@ -346,6 +355,7 @@ pub fn Shape.merged_with(self, other: Shape) -> Shape? {
 
 pub fn Shape.with_slot(self, key: Key, slot: Slot) -> Shape {
   proved require fits(@outline, key, slot)
+  claim result.depth() <= max(@depth(), slot.depth() + 1)
   claim result.outline == @outline
   claim every any_key: Key {
     every part: Value? {

@@ -2,11 +2,13 @@
 // too much to do after every operation.
 
 import ./clauses { Clause, in_any, is_left }
+import ./depths
 import ./shapes { Shape }
 import ./unions
 import ./values { Value }
 
 pub fn simplified(clauses: [Clause]) -> List<Clause> {
+  claim depths.of_clauses(result) <= depths.of_clauses(clauses)
   claim every value: Value { in_any(result, value) == in_any(clauses, value) }
 
   var rewritten = List<Clause>()
@@ -27,6 +29,7 @@ pub fn simplified(clauses: [Clause]) -> List<Clause> {
 
 // Drops each exception that keeps nothing out of the whole union.
 fn widened(clause: Clause, whole: [Clause]) -> Clause {
+  claim result.depth() <= clause.depth()
   claim every value: Value {
     if clause.has(value) { result.has(value) }
   }
@@ -38,6 +41,7 @@ fn widened(clause: Clause, whole: [Clause]) -> Clause {
   if clause.exceptions.is_empty() { return clause }
   var needed = merged(clause.exceptions)
   for at in reverse 0..needed.size {
+    invariant every shape in needed { shape.depth() <= clause.depth() }
     invariant every value: Value {
       if clause.has(value) { is_left(clause.base, needed, value) }
     }
@@ -66,6 +70,7 @@ fn keeps_something_out(base: Shape, exception: Shape, others: [Shape], whole: [C
 }
 
 fn merged(shapes: [Shape]) -> List<Shape> {
+  claim depths.of_shapes(result) <= depths.of_shapes(shapes)
   claim every value: Value {
     (any shape in result { shape.has(value) }) == any shape in shapes { shape.has(value) }
   }
@@ -75,6 +80,7 @@ fn merged(shapes: [Shape]) -> List<Shape> {
 
 // Lists what's left in place of what was taken away, unless that takes more shapes.
 fn shortest_form(clause: Clause) -> List<Clause> {
+  claim depths.of_clauses(result) <= clause.depth()
   claim every value: Value { in_any(result, value) == clause.has(value) }
 
   if clause.exceptions.is_empty() { return [clause] }
@@ -104,6 +110,7 @@ fn shape_count(clauses: [Clause]) -> Int {
 
 // Drops each clause that the others cover between them.
 fn without_spares(take clauses: List<Clause>) -> List<Clause> {
+  claim depths.of_clauses(result) <= depths.of_clauses(old clauses)
   claim every value: Value { in_any(result, value) == in_any(old clauses, value) }
 
   for at in reverse 0..clauses.size {

@@ -10,6 +10,8 @@ pub spec fn Slot.has(self, part: Value?) -> Bool {
   if part is some(value) { @values.has(value) } else { @is_optional }
 }
 
+internal spec fn Slot.depth(self) -> Int { @values.depth() }
+
 // What an open record says of a field that it doesn't name.
 pub fn unrestricted() -> Slot { Slot { values: anything(), is_optional: true } }
 
@@ -31,6 +33,7 @@ pub fn Slot.is_empty(self) -> Bool {
 }
 
 pub fn Slot.intersection(self, other: Slot) -> Slot {
+  claim result.depth() <= max(@depth(), other.depth())
   claim every part: Value? { result.has(part) == (@has(part) and other.has(part)) }
   claim result.is_optional == (@is_optional and other.is_optional)
 
@@ -41,6 +44,7 @@ pub fn Slot.intersection(self, other: Slot) -> Slot {
 }
 
 pub fn Slot.difference(self, other: Slot) -> Slot {
+  claim result.depth() <= max(@depth(), other.depth())
   claim every part: Value? { result.has(part) == (@has(part) and not other.has(part)) }
   claim result.is_optional == (@is_optional and not other.is_optional)
 
@@ -51,6 +55,7 @@ pub fn Slot.difference(self, other: Slot) -> Slot {
 }
 
 pub fn Slot.union(self, other: Slot) -> Slot {
+  claim result.depth() <= max(@depth(), other.depth())
   claim every part: Value? { result.has(part) == (@has(part) or other.has(part)) }
   claim result.is_optional == (@is_optional or other.is_optional)
 

@@ -2,6 +2,7 @@
 // multiply its size with clauses that add nothing.
 
 import ./clauses { Clause, in_any }
+import ./depths
 import ./values { Value }
 
 // A plain clause is just its base.
@@ -12,6 +13,7 @@ pub spec fn are_plain(clauses: [Clause]) -> Bool {
 // Adds a clause, unless another covers it. It replaces any that it covers or can be merged with.
 // allow(may-not-terminate): it only starts again after removing a clause.
 pub fn add(edit clauses: List<Clause>, clause: Clause) {
+  claim depths.of_clauses(clauses) <= max(depths.of_clauses(old clauses), clause.depth())
   claim every value: Value {
     in_any(clauses, value) == (in_any(old clauses, value) or clause.has(value))
   }
@@ -34,6 +36,8 @@ pub fn add(edit clauses: List<Clause>, clause: Clause) {
 }
 
 fn drop_within(edit clauses: List<Clause>, cover: Clause) {
+  claim depths.of_clauses(clauses) <= depths.of_clauses(old clauses)
+  claim clauses.size <= old clauses.size
   claim every value: Value {
     cover.has(value) or in_any(clauses, value) == in_any(old clauses, value)
   }
@@ -46,6 +50,7 @@ fn drop_within(edit clauses: List<Clause>, cover: Clause) {
 }
 
 pub fn add_all(edit clauses: List<Clause>, more: [Clause]) {
+  claim depths.of_clauses(clauses) <= max(depths.of_clauses(old clauses), depths.of_clauses(more))
   claim every value: Value {
     in_any(clauses, value) == (in_any(old clauses, value) or in_any(more, value))
   }
@@ -56,6 +61,7 @@ pub fn add_all(edit clauses: List<Clause>, more: [Clause]) {
 }
 
 pub fn union(a: [Clause], b: [Clause]) -> List<Clause> {
+  claim depths.of_clauses(result) <= max(depths.of_clauses(a), depths.of_clauses(b))
   claim every value: Value {
     in_any(result, value) == (in_any(a, value) or in_any(b, value))
   }
@@ -68,6 +74,7 @@ pub fn union(a: [Clause], b: [Clause]) -> List<Clause> {
 }
 
 pub fn intersection(a: [Clause], b: [Clause]) -> List<Clause> {
+  claim depths.of_clauses(result) <= max(depths.of_clauses(a), depths.of_clauses(b))
   claim every value: Value {
     in_any(result, value) == (in_any(a, value) and in_any(b, value))
   }
@@ -83,6 +90,7 @@ pub fn intersection(a: [Clause], b: [Clause]) -> List<Clause> {
 }
 
 pub fn difference(a: [Clause], b: [Clause]) -> List<Clause> {
+  claim depths.of_clauses(result) <= max(depths.of_clauses(a), depths.of_clauses(b))
   claim every value: Value {
     in_any(result, value) == (in_any(a, value) and not in_any(b, value))
   }
@@ -90,6 +98,10 @@ pub fn difference(a: [Clause], b: [Clause]) -> List<Clause> {
   // Handling one case of a large union leaves most clauses alone, and those needn't be added again.
   var untouched = List<Clause>(), changed = List<Clause>()
   for at, clause in a {
+    spec deepest = max(depths.of_clauses(a), depths.of_clauses(b))
+
+    invariant every kept in untouched { kept.depth() <= deepest }
+    invariant every left in changed { left.depth() <= deepest }
     invariant every value: Value {
       (in_any(untouched, value) or in_any(changed, value))
         == (in_any(a[..at], value) and not in_any(b, value))
@@ -104,6 +116,7 @@ pub fn difference(a: [Clause], b: [Clause]) -> List<Clause> {
 
 // allow(may-not-terminate): it only calls `difference` with one clause to remove.
 fn left_of(clause: Clause, removed: [Clause]) -> List<Clause> {
+  claim depths.of_clauses(result) <= max(clause.depth(), depths.of_clauses(removed))
   claim every value: Value {
     in_any(result, value) == (clause.has(value) and not in_any(removed, value))
   }

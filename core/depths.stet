@@ -1,0 +1,44 @@
+// How deeply types are nested. No operation makes a type deeper than its arguments.
+
+import ../typesets { Type }
+import ./clauses { Clause }
+import ./shapes { Shape }
+
+pub spec fn of_type(allowed: Type) -> Int { of_clauses(allowed.members.value.clauses) }
+
+pub spec fn of_clauses(clauses: [Clause]) -> Int {
+  opaque
+
+  claim result >= 0 and every clause in clauses { of_clause(clause) <= result }
+  claim result == 0 or any clause in clauses { of_clause(clause) == result }
+
+  var deepest = 0
+  for clause in clauses { deepest = max(deepest, of_clause(clause)) }
+  deepest
+}
+
+pub spec fn of_clause(clause: Clause) -> Int {
+  max(of_shape(clause.base), of_shapes(clause.exceptions))
+}
+
+pub spec fn of_shapes(shapes: [Shape]) -> Int {
+  opaque
+
+  claim result >= 0 and every shape in shapes { of_shape(shape) <= result }
+  claim result == 0 or any shape in shapes { of_shape(shape) == result }
+
+  var deepest = 0
+  for shape in shapes { deepest = max(deepest, of_shape(shape)) }
+  deepest
+}
+
+pub spec fn of_shape(shape: Shape) -> Int {
+  opaque
+
+  claim result >= 1 and every _, slot in shape.slots.value { of_type(slot.values) < result }
+  claim result == 1 or any _, slot in shape.slots.value { of_type(slot.values) == result - 1 }
+
+  var deepest = 0
+  for _, slot in shape.slots.value { deepest = max(deepest, of_type(slot.values)) }
+  1 + deepest
+}
