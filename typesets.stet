@@ -296,10 +296,9 @@ pub fn Type.example(self) -> Value? {
 }
 
 pub fn Type.is_empty(self) -> Bool {
-  claim if result {
-    every value: Value { not @has(value) }
-  }
+  claim result == every value: Value { not @has(value) }
 
+  proof if @is_complement { complement_has_long_tuples(self, 0, :null) }
   not @is_complement and @members.is_empty()
 }
 

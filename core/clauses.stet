@@ -9,6 +9,7 @@ import ./depths
 import ./shapes { Shape }
 import ./slots { Slot, absent }
 import ./values { Key, Value }
+import ./ways_out
 
 // A clause is never empty, and carries a value that shows it.
 pub type Clause {
@@ -281,9 +282,15 @@ fn Draft.of(shape: Shape, exceptions: [Shape], weights: Weights) -> Draft? {
   }
 
   claim if result is some(draft) { draft.exceptions.size <= exceptions.size }
+  claim if result is some(draft) {
+    ways_out.count(draft.base, draft.exceptions) <= ways_out.count(shape, exceptions)
+  }
 
   var base = shape, kept = List<Shape>(), choice: Choice? = none, has_narrowed = false
-  for exception in exceptions {
+  for at, exception in exceptions {
+    invariant base.narrows(shape) and kept.size + Int(has_narrowed) <= at
+    invariant ways_out.count(shape, kept) <= ways_out.count(shape, exceptions[..at])
+
     match base.without(exception) {
       :everything => {}
       :nothing => return none
@@ -300,6 +307,8 @@ fn Draft.of(shape: Shape, exceptions: [Shape], weights: Weights) -> Draft? {
     }
   }
 
+  proof ways_out.narrowing_adds_none(base, shape, kept)
+
   // A narrower base may settle exceptions that were passed over earlier.
   if has_narrowed {
     Draft.of(base, kept, weights)
@@ -315,10 +324,18 @@ spec fn Branch.has(self, value: Value) -> Bool { is_left(@base, @exceptions, val
 
 spec fn Branch.depth(self) -> Int { depth_of(@base, @exceptions) }
 
+spec fn Branch.is_smaller_than(self, draft: Draft) -> Bool {
+  ways_out.count(@base, @exceptions) < ways_out.count(draft.base, draft.exceptions)
+}
+
 // Returns both sides of the choice, or none if there's no choice to make. The first is the one that
 // can end sooner: going inside uses up the ways out, and going outside uses up the exceptions.
 fn Draft.branches(self) -> (Branch, Branch)? {
   claim if result is some((first, second)) { max(first.depth(), second.depth()) <= @depth() }
+  claim if result is some((first, second)) {
+    first.is_smaller_than(self) and second.is_smaller_than(self)
+  }
+
   claim (result is none) == (@choice is none)
   claim if result is some((first, second)) {
     every value: Value { @has(value) == (first.has(value) or second.has(value)) }
@@ -343,6 +360,13 @@ fn Draft.branches(self) -> (Branch, Branch)? {
 
   prove every value: Value {
     outside.base.has(value) == (@base.has(value) and not inside.base.has(value))
+  }
+
+  proof {
+    key = choice.fork.key
+    prove not inside.base.has_way_out(key, @exceptions[choice.exception])
+    ways_out.branching_leaves_fewer(inside.base, @base, @exceptions, choice.exception, key)
+    ways_out.branching_leaves_fewer(outside.base, @base, @exceptions, choice.exception, key)
   }
 
   if choice.ways_out < @exceptions.size { (inside, outside) } else { (outside, inside) }

@@ -1,4 +1,11 @@
-// How deeply types are nested. No operation makes a type deeper than its arguments.
+// How deeply types are nested, which shows that the operations on them end.
+//
+// Those operations all call one another: types use members, which use unions, then clauses, then
+// shapes, then slots, and slots use types again. So each has a `decreases` that starts with the
+// depth of its arguments, and claims that its result is no deeper. The depth falls when a shape
+// turns to its slots. Until then the second number does, which is the function's layer:
+//
+//     0 shapes    1 to 6 clauses    7 to 11 unions    12 members    13 to 17 types    18 slots
 
 import ../typesets { Type }
 import ./clauses { Clause }

@@ -24,7 +24,12 @@ pub fn Members.allows(self, value: Value) -> Bool {
   @scalars.allows(value) or @clauses.any(clause => clause.allows(value))
 }
 
-pub fn Members.is_empty(self) -> Bool { @scalars.is_empty() and @clauses.is_empty() }
+pub fn Members.is_empty(self) -> Bool {
+  claim result or any value: Value { @has(value) }
+
+  prove if @clauses.first() is some(clause) { @has(clause.example.value) }
+  @scalars.is_empty() and @clauses.is_empty()
+}
 
 pub fn Members.example(self) -> Value? {
   claim (result is none) == @is_empty()

@@ -35,6 +35,15 @@ pub fn Scalars.allows(self, value: Value) -> Bool {
 }
 
 pub fn Scalars.is_empty(self) -> Bool {
+  claim result or any value: Value { @has(value) }
+
+  proof {
+    prove @has(:null) == @has_null
+    prove @has(:boolean(false)) == @has_false and @has(:boolean(true)) == @has_true
+    prove if @integers.ranges.first() is some(range) { @has(:integer(range.low)) }
+    prove every text: Text { @has(:text(text)) == @texts.allows(text) }
+  }
+
   not (@has_null or @has_false or @has_true) and @integers.ranges.is_empty() and @texts.is_empty()
 }
 

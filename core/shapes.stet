@@ -260,6 +260,7 @@ pub data Fork { key: Key, inside: Slot, outside: Slot }
 pub spec fn Fork.divides(self, shape: Shape, other: Shape) -> Bool {
   fits(shape.outline, @key, @inside)
     and fits(shape.outline, @key, @outside)
+    and shape.has_way_out(@key, other)
     and max(@inside.depth(), @outside.depth()) < max(shape.depth(), other.depth())
     and every part: Value? {
       @inside.has(part) == (shape.admits(@key, part) and other.admits(@key, part))
@@ -270,7 +271,10 @@ pub spec fn Fork.divides(self, shape: Shape, other: Shape) -> Bool {
 // Each part's type is subtracted only once here, and callers reuse the pieces. Doing it again at
 // each level would take time exponential in how deeply types are nested.
 pub fn Shape.without(self, other: Shape) -> Remainder {
-  claim if result is :narrower(left) { left.depth() <= max(@depth(), other.depth()) }
+  claim if result is :narrower(left) {
+    left.narrows(self) and left.depth() <= max(@depth(), other.depth())
+  }
+
   claim match result {
     :everything => every value: Value { not (@has(value) and other.has(value)) }
     :nothing => every value: Value {
@@ -322,6 +326,16 @@ spec fn Shape.is_within_at(self, key: Key, other: Shape) -> Bool {
   every part: Value? {
     if @admits(key, part) { other.admits(key, part) }
   }
+}
+
+// Whether a value of this shape could get past the other by what it has at one part. The extra
+// fields of an open record don't count, since the search doesn't branch on them.
+pub spec fn Shape.has_way_out(self, key: Key, other: Shape) -> Bool {
+  not @is_within_at(key, other) and (@outline is not :open_record or other.outline is :open_record)
+}
+
+pub spec fn Shape.narrows(self, other: Shape) -> Bool {
+  @outline == other.outline and every key: Key { @is_within_at(key, other) }
 }
 
 // Returns the union of two shapes that differ in at most one part.

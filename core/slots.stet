@@ -25,10 +25,10 @@ pub fn Slot.allows(self, part: read Value?) -> Bool {
 }
 
 pub fn Slot.is_empty(self) -> Bool {
-  claim if result {
-    every part: Value? { not @has(part) }
-  }
+  claim result == every part: Value? { not @has(part) }
 
+  prove @has(none) == @is_optional
+  prove every value: Value { @has(value) == @values.has(value) }
   not @is_optional and @values.is_empty()
 }
 

@@ -12,7 +12,13 @@ pub fn Texts.only(text: Str) -> Texts {
 
 pub fn Texts.allows(self, text: Str) -> Bool { @is_complement != @listed.has(text) }
 
-pub fn Texts.is_empty(self) -> Bool { not @is_complement and @listed.is_empty() }
+pub fn Texts.is_empty(self) -> Bool {
+  claim result or any text: Text { @allows(text) }
+
+  proof some_name_is_unused(@listed)
+  prove @is_complement or @listed.is_empty() or @allows(@listed.key_at(0))
+  not @is_complement and @listed.is_empty()
+}
 
 pub fn Texts.example(self) -> Text? {
   claim if result is some(text) { @allows(text) } else { @is_empty() }
@@ -39,18 +45,23 @@ pub fn unused_name(taken: Set<Text>) -> Text {
     if not taken.has(name) { return name }
   }
 
-  // That tried more names than are taken.
-  proof {
-    prove every a in 2..taken.size + 3 {
-      every b in 2..a { "other{a}" != "other{b}" }
-    } by {
-      distinct_ints_print_differently(a, b)
-    }
+  proof some_name_is_unused(taken)
+  never
+}
 
-    pigeonhole(range_list(2, taken.size + 3), number => "other{number}", taken.keys())
+// There are more of these names than are taken.
+proof fn some_name_is_unused(taken: Set<Text>) {
+  claim any number in 2..taken.size + 3 { not taken.has("other{number}") }
+
+  prove every a in 2..taken.size + 3 {
+    every b in 2..a { "other{a}" != "other{b}" }
+  } by {
+    distinct_ints_print_differently(a, b)
   }
 
-  never
+  if every number in 2..taken.size + 3 { taken.has("other{number}") } {
+    pigeonhole(range_list(2, taken.size + 3), number => "other{number}", taken.keys())
+  }
 }
 
 pub fn Texts.complement(self) -> Texts {
