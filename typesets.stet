@@ -7,6 +7,7 @@
 pub module
 
 must only panic explicitly
+must terminate
 
 import ./core/clauses { Clause }
 import ./core/depths
@@ -228,8 +229,8 @@ pub fn Type.complement(self) -> Type {
   Type { is_complement: not @is_complement, members: @members }
 }
 
-// allow(may-not-terminate): it only comes back here for the types of parts, which are less deep.
 pub fn Type.intersection(self, other: Type) -> Type {
+  decreases (max(@depth(), other.depth()), 13)
   claim result.depth() <= max(@depth(), other.depth())
   claim every value: Value { result.has(value) == (@has(value) and other.has(value)) }
 
@@ -250,6 +251,7 @@ pub fn Type.intersection(self, other: Type) -> Type {
 }
 
 pub fn Type.difference(self, other: Type) -> Type {
+  decreases (max(@depth(), other.depth()), 14)
   claim result.depth() <= max(@depth(), other.depth())
   claim every value: Value { result.has(value) == (@has(value) and not other.has(value)) }
 
@@ -257,6 +259,7 @@ pub fn Type.difference(self, other: Type) -> Type {
 }
 
 pub fn Type.union(self, other: Type) -> Type {
+  decreases (max(@depth(), other.depth()), 15)
   claim result.depth() <= max(@depth(), other.depth())
   claim every value: Value { result.has(value) == (@has(value) or other.has(value)) }
 
@@ -278,6 +281,7 @@ pub fn union_of(types: [Type]) -> Type {
 }
 
 pub fn Type.allows(self, value: Value) -> Bool {
+  decreases (@depth(), 13)
   claim result == @has(value)
 
   @is_complement != @members.allows(value)
@@ -305,6 +309,7 @@ pub fn Type.is_empty(self) -> Bool {
 // Returns a value that this type allows and the other rejects, or none if the other allows them
 // all.
 pub fn Type.example_outside(self, other: Type) -> Value? {
+  decreases (max(@depth(), other.depth()), 15)
   claim if result is some(value) {
     @has(value) and not other.has(value)
   } else {
@@ -318,6 +323,7 @@ pub fn Type.example_outside(self, other: Type) -> Value? {
 
 // Whether the other type allows all that this one does. If it doesn't, `example_outside` says why.
 pub fn Type.is_subset_of(self, other: Type) -> Bool {
+  decreases (max(@depth(), other.depth()), 16)
   claim result == every value: Value {
     if @has(value) { other.has(value) }
   }
@@ -326,6 +332,7 @@ pub fn Type.is_subset_of(self, other: Type) -> Bool {
 }
 
 pub fn Type.is_equivalent_to(self, other: Type) -> Bool {
+  decreases (max(@depth(), other.depth()), 17)
   claim result == every value: Value { @has(value) == other.has(value) }
 
   @is_subset_of(other) and other.is_subset_of(self)
@@ -424,6 +431,9 @@ fn Type.overlaps(self, other: Type) -> Bool {
 
 // A type prints as a simplified description, such as `null | {id: 1.., name?: text, ...}`.
 pub Type is Shown {
-  // allow(may-not-terminate): it only comes back here for the types of parts, which are less deep.
-  fn text(self) -> Text { describe(@is_complement, @members.value).text }
+  fn text(self) -> Text {
+    decreases (@depth(), 3)
+
+    describe(@is_complement, @members.value).text
+  }
 }

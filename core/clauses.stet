@@ -5,6 +5,7 @@
 // So it takes a search to tell whether a clause is empty. That's done when it's built.
 
 import ./choices { Choice, Weights }
+import ./classes
 import ./depths
 import ./shapes { Shape }
 import ./slots { Slot, absent }
@@ -31,18 +32,30 @@ spec fn depth_of(base: Shape, exceptions: [Shape]) -> Int {
   max(base.depth(), depths.of_shapes(exceptions))
 }
 
+spec fn are_among(shapes: [Shape], others: [Shape]) -> Bool {
+  every shape in shapes {
+    any other in others { identical(shape, other) }
+  }
+}
+
 pub spec fn Clause.can_hold(self, key: Key, part: Value?) -> Bool {
   any value: Value { @has(value) and identical(value.part(key), part) }
 }
 
 // Returns none if the exceptions leave nothing of the base.
+// allow(deep-input): the types' size limits the depth, and README.md says to limit that.
 pub fn Clause.of(base: Shape, exceptions: [Shape]) -> Clause? {
+  decreases (depth_of(base, exceptions), 3)
+  claim terminates
   claim if result is some(clause) { clause.depth() <= depth_of(base, exceptions) }
   claim every value: Value {
     is_left(base, exceptions, value) == (result is some(clause) and clause.has(value))
   }
 
   claim if result is some(clause) { clause.exceptions.size <= exceptions.size }
+  claim if result is some(clause) {
+    clause.base.narrows(base) and are_among(clause.exceptions, exceptions)
+  }
 
   var weights = Weights.of(exceptions)
   draft = try Draft.of(base, exceptions, weights)
@@ -51,12 +64,14 @@ pub fn Clause.of(base: Shape, exceptions: [Shape]) -> Clause? {
 }
 
 pub fn Clause.allows(self, value: Value) -> Bool {
+  decreases (@depth(), 1)
   claim result == @has(value)
 
   @base.allows(value) and not @exceptions.any(exception => exception.allows(value))
 }
 
 pub fn Clause.intersection(self, other: Clause) -> Clause? {
+  decreases (max(@depth(), other.depth()), 4)
   claim if result is some(common) { common.depth() <= max(@depth(), other.depth()) }
   claim every value: Value {
     (@has(value) and other.has(value)) == (result is some(common) and common.has(value))
@@ -66,6 +81,7 @@ pub fn Clause.intersection(self, other: Clause) -> Clause? {
 }
 
 pub fn Clause.without_shapes(self, shapes: [Shape]) -> Clause? {
+  decreases (max(@depth(), depths.of_shapes(shapes)), 4)
   claim if result is some(left) { left.depth() <= max(@depth(), depths.of_shapes(shapes)) }
   claim every value: Value {
     (@has(value) and every shape in shapes { not shape.has(value) })
@@ -78,6 +94,7 @@ pub fn Clause.without_shapes(self, shapes: [Shape]) -> Clause? {
 // Returns clauses whose union is what's left. A value gets past the other clause by being outside
 // its base, or else inside one of its exceptions.
 pub fn Clause.without(self, other: Clause) -> List<Clause> {
+  decreases (max(@depth(), other.depth()), 5)
   claim depths.of_clauses(result) <= max(@depth(), other.depth())
   claim every value: Value {
     in_any(result, value) == (@has(value) and not other.has(value))
@@ -98,16 +115,23 @@ pub fn Clause.without(self, other: Clause) -> List<Clause> {
 
 // Leaves out repeats, or else intersecting a clause with itself would double its exceptions.
 fn joined(exceptions: [Shape], more: [Shape]) -> List<Shape> {
+  decreases (max(depths.of_shapes(exceptions), depths.of_shapes(more)), 1)
   claim depths.of_shapes(result) <= max(depths.of_shapes(exceptions), depths.of_shapes(more))
   claim every value: Value {
     (any shape in result { shape.has(value) })
       == ((any shape in exceptions { shape.has(value) }) or any shape in more { shape.has(value) })
   }
 
-  exceptions + more.filter(shape => not exceptions.any(known => shape.without(known) is :nothing))
+  var all = copy exceptions
+  for shape in more {
+    if not exceptions.any(known => shape.without(known) is :nothing) { all.push(shape) }
+  }
+
+  all
 }
 
 pub fn Clause.is_within(self, other: Clause) -> Bool {
+  decreases (max(@depth(), other.depth()), 6)
   claim if result {
     every value: Value {
       if @has(value) { other.has(value) }
@@ -120,6 +144,7 @@ pub fn Clause.is_within(self, other: Clause) -> Bool {
 
 // Returns the union of two plain clauses that differ in at most one part.
 pub fn Clause.merged_with(self, other: Clause) -> Clause? {
+  decreases (max(@depth(), other.depth()), 4)
   claim if result is some(merged) { merged.depth() <= max(@depth(), other.depth()) }
   claim if result is some(merged) {
     every value: Value { merged.has(value) == (@has(value) or other.has(value)) }
@@ -133,6 +158,7 @@ pub fn Clause.merged_with(self, other: Clause) -> Clause? {
 
 // Returns `found`, along with all that one part can be among this clause's values.
 pub fn Clause.gather(self, key: Key, found: Slot) -> Slot {
+  claim terminates
   claim every part: Value? {
     if found.has(part) { result.has(part) }
   }
@@ -150,9 +176,9 @@ pub fn Clause.gather(self, key: Key, found: Slot) -> Slot {
   // Each pass finds a value whose part is new, and with it all the parts that could stand there.
   var gathered = found, left = self
 
-  // allow(may-not-terminate): the exceptions only cut the part's type into so many pieces.
   loop {
-    invariant left.base.can_have(key)
+    decreases classes.unseen(left.base, gathered, key, @exceptions)
+    invariant left.base.can_have(key) and are_among(left.exceptions, @exceptions)
     invariant every part: Value? {
       if found.has(part) { gathered.has(part) }
     }
@@ -169,6 +195,7 @@ pub fn Clause.gather(self, key: Key, found: Slot) -> Slot {
       if gathered.has(part) { found.has(part) or @can_hold(key, part) }
     }
 
+    spec (was_left, was_gathered) = (left, gathered)
     unseen = left.base.slot(key).difference(gathered)
     if unseen.is_empty() { return gathered }
     base = left.base.with_slot(key, unseen)
@@ -186,6 +213,15 @@ pub fn Clause.gather(self, key: Key, found: Slot) -> Slot {
     }
 
     gathered = gathered.union(left.substitutes(key))
+    proof {
+      part = left.example.value.part(key)
+      prove base.narrows(was_left.base)
+      prove base.has(left.example.value)
+      prove base.admits(key, part)
+      classes.pass_leaves_fewer(
+        was_left.base, was_gathered, left.base, gathered, part, key, @exceptions,
+      )
+    }
   }
 }
 
@@ -196,10 +232,24 @@ fn Clause.substitutes(self, key: Key) -> Slot {
     if result.has(part) { @can_hold(key, part) }
   }
 
+  claim every part: Value? {
+    if @base.admits(key, part)
+        and classes.are_alike(part, @example.value.part(key), key, @exceptions) {
+      result.has(part)
+    }
+  }
+
   if @example.part(key) is none { return absent() }
   var slot = Slot { values: @base.slot(key).values }
   for at, exception in @exceptions {
     invariant not slot.is_optional
+    invariant every part: Value? {
+      if @base.admits(key, part)
+          and classes.are_alike(part, @example.value.part(key), key, @exceptions) {
+        slot.has(part)
+      }
+    }
+
     invariant every part: Value {
       slot.has(part) == is_left(@base, @exceptions[..at], @example.with_part(key, part))
     }
@@ -228,7 +278,7 @@ pub fn Clause.pieces(self, limit: Int) -> List<Clause>? {
   }
 }
 
-// allow(may-not-terminate): it branches as Draft.search does.
+// allow(deep-input): it branches as Draft.search does.
 fn add_pieces(
   base: Shape,
   exceptions: [Shape],
@@ -236,6 +286,8 @@ fn add_pieces(
   limit: Int,
   edit pieces: List<Clause>,
 ) -> Bool {
+  decreases ways_out.count(base, exceptions)
+  claim terminates
   claim depths.of_clauses(pieces) <= max(depths.of_clauses(old pieces), depth_of(base, exceptions))
   claim if result {
     every value: Value {
@@ -274,8 +326,8 @@ spec fn Draft.has(self, value: Value) -> Bool { is_left(@base, @exceptions, valu
 spec fn Draft.depth(self) -> Int { depth_of(@base, @exceptions) }
 
 // Returns none if it's plain without a search that nothing is left.
-// allow(may-not-terminate): it only starts again after folding an exception into the base.
 fn Draft.of(shape: Shape, exceptions: [Shape], weights: Weights) -> Draft? {
+  decreases (depth_of(shape, exceptions), 1, exceptions.size)
   claim if result is some(draft) { draft.depth() <= depth_of(shape, exceptions) }
   claim every value: Value {
     is_left(shape, exceptions, value) == (result is some(draft) and draft.has(value))
@@ -283,12 +335,17 @@ fn Draft.of(shape: Shape, exceptions: [Shape], weights: Weights) -> Draft? {
 
   claim if result is some(draft) { draft.exceptions.size <= exceptions.size }
   claim if result is some(draft) {
+    draft.base.narrows(shape) and are_among(draft.exceptions, exceptions)
+  }
+
+  claim if result is some(draft) {
     ways_out.count(draft.base, draft.exceptions) <= ways_out.count(shape, exceptions)
   }
 
   var base = shape, kept = List<Shape>(), choice: Choice? = none, has_narrowed = false
   for at, exception in exceptions {
     invariant base.narrows(shape) and kept.size + Int(has_narrowed) <= at
+    invariant depth_of(base, kept) <= depth_of(shape, exceptions)
     invariant ways_out.count(shape, kept) <= ways_out.count(shape, exceptions[..at])
 
     match base.without(exception) {
@@ -372,8 +429,8 @@ fn Draft.branches(self) -> (Branch, Branch)? {
   if choice.ways_out < @exceptions.size { (inside, outside) } else { (outside, inside) }
 }
 
-// allow(may-not-terminate): each branch drops an exception, or closes one of its ways out.
 fn Draft.search(self, edit weights: Weights) -> Value? {
+  decreases (@depth(), 2, ways_out.count(@base, @exceptions))
   claim if result is some(value) {
     @has(value)
   } else {

@@ -32,7 +32,11 @@ fn Phrase.except(self, exceptions: [Phrase]) -> Phrase {
   Phrase { text: "{@operand()} except {one_of(exceptions).operand()}", has_operator: true }
 }
 
+// allow(deep-input): it goes as deep as the type is nested.
 pub fn describe(is_complement: Bool, members: Members) -> Phrase {
+  decreases (members.depth(), 2)
+  claim terminates
+
   choices =
     scalar_phrases(members.scalars) + in_order(simplified(members.clauses).map(clause_phrase))
   if is_complement { word("any").except(choices) } else { one_of(choices) }
@@ -74,10 +78,14 @@ fn text_phrases(texts: Texts) -> List<Phrase> {
 }
 
 fn clause_phrase(clause: Clause) -> Phrase {
+  decreases (clause.depth(), 1)
+
   shape_phrase(clause.base).except(in_order(clause.exceptions.map(shape_phrase)))
 }
 
 fn shape_phrase(shape: Shape) -> Phrase {
+  decreases (shape.depth(), 0)
+
   if shape.outline is :tuple(size) {
     return word(tuple_text(List.filled_by(size, at => "{shape.slot(:position(at)).values}")))
   }

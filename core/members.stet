@@ -5,6 +5,7 @@ import ../typesets { nothing }
 import ./clauses { Clause, in_any }
 import ./depths
 import ./scalars { Scalars }
+import ./shapes { too_many_items }
 import ./slots { Slot }
 import ./unions
 import ./values { Key, Value }
@@ -19,6 +20,7 @@ pub spec fn Members.has(self, value: Value) -> Bool {
 pub spec fn Members.depth(self) -> Int { depths.of_clauses(@clauses) }
 
 pub fn Members.allows(self, value: Value) -> Bool {
+  decreases (@depth(), 12)
   claim result == @has(value)
 
   @scalars.allows(value) or @clauses.any(clause => clause.allows(value))
@@ -41,21 +43,19 @@ pub fn Members.example(self) -> Value? {
 // Returns a value that isn't a member. There always is one, since tuples come in every size.
 pub fn Members.outsider(self) -> Value {
   claim not @has(result)
-  claim terminates
-  claim never panics
 
   if @scalars.complement().example() is some(scalar) { return scalar }
-  var size: Size = 0
-  while @clauses.any(clause => clause.base.outline == :tuple(size)) {
-    decreases (1 << 32) - size
-
-    size += 1
+  for size in 0..too_many_items {
+    if not @clauses.any(clause => clause.base.outline == :tuple(size)) { return nulls(size) }
   }
 
-  :tuple(List.filled(size, Value.null))
+  nulls(too_many_items)
 }
 
+fn nulls(size: Size) -> Value { :tuple(List.filled(size, Value.null)) }
+
 pub fn Members.union(self, other: Members) -> Members {
+  decreases (max(@depth(), other.depth()), 12)
   claim result.depth() <= max(@depth(), other.depth())
   claim every value: Value { result.has(value) == (@has(value) or other.has(value)) }
 
@@ -63,6 +63,7 @@ pub fn Members.union(self, other: Members) -> Members {
 }
 
 pub fn Members.intersection(self, other: Members) -> Members {
+  decreases (max(@depth(), other.depth()), 12)
   claim result.depth() <= max(@depth(), other.depth())
   claim every value: Value { result.has(value) == (@has(value) and other.has(value)) }
 
@@ -73,6 +74,7 @@ pub fn Members.intersection(self, other: Members) -> Members {
 }
 
 pub fn Members.difference(self, other: Members) -> Members {
+  decreases (max(@depth(), other.depth()), 12)
   claim result.depth() <= max(@depth(), other.depth())
   claim every value: Value { result.has(value) == (@has(value) and not other.has(value)) }
 

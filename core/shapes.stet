@@ -9,13 +9,15 @@ import ./values { Key, Value }
 
 pub type Outline = tuple(Size) | open_record | closed_record
 
+// A shape keeps a tuple's items in a Map, which has no room for this many.
+pub const too_many_items = 1 << 32
+
 pub type Shape { pub readonly outline: Outline, pub readonly slots: Frozen<Map<Key, Slot>> }
   claim every key, slot in @slots.value { fits(@outline, key, slot) }
   claim every key: Key {
     if @outline is :tuple(size) and key is :position(at) and 0 <= at < size { @slots.has(key) }
   }
-  // A Map has no room for more.
-  claim if @outline is :tuple(size) { size < 1 << 32 }
+  claim if @outline is :tuple(size) { size < too_many_items }
 
 // A tuple has every position below its size and no other, and a record has only names.
 pub spec fn fits(outline: Outline, key: Key, slot: Slot) -> Bool {
@@ -128,6 +130,7 @@ pub fn Shape.slot(self, key: Key) -> Slot {
 }
 
 pub fn Shape.allows(self, value: Value) -> Bool {
+  decreases (@depth(), 0, 1)
   claim result == @has(value)
 
   @allows_apart_from(none, value)
@@ -135,6 +138,7 @@ pub fn Shape.allows(self, value: Value) -> Bool {
 
 // Whether the shape allows all of a value but one part, which it may or may not allow.
 pub fn Shape.allows_apart_from(self, ignored: Key?, value: Value) -> Bool {
+  decreases (@depth(), 0)
   claim result
     == (@outline.has(value) and every key: Key { ignored == key or @admits(key, value.part(key)) })
 
@@ -213,6 +217,7 @@ pub fn Shape.is_plainly_apart_from(self, other: Shape) -> Bool {
 
 // Returns none if no value has both shapes.
 pub fn Shape.intersection(self, other: Shape) -> Shape? {
+  decreases (max(@depth(), other.depth()), 0)
   claim if result is some(common) { common.depth() <= max(@depth(), other.depth()) }
   claim every value: Value {
     (@has(value) and other.has(value)) == (result is some(common) and common.has(value))
@@ -271,6 +276,7 @@ pub spec fn Fork.divides(self, shape: Shape, other: Shape) -> Bool {
 // Each part's type is subtracted only once here, and callers reuse the pieces. Doing it again at
 // each level would take time exponential in how deeply types are nested.
 pub fn Shape.without(self, other: Shape) -> Remainder {
+  decreases (max(@depth(), other.depth()), 0)
   claim if result is :narrower(left) {
     left.narrows(self) and left.depth() <= max(@depth(), other.depth())
   }
@@ -340,6 +346,7 @@ pub spec fn Shape.narrows(self, other: Shape) -> Bool {
 
 // Returns the union of two shapes that differ in at most one part.
 pub fn Shape.merged_with(self, other: Shape) -> Shape? {
+  decreases (max(@depth(), other.depth()), 0)
   claim if result is some(merged) { merged.depth() <= max(@depth(), other.depth()) }
   claim if result is some(merged) {
     every value: Value { merged.has(value) == (@has(value) or other.has(value)) }

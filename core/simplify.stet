@@ -93,11 +93,15 @@ fn shortest_form(clause: Clause) -> List<Clause> {
 
 // Counts nested shapes too, since each piece repeats the parts that it wasn't cut on. The count
 // only chooses between two right answers, so it can stop at the largest Int.
-// allow(may-not-terminate): it only calls itself on the types of parts.
+// allow(deep-input): it goes as deep as the type is nested.
 fn shape_count(clauses: [Clause]) -> Int {
+  decreases depths.of_clauses(clauses)
+  claim terminates
+
   var count = 0
   for clause in clauses {
     for shape in [clause.base] + clause.exceptions {
+      prove shape.depth() <= clause.depth() <= depths.of_clauses(clauses)
       count = count.saturating_add(1)
       for _, slot in shape.slots.value {
         count = count.saturating_add(shape_count(slot.values.members.clauses))

@@ -19,6 +19,7 @@ pub fn unrestricted() -> Slot { Slot { values: anything(), is_optional: true } }
 pub fn absent() -> Slot { Slot { values: nothing(), is_optional: true } }
 
 pub fn Slot.allows(self, part: read Value?) -> Bool {
+  decreases (@depth(), 18)
   claim result == @has(part)
 
   if part is some(value) { @values.allows(value) } else { @is_optional }
@@ -33,6 +34,7 @@ pub fn Slot.is_empty(self) -> Bool {
 }
 
 pub fn Slot.intersection(self, other: Slot) -> Slot {
+  decreases (max(@depth(), other.depth()), 18)
   claim result.depth() <= max(@depth(), other.depth())
   claim every part: Value? { result.has(part) == (@has(part) and other.has(part)) }
   claim result.is_optional == (@is_optional and other.is_optional)
@@ -44,6 +46,7 @@ pub fn Slot.intersection(self, other: Slot) -> Slot {
 }
 
 pub fn Slot.difference(self, other: Slot) -> Slot {
+  decreases (max(@depth(), other.depth()), 18)
   claim result.depth() <= max(@depth(), other.depth())
   claim every part: Value? { result.has(part) == (@has(part) and not other.has(part)) }
   claim result.is_optional == (@is_optional and not other.is_optional)
@@ -55,6 +58,7 @@ pub fn Slot.difference(self, other: Slot) -> Slot {
 }
 
 pub fn Slot.union(self, other: Slot) -> Slot {
+  decreases (max(@depth(), other.depth()), 18)
   claim result.depth() <= max(@depth(), other.depth())
   claim every part: Value? { result.has(part) == (@has(part) or other.has(part)) }
   claim result.is_optional == (@is_optional or other.is_optional)
@@ -63,6 +67,7 @@ pub fn Slot.union(self, other: Slot) -> Slot {
 }
 
 pub fn Slot.is_equivalent_to(self, other: Slot) -> Bool {
+  decreases (max(@depth(), other.depth()), 18)
   claim if result {
     every part: Value? { @has(part) == other.has(part) }
   }

@@ -34,8 +34,6 @@ pub fn Texts.example(self) -> Text? {
 // Returns the first of "other", "other2", "other3" and so on that isn't taken.
 pub fn unused_name(taken: Set<Text>) -> Text {
   claim not taken.has(result)
-  claim terminates
-  claim never panics
 
   if not taken.has("other") { return "other" }
   for number in 2..taken.size + 3 {

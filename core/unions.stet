@@ -10,9 +10,13 @@ pub spec fn are_plain(clauses: [Clause]) -> Bool {
   every clause in clauses { clause.exceptions.is_empty() }
 }
 
+spec fn deepest_of(a: [Clause], b: [Clause]) -> Int {
+  max(depths.of_clauses(a), depths.of_clauses(b))
+}
+
 // Adds a clause, unless another covers it. It replaces any that it covers or can be merged with.
-// allow(may-not-terminate): it only starts again after removing a clause.
 pub fn add(edit clauses: List<Clause>, clause: Clause) {
+  decreases (max(depths.of_clauses(clauses), clause.depth()), 8, clauses.size)
   claim depths.of_clauses(clauses) <= max(depths.of_clauses(old clauses), clause.depth())
   claim every value: Value {
     in_any(clauses, value) == (in_any(old clauses, value) or clause.has(value))
@@ -36,6 +40,7 @@ pub fn add(edit clauses: List<Clause>, clause: Clause) {
 }
 
 fn drop_within(edit clauses: List<Clause>, cover: Clause) {
+  decreases (max(depths.of_clauses(clauses), cover.depth()), 7)
   claim depths.of_clauses(clauses) <= depths.of_clauses(old clauses)
   claim clauses.size <= old clauses.size
   claim every value: Value {
@@ -50,7 +55,8 @@ fn drop_within(edit clauses: List<Clause>, cover: Clause) {
 }
 
 pub fn add_all(edit clauses: List<Clause>, more: [Clause]) {
-  claim depths.of_clauses(clauses) <= max(depths.of_clauses(old clauses), depths.of_clauses(more))
+  decreases (deepest_of(clauses, more), 9)
+  claim depths.of_clauses(clauses) <= deepest_of(old clauses, more)
   claim every value: Value {
     in_any(clauses, value) == (in_any(old clauses, value) or in_any(more, value))
   }
@@ -61,7 +67,8 @@ pub fn add_all(edit clauses: List<Clause>, more: [Clause]) {
 }
 
 pub fn union(a: [Clause], b: [Clause]) -> List<Clause> {
-  claim depths.of_clauses(result) <= max(depths.of_clauses(a), depths.of_clauses(b))
+  decreases (deepest_of(a, b), 10)
+  claim depths.of_clauses(result) <= deepest_of(a, b)
   claim every value: Value {
     in_any(result, value) == (in_any(a, value) or in_any(b, value))
   }
@@ -74,7 +81,8 @@ pub fn union(a: [Clause], b: [Clause]) -> List<Clause> {
 }
 
 pub fn intersection(a: [Clause], b: [Clause]) -> List<Clause> {
-  claim depths.of_clauses(result) <= max(depths.of_clauses(a), depths.of_clauses(b))
+  decreases (deepest_of(a, b), 9)
+  claim depths.of_clauses(result) <= deepest_of(a, b)
   claim every value: Value {
     in_any(result, value) == (in_any(a, value) and in_any(b, value))
   }
@@ -90,7 +98,8 @@ pub fn intersection(a: [Clause], b: [Clause]) -> List<Clause> {
 }
 
 pub fn difference(a: [Clause], b: [Clause]) -> List<Clause> {
-  claim depths.of_clauses(result) <= max(depths.of_clauses(a), depths.of_clauses(b))
+  decreases (deepest_of(a, b), 11, b.size, 1)
+  claim depths.of_clauses(result) <= deepest_of(a, b)
   claim every value: Value {
     in_any(result, value) == (in_any(a, value) and not in_any(b, value))
   }
@@ -98,10 +107,8 @@ pub fn difference(a: [Clause], b: [Clause]) -> List<Clause> {
   // Handling one case of a large union leaves most clauses alone, and those needn't be added again.
   var untouched = List<Clause>(), changed = List<Clause>()
   for at, clause in a {
-    spec deepest = max(depths.of_clauses(a), depths.of_clauses(b))
-
-    invariant every kept in untouched { kept.depth() <= deepest }
-    invariant every left in changed { left.depth() <= deepest }
+    invariant every kept in untouched { kept.depth() <= deepest_of(a, b) }
+    invariant every left in changed { left.depth() <= deepest_of(a, b) }
     invariant every value: Value {
       (in_any(untouched, value) or in_any(changed, value))
         == (in_any(a[..at], value) and not in_any(b, value))
@@ -114,8 +121,8 @@ pub fn difference(a: [Clause], b: [Clause]) -> List<Clause> {
   union(untouched, changed)
 }
 
-// allow(may-not-terminate): it only calls `difference` with one clause to remove.
 fn left_of(clause: Clause, removed: [Clause]) -> List<Clause> {
+  decreases (max(clause.depth(), depths.of_clauses(removed)), 11, removed.size, 0)
   claim depths.of_clauses(result) <= max(clause.depth(), depths.of_clauses(removed))
   claim every value: Value {
     in_any(result, value) == (clause.has(value) and not in_any(removed, value))
@@ -129,6 +136,7 @@ fn left_of(clause: Clause, removed: [Clause]) -> List<Clause> {
   if not plain.is_empty() { left = [clause.without_shapes(plain) else return []] }
 
   for at, other in removed {
+    invariant depths.of_clauses(left) <= max(clause.depth(), depths.of_clauses(removed))
     invariant every value: Value {
       in_any(left, value)
         == (clause.has(value)
