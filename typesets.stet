@@ -14,6 +14,7 @@ import ./core/depths
 import ./core/describe { describe }
 import ./core/integers { Integers }
 import ./core/members { Members }
+import ./core/notation { Syntax }
 import ./core/scalars { Scalars }
 import ./core/shapes { Shape }
 import ./core/slots
@@ -432,8 +433,10 @@ fn Type.overlaps(self, other: Type) -> Bool {
 // A type prints as a simplified description, such as `null | {id: 1.., name?: text, ...}`.
 pub Type is Shown {
   fn text(self) -> Text {
-    decreases (@depth(), 3)
+    claim any syntax: Syntax {
+      syntax.spelling() == result and every value: Value { syntax.has(value) == @has(value) }
+    }
 
-    describe(@is_complement, @members.value).text
+    describe(self).text
   }
 }

@@ -1,109 +1,172 @@
 // Prints types. README.md gives the notation.
 
-import ./clauses { Clause }
+import ../typesets { Type }
+import ./clauses { Clause, in_any }
+import ./depths
 import ./integers { Integers, Range }
-import ./members { Members }
+import ./phrases { Line, Phrase, in_one_of, one_of, word }
 import ./scalars { Scalars }
 import ./shapes { Shape }
 import ./simplify { simplified }
 import ./slots { Slot }
 import ./texts { Texts }
-import ./values { Value, name_text, record_text, tuple_text }
+import ./values { Value }
 
-// A description that has an operator at its top needs parentheses to be the operand of another.
-pub type Phrase { pub readonly text: Text, has_operator: Bool = false }
+// allow(deep-input): it goes as deep as the type is nested.
+pub fn describe(allowed: Type) -> Phrase {
+  decreases (allowed.depth(), 4)
+  claim terminates
+  claim every value: Value { result.has(value) == allowed.has(value) }
 
-fn word(take text: Text) -> Phrase { Phrase { text } }
+  shapes = in_order(clause_phrases(simplified(allowed.members.clauses)))
+  choices = scalar_phrases(allowed.members.scalars) + shapes
+  prove every value: Value {
+    in_one_of(choices, value) == allowed.members.value.has(value)
+  }
 
-fn Phrase.operand(self) -> Text {
-  if @has_operator { "({@text})" } else { @text }
-}
-
-fn one_of(choices: [Phrase]) -> Phrase {
-  match choices {
-    [] => word("never")
-    [only] => only
-    else => Phrase { text: choices.map(choice => choice.operand()).join(" | "), has_operator: true }
+  if allowed.is_complement {
+    word("any", proof_only(:anything)).except(choices)
+  } else {
+    one_of(choices)
   }
 }
 
-fn Phrase.except(self, exceptions: [Phrase]) -> Phrase {
-  if exceptions.is_empty() { return self }
-  Phrase { text: "{@operand()} except {one_of(exceptions).operand()}", has_operator: true }
+fn in_order(choices: [Phrase]) -> List<Phrase> {
+  claim every value: Value { in_one_of(result, value) == in_one_of(choices, value) }
+
+  choices.sorted_by(choice => choice.text[..])
 }
-
-// allow(deep-input): it goes as deep as the type is nested.
-pub fn describe(is_complement: Bool, members: Members) -> Phrase {
-  decreases (members.depth(), 2)
-  claim terminates
-
-  choices =
-    scalar_phrases(members.scalars) + in_order(simplified(members.clauses).map(clause_phrase))
-  if is_complement { word("any").except(choices) } else { one_of(choices) }
-}
-
-fn in_order(phrases: [Phrase]) -> List<Phrase> { phrases.sorted_by(phrase => phrase.text[..]) }
 
 fn scalar_phrases(scalars: Scalars) -> List<Phrase> {
-  var phrases = List<Phrase>()
-  if scalars.has_null { phrases.push(word("null")) }
+  claim every value: Value { in_one_of(result, value) == scalars.has(value) }
+
+  var words = List<Phrase>()
+  if scalars.has_null { words.push(word("null", proof_only(:null))) }
   match (scalars.has_false, scalars.has_true) {
-    (true, true) => phrases.push(word("bool"))
-    (true, false) => phrases.push(word("false"))
-    (false, true) => phrases.push(word("true"))
+    (true, true) => words.push(word("bool", proof_only(:any_boolean)))
+    (true, false) => words.push(word("false", proof_only(:boolean(false))))
+    (false, true) => words.push(word("true", proof_only(:boolean(true))))
     (false, false) => {}
   }
 
-  phrases + integer_phrases(scalars.integers) + text_phrases(scalars.texts)
+  words + integer_phrases(scalars.integers) + text_phrases(scalars.texts)
 }
 
 fn integer_phrases(integers: Integers) -> List<Phrase> {
+  claim every value: Value {
+    in_one_of(result, value) == (value is :integer(number) and integers.has(number))
+  }
+
   if integers.allows(Int.min_value()) and integers.allows(Int.max_value()) {
-    return [word("int").except(integers.complement().ranges.map(range_phrase))]
+    gaps = integers.complement().ranges.map(range_phrase)
+    return [word("int", proof_only(:any_integer)).except(gaps)]
   }
 
   integers.ranges.map(range_phrase)
 }
 
 fn range_phrase(range: Range) -> Phrase {
-  if range.low == range.high { return word("{range.low}") }
-  if range.low == Int.min_value() { return word("..={range.high}") }
-  if range.high == Int.max_value() { return word("{range.low}..") }
-  word("{range.low}..={range.high}")
+  claim every value: Value {
+    result.has(value) == (value is :integer(number) and range.low <= number <= range.high)
+  }
+
+  Range { low, high } = range
+  if low == high { return word("{low}", proof_only(:exactly(low))) }
+  if low == Int.min_value() { return word("..={high}", proof_only(:at_most(high))) }
+  if high == Int.max_value() { return word("{low}..", proof_only(:at_least(low))) }
+  word("{low}..={high}", proof_only(:between(low, high)))
 }
 
 fn text_phrases(texts: Texts) -> List<Phrase> {
-  listed = texts.listed.keys().sorted().map(text => word("{Value.text(text)}"))
-  if texts.is_complement { [word("text").except(listed)] } else { listed }
+  claim every value: Value {
+    in_one_of(result, value) == (value is :text(text) and texts.allows(text))
+  }
+
+  listed = texts.listed.keys().sorted().map(text => phrases.quoted(text))
+  if texts.is_complement { [word("text", proof_only(:any_text)).except(listed)] } else { listed }
+}
+
+fn clause_phrases(clauses: [Clause]) -> List<Phrase> {
+  decreases (depths.of_clauses(clauses), 3)
+  claim every value: Value { in_one_of(result, value) == in_any(clauses, value) }
+
+  var choices = List<Phrase>()
+  for clause in clauses { choices.push(clause_phrase(clause)) }
+  choices
 }
 
 fn clause_phrase(clause: Clause) -> Phrase {
-  decreases (clause.depth(), 1)
+  decreases (clause.depth(), 2)
+  claim every value: Value { result.has(value) == clause.has(value) }
 
-  shape_phrase(clause.base).except(in_order(clause.exceptions.map(shape_phrase)))
+  var exceptions = List<Phrase>()
+  for at, exception in clause.exceptions {
+    invariant every value: Value {
+      in_one_of(exceptions, value) == any done in clause.exceptions[..at] { done.has(value) }
+    }
+
+    exceptions.push(shape_phrase(exception))
+  }
+
+  shape_phrase(clause.base).except(in_order(exceptions))
 }
 
 fn shape_phrase(shape: Shape) -> Phrase {
-  decreases (shape.depth(), 0)
+  decreases (shape.depth(), 1)
+  claim every value: Value { result.has(value) == shape.has(value) }
 
-  if shape.outline is :tuple(size) {
-    return word(tuple_text(List.filled_by(size, at => "{shape.slot(:position(at)).values}")))
+  :tuple(size) = shape.outline else return record_phrase(shape)
+  var items = List<Phrase>()
+  for at in 0..size {
+    invariant items.size == at and every done, item in items {
+      every part: Value { item.has(part) == shape.admits(:position(done), part) }
+    }
+
+    items.push(describe(shape.slot(:position(at)).values))
   }
+
+  proof shape.allows_by_part()
+  phrases.tuple(items)
+}
+
+fn record_phrase(shape: Shape) -> Phrase {
+  proved require shape.outline is not :tuple(_)
+  decreases (shape.depth(), 0)
+  claim every value: Value { result.has(value) == shape.has(value) }
 
   is_open = shape.outline is :open_record
-  var entries = List<Text>()
-  for name in shape.names().sorted() {
+  names = shape.names().sorted()
+  var lines = List<Line>()
+  for at, name in names {
+    invariant every line in lines {
+      every part: Value? { line.has(part) == shape.admits(:name(line.name), part) }
+    }
+
+    invariant every done in names[..at] { is_settled(done, lines, shape) }
+
     slot = shape.slot(:name(name))
     if goes_without_saying(slot, is_open) { continue }
-    entries.push("{name_text(name)}{if slot.is_optional { "?" } else { "" }}: {slot.values}")
+    lines.push(Line { name, is_optional: slot.is_optional, allowed: describe(slot.values) })
   }
 
-  if is_open { entries.push("...") }
-  word(record_text(entries))
+  prove every name: Text { is_settled(name, lines, shape) }
+  proof shape.allows_by_part()
+  phrases.record(lines, is_open)
+}
+
+// Either the field has a line, or it needs none.
+spec fn is_settled(name: Text, lines: [Line], shape: Shape) -> Bool {
+  (any line in lines { line.name == name }) or every part: Value? {
+    shape.admits(:name(name), part) == (part is none or shape.outline is :open_record)
+  }
 }
 
 // Whether the record would say the same of a field if it didn't name it.
 fn goes_without_saying(slot: Slot, is_open: Bool) -> Bool {
+  claim if result {
+    every part: Value? { slot.has(part) == (part is none or is_open) }
+  }
+
   slot.is_optional
     and if is_open { slot.values.complement().is_empty() } else { slot.values.is_empty() }
 }

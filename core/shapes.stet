@@ -53,6 +53,18 @@ pub spec fn Shape.admits(self, key: Key, part: Value?) -> Bool {
   }
 }
 
+pub proof fn Shape.allows_by_part(self) {
+  claim every value: Value {
+    @has(value) == match value {
+      :tuple(items) => @outline.has(value)
+        and every at, item in items { @admits(:position(at), item) }
+      :record(fields) => @outline.has(value)
+        and every name: Text { @admits(:name(name), fields.get(name)) }
+      else => false
+    }
+  }
+}
+
 pub spec fn Shape.depth(self) -> Int { depths.of_shape(self) }
 
 pub fn Shape.tuple(items: [Type]) -> Shape {

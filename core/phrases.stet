@@ -1,0 +1,132 @@
+// Pieces of a description, and the ways to join them.
+
+import json
+import ./notation { Operand, Syntax, Word }
+import ./values { Value, name_text, record_text, tuple_text }
+
+// A description that has an operator at its top needs parentheses to be the operand of another.
+pub type Phrase {
+  pub readonly text: Text,
+  has_operator: Bool = false,
+  pub readonly syntax: ProofOnly<Syntax>,
+}
+  claim @text == @syntax.spelling()
+  claim @has_operator or (@syntax is :one_of(_, others) and others.is_empty())
+
+pub spec fn Phrase.has(self, value: Value) -> Bool {
+  opaque
+
+  @syntax.has(value)
+}
+
+pub spec fn in_one_of(phrases: [Phrase], value: Value) -> Bool {
+  any phrase in phrases { phrase.has(value) }
+}
+
+pub fn word(take text: Text, meaning: ProofOnly<Word>) -> Phrase {
+  proved require text == meaning.spelling()
+  claim every value: Value { result.has(value) == meaning.has(value) }
+
+  single(text, proof_only(:word(meaning)))
+}
+
+pub fn quoted(content: Str) -> Phrase {
+  claim every value: Value { result.has(value) == (value is :text(it) and it == content) }
+
+  single(json.quote(content), proof_only(:quoted(content.bytes)))
+}
+
+fn single(take text: Text, operand: ProofOnly<Operand>) -> Phrase {
+  proved require text == operand.spelling()
+  claim every value: Value { result.has(value) == operand.has(value) }
+
+  Phrase { text, syntax: proof_only(:one_of(operand, [])) }
+}
+
+fn Phrase.operand(self) -> Text {
+  claim result == @operand_syntax().spelling()
+
+  if @has_operator { "({@text})" } else { @text }
+}
+
+spec fn Phrase.operand_syntax(self) -> Operand {
+  claim every value: Value { result.has(value) == @has(value) }
+
+  if not @has_operator and @syntax is :one_of(only, _) { only } else { :group(@syntax) }
+}
+
+pub fn one_of(choices: [Phrase]) -> Phrase {
+  claim every value: Value { result.has(value) == in_one_of(choices, value) }
+
+  match choices {
+    [] => word("never", proof_only(:nothing))
+    [only] => only
+    else => Phrase {
+      text: choices.map(choice => choice.operand()).join(" | "),
+      has_operator: true,
+      syntax: proof_only(
+        :one_of(choices[0].operand_syntax(), choices[1..].map(choice => choice.operand_syntax()))
+      ),
+    }
+  }
+}
+
+pub fn Phrase.except(self, exceptions: [Phrase]) -> Phrase {
+  claim every value: Value {
+    result.has(value) == (@has(value) and not in_one_of(exceptions, value))
+  }
+
+  if exceptions.is_empty() { return self }
+  taken = one_of(exceptions)
+  Phrase {
+    text: "{@operand()} except {taken.operand()}",
+    has_operator: true,
+    syntax: proof_only(:except(@operand_syntax(), taken.operand_syntax())),
+  }
+}
+
+pub fn tuple(items: [Phrase]) -> Phrase {
+  claim every value: Value {
+    result.has(value)
+      == (value is :tuple(parts)
+        and parts.size == items.size
+        and every at, item in items { item.has(parts[at]) })
+  }
+
+  single(
+    tuple_text(items.map(item => item.text)),
+    proof_only(:tuple(items.map(item => item.syntax))),
+  )
+}
+
+// One field of a record.
+pub data Line { name: Text, is_optional: Bool, allowed: Phrase }
+
+pub spec fn Line.has(self, part: Value?) -> Bool {
+  if part is some(value) { @allowed.has(value) } else { @is_optional }
+}
+
+spec fn Line.entry(self) -> notation.Entry {
+  notation.Entry { name: @name, is_optional: @is_optional, allowed: @allowed.syntax }
+}
+
+fn Line.text(self) -> Text {
+  claim result == @entry().spelling()
+
+  "{name_text(@name)}{if @is_optional { "?" } else { "" }}: {@allowed.text}"
+}
+
+pub fn record(lines: [Line], is_open: Bool) -> Phrase {
+  claim every value: Value {
+    result.has(value)
+      == (value is :record(parts)
+        and (every line in lines { line.has(parts.get(line.name)) })
+        and (is_open or every name, _ in parts {
+          any line in lines { line.name == name }
+        }))
+  }
+
+  var entries = lines.map(line => line.text())
+  if is_open { entries.push("...") }
+  single(record_text(entries), proof_only(:record(lines.map(line => line.entry()), is_open)))
+}
