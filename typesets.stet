@@ -15,6 +15,7 @@ import ./core/describe { describe }
 import ./core/integers { Integers }
 import ./core/members { Members }
 import ./core/notation { Syntax }
+import ./core/readings
 import ./core/scalars { Scalars }
 import ./core/shapes { Shape }
 import ./core/slots
@@ -437,6 +438,20 @@ pub Type is Shown {
       syntax.spelling() == result and every value: Value { syntax.has(value) == @has(value) }
     }
 
-    describe(self).text
+    // It can't be read as any other set.
+    claim every syntax: Syntax {
+      if syntax.spelling() == result {
+        every value: Value { syntax.has(value) == @has(value) }
+      }
+    }
+
+    phrase = describe(self)
+    prove every syntax: Syntax {
+      if syntax.spelling() == phrase.text { identical(syntax, phrase.syntax) }
+    } by {
+      readings.a_description_has_one_reading(syntax, phrase.syntax)
+    }
+
+    phrase.text
   }
 }

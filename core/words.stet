@@ -1,0 +1,113 @@
+// Shows that a word, a quoted text or a name can only be read in one way, given what may follow it.
+
+import json
+import ./notation { Word, name_spelling }
+
+pub spec fn is_in_word(byte: u8) -> Bool { byte is 'a'..='z' | '.' | '=' or is_in_number(byte) }
+
+spec fn is_in_number(byte: u8) -> Bool { byte is '0'..='9' | '-' }
+
+spec fn is_in_name(byte: u8) -> Bool { byte is not ('?' | ':') }
+
+pub spec fn ends_word(rest: [u8]) -> Bool { rest.size == 0 or not is_in_word(rest[0]) }
+
+pub proof fn one_word(a: Word, after_a: [u8], b: Word, after_b: [u8]) {
+  require a.spelling() + after_a == b.spelling() + after_b, ends_word(after_a), ends_word(after_b)
+  claim a == b and after_a == after_b
+
+  word_bytes(a)
+  word_bytes(b)
+  one_run(a.spelling(), after_a, b.spelling(), after_b, byte => is_in_word(byte))
+  words_are_spelled_differently(a, b)
+}
+
+pub proof fn word_bytes(word: Word) {
+  claim word.spelling().size > 0 and every byte in word.spelling() { is_in_word(byte) }
+
+  number_bytes(first_number(word))
+  number_bytes(last_number(word))
+}
+
+spec fn first_number(word: Word) -> Int {
+  match word {
+    :exactly(number) | :at_least(number) | :at_most(number) | :between(number, _) => number
+    else => 0
+  }
+}
+
+spec fn last_number(word: Word) -> Int {
+  if word is :between(_, high) { high } else { first_number(word) }
+}
+
+// What follows the number that a word starts with, if it starts with one.
+spec fn after_number(word: Word) -> [u8]? {
+  match word {
+    :exactly(_) => "".bytes
+    :at_least(_) => "..".bytes
+    :between(_, high) => "..=" + signed_decimal(high)
+    else => none
+  }
+}
+
+proof fn words_are_spelled_differently(a: Word, b: Word) {
+  require a.spelling() == b.spelling()
+  claim a == b
+
+  number_bytes(first_number(a))
+  number_bytes(first_number(b))
+  distinct_ints_print_differently(first_number(a), first_number(b))
+  distinct_ints_print_differently(last_number(a), last_number(b))
+  prove is_in_number(a.spelling()[0]) == (after_number(a) is not none)
+  prove is_in_number(b.spelling()[0]) == (after_number(b) is not none)
+  prove (a.spelling()[0] == '.') == (a is :at_most(_))
+  prove (b.spelling()[0] == '.') == (b is :at_most(_))
+  if after_number(a) is some(after_a) and after_number(b) is some(after_b) {
+    one_run(
+      signed_decimal(first_number(a)),
+      after_a,
+      signed_decimal(first_number(b)),
+      after_b,
+      byte => is_in_number(byte),
+    )
+  }
+}
+
+proof fn number_bytes(number: Int) {
+  claim signed_decimal(number).size > 0
+    and every byte in signed_decimal(number) { is_in_number(byte) }
+}
+
+pub proof fn one_quoted(a: [u8], after_a: [u8], b: [u8], after_b: [u8]) {
+  require json.quoted(a) + after_a == json.quoted(b) + after_b
+  claim a == b and after_a == after_b
+
+  json.quote_round_trip([], a, after_a)
+  json.quote_round_trip([], b, after_b)
+}
+
+pub proof fn one_name(a: [u8], after_a: [u8], b: [u8], after_b: [u8]) {
+  require name_spelling(a) + after_a == name_spelling(b) + after_b
+  require after_a.size > 0 and not is_in_name(after_a[0]),
+    after_b.size > 0 and not is_in_name(after_b[0])
+  claim a == b and after_a == after_b
+
+  prove (name_spelling(a) + after_a)[0] == name_spelling(a)[0] == name_spelling(b)[0]
+
+  if name_spelling(a)[0] == '"' {
+    one_quoted(a, after_a, b, after_b)
+  } else {
+    one_run(a, after_a, b, after_b, byte => is_in_name(byte))
+  }
+}
+
+// A text starts with only one longest run of some kind of byte.
+proof fn one_run(a: [u8], after_a: [u8], b: [u8], after_b: [u8], is_inside: fn(u8) -> Bool) {
+  require a + after_a == b + after_b
+  require every byte in a { is_inside(byte) }, after_a.size == 0 or not is_inside(after_a[0])
+  require every byte in b { is_inside(byte) }, after_b.size == 0 or not is_inside(after_b[0])
+  claim a == b and after_a == after_b
+
+  prove if a.size < b.size { (a + after_a)[a.size] == b[a.size] }
+  prove if b.size < a.size { (b + after_b)[b.size] == a[b.size] }
+  prove a.size == b.size
+}
