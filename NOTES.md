@@ -13,6 +13,7 @@
 4. Types that allow the same values are equivalent, however I wrote them.
 5. The type of a field has everything that the field can hold, and nothing that it can't.
 6. A printed description means the same set as the type that it describes.
+7. Every call gives me an answer in the end, unless it runs out of stack or memory.
 
 ## Other rules that a user would notice
 - An absent field isn't the same as one that holds null.

@@ -54,20 +54,35 @@ A description is simplified, so `1..=9` less `5` prints as `1..=4 | 6..=9`. Wher
 | `"{a}"` | The description |
 
 ## Speed
-Deciding inclusion is as hard as Boolean satisfiability, so some types take exponential time, and there's no time limit. The work is done as types are combined, and again as they're printed. Unions of records take time quadratic in their number. Building, comparing and printing a union of 200,000 literals or 1,000 tagged records, a record of 10,000 fields, or records nested 50 deep each takes about a second or less. The calls recurse as deeply as a type is nested, so limit the size and depth of schemas that you don't trust.
+Deciding inclusion is as hard as Boolean satisfiability, so some types take exponential time, and there's no time limit. The work is done as types are combined, and again as they're printed. Unions of records take time quadratic in their number. Building, comparing and printing a union of 200,000 literals or 1,000 tagged records, a record of 10,000 fields, or records nested 50 deep each takes about a second or less. The calls recurse as deeply as a type or a value is nested, and a search recurses once for each choice that it makes. Running out of stack is a panic, so limit the size and depth of schemas that you don't trust.
 
 ## What's proved
-These hold for every call that returns:
-- Each way to build a type, apart from `literal`, allows just the values that the table says.
+Every call ends, and none panics unless it runs out of stack or memory. That says nothing of how long it takes. For every call that returns:
+- Each way to build a type allows just the values that the table says. For `literal`, those are the values of the same kind with the same contents, whatever the order of a record's fields.
 - A value belongs to a union, an intersection, a difference or a complement exactly as ordinary logic says.
-- A type is only called empty if it allows no value. Otherwise `example` returns a value that it allows.
+- A type is called empty exactly when it allows no value. Otherwise `example` returns a value that it allows.
 - One type is called a subset of another exactly when it is one. Otherwise `example_outside` returns a value that the first allows and the second rejects.
 - Two types are called equivalent exactly when they allow the same values.
-- The type of a field or an item has everything that it can hold, and it's optional if it can be absent.
-- Merging, splitting and dropping a union's tuples and records before they're printed doesn't change what it allows.
+- The type of a field or an item has everything that it can hold and nothing more, and it's optional exactly when it can be absent. For a position of 2^48 or more, which no List reaches, it's only proved that the answer leaves nothing out.
+- A type's printed text is a description that means the same set, and it can't be read in any other way. core/notation.stet defines how descriptions are spelled and what they mean.
+
+`stet add` still reports 15 unproved guards and 1 loop that may not terminate, since it counts them without proving the claims. The claims show that the loop ends, and that only a guard on the stack's depth can fail. `stet prove deps` proves them in your project.
 
 ## What's only tested
-- That the type of a field or an item has nothing more than it can hold, and is only optional if it can be absent.
-- That the printed text means the same set as its type. The tests read it back into a plain model. How short it is has only examples.
-- That `literal` allows its value and no other.
-- That calls end and don't panic, and how long they take (test/scale.stet). Indexes and counters that aren't proved safe are checked at run time.
+- That `literal(a)` allows `b` exactly when `a == b`. The proof uses its own definition of the same contents, since the prover can't follow `==` into a record's fields.
+- That a `Value`, such as a counterexample, prints as its literal type does.
+- How short a description is, and which example is chosen.
+- How long calls take (test/scale.stet).
+
+## What's checked at run time
+- That there's enough stack. There's no fixed limit on depth.
+
+## Where the proofs are
+Most claims are on the functions that they're about. These files are only for proofs:
+
+| File | What it has |
+|-|-|
+| proved.stet | The claims that no public call panics. Add any new call there |
+| core/depths.stet, core/ways_out.stet, core/classes.stet | Why the set operations, the search for an example and the search for a field's type end |
+| core/notation.stet | The spelling and meaning of descriptions |
+| core/readings.stet, core/words.stet | Why a description has only one reading |
