@@ -105,7 +105,13 @@ pub fn Clause.without(self, other: Clause) -> List<Clause> {
   if other.exceptions.is_empty() { return left }
 
   common = @base.intersection(other.base) else return left
-  for exception in other.exceptions {
+  for at, exception in other.exceptions {
+    // The prover can find this, but only by a long search.
+    invariant every value: Value {
+      in_any(left, value)
+        == (@has(value) and not is_left(other.base, other.exceptions[..at], value))
+    }
+
     base = common.intersection(exception) else continue
     if Clause.of(base, @exceptions) is some(excepted) { left.push(excepted) }
   }
@@ -123,7 +129,14 @@ fn joined(exceptions: [Shape], more: [Shape]) -> List<Shape> {
   }
 
   var all = copy exceptions
-  for shape in more {
+  for at, shape in more {
+    // The prover can find this, but only by a long search.
+    invariant every value: Value {
+      (any kept in all { kept.has(value) })
+        == ((any known in exceptions { known.has(value) })
+          or any done in more[..at] { done.has(value) })
+    }
+
     if not exceptions.any(known => shape.without(known) is :nothing) { all.push(shape) }
   }
 

@@ -82,7 +82,17 @@ fn text_phrases(texts: Texts) -> List<Phrase> {
     in_one_of(result, value) == (value is :text(text) and texts.allows(text))
   }
 
-  listed = texts.listed.keys().sorted().map(text => phrases.quoted(text))
+  contents = texts.listed.keys().sorted()
+  listed = contents.map(text => phrases.quoted(text))
+
+  // Sorting and quoting neither add nor lose a text.
+  proof {
+    prove every text: Text { contents.has(text) == texts.listed.has(text) }
+    prove every value: Value {
+      in_one_of(listed, value) == (value is :text(text) and contents.has(text))
+    }
+  }
+
   if texts.is_complement { [word("text", proof_only(:any_text)).except(listed)] } else { listed }
 }
 
