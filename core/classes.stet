@@ -79,16 +79,16 @@ pub proof fn pass_leaves_fewer(
     same_class_is_alike(part, found, key, exceptions)
   }
 
+  // The new part's class was unseen, and now it isn't.
   prove is_unseen(found_class, base, gathered, key, exceptions)
-  prove not is_unseen(found_class, narrow, more, key, exceptions)
+    and not is_unseen(found_class, narrow, more, key, exceptions)
+
   fewer_pass(
     total(exceptions.size),
     found_class,
     class => is_unseen(class, narrow, more, key, exceptions),
     class => is_unseen(class, base, gathered, key, exceptions),
   )
-  unfold unseen(narrow, more, key, exceptions)
-  unfold unseen(base, gathered, key, exceptions)
 }
 
 proof fn fewer_pass(count: Int, lost: Int, strict: fn(Int) -> Bool, loose: fn(Int) -> Bool) {

@@ -192,9 +192,6 @@ pub fn Clause.gather(self, key: Key, found: Slot) -> Slot {
   loop {
     decreases classes.unseen(left.base, gathered, key, @exceptions)
     invariant left.base.can_have(key) and are_among(left.exceptions, @exceptions)
-    invariant every part: Value? {
-      if found.has(part) { gathered.has(part) }
-    }
 
     invariant every value: Value {
       if @has(value) {
@@ -204,6 +201,7 @@ pub fn Clause.gather(self, key: Key, found: Slot) -> Slot {
       }
     }
 
+    // Nothing is gathered that the clause can't hold.
     invariant every part: Value? {
       if gathered.has(part) { found.has(part) or @can_hold(key, part) }
     }
@@ -219,10 +217,6 @@ pub fn Clause.gather(self, key: Key, found: Slot) -> Slot {
     left = Clause.of(base, left.exceptions) else return gathered
     prove every value: Value {
       if left.has(value) { @has(value) }
-    }
-
-    prove every part: Value? {
-      if left.can_hold(key, part) { @can_hold(key, part) }
     }
 
     gathered = gathered.union(left.substitutes(key))
@@ -255,7 +249,6 @@ fn Clause.substitutes(self, key: Key) -> Slot {
   if @example.part(key) is none { return absent() }
   var slot = Slot { values: @base.slot(key).values }
   for at, exception in @exceptions {
-    invariant not slot.is_optional
     invariant every part: Value? {
       if @base.admits(key, part)
           and classes.are_alike(part, @example.value.part(key), key, @exceptions) {
@@ -434,7 +427,6 @@ fn Draft.branches(self) -> (Branch, Branch)? {
 
   proof {
     key = choice.fork.key
-    prove not inside.base.has_way_out(key, @exceptions[choice.exception])
     ways_out.branching_leaves_fewer(inside.base, @base, @exceptions, choice.exception, key)
     ways_out.branching_leaves_fewer(outside.base, @base, @exceptions, choice.exception, key)
   }

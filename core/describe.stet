@@ -20,9 +20,6 @@ pub fn describe(allowed: Type) -> Phrase {
 
   shapes = in_order(clause_phrases(simplified(allowed.members.clauses)))
   choices = scalar_phrases(allowed.members.scalars) + shapes
-  prove every value: Value {
-    in_one_of(choices, value) == allowed.members.value.has(value)
-  }
 
   if allowed.is_complement {
     word("any", proof_only(:anything)).except(choices)
@@ -110,13 +107,7 @@ fn clause_phrase(clause: Clause) -> Phrase {
   claim every value: Value { result.has(value) == clause.has(value) }
 
   var exceptions = List<Phrase>()
-  for at, exception in clause.exceptions {
-    invariant every value: Value {
-      in_one_of(exceptions, value) == any done in clause.exceptions[..at] { done.has(value) }
-    }
-
-    exceptions.push(shape_phrase(exception))
-  }
+  for exception in clause.exceptions { exceptions.push(shape_phrase(exception)) }
 
   shape_phrase(clause.base).except(in_order(exceptions))
 }
@@ -135,7 +126,6 @@ fn shape_phrase(shape: Shape) -> Phrase {
     items.push(describe(shape.slot(:position(at)).values))
   }
 
-  proof shape.allows_by_part()
   phrases.tuple(items)
 }
 

@@ -29,7 +29,6 @@ pub fn Members.allows(self, value: Value) -> Bool {
 pub fn Members.is_empty(self) -> Bool {
   claim result or any value: Value { @has(value) }
 
-  prove if @clauses.first() is some(clause) { @has(clause.example.value) }
   @scalars.is_empty() and @clauses.is_empty()
 }
 

@@ -25,8 +25,6 @@ proof fn one_syntax(text: [u8], a: Syntax, rest_a: [u8], b: Syntax, rest_b: [u8]
   syntax_from_front(a, rest_a)
   syntax_from_front(b, rest_b)
   one_operand(text, first_of(a), after_a, first_of(b), after_b)
-  prove (a is :except(_, _)) == (after_a.size > 1 and after_a[0] == ' ' and after_a[1] == 'e')
-  prove (b is :except(_, _)) == (after_b.size > 1 and after_b[0] == ' ' and after_b[1] == 'e')
   if a is :except(_, x) and b is :except(_, y) {
     one_operand(x.spelling() + rest_a, x, rest_a, y, rest_b)
   }
@@ -64,7 +62,6 @@ proof fn syntax_from_front(syntax: Syntax, rest: [u8]) {
   claim syntax.spelling() + rest == first_of(syntax).spelling() + after_first(syntax, rest)
   claim (syntax.spelling() + rest).size > 0 and (syntax.spelling() + rest)[0] != ')'
 
-  first_byte(first_of(syntax), after_first(syntax, rest))
   if syntax is :one_of(first, others) { choices_from_front(first, others, rest) }
 }
 
@@ -75,7 +72,6 @@ proof fn choices_from_front(first: Operand, others: [Operand], rest: [u8]) {
   claim parts.join(" | ") + rest == first.spelling() + more_choices(others, rest)
 
   if others.first() is some(second) {
-    join_from_front(parts, " | ")
     choices_from_front(second, others[1..], rest)
     prove parts[1..] == [second.spelling()] + others[1..].map(other => other.spelling())
   }
@@ -86,8 +82,6 @@ proof fn one_list_of_choices(text: [u8], a: [Operand], rest_a: [u8], b: [Operand
   require text == more_choices(b, rest_b), ends_syntax(rest_b)
   decreases text.size
   claim identical(a, b) and rest_a == rest_b
-
-  prove a.is_empty() == b.is_empty()
 
   if not a.is_empty() {
     (after_a, after_b) = (more_choices(a[1..], rest_a), more_choices(b[1..], rest_b))
@@ -102,12 +96,14 @@ proof fn one_operand(text: [u8], a: Operand, rest_a: [u8], b: Operand, rest_b: [
   decreases text.size
   claim identical(a, b) and rest_a == rest_b
 
+  // The first byte tells the kind of operand.
   first_byte(a, rest_a)
   first_byte(b, rest_b)
   if a is :word(x) and b is :word(y) { words.one_word(x, rest_a, y, rest_b) }
   if a is :quoted(x) and b is :quoted(y) { words.one_quoted(x, rest_a, y, rest_b) }
   if text[0] == '(' { one_in_parentheses(text[1..], a, rest_a, b, rest_b) }
   if a is :record(x, is_open_a) and b is :record(y, is_open_b) {
+    // Both records are read an entry at a time.
     entries_from_front(x, is_open_a, rest_a)
     entries_from_front(y, is_open_b, rest_b)
     one_record(text[1..], x, is_open_a, rest_a, y, is_open_b, rest_b)
@@ -122,8 +118,6 @@ proof fn first_byte(operand: Operand, rest: [u8]) {
     :group(_) | :tuple(_) => text[0] == '('
     :record(_, _) => text[0] == '{'
   }
-
-  if operand is :word(word) { words.word_bytes(word) }
 }
 
 // What follows the first description tells a group, a tuple of one and a longer tuple apart.
@@ -188,7 +182,6 @@ proof fn items_from_front(items: [Syntax], rest: [u8]) {
   claim parts.join(", ") + ")" + rest == items[0].spelling() + more_items(items[1..], rest)
 
   if items.size > 1 {
-    join_from_front(parts, ", ")
     items_from_front(items[1..], rest)
     prove parts[1..] == items[1..].map(item => item.spelling())
   }
@@ -198,8 +191,6 @@ proof fn one_list_of_items(text: [u8], a: [Syntax], rest_a: [u8], b: [Syntax], r
   require text == more_items(a, rest_a), text == more_items(b, rest_b)
   decreases text.size
   claim identical(a, b) and rest_a == rest_b
-
-  prove a.is_empty() == b.is_empty()
 
   if not a.is_empty() {
     (after_a, after_b) = (more_items(a[1..], rest_a), more_items(b[1..], rest_b))
@@ -232,7 +223,6 @@ proof fn entries_from_front(entries: [Entry], is_open: Bool, rest: [u8]) {
   claim parts.join(", ") + `}` + rest == from_entry(entries, is_open, rest)
 
   if parts.size > 1 {
-    join_from_front(parts, ", ")
     entries_from_front(entries[1..], is_open, rest)
     prove parts[1..] == entries[1..].map(entry => entry.spelling()) + dots(is_open)
   }
@@ -251,9 +241,6 @@ proof fn one_record(
   decreases (text.size, 1)
   claim identical(a, b) and is_open_a == is_open_b and rest_a == rest_b
 
-  prove text.size > 0 and a.is_empty() == (text[0] is '.' | '}')
-  prove b.is_empty() == (text[0] is '.' | '}')
-
   if not a.is_empty() {
     after_a = after_entry(a[1..], is_open_a, rest_a)
     one_entry(text, a[0], after_a, b[0], after_entry(b[1..], is_open_b, rest_b))
@@ -270,17 +257,9 @@ proof fn one_entry(text: [u8], a: Entry, rest_a: [u8], b: Entry, rest_b: [u8]) {
   claim identical(a, b) and rest_a == rest_b
 
   words.one_name(a.name, after_name(a, rest_a), b.name, after_name(b, rest_b))
-  prove a.is_optional == b.is_optional
   one_syntax(a.allowed.spelling() + rest_a, a.allowed, rest_a, b.allowed, rest_b)
 }
 
 spec fn after_name(entry: Entry, rest: [u8]) -> [u8] {
   (if entry.is_optional { "?: " } else { ": " }) + (entry.allowed.spelling() + rest)
-}
-
-proof fn join_from_front(parts: [[u8]], separator: [u8]) {
-  require parts.size > 1
-  claim parts.join(separator) == parts[0] + separator + parts[1..].join(separator)
-
-  if parts.size > 2 { join_from_front(parts[..parts.size - 1], separator) }
 }

@@ -16,7 +16,6 @@ pub fn Texts.is_empty(self) -> Bool {
   claim result or any text: Text { @allows(text) }
 
   proof some_name_is_unused(@listed)
-  prove @is_complement or @listed.is_empty() or @allows(@listed.key_at(0))
   not @is_complement and @listed.is_empty()
 }
 
@@ -50,12 +49,6 @@ pub fn unused_name(taken: Set<Text>) -> Text {
 // There are more of these names than are taken.
 proof fn some_name_is_unused(taken: Set<Text>) {
   claim any number in 2..taken.size + 3 { not taken.has("other{number}") }
-
-  prove every a in 2..taken.size + 3 {
-    every b in 2..a { "other{a}" != "other{b}" }
-  } by {
-    distinct_ints_print_differently(a, b)
-  }
 
   if every number in 2..taken.size + 3 { taken.has("other{number}") } {
     pigeonhole(range_list(2, taken.size + 3), number => "other{number}", taken.keys())

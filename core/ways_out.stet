@@ -48,10 +48,6 @@ proof fn narrowing_one(narrow: Shape, base: Shape, exception: Shape) {
     }
   }
 
-  prove every key: Key {
-    if narrow.has_way_out(key, exception) { base.has_way_out(key, exception) }
-  }
-
   pigeonhole(of_one(narrow, exception), key => key, of_one(base, exception))
 }
 
@@ -82,5 +78,4 @@ pub proof fn branching_leaves_fewer(
   narrowing_one(narrow, base, exceptions[at])
   narrowing_adds_none(narrow, base, exceptions.without(at))
   sum_without(exceptions, at, exception => of_one(base, exception).size)
-  sum_without(exceptions, at, exception => of_one(narrow, exception).size)
 }

@@ -15,6 +15,7 @@ pub proof fn one_word(a: Word, after_a: [u8], b: Word, after_b: [u8]) {
   require a.spelling() + after_a == b.spelling() + after_b, ends_word(after_a), ends_word(after_b)
   claim a == b and after_a == after_b
 
+  // A word runs up to the first byte that can't be in one.
   word_bytes(a)
   word_bytes(b)
   one_run(a.spelling(), after_a, b.spelling(), after_b, byte => is_in_word(byte))
@@ -23,9 +24,6 @@ pub proof fn one_word(a: Word, after_a: [u8], b: Word, after_b: [u8]) {
 
 pub proof fn word_bytes(word: Word) {
   claim word.spelling().size > 0 and every byte in word.spelling() { is_in_word(byte) }
-
-  number_bytes(first_number(word))
-  number_bytes(last_number(word))
 }
 
 spec fn first_number(word: Word) -> Int {
@@ -55,12 +53,7 @@ proof fn words_are_spelled_differently(a: Word, b: Word) {
 
   number_bytes(first_number(a))
   number_bytes(first_number(b))
-  distinct_ints_print_differently(first_number(a), first_number(b))
   distinct_ints_print_differently(last_number(a), last_number(b))
-  prove is_in_number(a.spelling()[0]) == (after_number(a) is not none)
-  prove is_in_number(b.spelling()[0]) == (after_number(b) is not none)
-  prove (a.spelling()[0] == '.') == (a is :at_most(_))
-  prove (b.spelling()[0] == '.') == (b is :at_most(_))
   if after_number(a) is some(after_a) and after_number(b) is some(after_b) {
     one_run(
       signed_decimal(first_number(a)),
@@ -91,8 +84,7 @@ pub proof fn one_name(a: [u8], after_a: [u8], b: [u8], after_b: [u8]) {
     after_b.size > 0 and not is_in_name(after_b[0])
   claim a == b and after_a == after_b
 
-  prove (name_spelling(a) + after_a)[0] == name_spelling(a)[0] == name_spelling(b)[0]
-
+  // A name runs to its closing quote, or else up to the question mark or the colon.
   if name_spelling(a)[0] == '"' {
     one_quoted(a, after_a, b, after_b)
   } else {
@@ -106,8 +98,4 @@ proof fn one_run(a: [u8], after_a: [u8], b: [u8], after_b: [u8], is_inside: fn(u
   require every byte in a { is_inside(byte) }, after_a.size == 0 or not is_inside(after_a[0])
   require every byte in b { is_inside(byte) }, after_b.size == 0 or not is_inside(after_b[0])
   claim a == b and after_a == after_b
-
-  prove if a.size < b.size { (a + after_a)[a.size] == b[a.size] }
-  prove if b.size < a.size { (b + after_b)[b.size] == a[b.size] }
-  prove a.size == b.size
 }
