@@ -29,6 +29,8 @@ pub fn Members.allows(self, value: Value) -> Bool {
 pub fn Members.is_empty(self) -> Bool {
   claim result or any value: Value { @has(value) }
 
+  // A clause's example is such a value.
+  prove if @clauses.first() is some(clause) { @has(clause.example.value) }
   @scalars.is_empty() and @clauses.is_empty()
 }
 

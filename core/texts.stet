@@ -15,7 +15,12 @@ pub fn Texts.allows(self, text: Str) -> Bool { @is_complement != @listed.has(tex
 pub fn Texts.is_empty(self) -> Bool {
   claim result or any text: Text { @allows(text) }
 
-  proof some_name_is_unused(@listed)
+  // These name the text. A proof in an importer's project doesn't find it without them.
+  proof {
+    some_name_is_unused(@listed)
+    prove @is_complement or @listed.is_empty() or @allows(@listed.key_at(0))
+  }
+
   not @is_complement and @listed.is_empty()
 }
 
