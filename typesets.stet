@@ -236,19 +236,32 @@ pub fn Type.intersection(self, other: Type) -> Type {
   claim result.depth() <= max(@depth(), other.depth())
   claim every value: Value { result.has(value) == (@has(value) and other.has(value)) }
 
-  if @members.is_empty() {
-    return if @is_complement { other } else { self }
-  }
-
-  if other.members.is_empty() {
-    return if other.is_complement { self } else { other }
-  }
+  if @is_plainly_within(other) { return self }
+  if other.is_plainly_within(self) { return other }
 
   match (@is_complement, other.is_complement) {
     (false, false) => type_of(@members.intersection(other.members.value))
     (false, true) => type_of(@members.difference(other.members.value))
     (true, false) => type_of(other.members.difference(@members.value))
     (true, true) => type_of(@members.union(other.members.value)).complement()
+  }
+}
+
+// See Shape.is_plainly_within.
+internal fn Type.is_plainly_within(self, other: Type) -> Bool {
+  decreases (max(@depth(), other.depth()), 13)
+  claim terminates
+  claim if result {
+    every value: Value {
+      if @has(value) { other.has(value) }
+    }
+  }
+
+  match (@is_complement, other.is_complement) {
+    (false, false) => @members.is_plainly_within(other.members.value)
+    (false, true) => @members.is_plainly_apart_from(other.members.value)
+    (true, false) => false
+    (true, true) => other.members.is_plainly_within(@members.value)
   }
 }
 
@@ -311,7 +324,6 @@ pub fn Type.is_empty(self) -> Bool {
 // Returns a value that this type allows and the other rejects, or none if the other allows them
 // all.
 pub fn Type.example_outside(self, other: Type) -> Value? {
-  decreases (max(@depth(), other.depth()), 15)
   claim if result is some(value) {
     @has(value) and not other.has(value)
   } else {
@@ -325,7 +337,6 @@ pub fn Type.example_outside(self, other: Type) -> Value? {
 
 // Whether the other type allows all that this one does. If it doesn't, `example_outside` says why.
 pub fn Type.is_subset_of(self, other: Type) -> Bool {
-  decreases (max(@depth(), other.depth()), 16)
   claim result == every value: Value {
     if @has(value) { other.has(value) }
   }
@@ -334,7 +345,6 @@ pub fn Type.is_subset_of(self, other: Type) -> Bool {
 }
 
 pub fn Type.is_equivalent_to(self, other: Type) -> Bool {
-  decreases (max(@depth(), other.depth()), 17)
   claim result == every value: Value { @has(value) == other.has(value) }
 
   @is_subset_of(other) and other.is_subset_of(self)

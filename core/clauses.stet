@@ -121,7 +121,6 @@ pub fn Clause.without(self, other: Clause) -> List<Clause> {
 
 // Leaves out repeats, or else intersecting a clause with itself would double its exceptions.
 fn joined(exceptions: [Shape], more: [Shape]) -> List<Shape> {
-  decreases (max(depths.of_shapes(exceptions), depths.of_shapes(more)), 1)
   claim depths.of_shapes(result) <= max(depths.of_shapes(exceptions), depths.of_shapes(more))
   claim every value: Value {
     (any shape in result { shape.has(value) })
@@ -137,13 +136,14 @@ fn joined(exceptions: [Shape], more: [Shape]) -> List<Shape> {
           or any done in more[..at] { done.has(value) })
     }
 
-    if not exceptions.any(known => shape.without(known) is :nothing) { all.push(shape) }
+    if not is_plainly_in_any(shape, exceptions) { all.push(shape) }
   }
 
   all
 }
 
-pub fn Clause.is_within(self, other: Clause) -> Bool {
+// See Shape.is_plainly_within.
+pub fn Clause.is_plainly_within(self, other: Clause) -> Bool {
   decreases (max(@depth(), other.depth()), 6)
   claim if result {
     every value: Value {
@@ -152,7 +152,27 @@ pub fn Clause.is_within(self, other: Clause) -> Bool {
   }
 
   // The example settles most cases at little cost.
-  other.allows(@example.value) and @without(other).is_empty()
+  if not (other.allows(@example.value) and @base.is_plainly_within(other.base)) { return false }
+  for exception in other.exceptions {
+    if not (exception.is_plainly_apart_from(@base) or is_plainly_in_any(exception, @exceptions)) {
+      return false
+    }
+  }
+
+  true
+}
+
+fn is_plainly_in_any(shape: Shape, others: [Shape]) -> Bool {
+  decreases (max(shape.depth(), depths.of_shapes(others)), 1)
+  claim if result {
+    every value: Value {
+      if shape.has(value) {
+        any other in others { other.has(value) }
+      }
+    }
+  }
+
+  others.any(other => shape.is_plainly_within(other))
 }
 
 // Returns the union of two plain clauses that differ in at most one part.

@@ -34,8 +34,24 @@ pub fn Integers.between(low: Int, high: Int) -> Integers {
 pub fn Integers.allows(self, number: Int) -> Bool {
   claim result == @has(number)
 
-  at = @ranges.partition_point(range => range.high < number)
-  @ranges.get(at) is some(range) and range.low <= number
+  @first_reaching(number) is some(range) and range.low <= number
+}
+
+pub fn Integers.is_within(self, other: Integers) -> Bool {
+  claim if result {
+    every number: Int {
+      if @has(number) { other.has(number) }
+    }
+  }
+
+  @ranges.all(range => {
+    other.first_reaching(range.high) is some(cover) and cover.low <= range.low
+  })
+}
+
+// Returns the range that has the number, or else the next one above it.
+fn Integers.first_reaching(self, number: Int) -> Range? {
+  @ranges.get(@ranges.partition_point(range => range.high < number))
 }
 
 // Returns the member that's nearest to zero, since that's the easiest to read.

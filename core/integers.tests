@@ -15,6 +15,7 @@ fn set_of(ends: [(Point, Point)]) -> Integers {
 test "the operations follow logic" (first: List<(Point, Point)>, second: List<(Point, Point)>) {
   a = set_of(first)
   b = set_of(second)
+  expect a.is_within(b) == a.difference(b).ranges.is_empty()
   for at, number in points {
     is_in_a = first.any(((low, high)) => low <= at <= high)
     is_in_b = second.any(((low, high)) => low <= at <= high)

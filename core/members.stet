@@ -111,6 +111,23 @@ pub fn Members.part(self, key: Key) -> Slot {
   found
 }
 
+// See Shape.is_plainly_within.
+pub fn Members.is_plainly_within(self, other: Members) -> Bool {
+  decreases (max(@depth(), other.depth()), 12)
+  claim if result {
+    every value: Value {
+      if @has(value) { other.has(value) }
+    }
+  }
+
+  if not @scalars.is_within(other.scalars) { return false }
+  for clause in @clauses {
+    if not unions.plainly_covers(other.clauses, clause) { return false }
+  }
+
+  true
+}
+
 // See Shape.is_plainly_apart_from.
 pub fn Members.is_plainly_apart_from(self, other: Members) -> Bool {
   claim if result {

@@ -108,6 +108,20 @@ pub fn Scalars.difference(self, other: Scalars) -> Scalars {
   }
 }
 
+pub fn Scalars.is_within(self, other: Scalars) -> Bool {
+  claim if result {
+    every value: Value {
+      if @has(value) { other.has(value) }
+    }
+  }
+
+  (other.has_null or not @has_null)
+    and (other.has_false or not @has_false)
+    and (other.has_true or not @has_true)
+    and @integers.is_within(other.integers)
+    and @texts.is_within(other.texts)
+}
+
 pub fn Scalars.overlaps(self, other: Scalars) -> Bool {
   claim if not result {
     every value: Value { not (@has(value) and other.has(value)) }

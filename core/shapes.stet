@@ -227,6 +227,31 @@ pub fn Shape.is_plainly_apart_from(self, other: Shape) -> Bool {
   })
 }
 
+// Another quick test that builds nothing. If it's true, the other shape has every value of this
+// one. It misses a part that only several clauses cover between them. An exact test would subtract
+// the parts' types, and doing that more than once at each level takes time exponential in how
+// deeply types are nested.
+pub fn Shape.is_plainly_within(self, other: Shape) -> Bool {
+  decreases (max(@depth(), other.depth()), 0, 1)
+  claim if result {
+    every value: Value {
+      if @has(value) { other.has(value) }
+    }
+  }
+
+  @outline.intersection(other.outline) == @outline
+    and other.slots.all((key, _) => @is_plainly_within_at(key, other))
+    and (other.outline is :open_record
+      or @slots.all((key, slot) => other.slots.has(key) or slot.values.is_empty()))
+}
+
+fn Shape.is_plainly_within_at(self, key: Key, other: Shape) -> Bool {
+  decreases (max(@depth(), other.depth()), 0, 0)
+  claim if result { @is_within_at(key, other) }
+
+  @slot(key).is_plainly_within(other.slot(key))
+}
+
 // Returns none if no value has both shapes.
 pub fn Shape.intersection(self, other: Shape) -> Shape? {
   decreases (max(@depth(), other.depth()), 0)
@@ -356,7 +381,7 @@ pub spec fn Shape.narrows(self, other: Shape) -> Bool {
   @outline == other.outline and every key: Key { @is_within_at(key, other) }
 }
 
-// Returns the union of two shapes that differ in at most one part.
+// Returns the union of two shapes that are plainly the same in all but one part.
 pub fn Shape.merged_with(self, other: Shape) -> Shape? {
   decreases (max(@depth(), other.depth()), 0)
   claim if result is some(merged) { merged.depth() <= max(@depth(), other.depth()) }
@@ -373,7 +398,7 @@ pub fn Shape.merged_with(self, other: Shape) -> Shape? {
       differing == done or every part: Value? { @admits(done, part) == other.admits(done, part) }
     }
 
-    if @slot(key).is_equivalent_to(other.slot(key)) { continue }
+    if @is_plainly_within_at(key, other) and other.is_plainly_within_at(key, self) { continue }
     if differing is not none { return none }
     differing = key
   }

@@ -67,12 +67,23 @@ pub fn Slot.union(self, other: Slot) -> Slot {
 }
 
 pub fn Slot.is_equivalent_to(self, other: Slot) -> Bool {
-  decreases (max(@depth(), other.depth()), 18)
   claim if result {
     every part: Value? { @has(part) == other.has(part) }
   }
 
   @is_optional == other.is_optional and @values.is_equivalent_to(other.values)
+}
+
+// See Shape.is_plainly_within.
+internal fn Slot.is_plainly_within(self, other: Slot) -> Bool {
+  decreases (max(@depth(), other.depth()), 18)
+  claim if result {
+    every part: Value? {
+      if @has(part) { other.has(part) }
+    }
+  }
+
+  (other.is_optional or not @is_optional) and @values.is_plainly_within(other.values)
 }
 
 // See Shape.is_plainly_apart_from.

@@ -24,6 +24,21 @@ pub fn Texts.is_empty(self) -> Bool {
   not @is_complement and @listed.is_empty()
 }
 
+pub fn Texts.is_within(self, other: Texts) -> Bool {
+  claim if result {
+    every text: Text {
+      if @allows(text) { other.allows(text) }
+    }
+  }
+
+  match (@is_complement, other.is_complement) {
+    (false, false) => other.listed.has_all(@listed)
+    (false, true) => not other.listed.has_any(@listed)
+    (true, false) => false
+    (true, true) => @listed.has_all(other.listed)
+  }
+}
+
 pub fn Texts.example(self) -> Text? {
   claim if result is some(text) { @allows(text) } else { @is_empty() }
 

@@ -14,7 +14,8 @@ spec fn deepest_of(a: [Clause], b: [Clause]) -> Int {
   max(depths.of_clauses(a), depths.of_clauses(b))
 }
 
-// Adds a clause, unless another covers it. It replaces any that it covers or can be merged with.
+// Adds a clause, unless another plainly covers it. It replaces any that it plainly covers or can be
+// merged with.
 pub fn add(edit clauses: List<Clause>, clause: Clause) {
   decreases (max(depths.of_clauses(clauses), clause.depth()), 8, clauses.size)
   claim depths.of_clauses(clauses) <= max(depths.of_clauses(old clauses), clause.depth())
@@ -24,10 +25,7 @@ pub fn add(edit clauses: List<Clause>, clause: Clause) {
 
   claim if are_plain(old clauses) and clause.exceptions.is_empty() { are_plain(clauses) }
 
-  for other in clauses {
-    if clause.is_within(other) { return }
-  }
-
+  if plainly_covers(clauses, clause) { return }
   drop_within(edit clauses, clause)
   for at in 0..clauses.size {
     if clauses[at].merged_with(clause) is some(merged) {
@@ -50,7 +48,7 @@ fn drop_within(edit clauses: List<Clause>, cover: Clause) {
   claim if are_plain(old clauses) { are_plain(clauses) }
 
   for at in reverse 0..clauses.size {
-    if clauses[at].is_within(cover) { _ = clauses.remove(at) }
+    if clauses[at].is_plainly_within(cover) { _ = clauses.remove(at) }
   }
 }
 
@@ -115,6 +113,7 @@ pub fn difference(a: [Clause], b: [Clause]) -> List<Clause> {
     }
 
     near = b.filter(other => not clause.base.is_plainly_apart_from(other.base))
+    if plainly_covers(near, clause) { continue }
     if near.is_empty() { untouched.push(clause) } else { changed.append(left_of(clause, near)) }
   }
 
@@ -148,6 +147,21 @@ fn left_of(clause: Clause, removed: [Clause]) -> List<Clause> {
   }
 
   left
+}
+
+pub fn plainly_covers(clauses: [Clause], clause: Clause) -> Bool {
+  decreases (max(depths.of_clauses(clauses), clause.depth()), 7)
+  claim if result {
+    every value: Value {
+      if clause.has(value) { in_any(clauses, value) }
+    }
+  }
+
+  for other in clauses {
+    if clause.is_plainly_within(other) { return true }
+  }
+
+  false
 }
 
 pub fn covers(clauses: [Clause], clause: Clause) -> Bool {

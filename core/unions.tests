@@ -6,7 +6,7 @@ fn block(left: Int, right: Int, top: Int, bottom: Int) -> Clause {
 }
 
 fn is_just(clauses: [Clause], expected: Clause) -> Bool {
-  clauses is [only] and only.is_within(expected) and expected.is_within(only)
+  clauses is [only] and only.without(expected).is_empty() and expected.without(only).is_empty()
 }
 
 test "a clause that another covers is dropped, whichever comes first" {
