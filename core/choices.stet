@@ -4,8 +4,11 @@
 import ./shapes { Fork, Shape }
 import ./values { Key }
 
-// One of the ways out of an exception. A search takes the choice that costs least.
-pub data Choice { exception: Size, fork: Fork, ways_out: Size, cost: F64 }
+// An exception, and the parts that may be ways out of it. A search takes the one that costs least.
+pub data Candidate { exception: Size, keys: List<Key>, cost: F64 }
+
+// One of the ways out of an exception.
+pub data Choice { exception: Size, fork: Fork, ways_out: Size }
 
 // How much each part matters: the number of exceptions that name it, plus the number of times that
 // branching on it has found nothing on either side.
@@ -25,17 +28,17 @@ pub fn Weights.of(exceptions: [Shape]) -> Weights {
 // that have nothing to do with it.
 pub fn Weights.count_dead_end(edit self, choice: Choice) { @by_key.increment(choice.fork.key) }
 
-fn Weights.of_fork(self, fork: Fork) -> Int { @by_key.get(fork.key) else 0 }
+fn Weights.of_key(self, key: Key) -> F64 { F64(@by_key.get(key) else 0) }
 
 // An exception with few ways out costs less, since it reaches a dead end sooner.
-pub fn Weights.choose(self, exception: Size, forks: [Fork]) -> Choice {
-  proved require not forks.is_empty()
+pub fn Weights.cost(self, keys: [Key]) -> F64 {
+  var heaviest = 0.0
+  for key in keys { heaviest = max(heaviest, @of_key(key)) }
+  F64(keys.size) / (1.0 + heaviest)
+}
 
-  fork = forks.max_by(each_fork => @of_fork(each_fork)) else never
-  Choice {
-    exception,
-    fork,
-    ways_out: forks.size,
-    cost: F64(forks.size) / (1.0 + F64(@of_fork(fork))),
-  }
+pub fn Weights.heaviest_first(self, keys: [Key]) -> List<Key> {
+  claim every key: Key { result.has(key) == keys.has(key) }
+
+  keys.sorted_by(key => -@of_key(key))
 }

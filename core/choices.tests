@@ -5,19 +5,19 @@ fn naming(names: [Text]) -> Shape {
   Shape.record(Map.of(names, name => (name, Slot { values: null() })), is_open: true)
 }
 
-fn fork_on(name: Str) -> Fork {
-  Fork { key: :name(name), inside: Slot { values: null() }, outside: absent() }
-}
+fn keys(names: [Text]) -> List<Key> { names.map(name => Key.name(name)) }
 
-test "the part that most exceptions name is chosen" {
+test "the part that most exceptions name is tried first" {
   weights = Weights.of([naming(["a", "tag"]), naming(["b", "tag"])])
-  expect weights.choose(0, [fork_on("a"), fork_on("tag"), fork_on("c")]).fork.key == :name("tag")
+  expect weights.heaviest_first(keys(["a", "tag", "c"])) == keys(["tag", "a", "c"])
 }
 
 test "a dead end makes its choice cheaper than one that was level with it" {
   var weights = Weights.of([naming(["a", "b"]), naming(["c", "d"])])
-  (first, second) = ([fork_on("a"), fork_on("b")], [fork_on("c"), fork_on("d")])
-  expect weights.choose(0, first).cost == weights.choose(1, second).cost
-  weights.count_dead_end(weights.choose(1, second))
-  expect weights.choose(1, second).cost < weights.choose(0, first).cost
+  (first, second) = (keys(["a", "b"]), keys(["c", "d"]))
+  expect weights.cost(first) == weights.cost(second)
+
+  fork = Fork { key: :name("c"), inside: Slot { values: null() }, outside: absent() }
+  weights.count_dead_end(Choice { exception: 1, fork, ways_out: 2 })
+  expect weights.cost(second) < weights.cost(first)
 }

@@ -4,7 +4,7 @@
 // take exponentially many, and an open record less a closed one can't be written that way at all.
 // So it takes a search to tell whether a clause is empty. That's done when it's built.
 
-import ./choices { Choice, Weights }
+import ./choices { Candidate, Choice, Weights }
 import ./classes
 import ./depths
 import ./shapes { Shape }
@@ -321,6 +321,8 @@ fn add_pieces(
     }
   }
 
+  // One side of a choice can be empty, and there's no use in cutting that up.
+  if base.example() is none { return true }
   draft = Draft.of(base, exceptions, weights) else return true
   if draft.branches() is some((first, second)) {
     return add_pieces(first.base, first.exceptions, weights, limit, edit pieces)
@@ -368,11 +370,19 @@ fn Draft.of(shape: Shape, exceptions: [Shape], weights: Weights) -> Draft? {
     ways_out.count(draft.base, draft.exceptions) <= ways_out.count(shape, exceptions)
   }
 
-  var base = shape, kept = List<Shape>(), choice: Choice? = none, has_narrowed = false
+  var base = shape, kept = List<Shape>(), best: Candidate? = none, has_narrowed = false
   for at, exception in exceptions {
     invariant base.narrows(shape) and kept.size + Int(has_narrowed) <= at
     invariant depth_of(base, kept) <= depth_of(shape, exceptions)
     invariant ways_out.count(shape, kept) <= ways_out.count(shape, exceptions[..at])
+    invariant has_narrowed
+      or if best is some(it) {
+        it.exception < kept.size and base.is_within_apart_from(it.keys, kept[it.exception])
+      } else {
+        every other in kept {
+          base.outline is :open_record and other.outline is :closed_record
+        }
+      }
 
     match base.without(exception) {
       :everything => {}
@@ -381,9 +391,12 @@ fn Draft.of(shape: Shape, exceptions: [Shape], weights: Weights) -> Draft? {
         base = left
         has_narrowed = true
       }
-      :forked(forks) => {
-        offered = weights.choose(kept.size, forks)
-        if choice is not some(best) or offered.cost < best.cost { choice = offered }
+      :forked(keys) => {
+        cost = weights.cost(keys)
+        if best is not some(it) or cost < it.cost {
+          best = Candidate { exception: kept.size, keys, cost }
+        }
+
         kept.push(exception)
       }
       :extra_fields => kept.push(exception)
@@ -393,11 +406,12 @@ fn Draft.of(shape: Shape, exceptions: [Shape], weights: Weights) -> Draft? {
   proof ways_out.narrowing_adds_none(base, shape, kept)
 
   // A narrower base may settle exceptions that were passed over earlier.
-  if has_narrowed {
-    Draft.of(base, kept, weights)
-  } else {
-    Draft { base, exceptions: kept, choice }
-  }
+  if has_narrowed { return Draft.of(base, kept, weights) }
+
+  Candidate { exception, keys, .. } = best
+    else return Draft { base, exceptions: kept, choice: none }
+  fork = try base.first_fork(weights.heaviest_first(keys), kept[exception])
+  Draft { base, exceptions: kept, choice: Choice { exception, fork, ways_out: keys.size } }
 }
 
 // One side of a choice.

@@ -130,6 +130,7 @@ pub fn Members.is_plainly_within(self, other: Members) -> Bool {
 
 // See Shape.is_plainly_apart_from.
 pub fn Members.is_plainly_apart_from(self, other: Members) -> Bool {
+  decreases (max(@depth(), other.depth()), 12)
   claim if result {
     every value: Value { not (@has(value) and other.has(value)) }
   }

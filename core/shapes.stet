@@ -214,6 +214,7 @@ pub fn Shape.example(self) -> Value? {
 // A quick test that builds nothing. If it's true, no value has both shapes, but it misses some such
 // pairs. It's what keeps a union of many tagged records fast.
 pub fn Shape.is_plainly_apart_from(self, other: Shape) -> Bool {
+  decreases (max(@depth(), other.depth()), 0)
   claim if result {
     every value: Value { not (@has(value) and other.has(value)) }
   }
@@ -292,9 +293,9 @@ fn Outline.intersection(self, other: Outline) -> Outline? {
 pub type Remainder =
   | everything
   | nothing
-  | narrower(Shape)  // Just one part can fall outside the other shape, so it has to.
-  | forked(List<Fork>)  // There are several ways out.
-  | extra_fields  // An open record lost a closed one, so at least its larger records are left.
+  | narrower(Shape)    // Just one part can fall outside the other shape, so it has to.
+  | forked(List<Key>)  // Any of these parts may be a way out, and no other is.
+  | extra_fields       // An open record lost a closed one, so at least its larger records are left.
 
 // One part of a shape, cut into what another shape allows there and what it doesn't.
 pub data Fork { key: Key, inside: Slot, outside: Slot }
@@ -310,10 +311,10 @@ pub spec fn Fork.divides(self, shape: Shape, other: Shape) -> Bool {
     }
 }
 
-// Each part's type is subtracted only once here, and callers reuse the pieces. Doing it again at
-// each level would take time exponential in how deeply types are nested.
+// A search asks this again after each choice, so it only subtracts a part's type if that settles
+// the other shape for good. See is_plainly_within.
 pub fn Shape.without(self, other: Shape) -> Remainder {
-  decreases (max(@depth(), other.depth()), 0)
+  decreases (max(@depth(), other.depth()), 0, 1)
   claim if result is :narrower(left) {
     left.narrows(self) and left.depth() <= max(@depth(), other.depth())
   }
@@ -326,43 +327,56 @@ pub fn Shape.without(self, other: Shape) -> Remainder {
     :narrower(left) => every value: Value {
       left.has(value) == (@has(value) and not other.has(value))
     }
-    :forked(forks) => not forks.is_empty() and every fork in forks { fork.divides(self, other) }
+    :forked(keys) => @is_within_apart_from(keys, other)
     :extra_fields => @outline is :open_record and other.outline is :closed_record
   }
 
   if other.is_plainly_apart_from(self) { return :everything }
-  has_extra_fields = @outline is :open_record and other.outline is :closed_record
+  if @outline is :open_record and other.outline is :closed_record { return :extra_fields }
 
   // An open record only limits the fields that it names.
-  keys = if other.outline is :open_record { other.slots.keys() } else { @keys_with(other) }
-  var forks = List<Fork>()
-  for at, key in keys {
-    invariant every fork in forks { fork.divides(self, other) }
-    invariant has_extra_fields or every done in keys[..at] {
-      @is_within_at(done, other) or any fork in forks { fork.key == done }
-    }
+  named = if other.outline is :open_record { other.slots.keys() } else { @keys_with(other) }
+  keys = named.filter(key => not @is_plainly_within_at(key, other))
+  if keys.size > 1 { return :forked(keys) }
 
-    (slot, other_slot) = (@slot(key), other.slot(key))
-    inside = slot.intersection(other_slot)
-    if inside.is_empty() { return :everything }
-    if has_extra_fields { continue }
-    outside = slot.difference(other_slot)
-    if not outside.is_empty() { forks.push(Fork { key, inside, outside }) }
-  }
-
-  if has_extra_fields { return :extra_fields }
-  prove every key: Key {
-    @is_within_at(key, other) or any fork in forks { fork.key == key }
-  }
-
+  only = @first_fork(keys, other) else return :nothing
   prove every value: Value {
     if @has(value) {
-      other.has(value) == every fork in forks { other.admits(fork.key, value.part(fork.key)) }
+      other.has(value) == other.admits(only.key, value.part(only.key))
     }
   }
 
-  if forks is [only] { return :narrower(@with_slot(only.key, only.outside)) }
-  if forks.is_empty() { :nothing } else { :forked(forks) }
+  if only.inside.is_empty() { :everything } else { :narrower(@with_slot(only.key, only.outside)) }
+}
+
+// Cuts the first of these parts that's a way out of the other shape.
+pub fn Shape.first_fork(self, keys: [Key], other: Shape) -> Fork? {
+  proved require @is_within_apart_from(keys, other)
+  decreases (max(@depth(), other.depth()), 0, 0)
+  claim if result is some(fork) {
+    keys.has(fork.key) and fork.divides(self, other)
+  } else {
+    every value: Value {
+      if @has(value) { other.has(value) }
+    }
+  }
+
+  for at, key in keys {
+    invariant every done in keys[..at] { @is_within_at(done, other) }
+
+    (slot, other_slot) = (@slot(key), other.slot(key))
+    outside = slot.difference(other_slot)
+    if outside.is_empty() { continue }
+    return Fork { key, inside: slot.intersection(other_slot), outside }
+  }
+
+  prove every key: Key { @is_within_at(key, other) }
+  none
+}
+
+pub spec fn Shape.is_within_apart_from(self, keys: [Key], other: Shape) -> Bool {
+  @outline.intersection(other.outline) == @outline
+    and every key: Key { keys.has(key) or @is_within_at(key, other) }
 }
 
 spec fn Shape.is_within_at(self, key: Key, other: Shape) -> Bool {

@@ -88,11 +88,10 @@ internal fn Slot.is_plainly_within(self, other: Slot) -> Bool {
 
 // See Shape.is_plainly_apart_from.
 internal fn Slot.is_plainly_apart_from(self, other: Slot) -> Bool {
+  decreases (max(@depth(), other.depth()), 18)
   claim if result {
     every part: Value? { not (@has(part) and other.has(part)) }
   }
 
-  if @is_optional and other.is_optional { return false }
-  if @values.is_complement or other.values.is_complement { return false }
-  @values.members.is_plainly_apart_from(other.values.members.value)
+  not (@is_optional and other.is_optional) and @values.is_plainly_within(other.values.complement())
 }
