@@ -1,6 +1,6 @@
 // Small types that could take an operation exponential time. A test that does runs out of time.
 
-import typesets { Type, any_text, open_record, range, required, union_of }
+import typesets { Type, any_integer, any_text, integer, open_record, range, required, union_of }
 import ./model { Drawer, Line, Written }
 
 // Types have no recursion, so a recursive schema is unrolled like this.
@@ -63,4 +63,26 @@ fn Level.nested_around(self, leaf: Written) -> Written {
   }
 
   nested
+}
+
+// Each case has its own two fields and no tag, so they all overlap.
+fn untagged(n: u8, allowed: Type) -> Type {
+  open_record([required("a{n}", allowed), required("b{n}", allowed)])
+}
+
+fn untagged_cases() -> List<Type> { List.filled_by(20, n => untagged(u8(n), any_integer())) }
+
+test "what's left of a union once exactly one case is ruled out is where two cases meet" {
+  cases = untagged_cases()
+  others = List.filled_by(cases.size, n => union_of(cases[..n] + cases[n + 1..]))
+  exactly_one = union_of(List.filled_by(cases.size, n => cases[n].difference(others[n])))
+  several = union_of(List.filled_by(cases.size, n => cases[n].intersection(others[n])))
+  expect union_of(cases).difference(exactly_one).is_equivalent_to(several)
+}
+
+test "a missing case is found, though every case has an exception" {
+  var cases = untagged_cases()
+  for n in 0..cases.size { cases[n] = cases[n].difference(untagged(u8(n), integer(0))) }
+  expect union_of(cases).example_outside(union_of(cases[1..])) is some(value)
+    and cases[0].allows(value)
 }
