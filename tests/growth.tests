@@ -86,3 +86,28 @@ test "a missing case is found, though every case has an exception" {
   expect union_of(cases).example_outside(union_of(cases[1..])) is some(value)
     and cases[0].allows(value)
 }
+
+test "unions of any overlapping cases can be compared after one case changes" (seed: u32) {
+  var drawer = Drawer(seed)
+  var shared = Written.nothing
+  for n in 1..24 { shared = :either(shared, drawn_case(edit drawer, u8(n))) }
+
+  before = Written.either(shared, drawn_case(edit drawer, 0))
+  after = Written.either(shared, drawn_case(edit drawer, 0))
+  if before.build().example_outside(after.build()) is some(value) {
+    expect before.allows(value) and not after.allows(value)
+  }
+}
+
+// An open record less a narrower one. Some have only optional fields, and so allow most records.
+fn drawn_case(edit drawer: Drawer, n: u8) -> Written {
+  var wide = List<Line>(), narrow = List<Line>()
+  for name in ["a{n}", "b{n}"] {
+    excepted = drawer.draw(operators: 0, depth: 0)
+    more = Written.either(:null, drawer.draw(operators: 0, depth: 0))
+    wide.push(Line { name, allowed: :either(excepted, more), is_optional: n % 3 == 1 })
+    narrow.push(Line { name, allowed: excepted, is_optional: false })
+  }
+
+  :minus(:record(wide, true), :record(narrow, true))
+}
