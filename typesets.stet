@@ -248,10 +248,8 @@ pub fn Type.intersection(self, other: Type) -> Type {
 }
 
 // See Shape.is_plainly_within.
-// allow(deep-input): it goes as deep as the types are nested.
 internal fn Type.is_plainly_within(self, other: Type) -> Bool {
   decreases (max(@depth(), other.depth()), 13)
-  claim terminates
   claim if result {
     every value: Value {
       if @has(value) { other.has(value) }

@@ -143,8 +143,10 @@ fn joined(exceptions: [Shape], more: [Shape]) -> List<Shape> {
 }
 
 // See Shape.is_plainly_within.
+// allow(deep-input): it goes as deep as the types are nested.
 pub fn Clause.is_plainly_within(self, other: Clause) -> Bool {
   decreases (max(@depth(), other.depth()), 6)
+  claim terminates
   claim if result {
     every value: Value {
       if @has(value) { other.has(value) }
@@ -160,6 +162,18 @@ pub fn Clause.is_plainly_within(self, other: Clause) -> Bool {
   }
 
   true
+}
+
+// See Shape.is_plainly_apart_from.
+pub fn Clause.is_plainly_apart_from(self, other: Clause) -> Bool {
+  decreases (max(@depth(), other.depth()), 2)
+  claim if result {
+    every value: Value { not (@has(value) and other.has(value)) }
+  }
+
+  @base.is_plainly_apart_from(other.base)
+    or is_plainly_in_any(@base, other.exceptions)
+    or is_plainly_in_any(other.base, @exceptions)
 }
 
 fn is_plainly_in_any(shape: Shape, others: [Shape]) -> Bool {

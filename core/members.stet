@@ -138,7 +138,7 @@ pub fn Members.is_plainly_apart_from(self, other: Members) -> Bool {
   if @scalars.overlaps(other.scalars) { return false }
   for clause in @clauses {
     for other_clause in other.clauses {
-      if not clause.base.is_plainly_apart_from(other_clause.base) { return false }
+      if not clause.is_plainly_apart_from(other_clause) { return false }
     }
   }
 

@@ -112,7 +112,7 @@ pub fn difference(a: [Clause], b: [Clause]) -> List<Clause> {
         == (in_any(a[..at], value) and not in_any(b, value))
     }
 
-    near = b.filter(other => not clause.base.is_plainly_apart_from(other.base))
+    near = b.filter(other => not clause.is_plainly_apart_from(other))
     if plainly_covers(near, clause) { continue }
     if near.is_empty() { untouched.push(clause) } else { changed.append(left_of(clause, near)) }
   }
@@ -134,13 +134,16 @@ fn left_of(clause: Clause, removed: [Clause]) -> List<Clause> {
   var left: List<Clause> = [clause]
   if not plain.is_empty() { left = [clause.without_shapes(plain) else return []] }
 
-  for at, other in removed {
+  // Each of the others can split every piece that's left. One whose base covers the clause goes
+  // first, since it leaves only its exceptions, and the rest often miss those.
+  ordered = removed.sorted_by(other => not clause.base.is_plainly_within(other.base))
+  for at, other in ordered {
     invariant depths.of_clauses(left) <= max(clause.depth(), depths.of_clauses(removed))
     invariant every value: Value {
       in_any(left, value)
         == (clause.has(value)
           and (every shape in plain { not shape.has(value) })
-          and not in_any(removed[..at], value))
+          and not in_any(ordered[..at], value))
     }
 
     if not other.exceptions.is_empty() { left = difference(left, [other]) }
