@@ -331,7 +331,12 @@ pub fn Type.example_outside(self, other: Type) -> Value? {
     }
   }
 
-  @difference(other).example()
+  match (@is_complement, other.is_complement) {
+    (false, false) => @members.example_outside(other.members.value)
+    (true, true) => other.members.example_outside(@members.value)
+    // The members are intersected or joined, so no clause is split.
+    else => @difference(other).example()
+  }
 }
 
 // Whether the other type allows all that this one does. If it doesn't, `example_outside` says why.

@@ -41,6 +41,18 @@ pub fn Members.example(self) -> Value? {
   @scalars.example() else (try @clauses.first()).example.value
 }
 
+pub fn Members.example_outside(self, other: Members) -> Value? {
+  claim if result is some(value) {
+    @has(value) and not other.has(value)
+  } else {
+    every value: Value {
+      if @has(value) { other.has(value) }
+    }
+  }
+
+  @scalars.difference(other.scalars).example() else unions.example_outside(@clauses, other.clauses)
+}
+
 // Returns a value that isn't a member. There always is one, since tuples come in every size.
 pub fn Members.outsider(self) -> Value {
   claim not @has(result)

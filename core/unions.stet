@@ -152,6 +152,45 @@ fn left_of(clause: Clause, removed: [Clause]) -> List<Clause> {
   left
 }
 
+// Returns a value that's in a and not in b. Their difference can double in size with each clause of
+// b that has exceptions, so it's only worked out if a guess doesn't get past those.
+pub fn example_outside(a: [Clause], b: [Clause]) -> Value? {
+  claim if result is some(value) {
+    in_any(a, value) and not in_any(b, value)
+  } else {
+    every value: Value {
+      if in_any(a, value) { in_any(b, value) }
+    }
+  }
+
+  doubtful = a.filter(clause => not plainly_covers(b, clause))
+  left = difference(doubtful, b.filter(other => other.exceptions.is_empty()))
+  splitting = b.filter(other => not other.exceptions.is_empty())
+  for clause in left {
+    if guess_outside(clause, splitting) is some(value) { return value }
+  }
+
+  (try difference(left, splitting).first()).example.value
+}
+
+// Takes the first way past each clause that has the current example, and never goes back.
+fn guess_outside(clause: Clause, others: [Clause]) -> Value? {
+  claim if result is some(value) { clause.has(value) and not in_any(others, value) }
+
+  var left = clause
+  for _ in 0..others.size + 1 {
+    invariant every value: Value {
+      if left.has(value) { clause.has(value) }
+    }
+
+    in_the_way =
+      others.first_where(other => other.allows(left.example.value)) else return left.example.value
+    left = try left.without(in_the_way).first()
+  }
+
+  none
+}
+
 pub fn plainly_covers(clauses: [Clause], clause: Clause) -> Bool {
   decreases (max(depths.of_clauses(clauses), clause.depth()), 7)
   claim if result {
@@ -175,5 +214,5 @@ pub fn covers(clauses: [Clause], clause: Clause) -> Bool {
   }
 
   clauses.any(other => other.allows(clause.example.value))
-    and difference([clause], clauses).is_empty()
+    and example_outside([clause], clauses) is none
 }
