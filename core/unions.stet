@@ -134,9 +134,10 @@ fn left_of(clause: Clause, removed: [Clause]) -> List<Clause> {
   var left: List<Clause> = [clause]
   if not plain.is_empty() { left = [clause.without_shapes(plain) else return []] }
 
-  // Each of the others can split every piece that's left. One whose base covers the clause goes
-  // first, since it leaves only its exceptions, and the rest often miss those.
-  ordered = removed.sorted_by(other => not clause.base.is_plainly_within(other.base))
+  // Each of the others can split every piece that's left, so those that split least go first. The
+  // rest often miss what those leave.
+  ordered = removed.sorted_by(other => ways_past(clause, other))
+  prove every value: Value { in_any(ordered, value) == in_any(removed, value) }
   for at, other in ordered {
     invariant depths.of_clauses(left) <= max(clause.depth(), depths.of_clauses(removed))
     invariant every value: Value {
@@ -150,6 +151,11 @@ fn left_of(clause: Clause, removed: [Clause]) -> List<Clause> {
   }
 
   left
+}
+
+// See Clause.without.
+fn ways_past(clause: Clause, other: Clause) -> Int {
+  other.exceptions.size + Int(not clause.base.is_plainly_within(other.base))
 }
 
 // Returns a value that's in a and not in b. Their difference can double in size with each clause of
