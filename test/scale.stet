@@ -15,6 +15,7 @@ type Case =
   | variants_with_exceptions
   | unrelated_cases
   | shared_tags
+  | shared_enums
   | wide_records
   | deep_records
   | deep_unions
@@ -40,6 +41,7 @@ fn passes(case: Case) -> Bool {
     :variants_with_exceptions => variants_with_exceptions(300)
     :unrelated_cases => unrelated_cases(300)
     :shared_tags => shared_tags(500)
+    :shared_enums => shared_enums(500)
     :wide_records => wide_records(10_000)
     :deep_records => deep_records(50)
     :deep_unions => deep_unions(50)
@@ -141,6 +143,23 @@ fn shared_tags(count: Size) -> Bool {
   high = union_of(List.filled_by(count, n => tuple([tags[n], range(n + 1)])))
   all.difference(low).is_subset_of(high)
     and all.difference(low).item(1).values.is_equivalent_to(range(1, count))
+}
+
+// A field that every variant has can't tell them apart, so its size should hardly matter.
+fn shared_enums(count: Size) -> Bool {
+  usual = time_with_shared_field(count, any_text())
+  codes = union_of(List.filled_by(1_000, n => text("code {n}")))
+  time_with_shared_field(count, codes) < usual * 20
+}
+
+fn time_with_shared_field(count: Size, allowed: Type) -> Duration {
+  start = Clock.monotonic()
+  shared = open_record([required("shared", allowed)])
+  variants = List.filled_by(count, n => shared.intersection(variant(n)))
+  all = union_of(variants)
+  is_right = all.difference(union_of(variants[1..])).is_equivalent_to(variants[0])
+  if not is_right { panic("the wrong variant is left") }
+  Clock.monotonic() - start
 }
 
 fn wide_records(count: Size) -> Bool {
