@@ -149,7 +149,9 @@ fn shared_tags(count: Size) -> Bool {
 fn shared_enums(count: Size) -> Bool {
   usual = time_with_shared_field(count, any_text())
   codes = union_of(List.filled_by(1_000, n => text("code {n}")))
-  time_with_shared_field(count, codes) < usual * 20
+  numbers = union_of(List.filled_by(10_000, n => integer(2 * n)))
+  large = [codes, any_text().difference(codes), numbers, tuple([codes, numbers])]
+  large.all(allowed => time_with_shared_field(count, allowed) < usual * 20)
 }
 
 fn time_with_shared_field(count: Size, allowed: Type) -> Duration {
