@@ -200,7 +200,15 @@ pub fn Clause.merged_with(self, other: Clause) -> Clause? {
   claim if result is some(merged) { merged.exceptions.is_empty() }
 
   if not (@exceptions.is_empty() and other.exceptions.is_empty()) { return none }
+
+  // The examples rule out most pairs, without going through the parts that they share.
+  if @parts_against(other) > 1 or other.parts_against(self) > 1 { return none }
   Clause.of(try @base.merged_with(other.base), [])
+}
+
+// The number of parts at which this clause's base rejects the other's example.
+fn Clause.parts_against(self, other: Clause) -> Int {
+  @base.slots.count((key, slot) => not slot.allows(other.example.part(key)))
 }
 
 // Returns `found`, along with all that one part can be among this clause's values.

@@ -49,6 +49,14 @@ pub fn Integers.is_within(self, other: Integers) -> Bool {
   })
 }
 
+pub fn Integers.overlaps(self, other: Integers) -> Bool {
+  claim if not result {
+    every number: Int { not (@has(number) and other.has(number)) }
+  }
+
+  @ranges.any(range => other.first_reaching(range.low) is some(next) and next.low <= range.high)
+}
+
 // Returns the range that has the number, or else the next one above it.
 fn Integers.first_reaching(self, number: Int) -> Range? {
   @ranges.get(@ranges.partition_point(range => range.high < number))

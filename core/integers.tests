@@ -16,6 +16,7 @@ test "the operations follow logic" (first: List<(Point, Point)>, second: List<(P
   a = set_of(first)
   b = set_of(second)
   expect a.is_within(b) == a.difference(b).ranges.is_empty()
+  expect a.overlaps(b) == not a.intersection(b).ranges.is_empty()
   for at, number in points {
     is_in_a = first.any(((low, high)) => low <= at <= high)
     is_in_b = second.any(((low, high)) => low <= at <= high)

@@ -130,6 +130,6 @@ pub fn Scalars.overlaps(self, other: Scalars) -> Bool {
   (@has_null and other.has_null)
     or (@has_false and other.has_false)
     or (@has_true and other.has_true)
-    or not @integers.intersection(other.integers).ranges.is_empty()
-    or not @texts.intersection(other.texts).is_empty()
+    or @integers.overlaps(other.integers)
+    or @texts.overlaps(other.texts)
 }

@@ -39,6 +39,19 @@ pub fn Texts.is_within(self, other: Texts) -> Bool {
   }
 }
 
+pub fn Texts.overlaps(self, other: Texts) -> Bool {
+  claim if not result {
+    every text: Text { not (@allows(text) and other.allows(text)) }
+  }
+
+  match (@is_complement, other.is_complement) {
+    (false, false) => other.listed.has_any(@listed)
+    (false, true) => not other.listed.has_all(@listed)
+    (true, false) => not @listed.has_all(other.listed)
+    (true, true) => true
+  }
+}
+
 pub fn Texts.example(self) -> Text? {
   claim if result is some(text) { @allows(text) } else { @is_empty() }
 

@@ -10,11 +10,12 @@ test "the operations follow logic, for finite sets and their complements" {
   expect a.difference(b).allows(text) == (a.allows(text) and not b.allows(text))
 }
 
-test "a set is within another just when nothing is left of it" {
+test "the quick comparisons agree with the operations" {
   sets = [set_of([]), set_of(["a"]), set_of(["b"]), set_of(["a", "b"])]
   a = Texts { ..sets[each(0..4)], is_complement: each(false, true) }
   b = Texts { ..sets[each(0..4)], is_complement: each(false, true) }
   expect a.is_within(b) == a.difference(b).is_empty()
+  expect a.overlaps(b) == not a.intersection(b).is_empty()
 }
 
 test "a complement's example avoids what's listed" {

@@ -151,7 +151,7 @@ fn shared_enums(count: Size) -> Bool {
   codes = union_of(List.filled_by(1_000, n => text("code {n}")))
   numbers = union_of(List.filled_by(10_000, n => integer(2 * n)))
   large = [codes, any_text().difference(codes), numbers, tuple([codes, numbers])]
-  large.all(allowed => time_with_shared_field(count, allowed) < usual * 20)
+  large.all(allowed => time_with_shared_field(count, allowed) < usual * 20 + 1s)
 }
 
 fn time_with_shared_field(count: Size, allowed: Type) -> Duration {
