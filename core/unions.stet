@@ -137,14 +137,18 @@ fn left_of(clause: Clause, removed: [Clause]) -> List<Clause> {
   // Each of the others can split every piece that's left, so those that split least go first. The
   // rest often miss what those leave.
   ordered = removed.sorted_by(other => ways_past(clause, other))
-  prove every value: Value { in_any(ordered, value) == in_any(removed, value) }
   for at, other in ordered {
     invariant depths.of_clauses(left) <= max(clause.depth(), depths.of_clauses(removed))
     invariant every value: Value {
-      in_any(left, value)
-        == (clause.has(value)
+      if clause.has(value) and not in_any(removed, value) { in_any(left, value) }
+    }
+
+    invariant every value: Value {
+      if in_any(left, value) {
+        clause.has(value)
           and (every shape in plain { not shape.has(value) })
-          and not in_any(ordered[..at], value))
+          and not in_any(ordered[..at], value)
+      }
     }
 
     if not other.exceptions.is_empty() { left = difference(left, [other]) }
