@@ -1,7 +1,7 @@
 // Proves that no call of the package panics, even inside std, unless it runs out of stack. Between
 // them, these functions make every public call, on any arguments.
 
-import ./typesets { Field, Type, Value }
+import ./typesets { Field, Key, Slot, Type, Value }
 
 pub fn scalar_types(truth: Bool, low: Int, high: Int, content: Str) -> List<Type> {
   claim never panics
@@ -55,10 +55,28 @@ pub fn examples(a: Type, b: Type) -> List<Value?> {
   [a.example(), a.example_outside(b)]
 }
 
-pub fn parts(a: Type, name: Str, position: Size) -> List<typesets.Slot> {
+pub fn parts(a: Type, name: Str, position: Size) -> List<Slot> {
   claim never panics except ["deep recursion"]
 
   [a.field(name), a.item(position)]
+}
+
+pub fn slot_combinations(a: Slot, b: Slot) -> List<Slot> {
+  claim never panics except ["deep recursion"]
+
+  [a.union(b), a.intersection(b), a.difference(b)]
+}
+
+pub fn slot_verdicts(a: Slot, b: Slot, value: Value, key: Key) -> List<Bool> {
+  claim never panics except ["deep recursion"]
+
+  [a.allows(value.part(key)), a.is_empty(), a.is_equivalent_to(b)]
+}
+
+pub fn changed_value(value: Value, key: Key, part: Value) -> Value {
+  claim never panics
+
+  value.with_part(key, part)
 }
 
 pub fn descriptions(a: Type, value: Value) -> List<Text> {

@@ -34,6 +34,18 @@ test "a value that isn't a record has no fields, and an empty type has no values
   expect is_always(nothing().field("a"), nothing())
 }
 
+test "two fields' types are equivalent when they hold the same values, and are optional alike" {
+  record = closed_record([
+    required("a", range(1, 2)),
+    required("b", integer(2).union(integer(1))),
+    optional("c", range(1, 2)),
+    required("d", integer(1)),
+  ])
+
+  name = each("b", "c", "d")
+  expect record.field("a").is_equivalent_to(record.field(name)) == (name == "b")
+}
+
 test "exceptions can rule out a value together" {
   grid = tuple([range(1, 3), any_boolean(), any_boolean()])
   taken = union_of([
