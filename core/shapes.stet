@@ -340,6 +340,7 @@ pub fn Shape.without(self, other: Shape) -> Remainder {
   if keys.size > 1 { return :forked(keys) }
 
   only = @first_fork(keys, other) else return :nothing
+  prove every key: Key { key == only.key or @is_within_at(key, other) }
   prove every value: Value {
     if @has(value) {
       other.has(value) == other.admits(only.key, value.part(only.key))
@@ -351,13 +352,14 @@ pub fn Shape.without(self, other: Shape) -> Remainder {
 
 // Cuts the first of these parts that's a way out of the other shape.
 pub fn Shape.first_fork(self, keys: [Key], other: Shape) -> Fork? {
-  proved require @is_within_apart_from(keys, other)
   decreases (max(@depth(), other.depth()), 0, 0)
-  claim if result is some(fork) {
-    keys.has(fork.key) and fork.divides(self, other)
-  } else {
-    every value: Value {
-      if @has(value) { other.has(value) }
+  claim if @is_within_apart_from(keys, other) {
+    if result is some(fork) {
+      keys.has(fork.key) and fork.divides(self, other)
+    } else {
+      every value: Value {
+        if @has(value) { other.has(value) }
+      }
     }
   }
 
@@ -370,12 +372,11 @@ pub fn Shape.first_fork(self, keys: [Key], other: Shape) -> Fork? {
     return Fork { key, inside: slot.intersection(other_slot), outside }
   }
 
-  prove every key: Key { @is_within_at(key, other) }
   none
 }
 
 pub spec fn Shape.is_within_apart_from(self, keys: [Key], other: Shape) -> Bool {
-  @outline.intersection(other.outline) == @outline
+  (@outline == other.outline or (@outline is :closed_record and other.outline is :open_record))
     and every key: Key { keys.has(key) or @is_within_at(key, other) }
 }
 

@@ -114,7 +114,11 @@ pub fn difference(a: [Clause], b: [Clause]) -> List<Clause> {
 
     near = b.filter(other => not clause.is_plainly_apart_from(other))
     if plainly_covers(near, clause) { continue }
-    if near.is_empty() { untouched.push(clause) } else { changed.append(left_of(clause, near)) }
+    if near.is_empty() {
+      untouched.push(clause)
+    } else {
+      changed.append(left_of(clause, in_splitting_order(clause, near)))
+    }
   }
 
   union(untouched, changed)
@@ -134,27 +138,28 @@ fn left_of(clause: Clause, removed: [Clause]) -> List<Clause> {
   var left: List<Clause> = [clause]
   if not plain.is_empty() { left = [clause.without_shapes(plain) else return []] }
 
-  // Each of the others can split every piece that's left, so those that split least go first. The
-  // rest often miss what those leave.
-  ordered = removed.sorted_by(other => ways_past(clause, other))
-  for at, other in ordered {
+  for at, other in removed {
     invariant depths.of_clauses(left) <= max(clause.depth(), depths.of_clauses(removed))
     invariant every value: Value {
-      if clause.has(value) and not in_any(removed, value) { in_any(left, value) }
-    }
-
-    invariant every value: Value {
-      if in_any(left, value) {
-        clause.has(value)
+      in_any(left, value)
+        == (clause.has(value)
           and (every shape in plain { not shape.has(value) })
-          and not in_any(ordered[..at], value)
-      }
+          and not in_any(removed[..at], value))
     }
 
     if not other.exceptions.is_empty() { left = difference(left, [other]) }
   }
 
   left
+}
+
+// Each of the others can split every piece that's left of the clause, so those that split least go
+// first. The rest often miss what those leave.
+fn in_splitting_order(clause: Clause, others: [Clause]) -> List<Clause> {
+  claim result.size == others.size and depths.of_clauses(result) <= depths.of_clauses(others)
+  claim every value: Value { in_any(result, value) == in_any(others, value) }
+
+  others.sorted_by(other => ways_past(clause, other))
 }
 
 // See Clause.without.
