@@ -5,7 +5,7 @@
 // depth of its arguments, and claims that its result is no deeper. The depth falls when a shape
 // turns to its slots. Until then the second number does, which is the function's layer:
 //
-//     0 shapes    1 to 6 clauses    7 to 11 unions    12 members    13 to 17 types    18 slots
+//     0 shapes    1 to 6 clauses    7 to 11 unions    12 members    13 to 15 types    18 slots
 
 import ../typesets { Type }
 import ./clauses { Clause }

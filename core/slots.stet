@@ -70,10 +70,6 @@ pub fn Slot.is_equivalent_to(self, other: Slot) -> Bool {
   claim result == every part: Value? { @has(part) == other.has(part) }
 
   prove @has(none) == @is_optional and other.has(none) == other.is_optional
-  prove every value: Value {
-    @has(value) == @values.has(value) and other.has(value) == other.values.has(value)
-  }
-
   @is_optional == other.is_optional and @values.is_equivalent_to(other.values)
 }
 

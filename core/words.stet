@@ -51,6 +51,7 @@ proof fn words_are_spelled_differently(a: Word, b: Word) {
   require a.spelling() == b.spelling()
   claim a == b
 
+  // Two words with the same spelling have the same numbers.
   number_bytes(first_number(a))
   number_bytes(first_number(b))
   distinct_ints_print_differently(last_number(a), last_number(b))
