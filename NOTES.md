@@ -5,6 +5,7 @@
 - **Do the integers end?** Here they're the 64-bit ones, so that every counterexample is a value that a caller can hold. The range from the lowest to the highest is the same type as "any integer".
 - **What is the type of a field that some values lack?** Here the answer has two parts: the values that the field can hold, and whether it can be absent. A value that isn't a record lacks every field.
 - **Do equivalent types have to print alike?** Here they don't. A single spelling for each set can be exponentially longer than the type as it was written.
+- **Should a call give up on a type that's too hard or too deep?** Here none does, so every answer is exact, but a small schema can take hours and a very deep one panics. README.md lists the known slow kinds. A limit would make nearly every call able to fail.
 
 ## Rules that always hold
 1. A type allows just the values that I described, and a value belongs to a union, an intersection, a difference or a complement exactly as ordinary logic says.

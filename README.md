@@ -53,8 +53,18 @@ A description is simplified, so `1..=9` less `5` prints as `1..=4 | 6..=9`. Wher
 | `a.field("x")`, `a.item(0)` | A `Slot`, whose `values` is the type of that field or tuple item, and whose `is_optional` says whether some value of `a` lacks it |
 | `"{a}"` | The description |
 
+A `Slot` has its own `allows`, `is_empty`, `union`, `intersection`, `difference` and `is_equivalent_to`, which treat being absent as one more value.
+
 ## Speed
-Deciding inclusion is as hard as Boolean satisfiability, so some types take exponential time, and there's no time limit. The work is done as types are combined, and again as they're printed. Unions of records take time quadratic in their number. Building, comparing and printing a union of 200,000 literals or 1,000 tagged records, a record of 10,000 fields, or records nested 50 deep each takes about a second or less. The calls recurse as deeply as a type or a value is nested, and a search recurses once for each choice that it makes. Running out of stack is a panic, so limit the size and depth of schemas that you don't trust.
+Deciding inclusion is as hard as Boolean satisfiability, so some types take exponential time, and there's no time limit. The work is done as types are combined, and again as they're printed. Unions of records take time quadratic in their number. Building, comparing and printing a union of 200,000 literals or 1,000 tagged records, a record of 10,000 fields, or records nested 50 deep each takes about a second or less.
+
+These are known to take exponential time, even when they're easy for a person:
+- **Intersecting many unions that name different fields,** such as `{a1: any, ...} | {b1: any, ...}`, then the same with `a2` and `b2`, and so on. Twelve of them take about 6 s.
+- **Subtracting a union of untagged cases that each have an exception on their own fields.** Twelve cases take about 2 s, and what's left takes 40 s to print. An inclusion usually avoids that work, but a failed one doesn't if the union is inside a field or an item.
+- **Using one type several times at each level,** as an unrolled binary tree does. Time goes by the size of the type when it's written out in full. So does memory if those parts are required: `tuple([t, t])` nested 22 deep takes gigabytes.
+- **Nesting a type inside a complement or an exception at every level,** in some unions. Fourteen levels can take 2 s.
+
+The calls recurse as deeply as a type or a value is nested, and a search recurses once for each choice that it makes. Running out of stack is a panic. So limit the size and depth of schemas that you don't trust, and give the work a time limit with `tasks.isolated`.
 
 ## What's proved
 Every call ends, and none panics unless it runs out of stack or memory. That says nothing of how long it takes. For every call that returns:
@@ -66,13 +76,13 @@ Every call ends, and none panics unless it runs out of stack or memory. That say
 - The type of a field or an item has everything that it can hold and nothing more, and it's optional exactly when it can be absent. For a position of 2^48 or more, which no List reaches, it's only proved that the answer leaves nothing out.
 - A type's printed text is a description that means the same set, and it can't be read in any other way. core/notation.stet defines how descriptions are spelled and what they mean.
 
-`stet add` still reports 15 unproved guards and 1 loop that may not terminate, since it counts them without proving the claims. The claims show that the loop ends, and that only a guard on the stack's depth can fail. `stet prove deps` proves them in your project.
+`stet add` still reports 12 unproved guards and 1 loop that may not terminate, since it counts them without proving the claims. The claims show that the loop ends, and that only a guard on the stack's depth can fail. `stet prove deps` proves them in your project.
 
 ## What's only tested
 - That `literal(a)` allows `b` exactly when `a == b`. The proof uses its own definition of the same contents, since the prover can't follow `==` into a record's fields.
 - That a `Value`, such as a counterexample, prints as its literal type does.
 - How short a description is, and which example is chosen.
-- How long calls take (test/scale.stet).
+- How long calls take (tests/growth.tests and test/scale.stet).
 
 ## What's checked at run time
 - That there's enough stack. There's no fixed limit on depth.
