@@ -1,11 +1,7 @@
 # Notes
 
 ## Open questions about the spec
-- **Which values are there?** The spec names literals, integers, tuples and records. Here a value is null, a boolean, an integer, a text, a tuple or a record. There are no floats, and no lists apart from tuples.
-- **Do the integers end?** Here they're the 64-bit ones, so that every counterexample is a value that a caller can hold. The range from the lowest to the highest is the same type as "any integer".
-- **What is the type of a field that some values lack?** Here the answer has two parts: the values that the field can hold, and whether it can be absent. A value that isn't a record lacks every field.
-- **Do equivalent types have to print alike?** Here they don't. A single spelling for each set can be exponentially longer than the type as it was written.
-- **Should a call give up on a type that's too hard or too deep?** Here none does, so every answer is exact, but a small schema can take hours and a very deep one panics. README.md lists the known slow kinds. A limit would make nearly every call able to fail.
+None.
 
 ## Rules that always hold
 1. A type allows just the values that I described, and a value belongs to a union, an intersection, a difference or a complement exactly as ordinary logic says.
@@ -17,6 +13,9 @@
 7. Every call gives me an answer in the end, unless it runs out of stack or memory.
 
 ## Other rules that a user would notice
+- The integers are the 64-bit ones, so the range from the lowest to the highest is the same type as "any integer".
+- A value that isn't a record lacks every field.
+- Equivalent types needn't print alike.
 - An absent field isn't the same as one that holds null.
 - If a record type lists a name twice, both rules apply.
 - A range whose low end is above its high end is empty, and isn't an error.

@@ -56,7 +56,7 @@ A description is simplified, so `1..=9` less `5` prints as `1..=4 | 6..=9`. Wher
 A `Slot` has its own `allows`, `is_empty`, `union`, `intersection`, `difference` and `is_equivalent_to`, which treat being absent as one more value.
 
 ## Speed
-Deciding inclusion is as hard as Boolean satisfiability, so some types take exponential time, and there's no time limit. The work is done as types are combined, and again as they're printed. Unions of records take time quadratic in their number. Building, comparing and printing a union of 200,000 literals or 1,000 tagged records, a record of 10,000 fields, or records nested 50 deep each takes about a second or less.
+Deciding inclusion is as hard as Boolean satisfiability, so some types take exponential time. No call gives up at a limit on work or depth, so every answer is exact. The work is done as types are combined, and again as they're printed. Unions of records take time quadratic in their number. Building, comparing and printing a union of 200,000 literals or 1,000 tagged records, a record of 10,000 fields, or records nested 50 deep each takes about a second or less.
 
 These are known to take exponential time, even when they're easy for a person:
 - **Intersecting many unions that name different fields,** such as `{a1: any, ...} | {b1: any, ...}`, then the same with `a2` and `b2`, and so on. Twelve of them take about 6 s.
