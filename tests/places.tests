@@ -2,8 +2,8 @@
 // that works out their whole difference runs out of time.
 
 import typesets {
-  Type, any_integer, any_text, closed_record, null, open_record, optional, required, text, tuple,
-  union_of,
+  Type, any_integer, any_text, closed_record, null, open_record, optional, range, required, text,
+  tuple, union_of,
 }
 
 fn overlapping_cases() -> List<Type> {
@@ -40,4 +40,102 @@ test "a missing case is found inside a field or an item" {
   expect not before.is_subset_of(after)
   expect after.is_subset_of(before) and after.example_outside(before) is none
   expect not before.is_equivalent_to(after) and not after.is_equivalent_to(before)
+}
+
+// How the second version of a union differs from the first. Nothing is lost if it's `rewritten`.
+type Change = case_lost(u8) | case_lost_from_complement(u8) | every_case_moved | rewritten
+
+fn Change.versions(self) -> (Type, Type) {
+  cases = overlapping_cases()
+  match self {
+    :case_lost(n) => {
+      at = n % cases.size
+      (union_of(cases), union_of(cases[..at] + cases[at + 1..]))
+    }
+    :case_lost_from_complement(n) => {
+      (before, after) = Change.case_lost(n).versions()
+      (before.complement(), after.complement())
+    }
+    // Here the difference is small, and it's the intersection that's large.
+    :every_case_moved => (one_field_cases(range(0, 9)), one_field_cases(range(5, 15)))
+    :rewritten => {
+      halves = [block(0, 1, top: 3), block(2, 3, top: 4)]
+      (union_of(cases + [block(0, 3, top: 2)]), union_of(cases + halves))
+    }
+  }
+}
+
+fn one_field_cases(allowed: Type) -> Type {
+  union_of(List.filled_by(100, n => open_record([required("a{n}", allowed)])))
+}
+
+fn block(left: Int, right: Int, top: Int) -> Type { tuple([range(left, right), range(0, top)]) }
+
+type Place =
+  | field(Form)
+  | item
+  | nullable
+  | complement
+  | record_with_exception(Form)
+  | variant(Form)
+  | variant_with_nested_tag(Form)
+
+data Form { is_open: Bool, is_optional: Bool }
+
+fn Form.record(self, tag: Type, body: Type) -> Type {
+  fields = [
+    required("tag", tag),
+    if @is_optional { optional("body", body) } else { required("body", body) },
+  ]
+
+  if @is_open { open_record(fields) } else { closed_record(fields) }
+}
+
+// A variant merges with its neighbor if their bodies are the same, as they can be in one version.
+fn Place.around(self, body: Type, neighbor: Type) -> Type {
+  (ok, error) = (text("ok"), text("error"))
+  match self {
+    :field(form) => form.record(neighbor, body)
+    :item => tuple([body, neighbor])
+    :nullable => null().union(tuple([body]))
+    :complement => body.complement()
+    :record_with_exception(form) => {
+      retired = open_record([required("tag", error), required("since", any_integer())])
+      form.record(any_text(), body).difference(retired)
+    }
+    :variant(form) => form.record(ok, body).union(form.record(error, neighbor))
+    :variant_with_nested_tag(form) => {
+      form.record(tuple([ok]), body).union(form.record(tuple([error]), neighbor))
+    }
+  }
+}
+
+type Neighbor = small | first_version | second_version
+type Surroundings = List<(Place, Neighbor)> where it.size <= 5
+
+test "two types compare as they do alone, in any surroundings" (
+  change: Change,
+  surroundings: Surroundings,
+) {
+  (first, second) = change.versions()
+  var before = first, after = second
+  for (place, neighbor) in surroundings {
+    beside = match neighbor {
+      :small => any_text()
+      :first_version => before
+      :second_version => after
+    }
+
+    (before, after) = (place.around(before, beside), place.around(after, beside))
+    if place is :complement { swap(edit before, edit after) }  // It reverses an inclusion.
+  }
+
+  expect is_compared_rightly(before, after, is_subset: first.is_subset_of(second))
+  expect is_compared_rightly(after, before, is_subset: second.is_subset_of(first))
+  expect before.is_equivalent_to(after) == first.is_equivalent_to(second)
+}
+
+fn is_compared_rightly(a: Type, b: Type, is_subset: Bool) -> Bool {
+  value = a.example_outside(b) else return is_subset
+  not is_subset and a.allows(value) and not b.allows(value)
 }
