@@ -314,7 +314,7 @@ pub spec fn Fork.divides(self, shape: Shape, other: Shape) -> Bool {
 // A search asks this again after each choice, so it only subtracts a part's type if that settles
 // the other shape for good. See is_plainly_within.
 pub fn Shape.without(self, other: Shape) -> Remainder {
-  decreases (max(@depth(), other.depth()), 0, 1)
+  decreases (max(@depth(), other.depth()), 0, 2)
   claim if result is :narrower(left) {
     left.narrows(self) and left.depth() <= max(@depth(), other.depth())
   }
@@ -332,11 +332,7 @@ pub fn Shape.without(self, other: Shape) -> Remainder {
   }
 
   if other.is_plainly_apart_from(self) { return :everything }
-  if @outline is :open_record and other.outline is :closed_record { return :extra_fields }
-
-  // An open record only limits the fields that it names.
-  named = if other.outline is :open_record { other.slots.keys() } else { @keys_with(other) }
-  keys = named.filter(key => not @is_plainly_within_at(key, other))
+  keys = @possible_ways_out(other) else return :extra_fields
   if keys.size > 1 { return :forked(keys) }
 
   only = @first_fork(keys, other) else return :nothing
@@ -348,6 +344,20 @@ pub fn Shape.without(self, other: Shape) -> Remainder {
   }
 
   if only.inside.is_empty() { :everything } else { :narrower(@with_slot(only.key, only.outside)) }
+}
+
+// Returns the parts at which a value of this shape may fall outside the other, or none if it can do
+// that by its outline alone.
+pub fn Shape.possible_ways_out(self, other: Shape) -> List<Key>? {
+  decreases (max(@depth(), other.depth()), 0, 1)
+  claim (result is none) == (@outline.intersection(other.outline) != @outline)
+  claim if result is some(keys) { @is_within_apart_from(keys, other) }
+
+  if @outline.intersection(other.outline) != @outline { return none }
+
+  // An open record only limits the fields that it names.
+  named = if other.outline is :open_record { other.slots.keys() } else { @keys_with(other) }
+  named.filter(key => not @is_plainly_within_at(key, other))
 }
 
 // Cuts the first of these parts that's a way out of the other shape.
