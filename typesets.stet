@@ -323,6 +323,7 @@ pub fn Type.is_empty(self) -> Bool {
 // Returns a value that this type allows and the other rejects, or none if the other allows them
 // all.
 pub fn Type.example_outside(self, other: Type) -> Value? {
+  decreases (max(@depth(), other.depth()), 13)
   claim if result is some(value) {
     @has(value) and not other.has(value)
   } else {

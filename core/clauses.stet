@@ -4,6 +4,7 @@
 // take exponentially many, and an open record less a closed one can't be written that way at all.
 // So it takes a search to tell whether a clause is empty. That's done when it's built.
 
+import ../typesets { literal }
 import ./choices { Candidate, Choice, Weights }
 import ./classes
 import ./depths
@@ -117,6 +118,29 @@ pub fn Clause.without(self, other: Clause) -> List<Clause> {
   }
 
   left
+}
+
+// See Shape.widened_at.
+pub fn Clause.widened_at(self, keys: [Key]) -> Clause {
+  claim every value: Value {
+    if @has(value) { result.has(value) }
+  }
+
+  claim every value: Value {
+    if result.has(value) and not @has(value) {
+      any key in keys {
+        value.part(key) is not none and not @base.admits(key, value.part(key))
+      }
+    }
+  }
+
+  Clause { ..self, base: @base.widened_at(keys) }
+}
+
+// Makes this the only value that one part can be.
+pub fn Clause.with_part(self, key: Key, part: Value) -> Clause? {
+  if not @base.can_have(key) { return none }
+  Clause.of(@base.with_slot(key, Slot { values: literal(part) }), @exceptions)
 }
 
 // Leaves out repeats, or else intersecting a clause with itself would double its exceptions.

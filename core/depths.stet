@@ -6,6 +6,8 @@
 // turns to its slots. Until then the second number does, which is the function's layer:
 //
 //     0 shapes    1 to 6 clauses    7 to 11 unions    12 members    13 to 15 types    18 slots
+//
+// The functions in nested.stet count as unions.
 
 import ../typesets { Type }
 import ./clauses { Clause }

@@ -42,6 +42,7 @@ pub fn Members.example(self) -> Value? {
 }
 
 pub fn Members.example_outside(self, other: Members) -> Value? {
+  decreases (max(@depth(), other.depth()), 12)
   claim if result is some(value) {
     @has(value) and not other.has(value)
   } else {

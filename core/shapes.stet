@@ -1,7 +1,7 @@
 // A shape is one tuple type or one record type. It limits each part of a value on its own, with no
 // regard to the other parts.
 
-import ../typesets { Type }
+import ../typesets { Type, anything }
 import ./depths
 import ./slots { Slot, absent, unrestricted }
 import ./texts { unused_name }
@@ -390,6 +390,15 @@ pub spec fn Shape.is_within_apart_from(self, keys: [Key], other: Shape) -> Bool 
     and every key: Key { keys.has(key) or @is_within_at(key, other) }
 }
 
+pub proof fn Shape.one_part_decides(self, key: Key, other: Shape) {
+  require @is_within_apart_from([key], other)
+  claim every value: Value {
+    if @has(value) { other.has(value) == other.admits(key, value.part(key)) }
+  }
+
+  prove every any_key: Key { any_key == key or @is_within_at(any_key, other) }
+}
+
 spec fn Shape.is_within_at(self, key: Key, other: Shape) -> Bool {
   every part: Value? {
     if @admits(key, part) { other.admits(key, part) }
@@ -449,6 +458,39 @@ pub fn Shape.with_slot(self, key: Key, slot: Slot) -> Shape {
 
   var slots = copy @slots.value
   slots[key] = slot
+  Shape { outline: @outline, slots: Frozen.of(slots) }
+}
+
+// Whether the type of a part has shapes of its own.
+pub fn Shape.is_nested_at(self, key: Key) -> Bool {
+  @slots.get(key) is some(slot) and not slot.values.members.clauses.is_empty()
+}
+
+// Allows any value at each of these parts that the shape names.
+pub fn Shape.widened_at(self, keys: [Key]) -> Shape {
+  claim @narrows(result)
+  claim every key: Key {
+    every part: Value? {
+      if part is none or not keys.has(key) { result.admits(key, part) == @admits(key, part) }
+    }
+  }
+
+  var slots = copy @slots.value
+  for key in keys {
+    invariant every any_key: Key {
+      if @slots.get(any_key) is some(was) {
+        slots.get(any_key) is some(slot)
+          and slot.is_optional == was.is_optional
+          and (identical(slot, was)
+            or (keys.has(any_key) and every value: Value { slot.values.has(value) }))
+      } else {
+        not slots.has(any_key)
+      }
+    }
+
+    if edit slots.get(key) is some(slot) { slot.values = anything() }
+  }
+
   Shape { outline: @outline, slots: Frozen.of(slots) }
 }
 

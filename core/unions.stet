@@ -3,6 +3,7 @@
 
 import ./clauses { Clause, in_any }
 import ./depths
+import ./nested
 import ./values { Value }
 
 // A plain clause is just its base.
@@ -168,8 +169,10 @@ fn ways_past(clause: Clause, other: Clause) -> Int {
 }
 
 // Returns a value that's in a and not in b. Their difference can double in size with each clause of
-// b that has exceptions, so it's only worked out if a guess doesn't get past those.
+// b that has exceptions, so it's the last resort. Comparing part by part settles most clauses. The
+// rest lose b's plain clauses, and then a guess may get past those with exceptions.
 pub fn example_outside(a: [Clause], b: [Clause]) -> Value? {
+  decreases (deepest_of(a, b), 11)
   claim if result is some(value) {
     in_any(a, value) and not in_any(b, value)
   } else {
@@ -178,7 +181,20 @@ pub fn example_outside(a: [Clause], b: [Clause]) -> Value? {
     }
   }
 
-  doubtful = a.filter(clause => not plainly_covers(b, clause))
+  var doubtful = List<Clause>()
+  for at, clause in a {
+    invariant every value: Value {
+      in_any(b, value) or in_any(doubtful, value) == in_any(a[..at], value)
+    }
+
+    if plainly_covers(b, clause) { continue }
+    match nested.compare(clause, b) {
+      :outside(value) => return value
+      :covered => {}
+      :undecided => doubtful.push(clause)
+    }
+  }
+
   left = difference(doubtful, b.filter(other => other.exceptions.is_empty()))
   splitting = b.filter(other => not other.exceptions.is_empty())
   for clause in left {
@@ -189,7 +205,7 @@ pub fn example_outside(a: [Clause], b: [Clause]) -> Value? {
 }
 
 // Takes the first way past each clause that has the current example, and never goes back.
-fn guess_outside(clause: Clause, others: [Clause]) -> Value? {
+pub fn guess_outside(clause: Clause, others: [Clause]) -> Value? {
   claim if result is some(value) { clause.has(value) and not in_any(others, value) }
 
   var left = clause

@@ -1,0 +1,213 @@
+// Compares a clause with a union, without subtracting or intersecting the types nested in them.
+//
+// The difference of two parts' types can be exponentially large, and a counterexample only needs
+// one value from it. So where both sides have shapes inside a part, this asks `example_outside` for
+// that value. It never goes back on an answer, since asking about a part twice at each level would
+// take time exponential in how deeply types are nested.
+
+import ./clauses { Clause, in_any }
+import ./depths
+import ./shapes { Shape }
+import ./unions
+import ./values { Key, Value }
+
+pub type Finding =
+  | outside(Value)
+  | covered
+  | undecided  // The path that was taken led nowhere, but another might.
+
+// Looks for a value of the clause that none of the others has.
+// allow(deep-input): the types' size limits the depth, and README.md says to limit that.
+pub fn compare(clause: Clause, others: [Clause]) -> Finding {
+  decreases (max(clause.depth(), depths.of_clauses(others)), 10, others.size)
+  claim terminates
+  claim if result is :outside(value) { clause.has(value) and not in_any(others, value) }
+  claim if result is :covered {
+    every value: Value {
+      if clause.has(value) { in_any(others, value) }
+    }
+  }
+
+  // A flat shape is cheap to subtract, since none of its ways out is nested.
+  var flat = List<Shape>(), obstacles = List<Obstacle>()
+  for at, other in others {
+    invariant flat.size + obstacles.size <= at
+    invariant every shape in flat { shape.depth() <= depths.of_clauses(others) }
+    invariant every obstacle in obstacles {
+      obstacle.is_for(clause.base) and obstacle.clause.depth() <= depths.of_clauses(others)
+    }
+
+    invariant every value: Value {
+      if clause.has(value) {
+        in_any(others[..at], value)
+          == (is_blocked(obstacles, value) or any shape in flat { shape.has(value) })
+      }
+    }
+
+    if clause.is_plainly_apart_from(other) { continue }
+    obstacle = Obstacle.of(clause.base, other)
+    if other.exceptions.is_empty() and obstacle.nested.is_empty() {
+      flat.push(other.base)
+    } else {
+      obstacles.push(obstacle)
+    }
+  }
+
+  if flat.is_empty() { return Search { clause, obstacles }.run() }
+
+  // Subtracting these settles tags, which can leave fewer ways out of the rest.
+  left = clause.without_shapes(flat) else return :covered
+  compare(left, clauses_of(obstacles))
+}
+
+// One of the union's clauses, and the parts at which a value may get out of its base. `nested` has
+// those of them where both sides have shapes.
+type Obstacle { clause: Clause, ways_out: List<Key>, nested: List<Key> }
+
+spec fn Obstacle.is_for(self, base: Shape) -> Bool {
+  @ways_out.is_empty() or base.is_within_apart_from(@ways_out, @clause.base)
+}
+
+spec fn is_blocked(obstacles: [Obstacle], value: Value) -> Bool {
+  any obstacle in obstacles { obstacle.clause.has(value) }
+}
+
+fn Obstacle.of(base: Shape, clause: Clause) -> Obstacle {
+  claim identical(result.clause, clause) and result.is_for(base)
+
+  ways_out = base.possible_ways_out(clause.base) else []
+  nested = ways_out.filter(key => base.is_nested_at(key) and clause.base.is_nested_at(key))
+  Obstacle { clause, ways_out, nested }
+}
+
+fn clauses_of(obstacles: [Obstacle]) -> List<Clause> {
+  claim result.size == obstacles.size and depths.of_clauses(result) == depth_of(obstacles)
+  claim every value: Value { in_any(result, value) == is_blocked(obstacles, value) }
+
+  obstacles.map(obstacle => obstacle.clause)
+}
+
+spec fn depth_of(obstacles: [Obstacle]) -> Int {
+  claim every obstacle in obstacles { obstacle.clause.depth() <= result }
+
+  depths.of_clauses(obstacles.map(obstacle => obstacle.clause))
+}
+
+// A search for a value of the clause that no obstacle has.
+type Search { clause: Clause, obstacles: List<Obstacle> }
+  claim every obstacle in @obstacles { obstacle.is_for(@clause.base) }
+
+spec fn Search.wants(self, value: Value) -> Bool {
+  @clause.has(value) and not is_blocked(@obstacles, value)
+}
+
+spec fn Search.depth(self) -> Int { max(@clause.depth(), depth_of(@obstacles)) }
+
+// Gets past each obstacle that has the current example, by a nested part if it can.
+fn Search.run(self) -> Finding {
+  decreases (@depth(), 9)
+  claim if result is :outside(value) { @wants(value) }
+  claim if result is :covered {
+    every value: Value { not @wants(value) }
+  }
+
+  // The nested types may be hard to compare, and there's no need to if the other parts will do.
+  widened = @obstacles.map(obstacle => obstacle.clause.widened_at(obstacle.nested))
+  if unions.guess_outside(@clause, widened) is some(value) { return :outside(value) }
+
+  var left = @clause, chosen = List<Key>(), has_guessed = false
+  for _ in 0..@obstacles.size + 1 {
+    invariant has_guessed or chosen.is_empty()
+    invariant has_guessed or every value: Value {
+      if @wants(value) { left.has(value) }
+    }
+
+    example = left.example.value
+    at = @tightest_around(example) else {
+      // The chosen parts aren't proved to keep the example in the clause.
+      return if @clause.allows(example) { :outside(example) } else { :undecided }
+    }
+
+    if @nested_way_out(at, chosen) is some((key, part)) {
+      left = left.with_part(key, part) else break
+      chosen.push(key)
+      has_guessed = true
+    } else {
+      // The nested parts are no help, so it's as if the obstacle allowed anything there.
+      pieces = left.without(widened[at])
+      left = pieces.first() else return if has_guessed { :undecided } else { :covered }
+      if pieces.size > 1 { has_guessed = true }
+    }
+  }
+
+  :undecided
+}
+
+// Of the obstacles that have this value, finds the one with the fewest ways out.
+fn Search.tightest_around(self, value: Value) -> Size? {
+  claim if result is some(at) { at < @obstacles.size } else { not is_blocked(@obstacles, value) }
+
+  var best: Size? = none
+  for at, obstacle in @obstacles {
+    invariant if best is some(it) { it < at } else { not is_blocked(@obstacles[..at], value) }
+
+    if best is some(it) and @obstacles[it].ways_out.size <= obstacle.ways_out.size { continue }
+    if obstacle.clause.allows(value) { best = at }
+  }
+
+  best
+}
+
+// Returns a nested part that hasn't been chosen yet, and a value for it that one obstacle rejects.
+fn Search.nested_way_out(self, at: Size, chosen: [Key]) -> (Key, Value)? {
+  require at < @obstacles.size
+  decreases (@depth(), 8)
+  claim if result is none and chosen.is_empty() {
+    every key in @obstacles[at].nested { @stays_within(@obstacles[at].clause.base, key) }
+  }
+
+  obstacle = @obstacles[at]
+  for done, key in obstacle.nested {
+    invariant if chosen.is_empty() {
+      every earlier in obstacle.nested[..done] { @stays_within(obstacle.clause.base, earlier) }
+    }
+
+    if not chosen.has(key) and @part_outside(obstacle.clause.base, key) is some(part) {
+      return (key, part)
+    }
+  }
+
+  none
+}
+
+spec fn Search.stays_within(self, shape: Shape, key: Key) -> Bool {
+  every value: Value {
+    if @wants(value) {
+      value.part(key) is none or shape.admits(key, value.part(key))
+    }
+  }
+}
+
+// Returns a value for one part that the shape rejects. There's no second try, so it also has to get
+// past each obstacle that has no other way out.
+fn Search.part_outside(self, shape: Shape, key: Key) -> Value? {
+  decreases (max(@depth(), shape.depth()), 7)
+  claim if result is none { @stays_within(shape, key) }
+
+  var avoided = shape.slot(key).values
+  for obstacle in @obstacles {
+    invariant avoided.depth() < max(@depth(), shape.depth())
+    invariant every value: Value {
+      if @wants(value) and value.part(key) is some(part) and avoided.has(part) {
+        shape.admits(key, part)
+      }
+    }
+
+    if obstacle.clause.exceptions.is_empty() and obstacle.ways_out is [only] and only == key {
+      proof @clause.base.one_part_decides(key, obstacle.clause.base)
+      avoided = avoided.union(obstacle.clause.base.slot(key).values)
+    }
+  }
+
+  @clause.base.slot(key).values.example_outside(avoided)
+}
