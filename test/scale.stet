@@ -19,6 +19,7 @@ type Case =
   | wide_records
   | deep_records
   | deep_unions
+  | missing_case_in_a_field
   | grid_of_cases
   | many_flags
 
@@ -45,6 +46,7 @@ fn passes(case: Case) -> Bool {
     :wide_records => wide_records(10_000)
     :deep_records => deep_records(50)
     :deep_unions => deep_unions(50)
+    :missing_case_in_a_field => missing_case_in_a_field(30, depth: 50)
     :grid_of_cases => grid_of_cases(20)
     :many_flags => many_flags(50)
   }
@@ -216,6 +218,52 @@ fn deep_unions(depth: Int) -> Bool {
     and left.union(narrow).is_equivalent_to(wide)
     and left.intersection(narrow).is_empty()
     and "{left}".contains("node")
+}
+
+// The union is put in each place once, which has to take under a second, and then `depth` times.
+fn missing_case_in_a_field(count: Size, depth: Int) -> Bool {
+  Place.all.all(place => {
+    start = Clock.monotonic()
+    finds_missing_case(count, place, 1)
+      and Clock.monotonic() - start < 1s
+      and finds_missing_case(count, place, depth)
+  })
+}
+
+type Place = field | item | optional_field | variant
+
+fn Place.around(self, body: Type) -> Type {
+  match self {
+    :field => closed_record([required("id", any_integer()), required("body", body)])
+    :item => tuple([any_integer(), body])
+    :optional_field => {
+      parts = closed_record([optional("parts", tuple([any_text(), body]))])
+      open_record([required("reply", null().union(parts))])
+    }
+    :variant => union_of([
+      closed_record([required("kind", text("ok")), required("body", body)]),
+      closed_record([required("kind", text("error")), required("body", any_text())]),
+    ])
+  }
+}
+
+fn finds_missing_case(count: Size, place: Place, depth: Int) -> Bool {
+  cases = List.filled_by(count, n => {
+    excepted = open_record(flag_pair(n, any_integer()))
+    open_record([required("case {n}", any_integer())]).difference(excepted)
+  })
+
+  var before = union_of(cases), after = union_of(cases[1..])
+  for _ in 0..depth {
+    (before, after) = (place.around(before), place.around(after))
+  }
+
+  value = before.example_outside(after) else return false
+  before.allows(value)
+    and not after.allows(value)
+    and after.is_subset_of(before)
+    and not before.is_equivalent_to(after)
+    and not after.is_equivalent_to(before)
 }
 
 fn grid_of_cases(side: Int) -> Bool {
