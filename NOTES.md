@@ -13,6 +13,7 @@ None.
 7. Every call gives me an answer in the end, unless it runs out of stack or memory.
 
 ## Other rules that a user would notice
+- Unions nested 50 deep stay quick to compare, as the large types that README.md lists do.
 - The integers are the 64-bit ones, so the range from the lowest to the highest is the same type as "any integer".
 - A value that isn't a record lacks every field.
 - Equivalent types needn't print alike.

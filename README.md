@@ -58,9 +58,11 @@ A `Slot` has its own `allows`, `is_empty`, `union`, `intersection`, `difference`
 ## Speed
 Deciding inclusion is as hard as Boolean satisfiability, so some types take exponential time. No call gives up at a limit on work or depth, so every answer is exact. The work is done as types are combined, and again as they're printed. Unions of records take time quadratic in their number. Building, comparing and printing a union of 200,000 literals or 1,000 tagged records, a record of 10,000 fields, or records nested 50 deep each takes about a second or less.
 
+Inclusion, `example_outside` and equivalence compare types part by part. So two types stay quick to compare when they're put at the same place in the same surroundings, such as a required or optional field, an item, or a field of one tagged variant. For large types, each level around them can add about as much time as they take alone.
+
 These are known to take exponential time, even when they're easy for a person:
 - **Intersecting many unions that name different fields,** such as `{a1: any, ...} | {b1: any, ...}`, then the same with `a2` and `b2`, and so on. Twelve of them take about 6 s.
-- **Subtracting a union of untagged cases that each have an exception on their own fields.** Twelve cases take about 2 s, and what's left takes 40 s to print. An inclusion usually avoids that work, but a failed one doesn't if the union is inside a field or an item.
+- **Subtracting a union of untagged cases that each have an exception on their own fields.** Twelve cases take about 2 s, and what's left takes 40 s to print. An inclusion usually avoids that work, even if the union is inside a field or an item. It may not if the union is inside an exception, or in a field that overlapping, untagged cases limit in different ways.
 - **Using one type several times at each level,** as an unrolled binary tree does. Time goes by the size of the type when it's written out in full. So does memory if those parts are required: `tuple([t, t])` nested 22 deep takes gigabytes.
 - **Nesting a type inside a complement or an exception at every level,** in some unions. Fourteen levels can take 2 s.
 
@@ -82,7 +84,7 @@ Every call ends, and none panics unless it runs out of stack or memory. That say
 - That `literal(a)` allows `b` exactly when `a == b`. The proof uses its own definition of the same contents, since the prover can't follow `==` into a record's fields.
 - That a `Value`, such as a counterexample, prints as its literal type does.
 - How short a description is, and which example is chosen.
-- How long calls take (tests/growth.tests and test/scale.stet).
+- How long calls take (tests/growth.tests, tests/places.tests and test/scale.stet).
 
 ## What's checked at run time
 - That there's enough stack. There's no fixed limit on depth.
