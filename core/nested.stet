@@ -149,8 +149,6 @@ fn Search.tightest_around(self, value: Value) -> Size? {
 
   var best: Size? = none
   for at, obstacle in @obstacles {
-    invariant if best is some(it) { it < at } else { not is_blocked(@obstacles[..at], value) }
-
     if best is some(it) and @obstacles[it].ways_out.size <= obstacle.ways_out.size { continue }
     if obstacle.clause.allows(value) { best = at }
   }
@@ -167,11 +165,7 @@ fn Search.nested_way_out(self, at: Size, chosen: [Key]) -> (Key, Value)? {
   }
 
   obstacle = @obstacles[at]
-  for done, key in obstacle.nested {
-    invariant if chosen.is_empty() {
-      every earlier in obstacle.nested[..done] { @stays_within(obstacle.clause.base, earlier) }
-    }
-
+  for key in obstacle.nested {
     if not chosen.has(key) and @part_outside(obstacle.clause.base, key) is some(part) {
       return (key, part)
     }

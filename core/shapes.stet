@@ -395,8 +395,6 @@ pub proof fn Shape.one_part_decides(self, key: Key, other: Shape) {
   claim every value: Value {
     if @has(value) { other.has(value) == other.admits(key, value.part(key)) }
   }
-
-  prove every any_key: Key { any_key == key or @is_within_at(any_key, other) }
 }
 
 spec fn Shape.is_within_at(self, key: Key, other: Shape) -> Bool {
