@@ -5,15 +5,16 @@ None.
 
 ## Rules that always hold
 1. A type allows just the values that I described, and a value belongs to a union, an intersection, a difference or a complement exactly as ordinary logic says.
-2. I'm told that a type is empty, or is included in another, only when that's so.
+2. I'm told that a type is empty, or is included in another, exactly when that's so.
 3. Every failed inclusion comes with a value that the first type allows and the second rejects.
 4. Types that allow the same values are equivalent, however I wrote them.
 5. The type of a field has everything that the field can hold, and nothing that it can't.
 6. A printed description means the same set as the type that it describes.
 7. Every call gives me an answer in the end, unless it runs out of stack or memory.
+8. Putting two types in the same field, item or field of a tagged variant, at any depth, doesn't make them much slower to compare.
+9. What's quick stays quick, including unions nested 50 deep and unions of 1,000 tagged records.
 
 ## Other rules that a user would notice
-- Unions nested 50 deep stay quick to compare, as the large types that README.md lists do.
 - The integers are the 64-bit ones, so the range from the lowest to the highest is the same type as "any integer".
 - A value that isn't a record lacks every field.
 - Equivalent types needn't print alike.

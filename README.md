@@ -58,7 +58,7 @@ A `Slot` has its own `allows`, `is_empty`, `union`, `intersection`, `difference`
 ## Speed
 Deciding inclusion is as hard as Boolean satisfiability, so some types take exponential time. No call gives up at a limit on work or depth, so every answer is exact. The work is done as types are combined, and again as they're printed. Unions of records take time quadratic in their number. Building, comparing and printing a union of 200,000 literals or 1,000 tagged records, a record of 10,000 fields, or records nested 50 deep each takes about a second or less.
 
-Inclusion, `example_outside` and equivalence compare types part by part. So two types stay quick to compare when they're put at the same place in the same surroundings, such as a required or optional field, an item, or a field of one tagged variant. For large types, each level around them can add about as much time as they take alone.
+Inclusion, `example_outside` and equivalence compare types part by part. So two types stay quick to compare when they're put at the same place in the same surroundings, such as a required or optional field, an item, or a field of one tagged variant. Each level around them does look through them again, so two unions of 1,000 tagged records take about a second inside 50 records.
 
 These are known to take exponential time, even when they're easy for a person:
 - **Intersecting many unions that name different fields,** such as `{a1: any, ...} | {b1: any, ...}`, then the same with `a2` and `b2`, and so on. Twelve of them take about 6 s.
