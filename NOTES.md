@@ -11,8 +11,14 @@ None.
 5. The type of a field has everything that the field can hold, and nothing that it can't.
 6. A printed description means the same set as the type that it describes.
 7. Every call gives me an answer in the end, unless it runs out of stack or memory.
-8. Putting two types in the same field, item or field of a tagged variant, at any depth, doesn't make them much slower to compare.
+8. Putting two types in the same field, item, list or field of a tagged variant, at any depth, doesn't make them much slower to compare.
 9. What's quick stays quick, including unions nested 50 deep and unions of 1,000 tagged records.
+10. A list type allows a value exactly when it's a tuple of an allowed length whose items are all allowed.
+11. A type's item type has everything that a loop over one of its tuples can see, and nothing that it can't.
+12. A limit on a list's length is from 0 to 100,000. Any other is refused, never quietly changed, and I can carry on afterward.
+13. A limit of 100,000 doesn't make a call hang or a description long, unless nested limits multiply into a huge value.
+14. When one list type isn't included in another, with no unions or exceptions around them, the counterexample has as few items as it can.
+15. When cases only add lengths to a list or take them away, and leave one unbroken run of lengths, it prints as one list.
 
 ## Other rules that a user would notice
 - The integers are the 64-bit ones, so the range from the lowest to the highest is the same type as "any integer".
@@ -23,3 +29,6 @@ None.
 - A range whose low end is above its high end is empty, and isn't an error.
 - The order of a record's fields never matters, and they print in the order of their names.
 - Where an example needs a text or an extra field that the types don't name, it makes one up, such as `"other"` or `other2: null`.
+- A limit outside 0 to 100,000 is refused even if the list would be empty anyway.
+- Combining types can give a length that I couldn't give as a limit: `[int]` less `[int; ..=100000]` prints as `[int; 100001..]`.
+- Tuples alone never print as a list, so `() | (int,)` stays as it is.
