@@ -16,11 +16,12 @@ import ./core/integers { Integers }
 import ./core/members { Members }
 import ./core/notation { Syntax }
 import ./core/readings
+import ./core/samples { Sample }
 import ./core/scalars { Scalars }
 import ./core/shapes { Shape }
 import ./core/slots
 import ./core/texts { Texts }
-import ./core/values
+import ./core/values { longest_tuple }
 
 pub type Value = values.Value
 pub type Key = values.Key
@@ -301,11 +302,29 @@ pub fn Type.allows(self, value: Value) -> Bool {
   @is_complement != @members.allows(value)
 }
 
+internal fn Type.allows_sample(self, sample: Sample) -> Bool {
+  decreases (@depth(), 13)
+  claim result == @has(sample.value)
+
+  @is_complement != @members.allows_sample(sample)
+}
+
 // Returns a value that the type allows, or none if it's empty.
 pub fn Type.example(self) -> Value? {
   claim (result is none) == @is_empty()
   claim if result is some(value) {
     @has(value)
+  } else {
+    every value: Value { not @has(value) }
+  }
+
+  (try @sample()).written_out()
+}
+
+internal fn Type.sample(self) -> Sample? {
+  claim (result is none) == @is_empty()
+  claim if result is some(sample) {
+    @has(sample.value)
   } else {
     every value: Value { not @has(value) }
   }
@@ -323,9 +342,21 @@ pub fn Type.is_empty(self) -> Bool {
 // Returns a value that this type allows and the other rejects, or none if the other allows them
 // all.
 pub fn Type.example_outside(self, other: Type) -> Value? {
-  decreases (max(@depth(), other.depth()), 13)
   claim if result is some(value) {
     @has(value) and not other.has(value)
+  } else {
+    every value: Value {
+      if @has(value) { other.has(value) }
+    }
+  }
+
+  (try @sample_outside(other)).written_out()
+}
+
+internal fn Type.sample_outside(self, other: Type) -> Sample? {
+  decreases (max(@depth(), other.depth()), 13)
+  claim if result is some(sample) {
+    @has(sample.value) and not other.has(sample.value)
   } else {
     every value: Value {
       if @has(value) { other.has(value) }
@@ -336,7 +367,7 @@ pub fn Type.example_outside(self, other: Type) -> Value? {
     (false, false) => @members.example_outside(other.members.value)
     (true, true) => other.members.example_outside(@members.value)
     // The members are intersected or joined, so no clause is split.
-    else => @difference(other).example()
+    else => @difference(other).sample()
   }
 }
 
@@ -346,7 +377,7 @@ pub fn Type.is_subset_of(self, other: Type) -> Bool {
     if @has(value) { other.has(value) }
   }
 
-  @example_outside(other) is none
+  @sample_outside(other) is none
 }
 
 pub fn Type.is_equivalent_to(self, other: Type) -> Bool {
@@ -401,9 +432,6 @@ pub fn Type.item(self, position: Size) -> Slot {
   Slot { values: anything(), is_optional: @has_non_tuple() or @has_tuple_up_to(position) }
 }
 
-// A List has no room for more items.
-const longest_tuple = 1 << 48
-
 proof fn complement_has_long_tuples(outside: Type, position: Int, item: Value) {
   require outside.is_complement, 0 <= position < longest_tuple
   claim outside.can_hold(:position(position), item)
@@ -443,7 +471,7 @@ fn Type.has_tuple_up_to(self, largest: Size) -> Bool {
 fn Type.overlaps(self, other: Type) -> Bool {
   claim result == any value: Value { @has(value) and other.has(value) }
 
-  @intersection(other).example() is not none
+  @intersection(other).sample() is not none
 }
 
 // A type prints as a simplified description, such as `null | {id: 1.., name?: text, ...}`.

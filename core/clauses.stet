@@ -8,6 +8,7 @@ import ../typesets { literal }
 import ./choices { Candidate, Choice, Weights }
 import ./classes
 import ./depths
+import ./samples { Sample }
 import ./shapes { Shape }
 import ./slots { Slot, absent }
 import ./values { Key, Value }
@@ -17,7 +18,7 @@ import ./ways_out
 pub type Clause {
   pub readonly base: Shape,
   pub readonly exceptions: List<Shape>,
-  pub readonly example: Frozen<Value>,
+  pub readonly example: Sample,
 }
   claim is_left(@base, @exceptions, @example.value)
 
@@ -61,7 +62,7 @@ pub fn Clause.of(base: Shape, exceptions: [Shape]) -> Clause? {
   var weights = Weights.of(exceptions)
   draft = try Draft.of(base, exceptions, weights)
   example = try draft.search(edit weights)
-  Clause { base: draft.base, exceptions: draft.exceptions, example: Frozen.of(example) }
+  Clause { base: draft.base, exceptions: draft.exceptions, example }
 }
 
 pub fn Clause.allows(self, value: Value) -> Bool {
@@ -69,6 +70,13 @@ pub fn Clause.allows(self, value: Value) -> Bool {
   claim result == @has(value)
 
   @base.allows(value) and not @exceptions.any(exception => exception.allows(value))
+}
+
+pub fn Clause.allows_sample(self, sample: Sample) -> Bool {
+  decreases (@depth(), 1)
+  claim result == @has(sample.value)
+
+  @base.allows_sample(sample) and not @exceptions.any(exception => exception.allows_sample(sample))
 }
 
 pub fn Clause.intersection(self, other: Clause) -> Clause? {
@@ -138,9 +146,9 @@ pub fn Clause.widened_at(self, keys: [Key]) -> Clause {
 }
 
 // Makes this the only value that one part can be.
-pub fn Clause.with_part(self, key: Key, part: Value) -> Clause? {
+pub fn Clause.with_part(self, key: Key, part: Sample) -> Clause? {
   if not @base.can_have(key) { return none }
-  Clause.of(@base.with_slot(key, Slot { values: literal(part) }), @exceptions)
+  Clause.of(@base.with_slot(key, Slot { values: literal(part.written_out()) }), @exceptions)
 }
 
 // Leaves out repeats, or else intersecting a clause with itself would double its exceptions.
@@ -178,7 +186,7 @@ pub fn Clause.is_plainly_within(self, other: Clause) -> Bool {
   }
 
   // The example settles most cases at little cost.
-  if not (other.allows(@example.value) and @base.is_plainly_within(other.base)) { return false }
+  if not (other.allows_sample(@example) and @base.is_plainly_within(other.base)) { return false }
   for exception in other.exceptions {
     if not (exception.is_plainly_apart_from(@base) or is_plainly_in_any(exception, @exceptions)) {
       return false
@@ -232,7 +240,7 @@ pub fn Clause.merged_with(self, other: Clause) -> Clause? {
 
 // The number of parts at which this clause's base rejects the other's example.
 fn Clause.parts_against(self, other: Clause) -> Int {
-  @base.slots.count((key, slot) => not slot.allows(other.example.part(key)))
+  @base.slots.count((key, slot) => not slot.allows_sample(other.example.part(key)))
 }
 
 // Returns `found`, along with all that one part can be among this clause's values.
@@ -323,12 +331,10 @@ fn Clause.substitutes(self, key: Key) -> Slot {
     }
 
     invariant every part: Value {
-      slot.has(part) == is_left(@base, @exceptions[..at], @example.with_part(key, part))
+      slot.has(part) == is_left(@base, @exceptions[..at], @example.value.with_part(key, part))
     }
 
-    if exception.allows_apart_from(key, @example.value) {
-      slot = slot.difference(exception.slot(key))
-    }
+    if exception.allows_apart_from(key, @example) { slot = slot.difference(exception.slot(key)) }
   }
 
   slot
@@ -514,29 +520,37 @@ fn Draft.branches(self) -> (Branch, Branch)? {
   if choice.ways_out < @exceptions.size { (inside, outside) } else { (outside, inside) }
 }
 
-fn Draft.search(self, edit weights: Weights) -> Value? {
+fn Draft.search(self, edit weights: Weights) -> Sample? {
   decreases (@depth(), 2, ways_out.count(@base, @exceptions))
-  claim if result is some(value) {
-    @has(value)
+  claim if result is some(sample) {
+    @has(sample.value)
   } else {
     every value: Value { not @has(value) }
   }
 
   simplest = try @base.example()
-  if not @exceptions.any(exception => exception.allows(simplest)) { return simplest }
+  if not @exceptions.any(exception => exception.allows_sample(simplest)) { return simplest }
   (first, second) = @branches() else return with_field(simplest, @base.unused_name(@exceptions))
   for branch in [first, second] {
     draft = Draft.of(branch.base, branch.exceptions, weights) else continue
-    if draft.search(edit weights) is some(value) { return value }
+    if draft.search(edit weights) is some(sample) { return sample }
   }
 
   if @choice is some(choice) { weights.count_dead_end(choice) }
   none
 }
 
-fn with_field(take record: Value, name: Str) -> Value {
-  proved require record is :record(_)
+fn with_field(record: Sample, name: Str) -> Sample {
+  proved require record.value is :record(_)
+  claim result.value is :record(_) and every key: Key {
+    identical(
+      result.value.part(key),
+      if key == :name(name) { some(:null) } else { record.value.part(key) },
+    )
+  }
 
-  if edit record is :record(fields) { fields[name] = :null }
-  record
+  :record(known) = record.form else never
+  var fields = copy known.value
+  fields[name] = Sample.scalar(:null)
+  Sample.record(fields)
 }

@@ -12,7 +12,7 @@ fn record(names: [Text], is_open: Bool = false) -> Shape {
 }
 
 fn example_of(base: Shape, exceptions: [Shape]) -> Text? {
-  "{(try Clause.of(base, exceptions)).example.value}"
+  "{(try Clause.of(base, exceptions)).example.written_out()}"
 }
 
 test "exceptions can cover together what none covers alone" {
@@ -26,7 +26,7 @@ test "exceptions can cover together what none covers alone" {
 test "an exception that differs in one part only narrows the base" {
   clause = Clause.of(pair(none, none), [pair(true, true), pair(false, none)]) else panic("empty")
   expect clause.exceptions.is_empty()
-  expect "{clause.example.value}" == "(true, false)"
+  expect "{clause.example.written_out()}" == "(true, false)"
 }
 
 test "an exception that shares no value with the base is dropped" {

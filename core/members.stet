@@ -4,11 +4,11 @@
 import ../typesets { nothing }
 import ./clauses { Clause, in_any }
 import ./depths
+import ./samples { Sample }
 import ./scalars { Scalars }
-import ./shapes { too_many_items }
 import ./slots { Slot }
 import ./unions
-import ./values { Key, Value }
+import ./values { Key, Value, too_many_items }
 
 // The tuples and records are the union of the clauses.
 pub data Members { scalars: Scalars = Scalars {}, clauses: List<Clause> = [] }
@@ -26,6 +26,14 @@ pub fn Members.allows(self, value: Value) -> Bool {
   @scalars.allows(value) or @clauses.any(clause => clause.allows(value))
 }
 
+pub fn Members.allows_sample(self, sample: Sample) -> Bool {
+  decreases (@depth(), 12)
+  claim result == @has(sample.value)
+
+  if sample.form is :scalar(value) { return @scalars.allows(value) }
+  @clauses.any(clause => clause.allows_sample(sample))
+}
+
 pub fn Members.is_empty(self) -> Bool {
   claim result or any value: Value { @has(value) }
 
@@ -34,39 +42,37 @@ pub fn Members.is_empty(self) -> Bool {
   @scalars.is_empty() and @clauses.is_empty()
 }
 
-pub fn Members.example(self) -> Value? {
+pub fn Members.example(self) -> Sample? {
   claim (result is none) == @is_empty()
-  claim if result is some(value) { @has(value) }
+  claim if result is some(sample) { @has(sample.value) }
 
-  @scalars.example() else (try @clauses.first()).example.value
+  @scalars.sample() else (try @clauses.first()).example
 }
 
-pub fn Members.example_outside(self, other: Members) -> Value? {
+pub fn Members.example_outside(self, other: Members) -> Sample? {
   decreases (max(@depth(), other.depth()), 12)
-  claim if result is some(value) {
-    @has(value) and not other.has(value)
+  claim if result is some(sample) {
+    @has(sample.value) and not other.has(sample.value)
   } else {
     every value: Value {
       if @has(value) { other.has(value) }
     }
   }
 
-  @scalars.difference(other.scalars).example() else unions.example_outside(@clauses, other.clauses)
+  @scalars.difference(other.scalars).sample() else unions.example_outside(@clauses, other.clauses)
 }
 
 // Returns a value that isn't a member. There always is one, since tuples come in every size.
-pub fn Members.outsider(self) -> Value {
-  claim not @has(result)
+pub fn Members.outsider(self) -> Sample {
+  claim not @has(result.value)
 
-  if @scalars.complement().example() is some(scalar) { return scalar }
+  if @scalars.complement().sample() is some(scalar) { return scalar }
   for size in 0..too_many_items {
-    if not @clauses.any(clause => clause.base.outline == :tuple(size)) { return nulls(size) }
+    if not @clauses.any(clause => clause.base.outline == :tuple(size)) { return Sample.nulls(size) }
   }
 
-  nulls(too_many_items)
+  Sample.nulls(too_many_items)
 }
-
-fn nulls(size: Size) -> Value { :tuple(List.filled(size, Value.null)) }
 
 pub fn Members.union(self, other: Members) -> Members {
   decreases (max(@depth(), other.depth()), 12)

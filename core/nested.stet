@@ -7,12 +7,13 @@
 
 import ./clauses { Clause, in_any }
 import ./depths
+import ./samples { Sample }
 import ./shapes { Shape }
 import ./unions
 import ./values { Key, Value }
 
 pub type Finding =
-  | outside(Value)
+  | outside(Sample)
   | covered
   | undecided  // The path that was taken led nowhere, but another might.
 
@@ -21,7 +22,10 @@ pub type Finding =
 pub fn compare(clause: Clause, others: [Clause]) -> Finding {
   decreases (max(clause.depth(), depths.of_clauses(others)), 10, others.size)
   claim terminates
-  claim if result is :outside(value) { clause.has(value) and not in_any(others, value) }
+  claim if result is :outside(sample) {
+    clause.has(sample.value) and not in_any(others, sample.value)
+  }
+
   claim if result is :covered {
     every value: Value {
       if clause.has(value) { in_any(others, value) }
@@ -106,14 +110,14 @@ spec fn Search.depth(self) -> Int { max(@clause.depth(), depth_of(@obstacles)) }
 // Gets past each obstacle that has the current example, by a nested part if it can.
 fn Search.run(self) -> Finding {
   decreases (@depth(), 9)
-  claim if result is :outside(value) { @wants(value) }
+  claim if result is :outside(sample) { @wants(sample.value) }
   claim if result is :covered {
     every value: Value { not @wants(value) }
   }
 
   // The nested types may be hard to compare, and there's no need to if the other parts will do.
   widened = @obstacles.map(obstacle => obstacle.clause.widened_at(obstacle.nested))
-  if unions.guess_outside(@clause, widened) is some(value) { return :outside(value) }
+  if unions.guess_outside(@clause, widened) is some(sample) { return :outside(sample) }
 
   var left = @clause, chosen = List<Key>(), has_guessed = false
   for _ in 0..@obstacles.size + 1 {
@@ -122,10 +126,10 @@ fn Search.run(self) -> Finding {
       if @wants(value) { left.has(value) }
     }
 
-    example = left.example.value
+    example = left.example
     at = @tightest_around(example) else {
       // The chosen parts aren't proved to keep the example in the clause.
-      return if @clause.allows(example) { :outside(example) } else { :undecided }
+      return if @clause.allows_sample(example) { :outside(example) } else { :undecided }
     }
 
     if @nested_way_out(at, chosen) is some((key, part)) {
@@ -144,20 +148,24 @@ fn Search.run(self) -> Finding {
 }
 
 // Of the obstacles that have this value, finds the one with the fewest ways out.
-fn Search.tightest_around(self, value: Value) -> Size? {
-  claim if result is some(at) { at < @obstacles.size } else { not is_blocked(@obstacles, value) }
+fn Search.tightest_around(self, sample: Sample) -> Size? {
+  claim if result is some(at) {
+    at < @obstacles.size
+  } else {
+    not is_blocked(@obstacles, sample.value)
+  }
 
   var best: Size? = none
   for at, obstacle in @obstacles {
     if best is some(it) and @obstacles[it].ways_out.size <= obstacle.ways_out.size { continue }
-    if obstacle.clause.allows(value) { best = at }
+    if obstacle.clause.allows_sample(sample) { best = at }
   }
 
   best
 }
 
 // Returns a nested part that hasn't been chosen yet, and a value for it that one obstacle rejects.
-fn Search.nested_way_out(self, at: Size, chosen: [Key]) -> (Key, Value)? {
+fn Search.nested_way_out(self, at: Size, chosen: [Key]) -> (Key, Sample)? {
   require at < @obstacles.size
   decreases (@depth(), 8)
   claim if result is none and chosen.is_empty() {
@@ -184,7 +192,7 @@ spec fn Search.stays_within(self, shape: Shape, key: Key) -> Bool {
 
 // Returns a value for one part that the shape rejects. There's no second try, so it also has to get
 // past each obstacle that has no other way out.
-fn Search.part_outside(self, shape: Shape, key: Key) -> Value? {
+fn Search.part_outside(self, shape: Shape, key: Key) -> Sample? {
   decreases (max(@depth(), shape.depth()), 7)
   claim if result is none { @stays_within(shape, key) }
 
@@ -203,5 +211,5 @@ fn Search.part_outside(self, shape: Shape, key: Key) -> Value? {
     }
   }
 
-  @clause.base.slot(key).values.example_outside(avoided)
+  @clause.base.slot(key).values.sample_outside(avoided)
 }

@@ -8,7 +8,7 @@ fn boxed(low: Int, high: Int) -> Type { tuple([range(low, high)]) }
 
 fn finding(clause: Clause, others: [Clause]) -> Text {
   match compare(clause, others) {
-    :outside(value) => "{value}"
+    :outside(sample) => "{sample.written_out()}"
     :covered => "covered"
     :undecided => "undecided"
   }
@@ -30,7 +30,7 @@ test "a poor choice of part leaves the answer to the difference" {
   clause = pair(boxed(0, 1), boxed(0, 1))
   corners = [(0, 0), (1, 0), (1, 1), (0, 1)].map(((x, y)) => pair(boxed(x, x), boxed(y, y)))
   expect finding(clause, corners[..3]) == "undecided" and finding(clause, corners) == "undecided"
-  expect unions.example_outside([clause], corners[..3]) is some(value)
-    and "{value}" == "((0,), (1,))"
+  expect unions.example_outside([clause], corners[..3]) is some(sample)
+    and "{sample.written_out()}" == "((0,), (1,))"
   expect unions.example_outside([clause], corners) is none
 }

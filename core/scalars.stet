@@ -1,6 +1,7 @@
 // Sets of the values that have no parts.
 
 import ./integers { Integers }
+import ./samples { Sample }
 import ./texts { Texts }
 import ./values { Value }
 
@@ -55,6 +56,13 @@ pub fn Scalars.example(self) -> Value? {
   if @has_false or @has_true { return :boolean(not @has_false) }
   if @integers.example() is some(number) { return :integer(number) }
   :text(try @texts.example())
+}
+
+pub fn Scalars.sample(self) -> Sample? {
+  claim (result is none) == @is_empty()
+  claim if result is some(sample) { @has(sample.value) }
+
+  Sample.scalar(try @example())
 }
 
 // Returns the other scalars.

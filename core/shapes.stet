@@ -3,14 +3,12 @@
 
 import ../typesets { Type, anything }
 import ./depths
+import ./samples { Sample }
 import ./slots { Slot, absent, unrestricted }
 import ./texts { unused_name }
-import ./values { Key, Value }
+import ./values { Key, Value, too_many_items }
 
 pub type Outline = tuple(Size) | open_record | closed_record
-
-// A shape keeps a tuple's items in a Map, which has no room for this many.
-pub const too_many_items = 1 << 32
 
 pub type Shape { pub readonly outline: Outline, pub readonly slots: Frozen<Map<Key, Slot>> }
   claim every key, slot in @slots.value { fits(@outline, key, slot) }
@@ -142,20 +140,44 @@ pub fn Shape.slot(self, key: Key) -> Slot {
 }
 
 pub fn Shape.allows(self, value: Value) -> Bool {
-  decreases (@depth(), 0, 1)
-  claim result == @has(value)
-
-  @allows_apart_from(none, value)
-}
-
-// Whether the shape allows all of a value but one part, which it may or may not allow.
-pub fn Shape.allows_apart_from(self, ignored: Key?, value: Value) -> Bool {
   decreases (@depth(), 0)
-  claim result
-    == (@outline.has(value) and every key: Key { ignored == key or @admits(key, value.part(key)) })
+  claim result == @has(value)
 
   has_outline = match (@outline, value) {
     (:tuple(size), :tuple(items)) => items.size == size
+    (:open_record, :record(_)) => true
+    (:closed_record, :record(fields)) => fields.all((name, _) => @slots.has(:name(name)))
+    else => false
+  }
+
+  if not has_outline { return false }
+  for key, slot in @slots.value {
+    invariant every done: Key {
+      if @slots.has(done) and not _rest.has(done) { @admits(done, value.part(done)) }
+    }
+
+    if not slot.allows(value.part(key)) { return false }
+  }
+
+  true
+}
+
+pub fn Shape.allows_sample(self, sample: Sample) -> Bool {
+  decreases (@depth(), 0, 1)
+  claim result == @has(sample.value)
+
+  @allows_apart_from(none, sample)
+}
+
+// Whether the shape allows all of a sample but one part, which it may or may not allow.
+pub fn Shape.allows_apart_from(self, ignored: Key?, sample: Sample) -> Bool {
+  decreases (@depth(), 0)
+  claim result
+    == (@outline.has(sample.value)
+      and every key: Key { ignored == key or @admits(key, sample.value.part(key)) })
+
+  has_outline = match (@outline, sample.form) {
+    (:tuple(size), :tuple(_, length)) => length == size
     (:open_record, :record(_)) => true
     (:closed_record, :record(fields)) =>
       fields.all((name, _) => @slots.has(:name(name)) or ignored == Key.name(name))
@@ -166,49 +188,50 @@ pub fn Shape.allows_apart_from(self, ignored: Key?, value: Value) -> Bool {
   for key, slot in @slots.value {
     invariant every done: Key {
       if @slots.has(done) and not _rest.has(done) {
-        ignored == done or @admits(done, value.part(done))
+        ignored == done or @admits(done, sample.value.part(done))
       }
     }
 
-    if ignored != key and not slot.allows(value.part(key)) { return false }
+    if ignored != key and not slot.allows_sample(sample.part(key)) { return false }
   }
 
   true
 }
 
 // Returns a value with as few fields as the shape allows, or none if it's empty.
-pub fn Shape.example(self) -> Value? {
-  claim if result is some(value) {
-    @has(value)
+pub fn Shape.example(self) -> Sample? {
+  claim if result is some(sample) {
+    @has(sample.value)
   } else {
     every value: Value { not @has(value) }
   }
 
   if @outline is :tuple(size) {
-    var items = List<Value>()
+    var items = List<Sample>()
     for at in 0..size {
-      invariant items.size == at and every done, item in items { @admits(:position(done), item) }
+      invariant items.size == at
+        and every done, item in items { @admits(:position(done), item.value) }
 
-      items.push(try @slots.value[:position(at)].values.example())
+      items.push(try @slots.value[:position(at)].values.sample())
     }
 
-    return :tuple(items)
+    return Sample.tuple(items, size)
   }
 
-  var fields = Map<Text, Value>()
+  var fields = Map<Text, Sample>()
   for key, slot in @slots.value {
     invariant every name, part in fields {
-      @slots.get(:name(name)) is some(it) and it.values.has(part)
+      @slots.get(:name(name)) is some(it) and it.values.has(part.value)
     }
 
     invariant every done, it in @slots.value {
       if done is :name(name) and not _rest.has(done) { it.is_optional or fields.has(name) }
     }
 
-    if key is :name(name) and not slot.is_optional { fields[name] = try slot.values.example() }
+    if key is :name(name) and not slot.is_optional { fields[name] = try slot.values.sample() }
   }
 
-  :record(fields)
+  Sample.record(fields)
 }
 
 // A quick test that builds nothing. If it's true, no value has both shapes, but it misses some such

@@ -26,19 +26,19 @@ test "only an open record allows fields that it doesn't name" {
   expect shape.allows(numbers([("a", 1)])) and shape.allows(numbers([("b", 2), ("a", 1)]))
   expect not shape.allows(numbers([("b", 2)]))
   expect shape.allows(numbers([("a", 1), ("c", 3)])) == is_open
-  expect shape.example() == numbers([("a", 0)])
+  expect shape.example()?.written_out() == numbers([("a", 0)])
 }
 
 test "one empty part empties a shape, unless it's optional" {
   expect Shape.tuple([integer(1), nothing()]).example() is none
   expect record([("a", Slot { values: nothing() })]).example() is none
-  expect record([("a", absent())]).example() == numbers([])
+  expect record([("a", absent())]).example()?.written_out() == numbers([])
 }
 
 test "an intersection keeps the rules of both shapes" {
   has_a = record([("a", some_number())], is_open: true)
   has_b = record([("b", some_number())], is_open: true)
-  expect has_a.intersection(has_b)?.example() == numbers([("a", 0), ("b", 0)])
+  expect has_a.intersection(has_b)?.example()?.written_out() == numbers([("a", 0), ("b", 0)])
   expect has_a.intersection(record([("b", some_number())])) is none
   expect has_a.intersection(record([("a", some_number())]))?.outline == Outline.closed_record
   expect Shape.tuple([]).intersection(each(has_a, Shape.tuple([integer(1)]))) is none

@@ -1,6 +1,7 @@
 // What one field of a record, or one item of a tuple, can be.
 
 import ../typesets { Type, anything, nothing }
+import ./samples { Sample, value_of }
 import ./values { Value }
 
 // A set of values, which may have "absent" as one more member.
@@ -23,6 +24,13 @@ pub fn Slot.allows(self, part: read Value?) -> Bool {
   claim result == @has(part)
 
   if part is some(value) { @values.allows(value) } else { @is_optional }
+}
+
+internal fn Slot.allows_sample(self, part: read Sample?) -> Bool {
+  decreases (@depth(), 18)
+  claim result == @has(value_of(part))
+
+  if part is some(sample) { @values.allows_sample(sample) } else { @is_optional }
 }
 
 pub fn Slot.is_empty(self) -> Bool {
@@ -70,6 +78,10 @@ pub fn Slot.is_equivalent_to(self, other: Slot) -> Bool {
   claim result == every part: Value? { @has(part) == other.has(part) }
 
   prove @has(none) == @is_optional and other.has(none) == other.is_optional
+  prove every value: Value {
+    @has(value) == @values.has(value) and other.has(value) == other.values.has(value)
+  }
+
   @is_optional == other.is_optional and @values.is_equivalent_to(other.values)
 }
 

@@ -4,6 +4,7 @@
 import ./clauses { Clause, in_any }
 import ./depths
 import ./nested
+import ./samples { Sample }
 import ./values { Value }
 
 // A plain clause is just its base.
@@ -171,10 +172,10 @@ fn ways_past(clause: Clause, other: Clause) -> Int {
 // Returns a value that's in a and not in b. Their difference can double in size with each clause of
 // b that has exceptions, so it's the last resort. Comparing part by part settles most clauses. The
 // rest lose b's plain clauses, and then a guess may get past those with exceptions.
-pub fn example_outside(a: [Clause], b: [Clause]) -> Value? {
+pub fn example_outside(a: [Clause], b: [Clause]) -> Sample? {
   decreases (deepest_of(a, b), 11)
-  claim if result is some(value) {
-    in_any(a, value) and not in_any(b, value)
+  claim if result is some(sample) {
+    in_any(a, sample.value) and not in_any(b, sample.value)
   } else {
     every value: Value {
       if in_any(a, value) { in_any(b, value) }
@@ -189,7 +190,7 @@ pub fn example_outside(a: [Clause], b: [Clause]) -> Value? {
 
     if plainly_covers(b, clause) { continue }
     match nested.compare(clause, b) {
-      :outside(value) => return value
+      :outside(sample) => return sample
       :covered => {}
       :undecided => doubtful.push(clause)
     }
@@ -198,15 +199,17 @@ pub fn example_outside(a: [Clause], b: [Clause]) -> Value? {
   left = difference(doubtful, b.filter(other => other.exceptions.is_empty()))
   splitting = b.filter(other => not other.exceptions.is_empty())
   for clause in left {
-    if guess_outside(clause, splitting) is some(value) { return value }
+    if guess_outside(clause, splitting) is some(sample) { return sample }
   }
 
-  (try difference(left, splitting).first()).example.value
+  (try difference(left, splitting).first()).example
 }
 
 // Takes the first way past each clause that has the current example, and never goes back.
-pub fn guess_outside(clause: Clause, others: [Clause]) -> Value? {
-  claim if result is some(value) { clause.has(value) and not in_any(others, value) }
+pub fn guess_outside(clause: Clause, others: [Clause]) -> Sample? {
+  claim if result is some(sample) {
+    clause.has(sample.value) and not in_any(others, sample.value)
+  }
 
   var left = clause
   for _ in 0..others.size + 1 {
@@ -215,7 +218,7 @@ pub fn guess_outside(clause: Clause, others: [Clause]) -> Value? {
     }
 
     in_the_way =
-      others.first_where(other => other.allows(left.example.value)) else return left.example.value
+      others.first_where(other => other.allows_sample(left.example)) else return left.example
     left = try left.without(in_the_way).first()
   }
 
@@ -244,6 +247,6 @@ pub fn covers(clauses: [Clause], clause: Clause) -> Bool {
     }
   }
 
-  clauses.any(other => other.allows(clause.example.value))
+  clauses.any(other => other.allows_sample(clause.example))
     and example_outside([clause], clauses) is none
 }

@@ -10,6 +10,12 @@ pub type Value =
   | tuple(List<Value>)
   | record(Map<Text, Value>)
 
+// A List has no room for more items.
+pub const longest_tuple = 1 << 48
+
+// A Map has no room for this many, and so nor has a record or a tuple's shape.
+pub const too_many_items = 1 << 32
+
 // Picks out an item of a tuple or a field of a record, so that one algorithm can serve for both.
 pub type Key = position(Int) | name(Text)
 
