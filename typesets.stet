@@ -265,6 +265,14 @@ internal fn Type.is_plainly_within(self, other: Type) -> Bool {
   }
 }
 
+internal fn Type.is_plainly_same_as(self, other: Type) -> Bool {
+  claim if result {
+    every value: Value { @has(value) == other.has(value) }
+  }
+
+  @is_plainly_within(other) and other.is_plainly_within(self)
+}
+
 pub fn Type.difference(self, other: Type) -> Type {
   decreases (max(@depth(), other.depth()), 14)
   claim result.depth() <= max(@depth(), other.depth())

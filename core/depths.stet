@@ -45,9 +45,12 @@ pub spec fn of_shape(shape: Shape) -> Int {
   opaque
 
   claim result >= 1 and every _, slot in shape.slots.value { of_type(slot.values) < result }
-  claim result == 1 or any _, slot in shape.slots.value { of_type(slot.values) == result - 1 }
+  claim if shape.item is some(item) { of_type(item.value) < result }
+  claim result == 1
+    or (shape.item is some(item) and of_type(item.value) == result - 1)
+    or any _, slot in shape.slots.value { of_type(slot.values) == result - 1 }
 
-  var deepest = 0
+  var deepest = if shape.item is some(item) { of_type(item.value) } else { 0 }
   for _, slot in shape.slots.value { deepest = max(deepest, of_type(slot.values)) }
   1 + deepest
 }

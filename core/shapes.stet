@@ -1,16 +1,23 @@
-// A shape is one tuple type or one record type. It limits each part of a value on its own, with no
-// regard to the other parts.
+// A shape is one tuple type, list type or record type. It limits each part of a value on its own,
+// with no regard to the other parts.
 
 import ../typesets { Type, anything }
 import ./depths
+import ./lengths { Lengths }
 import ./samples { Sample }
 import ./slots { Slot, absent, unrestricted }
 import ./texts { unused_name }
 import ./values { Key, Value, too_many_items }
 
-pub type Outline = tuple(Size) | open_record | closed_record
+pub type Outline = tuple(Size) | list(Lengths) | open_record | closed_record
 
-pub type Shape { pub readonly outline: Outline, pub readonly slots: Frozen<Map<Key, Slot>> }
+// A list has no slots. It has one type for all of its items instead.
+pub type Shape {
+  pub readonly outline: Outline,
+  pub readonly slots: Frozen<Map<Key, Slot>>,
+  pub readonly item: Frozen<Type>? = none,
+}
+  claim (@item is not none) == (@outline is :list(_))
   claim every key, slot in @slots.value { fits(@outline, key, slot) }
   claim every key: Key {
     if @outline is :tuple(size) and key is :position(at) and 0 <= at < size { @slots.has(key) }
@@ -21,6 +28,7 @@ pub type Shape { pub readonly outline: Outline, pub readonly slots: Frozen<Map<K
 pub spec fn fits(outline: Outline, key: Key, slot: Slot) -> Bool {
   match outline {
     :tuple(size) => key is :position(at) and 0 <= at < size and not slot.is_optional
+    :list(_) => false
     :open_record | :closed_record => key is :name(_)
   }
 }
@@ -28,6 +36,7 @@ pub spec fn fits(outline: Outline, key: Key, slot: Slot) -> Bool {
 pub spec fn Outline.has(self, value: Value) -> Bool {
   match self {
     :tuple(size) => value is :tuple(items) and items.size == size
+    :list(lengths) => value is :tuple(items) and lengths.low <= items.size <= lengths.high
     :open_record | :closed_record => value is :record(_)
   }
 }
@@ -36,6 +45,8 @@ pub spec fn Shape.has(self, value: Value) -> Bool {
   @outline.has(value) and every key: Key {
     if @slots.get(key) is some(slot) {
       if value.part(key) is some(part) { slot.values.has(part) } else { slot.is_optional }
+    } else if @item is some(item) {
+      value.part(key) is not some(part) or item.value.has(part)
     } else {
       value.part(key) is none or @outline is :open_record
     }
@@ -46,6 +57,8 @@ pub spec fn Shape.has(self, value: Value) -> Bool {
 pub spec fn Shape.admits(self, key: Key, part: Value?) -> Bool {
   if @slots.get(key) is some(slot) {
     slot.has(part)
+  } else if @item is some(item) {
+    part is not some(value) or item.value.has(value)
   } else {
     part is none or @outline is :open_record
   }
@@ -89,6 +102,18 @@ pub fn Shape.tuple(items: [Type]) -> Shape {
   Shape { outline: :tuple(items.size), slots: Frozen.of(slots) }
 }
 
+pub fn Shape.list(item: Type, lengths: Lengths) -> Shape {
+  claim result.depth() == item.depth() + 1
+  claim every value: Value {
+    result.has(value)
+      == (value is :tuple(parts)
+        and lengths.low <= parts.size <= lengths.high
+        and every part in parts { item.has(part) })
+  }
+
+  Shape { outline: :list(lengths), slots: Frozen.of(Map()), item: Frozen.of(item) }
+}
+
 pub fn Shape.record(fields: Map<Text, Slot>, is_open: Bool) -> Shape {
   claim every value: Value {
     result.has(value)
@@ -125,9 +150,40 @@ pub fn Shape.record(fields: Map<Text, Slot>, is_open: Bool) -> Shape {
   shape
 }
 
-// Whether a value with this outline could have such a part.
+pub fn Shape.is_list(self) -> Bool { @outline is :list(_) }
+
+// Returns the type of a list's items and its lengths, or none for any other shape.
+pub fn Shape.as_list(self) -> (Type, Lengths)? {
+  claim (result is not none) == @is_list()
+  claim if result is some((item, lengths)) {
+    @outline == :list(lengths) and item.depth() < @depth() and every value: Value {
+      @has(value)
+        == (value is :tuple(parts)
+          and lengths.low <= parts.size <= lengths.high
+          and every part in parts { item.has(part) })
+    }
+  }
+
+  :list(lengths) = @outline else return none
+  ((try @item).value, lengths)
+}
+
+// Returns none for a record.
+pub fn Outline.lengths(self) -> Lengths? {
+  match self {
+    :tuple(size) => Lengths.between(size, size)
+    :list(lengths) => lengths
+    :open_record | :closed_record => none
+  }
+}
+
+// Whether the shape could have a slot for such a part.
 pub fn Shape.can_have(self, key: Key) -> Bool {
-  if @outline is :tuple(size) { key is :position(at) and 0 <= at < size } else { key is :name(_) }
+  match @outline {
+    :tuple(size) => key is :position(at) and 0 <= at < size
+    :list(_) => false
+    :open_record | :closed_record => key is :name(_)
+  }
 }
 
 // Returns what the shape says of a part, whether or not it names it.
@@ -136,12 +192,18 @@ pub fn Shape.slot(self, key: Key) -> Slot {
   claim every part: Value? { result.has(part) == @admits(key, part) }
   claim if @slots.get(key) is some(slot) { identical(result, slot) }
 
+  if @item is some(item) { return Slot { values: item.value, is_optional: true } }
   @slots.get(key) else if @outline is :open_record { unrestricted() } else { absent() }
 }
 
 pub fn Shape.allows(self, value: Value) -> Bool {
   decreases (@depth(), 0)
   claim result == @has(value)
+
+  if @as_list() is some((item, lengths)) {
+    :tuple(parts) = value else return false
+    return lengths.has(parts.size) and parts.all(part => item.allows(part))
+  }
 
   has_outline = match (@outline, value) {
     (:tuple(size), :tuple(items)) => items.size == size
@@ -166,11 +228,14 @@ pub fn Shape.allows_sample(self, sample: Sample) -> Bool {
   decreases (@depth(), 0, 1)
   claim result == @has(sample.value)
 
-  @allows_apart_from(none, sample)
+  (item, lengths) = @as_list() else return @allows_apart_from(none, sample)
+  :tuple(parts, size) = sample.form else return false
+  lengths.has(size) and parts.all(part => item.allows_sample(part))
 }
 
 // Whether the shape allows all of a sample but one part, which it may or may not allow.
 pub fn Shape.allows_apart_from(self, ignored: Key?, sample: Sample) -> Bool {
+  proved require not @is_list()
   decreases (@depth(), 0)
   claim result
     == (@outline.has(sample.value)
@@ -198,12 +263,16 @@ pub fn Shape.allows_apart_from(self, ignored: Key?, sample: Sample) -> Bool {
   true
 }
 
-// Returns a value with as few fields as the shape allows, or none if it's empty.
+// Returns a value with as few fields or items as the shape allows, or none if it's empty.
 pub fn Shape.example(self) -> Sample? {
   claim if result is some(sample) {
     @has(sample.value)
   } else {
     every value: Value { not @has(value) }
+  }
+
+  if @as_list() is some((item, lengths)) {
+    return Sample.tuple(if lengths.low == 0 { [] } else { [try item.sample()] }, lengths.low)
   }
 
   if @outline is :tuple(size) {
@@ -237,18 +306,36 @@ pub fn Shape.example(self) -> Sample? {
 // A quick test that builds nothing. If it's true, no value has both shapes, but it misses some such
 // pairs. It's what keeps a union of many tagged records fast.
 pub fn Shape.is_plainly_apart_from(self, other: Shape) -> Bool {
-  decreases (max(@depth(), other.depth()), 0)
+  decreases (max(@depth(), other.depth()), 0, 1)
   claim if result {
     every value: Value { not (@has(value) and other.has(value)) }
   }
 
-  @outline.intersection(other.outline) is none or @slots.any((key, slot) => {
+  if @outline.intersection(other.outline) is none { return true }
+  if @is_list() { return other.is_plainly_apart_from_list(self) }
+  if other.is_list() { return @is_plainly_apart_from_list(other) }
+
+  @slots.any((key, slot) => {
     if other.slots.get(key) is some(other_slot) {
       slot.is_plainly_apart_from(other_slot)
     } else {
       not slot.is_optional and other.outline is :closed_record
     }
   })
+}
+
+fn Shape.is_plainly_apart_from_list(self, list: Shape) -> Bool {
+  decreases (max(@depth(), list.depth()), 0, 0)
+  claim if result {
+    every value: Value { not (@has(value) and list.has(value)) }
+  }
+
+  (item, lengths) = list.as_list() else return false
+  if @as_list() is some((own_item, own_lengths)) {
+    return max(lengths.low, own_lengths.low) > 0 and own_item.is_plainly_within(item.complement())
+  }
+
+  @slots.any((key, slot) => slot.is_plainly_apart_from(list.slot(key)))
 }
 
 // Another quick test that builds nothing. If it's true, the other shape has every value of this
@@ -263,8 +350,13 @@ pub fn Shape.is_plainly_within(self, other: Shape) -> Bool {
     }
   }
 
-  @outline.intersection(other.outline) == @outline
-    and other.slots.all((key, _) => @is_plainly_within_at(key, other))
+  if @outline.intersection(other.outline) != @outline { return false }
+  if @is_list() { return @is_plainly_within_at(:position(0), other) }
+  if other.is_list() {
+    return @slots.all((key, _) => @is_plainly_within_at(key, other))
+  }
+
+  other.slots.all((key, _) => @is_plainly_within_at(key, other))
     and (other.outline is :open_record
       or @slots.all((key, slot) => other.slots.has(key) or slot.values.is_empty()))
 }
@@ -278,13 +370,28 @@ fn Shape.is_plainly_within_at(self, key: Key, other: Shape) -> Bool {
 
 // Returns none if no value has both shapes.
 pub fn Shape.intersection(self, other: Shape) -> Shape? {
-  decreases (max(@depth(), other.depth()), 0)
+  decreases (max(@depth(), other.depth()), 0, 1)
   claim if result is some(common) { common.depth() <= max(@depth(), other.depth()) }
   claim every value: Value {
     (@has(value) and other.has(value)) == (result is some(common) and common.has(value))
   }
 
   if @is_plainly_apart_from(other) { return none }
+  if @as_list() is some((item, lengths)) and other.as_list() is some((other_item, other_lengths)) {
+    return Shape.list(item.intersection(other_item), try lengths.intersection(other_lengths))
+  }
+
+  @intersection_by_slots(other)
+}
+
+fn Shape.intersection_by_slots(self, other: Shape) -> Shape? {
+  proved require not (@is_list() and other.is_list())
+  decreases (max(@depth(), other.depth()), 0, 0)
+  claim if result is some(common) { common.depth() <= max(@depth(), other.depth()) }
+  claim every value: Value {
+    (@has(value) and other.has(value)) == (result is some(common) and common.has(value))
+  }
+
   outline = try @outline.intersection(other.outline)
   var slots = Map<Key, Slot>()
   keys = @keys_with(other)
@@ -308,6 +415,12 @@ pub fn Shape.intersection(self, other: Shape) -> Shape? {
 fn Outline.intersection(self, other: Outline) -> Outline? {
   match (self, other) {
     (:open_record, :closed_record) | (:closed_record, :open_record) => :closed_record
+    (:list(a), :list(b)) => :list(try a.intersection(b))
+    (:list(lengths), :tuple(size)) | (:tuple(size), :list(lengths)) => if lengths.has(size) {
+      :tuple(size)
+    } else {
+      none
+    }
     else => if self == other { self } else { none }
   }
 }
@@ -337,6 +450,7 @@ pub spec fn Fork.divides(self, shape: Shape, other: Shape) -> Bool {
 // A search asks this again after each choice, so it only subtracts a part's type if that settles
 // the other shape for good. See is_plainly_within.
 pub fn Shape.without(self, other: Shape) -> Remainder {
+  proved require not @is_list()
   decreases (max(@depth(), other.depth()), 0, 2)
   claim if result is :narrower(left) {
     left.narrows(self) and left.depth() <= max(@depth(), other.depth())
@@ -372,6 +486,7 @@ pub fn Shape.without(self, other: Shape) -> Remainder {
 // Returns the parts at which a value of this shape may fall outside the other, or none if it can do
 // that by its outline alone.
 pub fn Shape.possible_ways_out(self, other: Shape) -> List<Key>? {
+  proved require not @is_list()
   decreases (max(@depth(), other.depth()), 0, 1)
   claim (result is none) == (@outline.intersection(other.outline) != @outline)
   claim if result is some(keys) { @is_within_apart_from(keys, other) }
@@ -409,8 +524,15 @@ pub fn Shape.first_fork(self, keys: [Key], other: Shape) -> Fork? {
 }
 
 pub spec fn Shape.is_within_apart_from(self, keys: [Key], other: Shape) -> Bool {
-  (@outline == other.outline or (@outline is :closed_record and other.outline is :open_record))
+  @outline is not :list(_)
+    and @outline.is_within(other.outline)
     and every key: Key { keys.has(key) or @is_within_at(key, other) }
+}
+
+spec fn Outline.is_within(self, other: Outline) -> Bool {
+  self == other
+    or (self is :closed_record and other is :open_record)
+    or (self is :tuple(size) and other is :list(lengths) and lengths.low <= size <= lengths.high)
 }
 
 pub proof fn Shape.one_part_decides(self, key: Key, other: Shape) {
@@ -427,21 +549,31 @@ spec fn Shape.is_within_at(self, key: Key, other: Shape) -> Bool {
 }
 
 // Whether a value of this shape could get past the other by what it has at one part. The extra
-// fields of an open record don't count, since the search doesn't branch on them.
+// fields of an open record and the items of a list don't count, since the search doesn't branch on
+// them.
 pub spec fn Shape.has_way_out(self, key: Key, other: Shape) -> Bool {
-  not @is_within_at(key, other) and (@outline is not :open_record or other.outline is :open_record)
+  not @is_within_at(key, other)
+    and @outline is not :list(_)
+    and (@outline is not :open_record or other.outline is :open_record)
 }
 
 pub spec fn Shape.narrows(self, other: Shape) -> Bool {
   @outline == other.outline and every key: Key { @is_within_at(key, other) }
 }
 
-// Returns the union of two shapes that are plainly the same in all but one part.
+// Returns the union of two shapes that are plainly the same in all but one part, or in all but
+// their lengths.
 pub fn Shape.merged_with(self, other: Shape) -> Shape? {
   decreases (max(@depth(), other.depth()), 0)
   claim if result is some(merged) { merged.depth() <= max(@depth(), other.depth()) }
   claim if result is some(merged) {
     every value: Value { merged.has(value) == (@has(value) or other.has(value)) }
+  }
+
+  if @as_list() is some((item, lengths)) {
+    (other_item, other_lengths) = try other.as_list()
+    both = try lengths.union(other_lengths)
+    return if item.is_plainly_same_as(other_item) { Shape.list(item, both) } else { none }
   }
 
   if @outline != other.outline { return none }
@@ -512,7 +644,7 @@ pub fn Shape.widened_at(self, keys: [Key]) -> Shape {
     if edit slots.get(key) is some(slot) { slot.values = anything() }
   }
 
-  Shape { outline: @outline, slots: Frozen.of(slots) }
+  Shape { ..self, slots: Frozen.of(slots) }
 }
 
 // Returns a name that neither this shape nor any of the others has.

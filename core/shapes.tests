@@ -43,3 +43,25 @@ test "an intersection keeps the rules of both shapes" {
   expect has_a.intersection(record([("a", some_number())]))?.outline == Outline.closed_record
   expect Shape.tuple([]).intersection(each(has_a, Shape.tuple([integer(1)]))) is none
 }
+
+fn row(numbers: [Int]) -> Value { :tuple(numbers.map(number => Value.integer(number))) }
+
+test "a list limits its length and every item" {
+  list = Shape.list(range(1, 9), Lengths { low: 2, high: 3 })
+  expect list.allows(row([1, 9])) and list.allows(row([1, 2, 3]))
+  expect not list.allows(each(row([1]), row([1, 2, 3, 4]), row([1, 2, 0]), numbers([])))
+  expect list.example()?.written_out() == row([1, 1])
+}
+
+test "a list meets the tuples and the lists that share a length with it" {
+  list = Shape.list(range(1, 9), Lengths { high: 3 })
+  pair = Shape.tuple([range(high: 5), range(7)])
+  expect list.intersection(pair)?.example()?.written_out() == row([1, 7])
+  expect list.intersection(Shape.list(range(9), Lengths { low: 3 }))?.example()?.written_out()
+    == row([9, 9, 9])
+
+  expect list.intersection(Shape.list(integer(0), Lengths {}))?.example()?.written_out() == row([])
+  expect list.is_plainly_apart_from(Shape.list(integer(0), Lengths { low: 1 }))
+  expect Shape.tuple([integer(1), integer(2)]).is_plainly_within(list)
+  expect not pair.is_plainly_within(list)
+}
