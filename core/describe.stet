@@ -4,9 +4,10 @@ import ../typesets { Type }
 import ./clauses { Clause, in_any }
 import ./depths
 import ./integers { Integers, Range }
+import ./lengths { Lengths }
 import ./phrases { Line, Phrase, in_one_of, one_of, word }
 import ./scalars { Scalars }
-import ./shapes { Shape }
+import ./shapes { Shape, is_list_of }
 import ./simplify { simplified }
 import ./slots { Slot }
 import ./texts { Texts }
@@ -63,6 +64,7 @@ fn integer_phrases(integers: Integers) -> List<Phrase> {
 }
 
 fn range_phrase(range: Range) -> Phrase {
+  claim result.only_word() is not none
   claim every value: Value {
     result.has(value) == (value is :integer(number) and range.low <= number <= range.high)
   }
@@ -116,6 +118,7 @@ fn shape_phrase(shape: Shape) -> Phrase {
   decreases (shape.depth(), 1)
   claim every value: Value { result.has(value) == shape.has(value) }
 
+  if shape.as_list() is some((item, lengths)) { return list_phrase(item, lengths) }
   :tuple(size) = shape.outline else return record_phrase(shape)
   var items = List<Phrase>()
   for at in 0..size {
@@ -129,8 +132,20 @@ fn shape_phrase(shape: Shape) -> Phrase {
   phrases.tuple(items)
 }
 
+fn list_phrase(item: Type, lengths: Lengths) -> Phrase {
+  decreases (item.depth(), 5)
+  claim every value: Value { result.has(value) == is_list_of(item, lengths, value) }
+
+  if lengths.high == 0 or (lengths.low == 0 and item.is_empty()) { return phrases.tuple([]) }
+  if lengths == Lengths {} { return phrases.list(describe(item), none) }
+
+  low = if lengths.low == 0 { Int.min_value() } else { lengths.low }
+  high = if lengths.is_unlimited() { Int.max_value() } else { lengths.high }
+  phrases.list(describe(item), range_phrase(Range { low, high }))
+}
+
 fn record_phrase(shape: Shape) -> Phrase {
-  proved require shape.outline is not :tuple(_)
+  proved require shape.outline is :open_record | :closed_record
   decreases (shape.depth(), 0)
   claim every value: Value { result.has(value) == shape.has(value) }
 

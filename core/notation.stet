@@ -11,6 +11,7 @@ pub spec type Operand =
   | quoted(List<u8>)
   | group(Syntax)
   | tuple(List<Syntax>)
+  | list(Syntax, Word?)        // The word, if there is one, has the lengths.
   | record(List<Entry>, Bool)  // The Bool says whether it's open.
 
 pub spec data Entry { name: Text, is_optional: Bool, allowed: Syntax }
@@ -43,6 +44,9 @@ pub spec fn Operand.has(self, value: Value) -> Bool {
     :tuple(items) => value is :tuple(parts)
       and parts.size == items.size
       and every at, item in items { item.has(parts[at]) }
+    :list(item, lengths) => value is :tuple(parts)
+      and (lengths is not some(word) or word.has(:integer(parts.size)))
+      and every part in parts { item.has(part) }
     :record(entries, is_open) => value is :record(parts)
       and (every entry in entries {
         if parts.get(entry.name) is some(part) {
@@ -89,9 +93,14 @@ pub spec fn Operand.spelling(self) -> [u8] {
     :tuple(items) => "("
       + items.map(item => item.spelling()).join(", ")
       + if items.size == 1 { ",)" } else { ")" }
+    :list(item, lengths) => "[" + item.spelling() + list_ending(lengths)
     :record(entries, is_open) =>
       `{` + (entries.map(entry => entry.spelling()) + dots(is_open)).join(", ") + `}`
   }
+}
+
+pub spec fn list_ending(lengths: Word?) -> [u8] {
+  if lengths is some(word) { "; " + word.spelling() + "]" } else { "]" }
 }
 
 pub spec fn dots(is_open: Bool) -> [[u8]] {

@@ -23,8 +23,13 @@ pub spec fn in_one_of(phrases: [Phrase], value: Value) -> Bool {
   any phrase in phrases { phrase.has(value) }
 }
 
+pub spec fn Phrase.only_word(self) -> Word? {
+  if @syntax is :one_of(:word(only), others) and others.is_empty() { only } else { none }
+}
+
 pub fn word(take text: Text, meaning: ProofOnly<Word>) -> Phrase {
   proved require text == meaning.spelling()
+  claim result.only_word() is not none
   claim every value: Value { result.has(value) == meaning.has(value) }
 
   single(text, proof_only(:word(meaning)))
@@ -97,6 +102,19 @@ pub fn tuple(items: [Phrase]) -> Phrase {
     tuple_text(items.map(item => item.text)),
     proof_only(:tuple(items.map(item => item.syntax))),
   )
+}
+
+pub fn list(item: Phrase, lengths: Phrase?) -> Phrase {
+  proved require lengths is not some(it) or it.only_word() is not none
+  claim every value: Value {
+    result.has(value)
+      == (value is :tuple(parts)
+        and (lengths is not some(it) or it.has(:integer(parts.size)))
+        and every part in parts { item.has(part) })
+  }
+
+  limits = lengths else return single("[{item.text}]", proof_only(:list(item.syntax, none)))
+  single("[{item.text}; {limits.text}]", proof_only(:list(item.syntax, limits.only_word())))
 }
 
 // One field of a record.

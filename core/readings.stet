@@ -3,7 +3,7 @@
 // Each lemma takes two readings of the start of one text, with what's left after each, and shows
 // that they agree. They call one another as the functions of a parser would.
 
-import ./notation { Entry, Operand, Syntax, dots, name_spelling }
+import ./notation { Entry, Operand, Syntax, Word, dots, list_ending, name_spelling }
 import ./words
 
 pub proof fn a_description_has_one_reading(a: Syntax, b: Syntax) {
@@ -13,7 +13,7 @@ pub proof fn a_description_has_one_reading(a: Syntax, b: Syntax) {
   one_syntax(a.spelling(), a, [], b, [])
 }
 
-spec fn ends_syntax(rest: [u8]) -> Bool { rest.size == 0 or rest[0] is ',' | ')' | '}' }
+spec fn ends_syntax(rest: [u8]) -> Bool { rest.size == 0 or rest[0] is ',' | ';' | ')' | ']' | '}' }
 
 proof fn one_syntax(text: [u8], a: Syntax, rest_a: [u8], b: Syntax, rest_b: [u8]) {
   require text == a.spelling() + rest_a, ends_syntax(rest_a)
@@ -102,6 +102,11 @@ proof fn one_operand(text: [u8], a: Operand, rest_a: [u8], b: Operand, rest_b: [
   if a is :word(x) and b is :word(y) { words.one_word(x, rest_a, y, rest_b) }
   if a is :quoted(x) and b is :quoted(y) { words.one_quoted(x, rest_a, y, rest_b) }
   if text[0] == '(' { one_in_parentheses(text[1..], a, rest_a, b, rest_b) }
+  if a is :list(x, lengths_a) and b is :list(y, lengths_b) {
+    one_syntax(text[1..], x, list_ending(lengths_a) + rest_a, y, list_ending(lengths_b) + rest_b)
+    one_list_ending(lengths_a, rest_a, lengths_b, rest_b)
+  }
+
   if a is :record(x, is_open_a) and b is :record(y, is_open_b) {
     // Both records are read an entry at a time.
     entries_from_front(x, is_open_a, rest_a)
@@ -116,6 +121,7 @@ proof fn first_byte(operand: Operand, rest: [u8]) {
     :word(_) => words.is_in_word(text[0])
     :quoted(_) => text[0] == '"'
     :group(_) | :tuple(_) => text[0] == '('
+    :list(_, _) => text[0] == '['
     :record(_, _) => text[0] == '{'
   }
 }
@@ -197,6 +203,13 @@ proof fn one_list_of_items(text: [u8], a: [Syntax], rest_a: [u8], b: [Syntax], r
     one_syntax(a[0].spelling() + after_a, a[0], after_a, b[0], after_b)
     one_list_of_items(after_a, a[1..], rest_a, b[1..], rest_b)
   }
+}
+
+proof fn one_list_ending(a: Word?, rest_a: [u8], b: Word?, rest_b: [u8]) {
+  require list_ending(a) + rest_a == list_ending(b) + rest_b
+  claim a == b and rest_a == rest_b
+
+  if a is some(x) and b is some(y) { words.one_word(x, "]" + rest_a, y, "]" + rest_b) }
 }
 
 // A record, from the start of one of its entries or from its dots.

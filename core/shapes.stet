@@ -102,14 +102,15 @@ pub fn Shape.tuple(items: [Type]) -> Shape {
   Shape { outline: :tuple(items.size), slots: Frozen.of(slots) }
 }
 
+pub spec fn is_list_of(item: Type, lengths: Lengths, value: Value) -> Bool {
+  value is :tuple(parts)
+    and lengths.low <= parts.size <= lengths.high
+    and every part in parts { item.has(part) }
+}
+
 pub fn Shape.list(item: Type, lengths: Lengths) -> Shape {
   claim result.depth() == item.depth() + 1
-  claim every value: Value {
-    result.has(value)
-      == (value is :tuple(parts)
-        and lengths.low <= parts.size <= lengths.high
-        and every part in parts { item.has(part) })
-  }
+  claim every value: Value { result.has(value) == is_list_of(item, lengths, value) }
 
   Shape { outline: :list(lengths), slots: Frozen.of(Map()), item: Frozen.of(item) }
 }
@@ -156,12 +157,9 @@ pub fn Shape.is_list(self) -> Bool { @outline is :list(_) }
 pub fn Shape.as_list(self) -> (Type, Lengths)? {
   claim (result is not none) == @is_list()
   claim if result is some((item, lengths)) {
-    @outline == :list(lengths) and item.depth() < @depth() and every value: Value {
-      @has(value)
-        == (value is :tuple(parts)
-          and lengths.low <= parts.size <= lengths.high
-          and every part in parts { item.has(part) })
-    }
+    @outline == :list(lengths)
+      and item.depth() < @depth()
+      and every value: Value { @has(value) == is_list_of(item, lengths, value) }
   }
 
   :list(lengths) = @outline else return none
