@@ -37,6 +37,12 @@ pub fn types_with_parts(items: [Type], lines: [Field], value: Value) -> List<Typ
   ]
 }
 
+pub fn list_or_refusal(item: Type, least: Int, greatest: Int?) -> Type {
+  claim never panics except ["deep recursion"]
+
+  typesets.list(item, least, greatest) catch refusal { typesets.text("{refusal}") }
+}
+
 pub fn combinations(a: Type, b: Type, many: [Type]) -> List<Type> {
   claim never panics except ["deep recursion"]
 

@@ -13,6 +13,7 @@ import ./core/clauses { Clause }
 import ./core/depths
 import ./core/describe { describe }
 import ./core/integers { Integers }
+import ./core/lengths { Lengths }
 import ./core/members { Members }
 import ./core/notation { Syntax }
 import ./core/readings
@@ -123,6 +124,43 @@ pub fn tuple(items: [Type]) -> Type {
   }
 
   shape_type(Shape.tuple(items))
+}
+
+// The most that a limit on a list's length can be, since a counterexample may have to be that long.
+pub const max_length_limit = 100_000
+
+// How `list` refuses a limit that's negative, or above `max_length_limit`.
+pub data InvalidLimit { limit: Int }
+
+pub InvalidLimit is Shown {
+  fn text(self) -> Text {
+    "a limit on a list's length has to be from 0 to {max_length_limit}, and not {@limit}"
+  }
+}
+
+// The tuples whose items all have one type, and whose length is from least to greatest, including
+// both. It's empty if least is above greatest. Leave out either, as in `list(item, greatest: 5)`.
+pub fn list(item: Type, least: Int = 0, greatest: Int? = none) -> Type fails InvalidLimit {
+  claim succeeds == (0 <= least <= 100_000 and (greatest is not some(it) or 0 <= it <= 100_000))
+  claim if succeeds {
+    every value: Value {
+      result.has(value)
+        == (value is :tuple(parts)
+          and least <= parts.size
+          and (greatest is not some(it) or parts.size <= it)
+          and every part in parts { item.has(part) })
+    }
+  }
+
+  low = checked_limit(least)
+  high = if greatest is some(limit) { checked_limit(limit) } else { longest_tuple }
+  lengths = Lengths.between(low, high) else return nothing()
+  shape_type(Shape.list(item, lengths))
+}
+
+fn checked_limit(limit: Int) -> Int {
+  if not (0 <= limit <= max_length_limit) { fail InvalidLimit { limit } }
+  limit
 }
 
 // One line of a record type, from `required` or `optional`.

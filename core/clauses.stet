@@ -8,6 +8,7 @@ import ../typesets { literal }
 import ./choices { Candidate, Choice, Weights }
 import ./classes
 import ./depths
+import ./lists
 import ./samples { Sample }
 import ./shapes { Shape }
 import ./slots { Slot, absent }
@@ -30,7 +31,7 @@ pub spec fn Clause.has(self, value: Value) -> Bool { is_left(@base, @exceptions,
 
 pub spec fn Clause.depth(self) -> Int { depths.of_clause(self) }
 
-spec fn depth_of(base: Shape, exceptions: [Shape]) -> Int {
+pub spec fn depth_of(base: Shape, exceptions: [Shape]) -> Int {
   max(base.depth(), depths.of_shapes(exceptions))
 }
 
@@ -47,7 +48,7 @@ pub spec fn Clause.can_hold(self, key: Key, part: Value?) -> Bool {
 // Returns none if the exceptions leave nothing of the base.
 // allow(deep-input): the types' size limits the depth, and README.md says to limit that.
 pub fn Clause.of(base: Shape, exceptions: [Shape]) -> Clause? {
-  decreases (depth_of(base, exceptions), 3)
+  decreases (depth_of(base, exceptions), 3, if base.is_list() { 2 } else { 0 })
   claim terminates
   claim if result is some(clause) { clause.depth() <= depth_of(base, exceptions) }
   claim every value: Value {
@@ -56,7 +57,14 @@ pub fn Clause.of(base: Shape, exceptions: [Shape]) -> Clause? {
 
   claim if result is some(clause) { clause.exceptions.size <= exceptions.size }
   claim if result is some(clause) {
-    clause.base.narrows(base) and are_among(clause.exceptions, exceptions)
+    (if base.is_list() { clause.base.is_list() } else { clause.base.narrows(base) })
+      and are_among(clause.exceptions, exceptions)
+  }
+
+  if base.is_list() {
+    list = try lists.trimmed(base, exceptions)
+    kept = exceptions.filter(exception => not exception.is_plainly_apart_from(list))
+    return Clause { example: try lists.example(list, kept), base: list, exceptions: kept }
   }
 
   var weights = Weights.of(exceptions)
@@ -341,13 +349,14 @@ fn Clause.substitutes(self, key: Key) -> Slot {
 }
 
 // Cuts the clause into pieces that need no exceptions, apart from closed records that are taken
-// from open ones. Returns none if there would be more than `limit`.
+// from open ones. Returns none if there would be more than `limit`, or if it's a list.
 pub fn Clause.pieces(self, limit: Int) -> List<Clause>? {
   claim if result is some(pieces) { depths.of_clauses(pieces) <= @depth() }
   claim if result is some(pieces) {
     every value: Value { in_any(pieces, value) == @has(value) }
   }
 
+  if @base.is_list() { return none }
   var pieces = List<Clause>()
   if add_pieces(@base, @exceptions, Weights.of(@exceptions), limit, edit pieces) {
     pieces
@@ -364,6 +373,7 @@ fn add_pieces(
   limit: Int,
   edit pieces: List<Clause>,
 ) -> Bool {
+  proved require not base.is_list()
   decreases ways_out.count(base, exceptions)
   claim terminates
   claim depths.of_clauses(pieces) <= max(depths.of_clauses(old pieces), depth_of(base, exceptions))
@@ -389,9 +399,10 @@ pub spec fn in_any(clauses: [Clause], value: Value) -> Bool {
   any clause in clauses { clause.has(value) }
 }
 
-// A clause that may be empty. Each exception that could be dropped or folded into the base has
-// been.
+// A clause of tuples or records that may be empty. Each exception that could be dropped or folded
+// into the base has been.
 type Draft { base: Shape, exceptions: List<Shape>, choice: Choice? }
+  claim not @base.is_list()
   claim if @choice is some(choice) {
     choice.exception < @exceptions.size
       and choice.fork.divides(@base, @exceptions[choice.exception])
@@ -407,6 +418,7 @@ spec fn Draft.depth(self) -> Int { depth_of(@base, @exceptions) }
 
 // Returns none if it's plain without a search that nothing is left.
 fn Draft.of(shape: Shape, exceptions: [Shape], weights: Weights) -> Draft? {
+  proved require not shape.is_list()
   decreases (depth_of(shape, exceptions), 1, exceptions.size)
   claim if result is some(draft) { draft.depth() <= depth_of(shape, exceptions) }
   claim every value: Value {
@@ -486,6 +498,7 @@ fn Draft.branches(self) -> (Branch, Branch)? {
   }
 
   claim (result is none) == (@choice is none)
+  claim if result is some((first, second)) { not (first.base.is_list() or second.base.is_list()) }
   claim if result is some((first, second)) {
     every value: Value { @has(value) == (first.has(value) or second.has(value)) }
   }

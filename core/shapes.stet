@@ -166,6 +166,18 @@ pub fn Shape.as_list(self) -> (Type, Lengths)? {
   ((try @item).value, lengths)
 }
 
+// Writes a list out as a tuple of one of its lengths.
+pub fn Shape.at_size(self, size: Size) -> Shape {
+  proved require @outline is :list(lengths) and lengths.has(size)
+  claim result.outline == :tuple(size) and result.depth() <= @depth()
+  claim every value: Value {
+    result.has(value) == (@has(value) and result.outline.has(value))
+  }
+
+  (item, _) = @as_list() else never
+  Shape.tuple(List.filled(size, item))
+}
+
 // Returns none for a record.
 pub fn Outline.lengths(self) -> Lengths? {
   match self {
@@ -223,7 +235,7 @@ pub fn Shape.allows(self, value: Value) -> Bool {
 }
 
 pub fn Shape.allows_sample(self, sample: Sample) -> Bool {
-  decreases (@depth(), 0, 1)
+  decreases (@depth(), 0, 2)
   claim result == @has(sample.value)
 
   (item, lengths) = @as_list() else return @allows_apart_from(none, sample)
@@ -233,14 +245,15 @@ pub fn Shape.allows_sample(self, sample: Sample) -> Bool {
 
 // Whether the shape allows all of a sample but one part, which it may or may not allow.
 pub fn Shape.allows_apart_from(self, ignored: Key?, sample: Sample) -> Bool {
-  proved require not @is_list()
-  decreases (@depth(), 0)
+  decreases (@depth(), 0, 1)
   claim result
     == (@outline.has(sample.value)
       and every key: Key { ignored == key or @admits(key, sample.value.part(key)) })
 
   has_outline = match (@outline, sample.form) {
     (:tuple(size), :tuple(_, length)) => length == size
+    (:list(lengths), :tuple(_, length)) =>
+      lengths.has(length) and @allows_items_apart_from(ignored, sample, length)
     (:open_record, :record(_)) => true
     (:closed_record, :record(fields)) =>
       fields.all((name, _) => @slots.has(:name(name)) or ignored == Key.name(name))
@@ -256,6 +269,20 @@ pub fn Shape.allows_apart_from(self, ignored: Key?, sample: Sample) -> Bool {
     }
 
     if ignored != key and not slot.allows_sample(sample.part(key)) { return false }
+  }
+
+  true
+}
+
+fn Shape.allows_items_apart_from(self, ignored: Key?, sample: Sample, count: Size) -> Bool {
+  decreases (@depth(), 0, 0)
+  claim result == every at in 0..count {
+    ignored == Key.position(at) or @admits(:position(at), sample.value.part(:position(at)))
+  }
+
+  for at in 0..count {
+    key = Key.position(at)
+    if ignored != key and not @slot(key).allows_sample(sample.part(key)) { return false }
   }
 
   true
@@ -357,6 +384,18 @@ pub fn Shape.is_plainly_within(self, other: Shape) -> Bool {
   other.slots.all((key, _) => @is_plainly_within_at(key, other))
     and (other.outline is :open_record
       or @slots.all((key, slot) => other.slots.has(key) or slot.values.is_empty()))
+}
+
+// Whether a tuple or a list plainly allows every value of a type at each of its positions.
+pub fn Shape.plainly_takes_any(self, item: Type) -> Bool {
+  claim if result and @outline.lengths() is some(lengths) {
+    every value: Value {
+      if is_list_of(item, lengths, value) { @has(value) }
+    }
+  }
+
+  if @item is some(own) { return item.is_plainly_within(own.value) }
+  @slots.all((_, slot) => item.is_plainly_within(slot.values))
 }
 
 fn Shape.is_plainly_within_at(self, key: Key, other: Shape) -> Bool {

@@ -103,6 +103,10 @@ fn shape_count(clauses: [Clause]) -> Int {
     for shape in [clause.base] + clause.exceptions {
       prove shape.depth() <= clause.depth() <= depths.of_clauses(clauses)
       count = count.saturating_add(1)
+      if shape.item is some(item) {
+        count = count.saturating_add(shape_count(item.members.clauses))
+      }
+
       for _, slot in shape.slots.value {
         count = count.saturating_add(shape_count(slot.values.members.clauses))
       }

@@ -189,7 +189,7 @@ pub fn example_outside(a: [Clause], b: [Clause]) -> Sample? {
     }
 
     if plainly_covers(b, clause) { continue }
-    match nested.compare(clause, b) {
+    match if clause.base.is_list() { :undecided } else { nested.compare(clause, b) } {
       :outside(sample) => return sample
       :covered => {}
       :undecided => doubtful.push(clause)

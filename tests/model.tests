@@ -14,6 +14,7 @@ pub type Written =
   | text(Text)
   | any_text
   | tuple(List<Written>)
+  | list(Written, Int, Int?)  // These are its least and greatest lengths.
   | record(List<Line>, Bool)  // The Bool says whether it's open.
   | either(Written, Written)
   | both(Written, Written)
@@ -40,6 +41,10 @@ pub fn Written.allows(self, value: Value) -> Bool {
 
       true
     }
+    :list(item, least, greatest) => value is :tuple(parts)
+      and least <= parts.size
+      and (greatest is not some(limit) or parts.size <= limit)
+      and parts.all(part => item.allows(part))
     :record(lines, is_open) => {
       :record(parts) = value else return false
       lines.all(line => if parts.get(line.name) is some(part) {
@@ -66,6 +71,9 @@ pub fn Written.build(self) -> Type {
     :text(content) => typesets.text(content)
     :any_text => typesets.any_text()
     :tuple(items) => typesets.tuple(items.map(item => item.build()))
+    :list(item, least, greatest) => typesets.list(item.build(), least, greatest) catch e {
+      panic("{e}")
+    }
     :record(lines, true) => typesets.open_record(lines.map(field_of))
     :record(lines, false) => typesets.closed_record(lines.map(field_of))
     :either(a, b) => a.build().union(b.build())
@@ -84,7 +92,7 @@ fn field_of(line: Line) -> Field {
 }
 
 // Types drawn evenly would seldom overlap, so each run favors one family and uses few literals.
-type Family = pairs | records | mixed
+type Family = pairs | records | mixed | with_lists
 
 pub type Drawer { rng: random.Rng, family: Family, pub readonly vocabulary: Vocabulary }
 
@@ -93,6 +101,9 @@ pub fn Drawer.new(seed: u32) -> Drawer {
   vocabulary = if each(false, true) { Vocabulary.awkward(seed) } else { Vocabulary.plain() }
   Drawer { rng: random.new(seed), family: Family.all[seed % 3], vocabulary }
 }
+
+// The vocabulary's sample values can't tell every two of these apart, even at a depth of 1.
+pub fn Drawer.with_lists(seed: u32) -> Drawer { Drawer { ..Drawer(seed), family: :with_lists } }
 
 // Draws up to 2^operators shapes, joined by operators, with shapes nested up to `depth` deep.
 pub fn Drawer.draw(edit self, operators: Int = 3, depth: Int = 2) -> Written {
@@ -108,10 +119,21 @@ pub fn Drawer.draw(edit self, operators: Int = 3, depth: Int = 2) -> Written {
 
 fn Drawer.draw_simple(edit self, depth: Int) -> Written {
   if depth == 0 or @rng.below(10) == 0 { return @draw_scalar() }
-  match if @family is :mixed { @rng.below(6) } else if @family is :pairs { 2 } else { 3 } {
+  kind = match @family {
+    :pairs => 2
+    :records => 3
+    :mixed => @rng.below(6)
+    :with_lists => @rng.below(12)
+  }
+
+  match kind {
     0 => :tuple([])
     1 => :tuple([@draw_part(depth)])
     2 => :tuple([@draw_part(depth), @draw_part(depth)])
+    6..=11 => {
+      (least, greatest) = draw_limits(edit @rng)
+      :list(@draw_part(depth), least, greatest)
+    }
     else => {
       var lines = List<Line>()
       for name in copy @vocabulary.names[..2] {
@@ -123,6 +145,12 @@ fn Drawer.draw_simple(edit self, depth: Int) -> Written {
       :record(lines, @rng.below(2) == 0)
     }
   }
+}
+
+// Neither limit is above 3.
+pub fn draw_limits(edit rng: random.Rng) -> (Int, Int?) {
+  least = if rng.below(2) == 0 { 0 } else { rng.below(4) }
+  (least, if rng.below(2) == 0 { none } else { some(rng.between(least, 3)) })
 }
 
 fn Drawer.draw_part(edit self, depth: Int) -> Written {

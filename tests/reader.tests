@@ -1,6 +1,7 @@
 // Reads a description back into the model, going by the notation in README.md.
 
 import json
+import typesets { Type }
 import ./model { Line, Written }
 
 pub fn read_description(description: Str) -> Written {
@@ -9,6 +10,8 @@ pub fn read_description(description: Str) -> Written {
   if not reader.rest.is_empty() { panic("there's more after the type: {reader.rest}") }
   written
 }
+
+pub fn described(description: Str) -> Type { read_description(description).build() }
 
 type Reader { rest: Str }
 
@@ -39,6 +42,7 @@ fn Reader.operand(edit self) -> Written {
   if @eat("int") { return :range(Int.min_value(), Int.max_value()) }
   if @eat("text") { return :any_text }
   if @eat("(") { return @parentheses() }
+  if @eat("[") { return @list() }
   if @eat(`{`) { return @record() }
   if @rest.starts_with(`"`) { return :text(@quoted()) }
   if @eat("..=") { return :range(Int.min_value(), @number()) }
@@ -55,6 +59,15 @@ fn Reader.parentheses(edit self) -> Written {
   while @eat(", ") { items.push(@choices()) }
   @need(")")
   :tuple(items)
+}
+
+fn Reader.list(edit self) -> Written {
+  item = @choices()
+  if @eat("]") { return :list(item, 0, none) }
+  @need("; ")
+  :range(low, high) = @operand() else panic("expected lengths before {@rest}")
+  @need("]")
+  :list(item, max(low, 0), if high == Int.max_value() { none } else { some(high) })
 }
 
 fn Reader.record(edit self) -> Written {

@@ -1,0 +1,50 @@
+import typesets { InvalidLimit, Value, any_integer, list, range }
+import ./reader { described }
+
+fn value(description: Str) -> Value { described(description).example() else panic("it's empty") }
+
+fn outside(a: Str, b: Str) -> Text? { "{try described(a).example_outside(described(b))}" }
+
+test "a list allows the tuples of its lengths whose items are all allowed" {
+  digits = list(range(1, 9), 1, 3)
+  expect "{digits}" == "[1..=9; 1..=3]"
+  expect digits.allows(value(each("(1,)", "(9, 9, 9)")))
+  expect not digits.allows(value(each("()", "(1, 2, 3, 4)", "(1, 0)", "1", `{}`)))
+}
+
+test "a limit is refused unless it's from 0 to 100,000" {
+  bad = each(-1, 100_001, Int.min_value(), Int.max_value())
+  expect list(any_integer(), bad) fails InvalidLimit { .. }
+  expect list(any_integer(), bad, 2) fails InvalidLimit { .. }
+  expect list(any_integer(), greatest: bad) fails InvalidLimit { .. }
+
+  good = each(0, 100_000)
+  expect not list(any_integer(), good, good).is_empty()
+}
+
+test "a refusal says which limit was wrong" {
+  message = ("{list(any_integer(), 5, 100_001)}") catch refusal { "{refusal}" }
+  expect message == "a limit on a list's length has to be from 0 to 100000, and not 100001"
+}
+
+test "lists and tuples overlap" {
+  expect described("[bool; 2]").is_equivalent_to(described("(bool, bool)"))
+  expect described("[never]").is_equivalent_to(described("()"))
+  expect described("[int]").intersection(described("[text]")).is_equivalent_to(described("()"))
+  expect described(each("[never; 1..]", "[int; 3..=2]")).is_empty()
+}
+
+test "a list of a union isn't a union of lists, unless it's too short to mix them" {
+  expect outside("[int | text]", "[int] | [text]") == `("", 0)`
+  expect outside("[1..=3; ..=2]", "[1..=2] | [2..=3] | [1 | 3]") is none
+  expect outside("[1..=3; ..=3]", "[2..=3] | [1 | 3] | [1..=2]") == "(1, 2, 3)"
+}
+
+test "a narrower item is found in a long list, and in a field" {
+  expect outside(
+    `{lines: [{qty: 0.., sku: text}; 1..=500]}`,
+    `{lines: [{qty: 1.., sku: text}; 1..=500]}`,
+  ) == `{lines: ({qty: 0, sku: ""},)}`
+
+  expect outside("[int; ..=500]", "[1..; ..=100]") == "(0,)"
+}
