@@ -29,7 +29,20 @@ pub type Key = values.Key
 pub type Slot = slots.Slot
 
 // A set of values. Compare two with `is_equivalent_to`.
-pub type Type { internal is_complement: Bool, internal members: Frozen<Members> }
+pub type Type {
+  internal is_complement: Bool,
+  internal readonly members: Frozen<Members>,
+  outsider: Frozen<Outsider>? = none,
+}
+  // Some value is outside the members, so a complement is never empty. That value is kept if it
+  // took a search to find.
+  claim if @outsider is some(found) {
+    not @members.value.has(found.sample.value)
+  } else {
+    @members.value.has_plain_outsider()
+  }
+
+type Outsider { sample: Sample }
 
 // What `allows` returns, in the form that claims use.
 pub spec fn Type.has(self, value: Value) -> Bool { @is_complement != @members.value.has(value) }
@@ -37,10 +50,25 @@ pub spec fn Type.has(self, value: Value) -> Bool { @is_complement != @members.va
 internal spec fn Type.depth(self) -> Int { depths.of_type(self) }
 
 fn type_of(take members: Members) -> Type {
-  Type { is_complement: false, members: Frozen.of(members) }
+  decreases (members.depth(), 12, 4)
+  claim result.depth() <= (old members).depth()
+  claim every value: Value { result.has(value) == (old members).has(value) }
+
+  if not members.may_be_everything() {
+    return Type { is_complement: false, members: Frozen.of(members) }
+  }
+
+  sample = members.search_for_outsider() else return anything()
+  Type {
+    is_complement: false,
+    members: Frozen.of(members),
+    outsider: Frozen.of(Outsider { sample }),
+  }
 }
 
-fn scalar_type(take scalars: Scalars) -> Type { type_of(Members { scalars }) }
+fn scalar_type(take scalars: Scalars) -> Type {
+  Type { is_complement: false, members: Frozen.of(Members { scalars }) }
+}
 
 fn shape_type(shape: Shape) -> Type {
   claim every value: Value { result.has(value) == shape.has(value) }
@@ -51,7 +79,7 @@ fn shape_type(shape: Shape) -> Type {
 pub fn nothing() -> Type {
   claim every value: Value { not result.has(value) }
 
-  type_of(Members {})
+  scalar_type(Scalars {})
 }
 
 pub fn anything() -> Type {
@@ -267,7 +295,7 @@ fn literal_fields(fields: Map<Text, Value>) -> Map<Text, Slot> {
 pub fn Type.complement(self) -> Type {
   claim every value: Value { result.has(value) == not @has(value) }
 
-  Type { is_complement: not @is_complement, members: @members }
+  Type { ..self, is_complement: not @is_complement }
 }
 
 pub fn Type.intersection(self, other: Type) -> Type {
@@ -375,13 +403,17 @@ internal fn Type.sample(self) -> Sample? {
     every value: Value { not @has(value) }
   }
 
-  if @is_complement { @members.outsider() } else { @members.example() }
+  if not @is_complement { return @members.example() }
+  if @outsider is some(found) { found.sample } else { @members.plain_outsider() }
 }
 
 pub fn Type.is_empty(self) -> Bool {
   claim result == every value: Value { not @has(value) }
 
-  proof if @is_complement { complement_has_long_tuples(self, 0, :null) }
+  proof if @is_complement and not @members.has_unlimited_list() {
+    complement_has_long_tuples(self, 0, :null)
+  }
+
   not @is_complement and @members.is_empty()
 }
 
@@ -479,7 +511,9 @@ pub fn Type.item(self, position: Size) -> Slot {
 }
 
 proof fn complement_has_long_tuples(outside: Type, position: Int, item: Value) {
-  require outside.is_complement, 0 <= position < longest_tuple
+  require outside.is_complement,
+    not outside.members.has_unlimited_list(),
+    0 <= position < longest_tuple
   claim outside.can_hold(:position(position), item)
 
   long = Value.tuple(range_list(0, longest_tuple).map(_ => item))

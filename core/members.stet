@@ -1,11 +1,13 @@
 // The sets that can be written without a complement at the top. A Type is one of these, or all of
 // the values outside one.
 
-import ../typesets { nothing }
+import ../typesets { anything, nothing }
 import ./clauses { Clause, in_any }
 import ./depths
+import ./lengths { Lengths }
 import ./samples { Sample }
 import ./scalars { Scalars }
+import ./shapes { Shape }
 import ./slots { Slot }
 import ./unions
 import ./values { Key, Value, too_many_items }
@@ -62,8 +64,47 @@ pub fn Members.example_outside(self, other: Members) -> Sample? {
   @scalars.difference(other.scalars).sample() else unions.example_outside(@clauses, other.clauses)
 }
 
-// Returns a value that isn't a member. There always is one, since tuples come in every size.
-pub fn Members.outsider(self) -> Sample {
+// Without a list, the members can't have tuples of every size.
+pub spec fn Members.has_plain_outsider(self) -> Bool {
+  (every clause in @clauses { not clause.base.is_list() }) or any value: Value {
+    value is not (:tuple(_) | :record(_)) and not @scalars.has(value)
+  }
+}
+
+pub fn Members.has_unlimited_list(self) -> Bool {
+  @clauses.any(clause => clause.base.outline is :list(lengths) and lengths.is_unlimited())
+}
+
+pub fn Members.may_be_everything(self) -> Bool {
+  claim result or @has_plain_outsider()
+  claim if result {
+    @depth() > 0 and every value: Value { value is :tuple(_) | :record(_) or @has(value) }
+  }
+
+  @scalars.has_null
+    and @clauses.any(clause => clause.base.is_list())
+    and @scalars.complement().is_empty()
+}
+
+// Returns a tuple or a record that isn't a member.
+pub fn Members.search_for_outsider(self) -> Sample? {
+  decreases (max(@depth(), 1), 12, 3)
+  claim if result is some(sample) {
+    not @has(sample.value)
+  } else {
+    every value: Value {
+      if value is :tuple(_) | :record(_) { @has(value) }
+    }
+  }
+
+  tuples = Clause.of(Shape.list(anything(), Lengths {}), []) else never
+  records = Clause.of(Shape.record(Map(), is_open: true), []) else never
+  unions.example_outside([tuples, records], @clauses)
+}
+
+// Returns a value that isn't a member.
+pub fn Members.plain_outsider(self) -> Sample {
+  proved require @has_plain_outsider()
   claim not @has(result.value)
 
   if @scalars.complement().sample() is some(scalar) { return scalar }

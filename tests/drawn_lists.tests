@@ -29,12 +29,14 @@ fn draw_flat(edit rng: random.Rng, operators: Int = 3) -> Written {
 
   first = draw_flat(edit rng, operators - 1)
   match rng.below(8) {
-    0 => :complement(first)
+    0 => :complement(if rng.below(2) == 0 { first } else { :either(first, non_tuples()) })
     1 => :both(first, draw_flat(edit rng, operators - 1))
     2..=4 => :minus(first, draw_flat(edit rng, operators - 1))
     else => :either(first, draw_flat(edit rng, operators - 1))
   }
 }
+
+fn non_tuples() -> Written { read_description(`null | bool | int | text | {...}`) }
 
 fn draw_list(edit rng: random.Rng) -> Written {
   (least, greatest) = draw_limits(edit rng)

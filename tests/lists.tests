@@ -1,4 +1,4 @@
-import typesets { InvalidLimit, Value, any_integer, list, range }
+import typesets { InvalidLimit, Type, Value, any_integer, anything, list, range }
 import ./reader { described }
 
 fn value(description: Str) -> Value { described(description).example() else panic("it's empty") }
@@ -47,4 +47,22 @@ test "a narrower item is found in a long list, and in a field" {
   ) == `{lines: ({qty: 0, sku: ""},)}`
 
   expect outside("[int; ..=500]", "[1..; ..=100]") == "(0,)"
+}
+
+fn with_non_tuples(description: Str) -> Type {
+  described(`null | bool | int | text | {...}`).union(described(description))
+}
+
+test "with lists, a union can have every value" {
+  all = with_non_tuples(each("[any]", "() | [any; 1..]", "[int] | ([any] except [int])"))
+  expect all.is_equivalent_to(anything()) and "{all}" == "any"
+  expect all.complement().is_empty() and "{all.complement()}" == "never"
+  expect list(all.complement(), 1).is_empty()
+}
+
+test "a complement has just the lengths, or the records, that are missing" {
+  long = with_non_tuples("[any; ..=2]").complement()
+  expect long.is_equivalent_to(described("[any; 3..]"))
+  expect long.example() == value("(null, null, null)")
+  expect outside("any", "null | bool | int | text | [any]") == `{}`
 }
