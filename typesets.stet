@@ -73,7 +73,13 @@ fn scalar_type(take scalars: Scalars) -> Type {
 fn shape_type(shape: Shape) -> Type {
   claim every value: Value { result.has(value) == shape.has(value) }
 
-  type_of(Members { clauses: if Clause.of(shape, []) is some(clause) { [clause] } else { [] } })
+  type_of(shape_members(shape))
+}
+
+fn shape_members(shape: Shape) -> Members {
+  claim every value: Value { result.has(value) == shape.has(value) }
+
+  Members { clauses: if Clause.of(shape, []) is some(clause) { [clause] } else { [] } }
 }
 
 pub fn nothing() -> Type {
@@ -482,10 +488,8 @@ pub fn Type.field(self, name: Str) -> Slot {
 
   if not @is_complement { return @members.part(:name(name)) }
 
-  // A complement always has tuples, which have no fields.
-  proof complement_has_long_tuples(self, 0, :null)
-  records = @intersection(open_record([]))
-  Slot { values: records.members.part(:name(name)).values, is_optional: true }
+  slot = @members_among(Shape.record(Map(), is_open: true)).part(:name(name))
+  Slot { values: slot.values, is_optional: slot.is_optional or @has_non_record() }
 }
 
 // The same as `field`, for the item of a tuple. The first position is 0.
@@ -498,16 +502,40 @@ pub fn Type.item(self, position: Size) -> Slot {
     if result.has(part) and position < longest_tuple { @can_hold(:position(position), part) }
   }
 
+  // No List reaches this far, and no type tells such positions apart.
+  if position >= longest_tuple {
+    return Slot { values: @reachable_item(longest_tuple - 1).values, is_optional: not @is_empty() }
+  }
+
+  @reachable_item(position)
+}
+
+fn Type.reachable_item(self, position: Size) -> Slot {
+  proved require position < longest_tuple
+  claim every part: Value? { result.has(part) == @can_hold(:position(position), part) }
+
   if not @is_complement { return @members.part(:position(position)) }
 
-  // A complement has every tuple of all but a few sizes.
-  prove every item: Value {
-    if position < longest_tuple { @can_hold(:position(position), item) }
-  } by {
+  is_optional = @has_non_tuple() or @has_tuple_among(Lengths { high: position })
+  if @members.has_unlimited_list() {
+    tuples = @members_among(Shape.list(anything(), Lengths {}))
+    return Slot { values: tuples.part(:position(position)).values, is_optional }
+  }
+
+  // Any other complement has every tuple that's long enough.
+  prove every item: Value { @can_hold(:position(position), item) } by {
     complement_has_long_tuples(self, position, item)
   }
 
-  Slot { values: anything(), is_optional: @has_non_tuple() or @has_tuple_up_to(position) }
+  Slot { values: anything(), is_optional }
+}
+
+// Returns a complement's values of one shape.
+fn Type.members_among(self, shape: Shape) -> Members {
+  proved require @is_complement
+  claim every value: Value { result.has(value) == (@has(value) and shape.has(value)) }
+
+  shape_members(shape).difference(@members.value)
 }
 
 proof fn complement_has_long_tuples(outside: Type, position: Int, item: Value) {
@@ -531,21 +559,19 @@ fn Type.has_non_tuple(self) -> Bool {
   @overlaps(non_tuples)
 }
 
-// For a complement, this stops at the first size that it doesn't mention, if not before.
-fn Type.has_tuple_up_to(self, largest: Size) -> Bool {
+fn Type.has_non_record(self) -> Bool {
+  proved require @is_complement
+  claim result == any value: Value { @has(value) and value is not :record(_) }
+
+  not @members.may_be_everything() or @has_tuple_among(Lengths {})
+}
+
+fn Type.has_tuple_among(self, lengths: Lengths) -> Bool {
   claim result == any value: Value {
-    @has(value) and value is :tuple(items) and items.size <= largest
+    @has(value) and value is :tuple(parts) and lengths.has(parts.size)
   }
 
-  for size in 0..largest + 1 {
-    invariant every value: Value {
-      if value is :tuple(items) and items.size < size { not @has(value) }
-    }
-
-    if @overlaps(tuple(List.filled(size, anything()))) { return true }
-  }
-
-  false
+  shape_type(Shape.list(anything(), lengths)).sample_outside(@complement()) is not none
 }
 
 fn Type.overlaps(self, other: Type) -> Bool {

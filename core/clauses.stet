@@ -10,7 +10,7 @@ import ./classes
 import ./depths
 import ./lists
 import ./samples { Sample }
-import ./shapes { Shape }
+import ./shapes { Outline, Shape }
 import ./slots { Slot, absent }
 import ./values { Key, Value }
 import ./ways_out
@@ -136,6 +136,21 @@ pub fn Clause.without(self, other: Clause) -> List<Clause> {
   left
 }
 
+// Returns a list's values of one of its lengths, as a clause of tuples.
+pub fn Clause.at_size(self, size: Size) -> Clause? {
+  proved require @base.outline is :list(lengths) and lengths.has(size)
+  decreases (@depth(), 4)
+  claim if result is some(tuple) {
+    tuple.base.outline == :tuple(size) and tuple.depth() <= @depth()
+  }
+
+  claim every value: Value {
+    (@has(value) and Outline.tuple(size).has(value)) == (result is some(tuple) and tuple.has(value))
+  }
+
+  Clause.of(@base.at_size(size), @exceptions)
+}
+
 // See Shape.widened_at.
 pub fn Clause.widened_at(self, keys: [Key]) -> Clause {
   claim every value: Value {
@@ -253,6 +268,7 @@ fn Clause.parts_against(self, other: Clause) -> Int {
 
 // Returns `found`, along with all that one part can be among this clause's values.
 pub fn Clause.gather(self, key: Key, found: Slot) -> Slot {
+  proved require key is :name(_) or not @base.is_list()
   claim terminates
   claim every part: Value? {
     if found.has(part) { result.has(part) }
@@ -316,7 +332,7 @@ pub fn Clause.gather(self, key: Key, found: Slot) -> Slot {
 
 // Returns all that could replace one part of the example, and leave it in the clause. It doesn't
 // try adding or removing that part.
-fn Clause.substitutes(self, key: Key) -> Slot {
+pub fn Clause.substitutes(self, key: Key) -> Slot {
   claim every part: Value? {
     if result.has(part) { @can_hold(key, part) }
   }

@@ -4,13 +4,14 @@
 import ../typesets { anything, nothing }
 import ./clauses { Clause, in_any }
 import ./depths
+import ./items
 import ./lengths { Lengths }
 import ./samples { Sample }
 import ./scalars { Scalars }
 import ./shapes { Shape }
 import ./slots { Slot }
 import ./unions
-import ./values { Key, Value, too_many_items }
+import ./values { Key, Value, longest_tuple, too_many_items }
 
 // The tuples and records are the union of the clauses.
 pub data Members { scalars: Scalars = Scalars {}, clauses: List<Clause> = [] }
@@ -151,6 +152,7 @@ pub spec fn Members.can_hold(self, key: Key, part: Value?) -> Bool {
 
 // Returns all that one part can be among the members.
 pub fn Members.part(self, key: Key) -> Slot {
+  proved require key is not :position(at) or 0 <= at < longest_tuple
   claim every value: Value {
     if @has(value) { result.has(value.part(key)) }
   }
@@ -165,7 +167,11 @@ pub fn Members.part(self, key: Key) -> Slot {
       if found.has(part) { @can_hold(key, part) }
     }
 
-    found = clause.gather(key, found)
+    found = if key is :position(at) and clause.base.is_list() {
+      found.union(items.slot_of_list(clause, at))
+    } else {
+      clause.gather(key, found)
+    }
   }
 
   found

@@ -2,7 +2,7 @@
 // rejects to get past it, wherever that item stands. A mix has such an item for each of the others.
 // If there's no room for that many, some items have to get past several at once.
 
-import ../typesets { Type }
+import ../typesets { Type, nothing }
 import ./samples { Sample }
 import ./values { Value }
 
@@ -95,4 +95,27 @@ fn Pick.is_met_by(self, items: [Sample]) -> Bool {
   claim result == any part in values_of(items) { not @avoided.has(part) }
 
   items.any(item => not @avoided.allows_sample(item))
+}
+
+// Returns every item that's in some mix of up to `room` items.
+pub fn possible_items(item: Type, needs: [Pick], room: Int) -> Type {
+  proved require room > 0 and are_from(item, needs)
+
+  // Each pass finds a mix that starts with a new item, and then all that could stand in its place.
+  var found = nothing()
+  loop {
+    first = Pick.of(item, found) else return found
+    mix = find(item, [first], needs, room) else return found
+    found = found.union(completing(item, needs, if mix.size < room { mix[..] } else { mix[1..] }))
+  }
+}
+
+// Returns the items that make a mix when they're added to the others.
+fn completing(item: Type, needs: [Pick], others: [Sample]) -> Type {
+  var left = item
+  for need in needs {
+    if not need.is_met_by(others) { left = left.difference(need.avoided) }
+  }
+
+  left
 }

@@ -82,6 +82,22 @@ test "the counterexample for two lists has as few items as it can" (seed: u32) {
   }
 }
 
+test "a flat type's item holds just what it does among the model's values" (seed: u32) {
+  var rng = random.new(seed)
+  written = draw_flat(edit rng)
+  (built, allowed) = (written.build(), flat_values.filter(value => written.allows(value)))
+  for position in 0..4 {
+    slot = built.item(position)
+    held = allowed.filter_map(value => parts_of(value).get(position))
+    expect slot.is_optional == (held.size < allowed.size)
+    expect items.all(item => slot.values.allows(item) == held.has(item))
+  }
+}
+
+fn parts_of(value: Value) -> [Value] {
+  if value is :tuple(parts) { parts } else { [] }
+}
+
 test "lists at any depth are compared and printed as the model says" (seed: u32) {
   var drawer = Drawer.with_lists(seed)
   (a, b) = (drawer.draw(depth: 3), drawer.draw(depth: 3))

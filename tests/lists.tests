@@ -66,3 +66,33 @@ test "a complement has just the lengths, or the records, that are missing" {
   expect long.example() == value("(null, null, null)")
   expect outside("any", "null | bool | int | text | [any]") == `{}`
 }
+
+fn item_at(allowed: Type, position: Size) -> Text {
+  slot = allowed.item(position)
+  if slot.is_optional { "{slot.values}, or absent" } else { "{slot.values}" }
+}
+
+test "a list's item can be absent only past its least length" {
+  numbers = described("[int; 2..=100000]")
+  expect item_at(numbers, 1) == "int"
+  expect item_at(numbers, each(2, 99_999)) == "int, or absent"
+  expect item_at(numbers, each(100_000, 1 << 50)) == "never, or absent"
+  expect item_at(described("[int]"), each(100_000, 1 << 50)) == "int, or absent"
+  expect numbers.field("a").is_optional and numbers.field("a").values.is_empty()
+}
+
+test "an exception only narrows an item if no other item can get past it" {
+  expect item_at(described("[0..=1] except [0]"), 0) == "0..=1"
+  expect item_at(described("[0..=1; ..=1] except [0]"), 0) == "1"
+  expect item_at(described("[0..=1; ..=2] except (any, 0)"), 1) == "1, or absent"
+}
+
+test "a complement's items and fields go by the lists that it lacks" {
+  long = with_non_tuples("[any; ..=2]").complement()
+  expect item_at(long, 2) == "any" and item_at(long, 3) == "any, or absent"
+  expect item_at(described("any except ([any] except [int])"), 7) == "int, or absent"
+
+  records = described(`any except (null | bool | int | text | [any] | {a?: int, ...})`)
+  expect not records.field("a").is_optional and "{records.field("a").values}" == "any except int"
+  expect item_at(records, 0) == "never, or absent"
+}
