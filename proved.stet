@@ -67,6 +67,12 @@ pub fn parts(a: Type, name: Str, position: Size) -> List<Slot> {
   [a.field(name), a.item(position)]
 }
 
+pub fn item_type(a: Type) -> Type {
+  claim never panics except ["deep recursion"]
+
+  a.item_type()
+}
+
 pub fn slot_combinations(a: Slot, b: Slot) -> List<Slot> {
   claim never panics except ["deep recursion"]
 

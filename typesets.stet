@@ -13,6 +13,7 @@ import ./core/clauses { Clause }
 import ./core/depths
 import ./core/describe { describe }
 import ./core/integers { Integers }
+import ./core/items
 import ./core/lengths { Lengths }
 import ./core/members { Members }
 import ./core/notation { Syntax }
@@ -528,6 +529,26 @@ fn Type.reachable_item(self, position: Size) -> Slot {
   }
 
   Slot { values: anything(), is_optional }
+}
+
+// Whether some tuple of the type has this value as an item.
+pub spec fn Type.has_item(self, item: Value) -> Bool {
+  any value: Value {
+    @has(value) and value is :tuple(parts) and any part in parts { identical(part, item) }
+  }
+}
+
+// Returns all that a loop over one of this type's tuples can see. Its other values add nothing.
+pub fn Type.item_type(self) -> Type {
+  claim every item: Value { result.has(item) == @has_item(item) }
+
+  if not @is_complement { return items.of_clauses(@members.clauses) }
+  if @members.has_unlimited_list() {
+    return items.of_clauses(@members_among(Shape.list(anything(), Lengths {})).clauses)
+  }
+
+  prove every item: Value { @has_item(item) } by { complement_has_long_tuples(self, 0, item) }
+  anything()
 }
 
 // Returns a complement's values of one shape.

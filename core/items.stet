@@ -22,6 +22,24 @@ pub spec fn can_show(clause: Clause, positions: Positions, part: Value) -> Bool 
   any value: Value { clause.has(value) and positions.have(part, value) }
 }
 
+pub fn of_clauses(clauses: [Clause]) -> Type {
+  claim every part: Value {
+    result.has(part) == any clause in clauses { can_show(clause, Positions {}, part) }
+  }
+
+  union_of(clauses.map(clause => of_clause(clause, Positions {})))
+}
+
+fn of_clause(clause: Clause, positions: Positions) -> Type {
+  claim every part: Value { result.has(part) == can_show(clause, positions, part) }
+
+  match clause.base.outline {
+    :tuple(size) => of_tuple(clause, size, positions)
+    :list(_) => of_list(clause, positions)
+    :open_record | :closed_record => nothing()
+  }
+}
+
 fn of_tuple(clause: Clause, size: Size, positions: Positions) -> Type {
   proved require clause.base.outline == :tuple(size)
   claim every part: Value { result.has(part) == can_show(clause, positions, part) }

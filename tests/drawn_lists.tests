@@ -94,6 +94,16 @@ test "a flat type's item holds just what it does among the model's values" (seed
   }
 }
 
+test "a flat type's item type has just the items of the model's values" (seed: u32) {
+  var rng = random.new(seed)
+  written = draw_flat(edit rng)
+  (found, allowed) =
+    (written.build().item_type(), flat_values.filter(value => written.allows(value)))
+  for item in items {
+    expect found.allows(item) == allowed.any(value => parts_of(value).has(item))
+  }
+}
+
 fn parts_of(value: Value) -> [Value] {
   if value is :tuple(parts) { parts } else { [] }
 }

@@ -96,3 +96,16 @@ test "a complement's items and fields go by the lists that it lacks" {
   expect not records.field("a").is_optional and "{records.field("a").values}" == "any except int"
   expect item_at(records, 0) == "never, or absent"
 }
+
+fn item_type(description: Str) -> Text { "{described(description).item_type()}" }
+
+test "an item type has what a loop over any of the tuples can see" {
+  expect item_type("(int, text) | [null] | true") == "null | int | text"
+  expect item_type(each("() | int", `{a: [int]}`, "[int; 0]", "any except [any]")) == "never"
+  expect item_type("[0..=1] except [0]") == "0..=1"
+  expect item_type("[0..=1; ..=1] except [0]") == "1"
+  expect item_type("[0..=2; ..=2] except ([0 | 2] | [1..=2])") == "0..=1"
+  expect item_type("(0..=2, 0..=2) except [0..=1]") == "0..=2"
+  expect item_type(each("any", "any except [int]")) == "any"
+  expect item_type("[[int; 2]]") == "[int; 2]"
+}
