@@ -121,7 +121,8 @@ pub fn Clause.without(self, other: Clause) -> List<Clause> {
   if @without_shapes([other.base]) is some(outside) { left.push(outside) }
   if other.exceptions.is_empty() { return left }
 
-  common = @base.intersection(other.base) else return left
+  // The pieces may overlap, which saves a list from intersecting the types of its items.
+  common = if @base.is_list() { @base } else { @base.intersection(other.base) else return left }
   for at, exception in other.exceptions {
     // The prover can find this, but only by a long search.
     invariant every value: Value {

@@ -5,10 +5,12 @@
 // that value. It never goes back on an answer, since asking about a part twice at each level would
 // take time exponential in how deeply types are nested.
 
+import ../typesets { Type, anything }
 import ./clauses { Clause, in_any }
 import ./depths
+import ./lengths { Lengths }
 import ./samples { Sample }
-import ./shapes { Shape }
+import ./shapes { Shape, is_list_of }
 import ./unions
 import ./values { Key, Value }
 
@@ -17,20 +19,97 @@ pub type Finding =
   | covered
   | undecided  // The path that was taken led nowhere, but another might.
 
-// Looks for a value of the clause that none of the others has.
-// allow(deep-input): the types' size limits the depth, and README.md says to limit that.
-pub fn compare(clause: Clause, others: [Clause]) -> Finding {
-  decreases (max(clause.depth(), depths.of_clauses(others)), 10, others.size)
-  claim terminates
-  claim if result is :outside(sample) {
-    clause.has(sample.value) and not in_any(others, sample.value)
-  }
-
-  claim if result is :covered {
-    every value: Value {
+pub spec fn Finding.is_true_of(self, clause: Clause, others: [Clause]) -> Bool {
+  match self {
+    :outside(sample) => clause.has(sample.value) and not in_any(others, sample.value)
+    :covered => every value: Value {
       if clause.has(value) { in_any(others, value) }
     }
+    :undecided => true
   }
+}
+
+// Returns a value of a list that none of the others has. It gets past each one that has the list's
+// example in turn, and asks about that one's items just once.
+pub fn list_outside(list: Clause, others: [Clause]) -> Sample? {
+  decreases (max(list.depth(), depths.of_clauses(others)), 12, 1, others.size)
+  claim if result is some(sample) {
+    list.has(sample.value) and not in_any(others, sample.value)
+  } else {
+    every value: Value {
+      if list.has(value) { in_any(others, value) }
+    }
+  }
+
+  // Getting past an exception can leave just tuples.
+  (item, _) = list.base.as_list() else return unions.example_outside([list], others)
+  if not others.any(other => other.allows_sample(list.example)) { return list.example }
+
+  left = try list.without_shapes(others.filter_map(other => as_plain_list(other, item)))
+  at = others.find_where(other => other.allows_sample(left.example)) else return left.example
+  var rest = copy others
+  obstacle = rest.remove(at)
+
+  // Tuples are compared part by part, and that settles their length.
+  if obstacle.base.outline is :tuple(size) {
+    if list.at_size(size) is some(tuple)
+        and unions.example_outside([tuple], others) is some(sample) {
+      return sample
+    }
+
+    return list_outside(try list.without_shapes([Shape.list(anything(), Lengths.only(size))]), rest)
+  }
+
+  for piece in list.without(obstacle) {
+    if list_outside(piece, rest) is some(sample) { return sample }
+  }
+
+  none
+}
+
+// Returns a list's shape that has the same lists of this item as the clause does, if that's plain.
+fn as_plain_list(clause: Clause, item: Type) -> Shape? {
+  claim if result is some(list) {
+    list.depth() <= clause.depth() and every value: Value {
+      if is_list_of(item, Lengths {}, value) { list.has(value) == clause.has(value) }
+    }
+  }
+
+  if not clause.exceptions.is_empty() { return none }
+  if clause.base.is_list() { return clause.base }
+
+  lengths = try clause.base.outline.lengths()
+  if clause.base.plainly_takes_any(item) { Shape.list(anything(), lengths) } else { none }
+}
+
+// Does what `compare` does, once any lists have been written out as tuples of the clause's size.
+pub fn compare_by_slots(clause: Clause, others: [Clause]) -> Finding {
+  proved require not clause.base.is_list()
+  decreases (max(clause.depth(), depths.of_clauses(others)), 11)
+  claim result.is_true_of(clause, others)
+
+  :tuple(size) = clause.base.outline else return compare(clause, others)
+  if not others.any(other => other.base.is_list()) { return compare(clause, others) }
+
+  var tuples = List<Clause>()
+  for other in others {
+    if other.base.outline is not :list(lengths) {
+      tuples.push(other)
+    } else if lengths.has(size) and other.at_size(size) is some(tuple) {
+      tuples.push(tuple)
+    }
+  }
+
+  compare(clause, tuples)
+}
+
+// Looks for a value of the clause that none of the others has.
+// allow(deep-input): the types' size limits the depth, and README.md says to limit that.
+fn compare(clause: Clause, others: [Clause]) -> Finding {
+  proved require not clause.base.is_list()
+  decreases (max(clause.depth(), depths.of_clauses(others)), 10, others.size)
+  claim terminates
+  claim result.is_true_of(clause, others)
 
   // A flat shape is cheap to subtract, since none of its ways out is nested.
   var flat = List<Shape>(), obstacles = List<Obstacle>()

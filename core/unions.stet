@@ -173,7 +173,7 @@ fn ways_past(clause: Clause, other: Clause) -> Int {
 // b that has exceptions, so it's the last resort. Comparing part by part settles most clauses. The
 // rest lose b's plain clauses, and then a guess may get past those with exceptions.
 pub fn example_outside(a: [Clause], b: [Clause]) -> Sample? {
-  decreases (deepest_of(a, b), 11)
+  decreases (deepest_of(a, b), 12, if any clause in a { clause.base.is_list() } { 2 } else { 0 })
   claim if result is some(sample) {
     in_any(a, sample.value) and not in_any(b, sample.value)
   } else {
@@ -189,7 +189,9 @@ pub fn example_outside(a: [Clause], b: [Clause]) -> Sample? {
     }
 
     if plainly_covers(b, clause) { continue }
-    match if clause.base.is_list() { :undecided } else { nested.compare(clause, b) } {
+    if clause.base.is_list() { return nested.list_outside(clause, b) else continue }
+
+    match nested.compare_by_slots(clause, b) {
       :outside(sample) => return sample
       :covered => {}
       :undecided => doubtful.push(clause)

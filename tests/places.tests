@@ -2,8 +2,8 @@
 // that works out their whole difference runs out of time.
 
 import typesets {
-  Type, any_integer, any_text, closed_record, null, open_record, optional, range, required, text,
-  tuple, union_of,
+  Type, any_integer, any_text, closed_record, list, null, open_record, optional, range, required,
+  text, tuple, union_of,
 }
 
 fn overlapping_cases() -> List<Type> {
@@ -13,12 +13,13 @@ fn overlapping_cases() -> List<Type> {
   })
 }
 
-type Schema = message | pair | reply | outcome
+type Schema = message | pair | reply | outcome | page
 
 fn Schema.around(self, body: Type) -> Type {
   match self {
     :message => closed_record([required("id", any_integer()), required("body", body)])
     :pair => tuple([any_integer(), body])
+    :page => list(body)
     :reply => {
       parts = closed_record([optional("parts", tuple([any_text(), body]))])
       open_record([required("reply", null().union(parts))])
@@ -41,6 +42,17 @@ test "a missing case is found inside a field or an item" {
   expect after.is_subset_of(before) and after.example_outside(before) is none
   expect not before.is_equivalent_to(after) and not after.is_equivalent_to(before)
 }
+
+test "a missing case is found between a list and a tuple" {
+  cases = overlapping_cases()
+  (before, after) = (union_of(cases), union_of(cases[1..]))
+  expect is_compared_rightly(tuple([before, before]), list(after), is_subset: false)
+  expect is_compared_rightly(tuple([after, after]), list(before), is_subset: true)
+  expect is_compared_rightly(list(before, greatest: 2), up_to_pairs(after), is_subset: false)
+  expect is_compared_rightly(list(after, greatest: 2), up_to_pairs(before), is_subset: true)
+}
+
+fn up_to_pairs(item: Type) -> Type { union_of([tuple([]), tuple([item]), tuple([item, item])]) }
 
 // How the second version of a union differs from the first. Nothing is lost if it's `rewritten`.
 type Change = case_lost(u8) | case_lost_from_complement(u8) | every_case_moved | rewritten
@@ -75,10 +87,21 @@ type Place =
   | field(Form)
   | item
   | nullable
+  | list(Limits)
+  | list_with_exceptions(Limits)
+  | list_among_others(Limits)
   | complement
   | record_with_exception(Form)
   | variant(Form)
   | variant_with_nested_tag(Form)
+
+table Limits | least: Int | greatest: Int? {
+  unlimited  | 0          | none
+  single     | 1          | 1
+  several    | 2          | 3
+}
+
+fn Limits.list_of(self, item: Type) -> Type { list(item, @least, @greatest) }
 
 data Form { is_open: Bool, is_optional: Bool }
 
@@ -98,6 +121,19 @@ fn Place.around(self, body: Type, neighbor: Type) -> Type {
     :field(form) => form.record(neighbor, body)
     :item => tuple([body, neighbor])
     :nullable => null().union(tuple([body]))
+    :list(limits) => limits.list_of(body)
+    :list_with_exceptions(limits) => {
+      excepted = list(error).union(tuple([ok, ok]))
+      limits.list_of(tuple([body]).union(any_text())).difference(excepted)
+    }
+    :list_among_others(limits) => {
+      union_of([
+        tuple([]),
+        tuple([ok, ok]),
+        list(any_text()).difference(list(ok)),
+        limits.list_of(tuple([body])),
+      ])
+    }
     :complement => body.complement()
     :record_with_exception(form) => {
       retired = open_record([required("tag", error), required("since", any_integer())])
