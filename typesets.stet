@@ -33,8 +33,10 @@ pub type Slot = slots.Slot
 pub type Type {
   internal is_complement: Bool,
   internal readonly members: Frozen<Members>,
+  internal readonly known_depth: Int = 0,
   outsider: Frozen<Outsider>? = none,
 }
+  claim @known_depth <= @members.value.depth()
   // Some value is outside the members, so a complement is never empty. That value is kept if it
   // took a search to find.
   claim if @outsider is some(found) {
@@ -50,24 +52,21 @@ pub spec fn Type.has(self, value: Value) -> Bool { @is_complement != @members.va
 
 internal spec fn Type.depth(self) -> Int { depths.of_type(self) }
 
-fn type_of(take members: Members) -> Type {
+internal fn type_of(take members: Members) -> Type {
   decreases (members.depth(), 12, 4)
   claim result.depth() <= (old members).depth()
   claim every value: Value { result.has(value) == (old members).has(value) }
 
-  if not members.may_be_everything() {
-    return Type { is_complement: false, members: Frozen.of(members) }
+  var outsider: Frozen<Outsider>? = none
+  if members.may_be_everything() {
+    outsider = Frozen.of(Outsider { sample: members.search_for_outsider() else return anything() })
   }
 
-  sample = members.search_for_outsider() else return anything()
-  Type {
-    is_complement: false,
-    members: Frozen.of(members),
-    outsider: Frozen.of(Outsider { sample }),
-  }
+  known_depth = depths.counted(members.clauses)
+  Type { is_complement: false, members: Frozen.of(members), known_depth, outsider }
 }
 
-fn scalar_type(take scalars: Scalars) -> Type {
+internal fn scalar_type(take scalars: Scalars) -> Type {
   Type { is_complement: false, members: Frozen.of(Members { scalars }) }
 }
 

@@ -4,7 +4,7 @@
 // take exponentially many, and an open record less a closed one can't be written that way at all.
 // So it takes a search to tell whether a clause is empty. That's done when it's built.
 
-import ../typesets { literal }
+import ../typesets { Type }
 import ./choices { Candidate, Choice, Weights }
 import ./classes
 import ./depths
@@ -71,6 +71,13 @@ pub fn Clause.of(base: Shape, exceptions: [Shape]) -> Clause? {
   draft = try Draft.of(base, exceptions, weights)
   example = try draft.search(edit weights)
   Clause { base: draft.base, exceptions: draft.exceptions, example }
+}
+
+// Returns a plain clause with this example, or none if the base rejects it.
+pub fn Clause.around(base: Shape, example: Sample) -> Clause? {
+  claim if result is some(clause) { clause.depth() == base.depth() }
+
+  if base.allows_sample(example) { Clause { base, exceptions: [], example } } else { none }
 }
 
 pub fn Clause.allows(self, value: Value) -> Bool {
@@ -169,10 +176,13 @@ pub fn Clause.widened_at(self, keys: [Key]) -> Clause {
   Clause { ..self, base: @base.widened_at(keys) }
 }
 
-// Makes this the only value that one part can be.
-pub fn Clause.with_part(self, key: Key, part: Sample) -> Clause? {
+// Replaces the type of one part.
+pub fn Clause.with_part(self, key: Key, values: Type) -> Clause? {
+  decreases (max(@depth(), values.depth() + 1), 4)
+  claim if result is some(changed) { changed.depth() <= max(@depth(), values.depth() + 1) }
+
   if not @base.can_have(key) { return none }
-  Clause.of(@base.with_slot(key, Slot { values: literal(part.written_out()) }), @exceptions)
+  Clause.of(@base.with_slot(key, Slot { values }), @exceptions)
 }
 
 // Leaves out repeats, or else intersecting a clause with itself would double its exceptions.

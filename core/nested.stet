@@ -9,6 +9,7 @@ import ../typesets { Type, anything }
 import ./clauses { Clause, in_any }
 import ./depths
 import ./lengths { Lengths }
+import ./pins
 import ./samples { Sample }
 import ./shapes { Shape, is_list_of }
 import ./unions
@@ -200,6 +201,7 @@ fn Search.run(self) -> Finding {
 
   var left = @clause, chosen = List<Key>(), has_guessed = false
   for _ in 0..@obstacles.size + 1 {
+    invariant left.depth() <= @depth()
     invariant has_guessed or chosen.is_empty()
     invariant has_guessed or every value: Value {
       if @wants(value) { left.has(value) }
@@ -211,8 +213,8 @@ fn Search.run(self) -> Finding {
       return if @clause.allows_sample(example) { :outside(example) } else { :undecided }
     }
 
-    if @nested_way_out(at, chosen) is some((key, part)) {
-      left = left.with_part(key, part) else break
+    if @nested_way_out(at, chosen) is some((key, pin)) {
+      left = left.with_part(key, pin) else break
       chosen.push(key)
       has_guessed = true
     } else {
@@ -243,10 +245,11 @@ fn Search.tightest_around(self, sample: Sample) -> Size? {
   best
 }
 
-// Returns a nested part that hasn't been chosen yet, and a value for it that one obstacle rejects.
-fn Search.nested_way_out(self, at: Size, chosen: [Key]) -> (Key, Sample)? {
+// Returns a nested part that hasn't been chosen yet, and a pin for it that one obstacle rejects.
+fn Search.nested_way_out(self, at: Size, chosen: [Key]) -> (Key, Type)? {
   require at < @obstacles.size
   decreases (@depth(), 8)
+  claim if result is some((_, pin)) { pin.depth() < @depth() }
   claim if result is none and chosen.is_empty() {
     every key in @obstacles[at].nested { @stays_within(@obstacles[at].clause.base, key) }
   }
@@ -269,10 +272,11 @@ spec fn Search.stays_within(self, shape: Shape, key: Key) -> Bool {
   }
 }
 
-// Returns a value for one part that the shape rejects. There's no second try, so it also has to get
+// Returns a pin for one part that the shape rejects. There's no second try, so it also has to get
 // past each obstacle that has no other way out.
-fn Search.part_outside(self, shape: Shape, key: Key) -> Sample? {
+fn Search.part_outside(self, shape: Shape, key: Key) -> Type? {
   decreases (max(@depth(), shape.depth()), 7)
+  claim if result is some(pin) { pin.depth() < max(@depth(), shape.depth()) }
   claim if result is none { @stays_within(shape, key) }
 
   var avoided = shape.slot(key).values
@@ -290,5 +294,6 @@ fn Search.part_outside(self, shape: Shape, key: Key) -> Sample? {
     }
   }
 
-  @clause.base.slot(key).values.sample_outside(avoided)
+  allowed = @clause.base.slot(key).values
+  pins.around(try allowed.sample_outside(avoided), max(allowed.known_depth, avoided.known_depth))
 }

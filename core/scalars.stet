@@ -23,6 +23,17 @@ pub spec fn Scalars.has(self, value: Value) -> Bool {
   }
 }
 
+// It's empty for a value that has parts.
+pub fn Scalars.only(value: Value) -> Scalars {
+  match value {
+    :null => Scalars { has_null: true }
+    :boolean(truth) => Scalars { has_false: not truth, has_true: truth }
+    :integer(number) => Scalars { integers: Integers.between(number, number) }
+    :text(text) => Scalars { texts: Texts.only(text) }
+    :tuple(_) | :record(_) => Scalars {}
+  }
+}
+
 pub fn Scalars.allows(self, value: Value) -> Bool {
   claim result == @has(value)
 
