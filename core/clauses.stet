@@ -272,6 +272,18 @@ pub fn Clause.merged_with(self, other: Clause) -> Clause? {
   Clause.of(try @base.merged_with(other.base), [])
 }
 
+// Rewrites a plain tuple as a list, if it has the items of another clause's list.
+pub fn Clause.as_list_like(self, other: Clause) -> Clause? {
+  claim if result is some(list) {
+    list.exceptions.is_empty()
+      and list.depth() <= other.depth()
+      and every value: Value { list.has(value) == @has(value) }
+  }
+
+  if not @exceptions.is_empty() { return none }
+  Clause { ..self, base: try @base.as_list_of((try other.base.item).value) }
+}
+
 // The number of parts at which this clause's base rejects the other's example.
 fn Clause.parts_against(self, other: Clause) -> Int {
   @base.slots.count((key, slot) => not slot.allows_sample(other.example.part(key)))

@@ -4,6 +4,7 @@ import ../typesets { Type }
 import ./clauses { Clause, in_any }
 import ./depths
 import ./integers { Integers, Range }
+import ./joins { with_lists_joined }
 import ./lengths { Lengths }
 import ./phrases { Line, Phrase, in_one_of, one_of, word }
 import ./scalars { Scalars }
@@ -19,7 +20,7 @@ pub fn describe(allowed: Type) -> Phrase {
   claim terminates
   claim every value: Value { result.has(value) == allowed.has(value) }
 
-  shapes = in_order(clause_phrases(simplified(allowed.members.clauses)))
+  shapes = in_order(clause_phrases(simplified(with_lists_joined(allowed.members.clauses))))
   choices = scalar_phrases(allowed.members.scalars) + shapes
 
   if allowed.is_complement {

@@ -418,7 +418,30 @@ pub fn Shape.intersection(self, other: Shape) -> Shape? {
     return Shape.list(item.intersection(other_item), try lengths.intersection(other_lengths))
   }
 
-  @intersection_by_slots(other)
+  @cut_to_length_of(other) else other.cut_to_length_of(self) else @intersection_by_slots(other)
+}
+
+// A list stays a list if a tuple only limits its length, so that it can still print as one.
+fn Shape.cut_to_length_of(self, tuple: Shape) -> Shape? {
+  claim if result is some(common) {
+    common.depth() <= @depth()
+      and every value: Value { common.has(value) == (@has(value) and tuple.has(value)) }
+  }
+
+  (item, lengths) = try @as_list()
+  length = try lengths.intersection(try tuple.outline.lengths())
+  if length.low > 0 and tuple.plainly_takes_any(item) { Shape.list(item, length) } else { none }
+}
+
+// Rewrites a tuple as a list, if each of its items plainly has this type.
+pub fn Shape.as_list_of(self, item: Type) -> Shape? {
+  claim if result is some(list) {
+    list.depth() <= item.depth() + 1 and every value: Value { list.has(value) == @has(value) }
+  }
+
+  if @outline is not :tuple(_) { return none }
+  any_length = Shape.list(item, Lengths {})
+  if @is_plainly_within(any_length) { any_length.cut_to_length_of(self) } else { none }
 }
 
 fn Shape.intersection_by_slots(self, other: Shape) -> Shape? {

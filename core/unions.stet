@@ -36,6 +36,24 @@ pub fn add(edit clauses: List<Clause>, clause: Clause) {
     }
   }
 
+  push(edit clauses, clause)
+}
+
+// A tuple that adds a length to a list is kept as a list, in case the list's own lengths are taken
+// away later.
+fn push(edit clauses: List<Clause>, clause: Clause) {
+  claim depths.of_clauses(clauses) <= max(depths.of_clauses(old clauses), clause.depth())
+  claim every value: Value {
+    in_any(clauses, value) == (in_any(old clauses, value) or clause.has(value))
+  }
+
+  claim if are_plain(old clauses) and clause.exceptions.is_empty() { are_plain(clauses) }
+
+  for at in 0..clauses.size {
+    if clause.as_list_like(clauses[at]) is some(list) { return clauses.push(list) }
+    if clauses[at].as_list_like(clause) is some(list) { clauses[at] = list }
+  }
+
   clauses.push(clause)
 }
 

@@ -1,4 +1,4 @@
-import typesets { Value, any_integer, literal, range }
+import typesets { Value, any_integer, anything, list, literal, range, tuple }
 import ./model { Drawer }
 import ./reader { read_description }
 
@@ -22,6 +22,12 @@ test "a description that's already simple prints as it was written" {
     `{a: int, "b c"?: null | text}`,
     `{a?: never, ...}`,
     `{a: int, ...} except {a: int}`,
+    "[[int; 1..]; ..=5]",
+    "[int; 1..] | [text]",
+    "() | [int; 2..]",
+    "[int] except (any, any)",
+    "[0..=1] except [0]",
+    "() | (int, int) | (int,)",
   )
 
   expect simplified(description) == description
@@ -78,6 +84,55 @@ test "an exception that's given back, or that others cover, is dropped" {
 test "a shape that others cover between them is dropped" {
   expect simplified("(1..=2, 0) | (0..=1, 0..=1) | (2..=3, -1..=0)")
     == "(0..=1, 0..=1) | (2..=3, -1..=0)"
+}
+
+test "cases that leave one run of lengths print as one list" {
+  expect simplified("[int] except (() | (any,))") == "[int; 2..]"
+  expect simplified("() | [int; 1..]") == "[int]"
+  expect simplified("[text; ..=3] | [text; 4..=9]") == "[text; ..=9]"
+  expect simplified("null | (int,) | [int; 3..] | (int, int)") == "null | [int; 1..]"
+  expect simplified("[int] except [text]") == "[int; 1..]"
+  expect simplified("[int; ..=100000] except [int; ..=99999]") == "[int; 100000]"
+  expect simplified("[int] except [int; ..=100000]") == "[int; 100001..]"
+  expect simplified(each("[never; 1..]", "[int; 3..=2]")) == "never"
+}
+
+test "it may take several cases to add one length or take it away" {
+  expect simplified("[bool; 2..] except ((true, any) | (false, any))") == "[bool; 3..]"
+  expect simplified("[bool; 3..] | (true, bool) | (bool, true) | (false, false)") == "[bool; 2..]"
+  expect simplified("[1..=3] except ([1..=2; ..=2] | [2..=3; ..=2] | [1 | 3; ..=2])")
+    == "[1..=3; 3..]"
+}
+
+type Short = Int where 0 <= it <= 5
+data LengthCase { is_added: Bool, low: Short, high: Short?, is_tuple: Bool }
+
+test "lengths that come and go in any order print as one list if they're one run" (
+  cases: List<LengthCase>,
+) {
+  // The length 6 stands for all that are longer too.
+  var built = list(any_integer(), 2, 4), lengths: List<Int> = [2, 3, 4]
+  for case in cases {
+    item = if case.is_added { any_integer() } else { anything() }
+    high = if case.is_tuple { some(case.low) } else { case.high }
+    other = if case.is_tuple {
+      tuple(List.filled(case.low, item))
+    } else {
+      list(item, case.low, high.map(it => Int(it)))
+    }
+
+    built = if case.is_added { built.union(other) } else { built.difference(other) }
+    lengths = List.filled_by(7, n => Int(n)).filter(n => {
+      if case.low <= n <= (high else 6) { case.is_added } else { lengths.has(n) }
+    })
+
+    // Once it has no items, there's no list to add to.
+    if lengths.all(length => length == 0) { return }
+    (first, last) = (lengths[0], lengths[lengths.size - 1])
+    if lengths.size == last - first + 1 {
+      expect "{built}" == "{list(any_integer(), first, if last < 6 { some(last) } else { none })}"
+    }
+  }
 }
 
 test "fields that say nothing are left out" {

@@ -1,0 +1,83 @@
+// Joins the cases that add lengths to a list or take them away, so that they print as one list.
+
+import ../typesets { Type }
+import ./clauses { Clause, in_any }
+import ./depths
+import ./lengths { Lengths }
+import ./shapes { Shape }
+import ./unions
+import ./values { Value }
+
+// The joined lists come first, and replace the clauses that they cover.
+pub fn with_lists_joined(clauses: [Clause]) -> List<Clause> {
+  claim depths.of_clauses(result) <= depths.of_clauses(clauses)
+  claim every value: Value { in_any(result, value) == in_any(clauses, value) }
+
+  var joined = List<Clause>()
+  for clause in clauses {
+    invariant every list in joined { list.depth() <= depths.of_clauses(clauses) }
+    invariant every value: Value {
+      if in_any(joined, value) { in_any(clauses, value) }
+    }
+
+    if unions.plainly_covers(joined, clause) { continue }
+    if stretched(clause, clauses) is some(list) { joined.push(list) }
+  }
+
+  joined + clauses.filter(clause => not unions.covers(joined, clause))
+}
+
+// Returns the plain list of the clause's items that the union has around the clause, or none if
+// that wouldn't replace anything.
+fn stretched(clause: Clause, whole: [Clause]) -> Clause? {
+  claim if result is some(list) {
+    list.depth() <= clause.depth() and every value: Value {
+      if list.has(value) { in_any(whole, value) }
+    }
+  }
+
+  (item, _) = try clause.base.as_list()
+  :tuple(_, size) = clause.example.form else return none
+  any_length = try Clause.of(Shape.list(item, Lengths {}), [])
+  cases = whole.filter(other => unions.covers([any_length], other))
+  if cases.size == 1 and clause.exceptions.is_empty() { return none }
+
+  list = try Clause.of(Shape.list(item, try run_around(size, item, cases)), [])
+  is_useful =
+    not clause.exceptions.is_empty() or cases.count(case => unions.covers([list], case)) > 1
+  if is_useful and unions.covers([list], clause) and unions.covers(cases, list) {
+    list
+  } else {
+    none
+  }
+}
+
+// Returns the lengths around a size at which the cases have every list of the item.
+fn run_around(size: Int, item: Type, cases: [Clause]) -> Lengths? {
+  starts = possible_starts(cases)
+  (lows, highs) = (starts.filter(start => start <= size), starts.filter(start => start > size))
+  low = try lows.get(lows.partition_point(start => not has_all(cases, item, start, size)))
+  count = highs.partition_point(start => has_all(cases, item, size, start - 1))
+  Lengths.between(low, (try highs.get(count - 1)) - 1)
+}
+
+// A run can only start where a shape starts or has just ended, or else at 1, since the empty tuple
+// is a list of every type.
+fn possible_starts(cases: [Clause]) -> List<Size> {
+  var starts: List<Size> = [1]
+  for case in cases {
+    for shape in [case.base] + case.exceptions {
+      lengths = shape.outline.lengths() else continue
+      starts.extend([lengths.low, lengths.high + 1])
+    }
+  }
+
+  starts.sort()
+  starts.dedup()
+  starts
+}
+
+fn has_all(cases: [Clause], item: Type, low: Int, high: Int) -> Bool {
+  lengths = Lengths.between(low, high) else return true
+  Clause.of(Shape.list(item, lengths), []) is not some(list) or unions.covers(cases, list)
+}
