@@ -38,18 +38,15 @@ fn stretched(clause: Clause, whole: [Clause]) -> Clause? {
 
   (item, _) = try clause.base.as_list()
   :tuple(_, size) = clause.example.form else return none
-  any_length = try Clause.of(Shape.list(item, Lengths {}), [])
-  cases = whole.filter(other => unions.covers([any_length], other))
+  any_length = [try Clause.of(Shape.list(item, Lengths {}), [])]
+  cases = whole.filter(other => unions.covers(any_length, other))
   if cases.size == 1 and clause.exceptions.is_empty() { return none }
 
-  list = try Clause.of(Shape.list(item, try run_around(size, item, cases)), [])
-  is_useful =
-    not clause.exceptions.is_empty() or cases.count(case => unions.covers([list], case)) > 1
-  if is_useful and unions.covers([list], clause) and unions.covers(cases, list) {
-    list
-  } else {
-    none
-  }
+  joined = [try Clause.of(Shape.list(item, try run_around(size, item, cases)), [])]
+  if not (unions.covers(joined, clause) and unions.covers(cases, joined[0])) { return none }
+
+  replaced = cases.count(case => unions.covers(joined, case))
+  if replaced == 1 and clause.exceptions.is_empty() { none } else { joined[0] }
 }
 
 // Returns the lengths around a size at which the cases have every list of the item.

@@ -1,6 +1,8 @@
 // Small types that could take an operation exponential time. A test that does runs out of time.
 
-import typesets { Type, any_integer, any_text, integer, open_record, range, required, union_of }
+import typesets {
+  Type, any_integer, any_text, integer, list, open_record, range, required, tuple, union_of,
+}
 import ./model { Drawer, Line, Written }
 
 // Types have no recursion, so a recursive schema is unrolled like this.
@@ -110,4 +112,14 @@ fn drawn_case(edit drawer: Drawer, n: u8) -> Written {
   }
 
   :minus(:record(wide, true), :record(narrow, true))
+}
+
+test "a tuple that adds a length to a list doesn't double it at each level" {
+  var nested = any_integer(), expected = any_integer()
+  for _ in 0..40 {
+    nested = list(nested, 2).union(tuple([nested]))
+    expected = list(expected, 1)
+  }
+
+  expect "{nested}" == "{expected}"
 }
