@@ -53,7 +53,7 @@ pub spec fn Type.has(self, value: Value) -> Bool { @is_complement != @members.va
 internal spec fn Type.depth(self) -> Int { depths.of_type(self) }
 
 internal fn type_of(take members: Members) -> Type {
-  decreases (members.depth(), 12, 4)
+  decreases (members.depth(), 12, 5)
   claim result.depth() <= (old members).depth()
   claim every value: Value { result.has(value) == (old members).has(value) }
 
@@ -416,10 +416,7 @@ internal fn Type.sample(self) -> Sample? {
 pub fn Type.is_empty(self) -> Bool {
   claim result == every value: Value { not @has(value) }
 
-  proof if @is_complement and not @members.has_unlimited_list() {
-    complement_has_long_tuples(self, 0, :null)
-  }
-
+  proof if @outsider is none { @members.value.lacks_a_non_record() }
   not @is_complement and @members.is_empty()
 }
 
@@ -438,7 +435,7 @@ pub fn Type.example_outside(self, other: Type) -> Value? {
 }
 
 internal fn Type.sample_outside(self, other: Type) -> Sample? {
-  decreases (max(@depth(), other.depth()), 13)
+  decreases (max(@depth(), other.depth()), 15)
   claim if result is some(sample) {
     @has(sample.value) and not other.has(sample.value)
   } else {
@@ -532,9 +529,7 @@ fn Type.reachable_item(self, position: Size) -> Slot {
 
 // Whether some tuple of the type has this value as an item.
 pub spec fn Type.has_item(self, item: Value) -> Bool {
-  any value: Value {
-    @has(value) and value is :tuple(parts) and any part in parts { identical(part, item) }
-  }
+  any value: Value { @has(value) and value.has_item(item) }
 }
 
 // Returns all that a loop over one of this type's tuples can see. Its other values add nothing.
@@ -583,6 +578,7 @@ fn Type.has_non_record(self) -> Bool {
   proved require @is_complement
   claim result == any value: Value { @has(value) and value is not :record(_) }
 
+  proof if @members.value.has_plain_outsider() { @members.value.lacks_a_non_record() }
   not @members.may_be_everything() or @has_tuple_among(Lengths {})
 }
 

@@ -87,8 +87,10 @@ pub fn Clause.allows(self, value: Value) -> Bool {
   @base.allows(value) and not @exceptions.any(exception => exception.allows(value))
 }
 
+// allow(deep-input): it goes as deep as the type is nested.
 pub fn Clause.allows_sample(self, sample: Sample) -> Bool {
   decreases (@depth(), 1)
+  claim terminates
   claim result == @has(sample.value)
 
   @base.allows_sample(sample) and not @exceptions.any(exception => exception.allows_sample(sample))
@@ -107,6 +109,7 @@ pub fn Clause.intersection(self, other: Clause) -> Clause? {
 pub fn Clause.without_shapes(self, shapes: [Shape]) -> Clause? {
   decreases (max(@depth(), depths.of_shapes(shapes)), 4)
   claim if result is some(left) { left.depth() <= max(@depth(), depths.of_shapes(shapes)) }
+  claim if result is some(left) { left.base.is_list() == @base.is_list() }
   claim every value: Value {
     (@has(value) and every shape in shapes { not shape.has(value) })
       == (result is some(left) and left.has(value))
@@ -161,6 +164,7 @@ pub fn Clause.at_size(self, size: Size) -> Clause? {
 
 // See Shape.widened_at.
 pub fn Clause.widened_at(self, keys: [Key]) -> Clause {
+  claim result.depth() <= @depth()
   claim every value: Value {
     if @has(value) { result.has(value) }
   }

@@ -18,6 +18,10 @@ pub fn Lengths.between(low: Int, high: Int) -> Lengths? {
 
 pub fn Lengths.has(self, length: Int) -> Bool { @low <= length <= @high }
 
+pub spec fn Lengths.is_within(self, other: Lengths) -> Bool {
+  other.low <= @low and @high <= other.high
+}
+
 pub fn Lengths.is_unlimited(self) -> Bool { @high == longest_tuple }
 
 pub fn Lengths.intersection(self, other: Lengths) -> Lengths? {

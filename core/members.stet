@@ -53,7 +53,7 @@ pub fn Members.example(self) -> Sample? {
 }
 
 pub fn Members.example_outside(self, other: Members) -> Sample? {
-  decreases (max(@depth(), other.depth()), 12)
+  decreases (max(@depth(), other.depth()), 12, 3)
   claim if result is some(sample) {
     @has(sample.value) and not other.has(sample.value)
   } else {
@@ -72,6 +72,20 @@ pub spec fn Members.has_plain_outsider(self) -> Bool {
   }
 }
 
+pub proof fn Members.lacks_a_non_record(self) {
+  require @has_plain_outsider()
+  claim any value: Value { not @has(value) and value is not :record(_) }
+
+  long = Value.tuple(range_list(0, too_many_items).map(_ => Value.null))
+  if every clause in @clauses { not clause.base.is_list() } {
+    prove every value: Value {
+      if value is :tuple(parts) and parts.size == too_many_items { not @has(value) }
+    }
+
+    prove not @has(long)
+  }
+}
+
 pub fn Members.has_unlimited_list(self) -> Bool {
   @clauses.any(clause => clause.base.outline is :list(lengths) and lengths.is_unlimited())
 }
@@ -82,6 +96,7 @@ pub fn Members.may_be_everything(self) -> Bool {
     @depth() > 0 and every value: Value { value is :tuple(_) | :record(_) or @has(value) }
   }
 
+  prove @scalars.has(:null) == @scalars.has_null
   @scalars.has_null
     and @clauses.any(clause => clause.base.is_list())
     and @scalars.complement().is_empty()
@@ -89,7 +104,7 @@ pub fn Members.may_be_everything(self) -> Bool {
 
 // Returns a tuple or a record that isn't a member.
 pub fn Members.search_for_outsider(self) -> Sample? {
-  decreases (max(@depth(), 1), 12, 3)
+  decreases (max(@depth(), 1), 12, 4)
   claim if result is some(sample) {
     not @has(sample.value)
   } else {
@@ -98,9 +113,21 @@ pub fn Members.search_for_outsider(self) -> Sample? {
     }
   }
 
-  tuples = Clause.of(Shape.list(anything(), Lengths {}), []) else never
-  records = Clause.of(Shape.record(Map(), is_open: true), []) else never
-  unions.example_outside([tuples, records], @clauses)
+  @outsider_in(Shape.list(anything(), Lengths {}))
+    else @outsider_in(Shape.record(Map(), is_open: true))
+}
+
+fn Members.outsider_in(self, shape: Shape) -> Sample? {
+  decreases (max(@depth(), shape.depth()), 12, 3)
+  claim if result is some(sample) {
+    not @has(sample.value)
+  } else {
+    every value: Value {
+      if shape.has(value) { @has(value) }
+    }
+  }
+
+  unions.example_outside([try Clause.of(shape, [])], @clauses)
 }
 
 // Returns a value that isn't a member.

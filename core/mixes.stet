@@ -3,8 +3,12 @@
 // If there's no room for that many, some items have to get past several at once.
 
 import ../typesets { Type, nothing }
+import ./classes
+import ./lengths { Lengths }
 import ./samples { Sample }
-import ./values { Value }
+import ./shapes { Shape }
+import ./slots { Slot }
+import ./values { Value, longest_tuple }
 
 // An item that was picked for being outside a type.
 pub type Pick { pub readonly avoided: Type, pub readonly sample: Sample }
@@ -13,15 +17,19 @@ pub type Pick { pub readonly avoided: Type, pub readonly sample: Sample }
 // Returns none if every item is in the avoided type.
 pub fn Pick.of(item: Type, avoided: Type) -> Pick? {
   decreases (max(item.depth(), avoided.depth()), 18)
-  claim if result is some(pick) {
+  claim is_answer(result, item, avoided)
+
+  Pick { avoided, sample: try item.sample_outside(avoided) }
+}
+
+pub spec fn is_answer(answer: Pick?, item: Type, avoided: Type) -> Bool {
+  if answer is some(pick) {
     identical(pick.avoided, avoided) and item.has(pick.sample.value)
   } else {
     every value: Value {
       if item.has(value) { avoided.has(value) }
     }
   }
-
-  Pick { avoided, sample: try item.sample_outside(avoided) }
 }
 
 pub spec fn are_from(item: Type, picks: [Pick]) -> Bool {
@@ -32,7 +40,7 @@ pub spec fn are_within_depth(picks: [Pick], depth: Int) -> Bool {
   every pick in picks { pick.avoided.depth() <= depth }
 }
 
-spec fn depth_of(picks: [Pick]) -> Int {
+pub spec fn depth_of(picks: [Pick]) -> Int {
   opaque
 
   claim result >= 0 and are_within_depth(picks, result)
@@ -53,6 +61,10 @@ spec fn starts_with(picks: [Pick], parts: [Value]) -> Bool {
   picks.size <= parts.size and every at, pick in picks { not pick.avoided.has(parts[at]) }
 }
 
+spec fn is_wanted(item: Type, picks: [Pick], needs: [Pick], room: Int, parts: [Value]) -> Bool {
+  parts.size <= room and is_mix(item, needs, parts) and starts_with(picks, parts)
+}
+
 pub spec fn values_of(samples: [Sample]) -> [Value] { samples.map(sample => sample.value) }
 
 // Returns a mix of up to `room` items, or none if there isn't one. It starts with an item for each
@@ -63,15 +75,9 @@ pub fn find(item: Type, picks: [Pick], needs: [Pick], room: Int) -> List<Sample>
   decreases (max(item.depth(), max(depth_of(picks), depth_of(needs))), 19, needs.size)
   claim terminates
   claim if result is some(items) {
-    items.size <= room
-      and is_mix(item, needs, values_of(items))
-      and starts_with(picks, values_of(items))
-  }
-
-  claim if result is none {
-    every parts: List<Value> {
-      not (parts.size <= room and is_mix(item, needs, parts) and starts_with(picks, parts))
-    }
+    is_wanted(item, picks, needs, room, values_of(items))
+  } else {
+    every parts: List<Value> { not is_wanted(item, picks, needs, room, parts) }
   }
 
   items = picks.map(pick => pick.sample)
@@ -80,9 +86,28 @@ pub fn find(item: Type, picks: [Pick], needs: [Pick], room: Int) -> List<Sample>
   need = others.remove(unmet)
 
   // The unused positions are all alike, so only the first of them is tried.
-  if picks.size < room and find(item, picks + [need], others, room) is some(mix) { return mix }
+  if picks.size < room {
+    more = picks + [need]
+    if find(item, more, others, room) is some(mix) { return mix }
+    prove every parts: List<Value> {
+      if is_wanted(item, picks, others, room, parts) {
+        every at in picks.size..parts.size { need.avoided.has(parts[at]) }
+      }
+    } by {
+      prove every at in picks.size..parts.size { need.avoided.has(parts[at]) } by {
+        swapping_keeps_a_mix(item, others, parts, picks.size, at)
+        prove not is_wanted(item, more, others, room, swapped(parts, picks.size, at))
+      }
+    }
+  }
 
   for at, pick in picks {
+    invariant every parts: List<Value> {
+      if is_wanted(item, picks, others, room, parts) {
+        every done, part in parts { at <= done < picks.size or need.avoided.has(part) }
+      }
+    }
+
     var changed = copy picks
     changed[at] = Pick.of(item, pick.avoided.union(need.avoided)) else continue
     if find(item, changed, others, room) is some(mix) { return mix }
@@ -91,31 +116,124 @@ pub fn find(item: Type, picks: [Pick], needs: [Pick], room: Int) -> List<Sample>
   none
 }
 
+pub spec fn swapped(parts: [Value], a: Int, b: Int) -> [Value] {
+  require 0 <= a < parts.size and 0 <= b < parts.size
+
+  parts.with_item_at(a, parts[b]).with_item_at(b, parts[a])
+}
+
+pub proof fn swapping_keeps_a_mix(item: Type, needs: [Pick], parts: [Value], a: Int, b: Int) {
+  require is_mix(item, needs, parts), 0 <= a < parts.size, 0 <= b < parts.size
+  claim is_mix(item, needs, swapped(parts, a, b))
+
+  prove every at, part in parts {
+    identical(swapped(parts, a, b)[if at == a { b } else if at == b { a } else { at }], part)
+  }
+}
+
 fn Pick.is_met_by(self, items: [Sample]) -> Bool {
   claim result == any part in values_of(items) { not @avoided.has(part) }
 
   items.any(item => not @avoided.allows_sample(item))
 }
 
+pub spec fn starts_a_mix(item: Type, needs: [Pick], room: Int, first: Value) -> Bool {
+  any parts: List<Value> {
+    0 < parts.size <= room and is_mix(item, needs, parts) and identical(parts[0], first)
+  }
+}
+
+pub proof fn any_item_can_start(item: Type, needs: [Pick], room: Int, parts: [Value]) {
+  require is_mix(item, needs, parts), parts.size <= room <= longest_tuple
+  claim every part in parts { starts_a_mix(item, needs, room, part) }
+
+  prove every at, part in parts { starts_a_mix(item, needs, room, part) } by {
+    swapping_keeps_a_mix(item, needs, parts, 0, at)
+    prove identical(swapped(parts, 0, at)[0], part)
+  }
+}
+
 // Returns every item that's in some mix of up to `room` items.
 pub fn possible_items(item: Type, needs: [Pick], room: Int) -> Type {
-  proved require room > 0 and are_from(item, needs)
+  proved require 0 < room <= longest_tuple and are_from(item, needs)
+  claim terminates
+  claim every part: Value { result.has(part) == starts_a_mix(item, needs, room, part) }
 
   // Each pass finds a mix that starts with a new item, and then all that could stand in its place.
   var found = nothing()
   loop {
-    first = Pick.of(item, found) else return found
-    mix = find(item, [first], needs, room) else return found
-    found = found.union(completing(item, needs, if mix.size < room { mix[..] } else { mix[1..] }))
+    decreases classes.unseen(any_list(item), Slot { values: found }, :position(0), as_lists(needs))
+    invariant every part: Value {
+      if found.has(part) { starts_a_mix(item, needs, room, part) }
+    }
+
+    start = [Pick.of(item, found) else return found]
+    mix = find(item, start, needs, room) else return found
+    others = if mix.size < room { mix[..] } else { mix.last_items(room - 1) }
+    spec (was_found, first) = (found, mix[0].value)
+    more = completing(item, needs, others)
+    prove every part: Value {
+      if more.has(part) { starts_a_mix(item, needs, room, part) }
+    } by {
+      prove is_mix(item, needs, [part] + values_of(others))
+    }
+
+    prove every need in needs {
+      escapes(need, values_of(others)) or not need.avoided.has(first)
+    }
+
+    found = found.union(more)
+    proof pass_leaves_fewer(item, needs, was_found, found, first)
   }
+}
+
+spec fn escapes(need: Pick, parts: [Value]) -> Bool {
+  any part in parts { not need.avoided.has(part) }
 }
 
 // Returns the items that make a mix when they're added to the others.
 fn completing(item: Type, needs: [Pick], others: [Sample]) -> Type {
+  claim every part: Value {
+    result.has(part)
+      == (item.has(part) and every need in needs {
+        escapes(need, values_of(others)) or not need.avoided.has(part)
+      })
+  }
+
   var left = item
   for need in needs {
     if not need.is_met_by(others) { left = left.difference(need.avoided) }
   }
 
   left
+}
+
+// These put the loop of `possible_items` in the terms of classes.stet, to show that it ends.
+spec fn any_list(item: Type) -> Shape {
+  opaque
+
+  claim every part: Value? {
+    result.admits(:position(0), part) == (part is not some(value) or item.has(value))
+  }
+
+  Shape.list(item, Lengths {})
+}
+
+spec fn as_lists(needs: [Pick]) -> [Shape] { needs.map(need => any_list(need.avoided)) }
+
+proof fn pass_leaves_fewer(item: Type, needs: [Pick], found: Type, more: Type, first: Value) {
+  require item.has(first), not found.has(first)
+  require every part: Value {
+    if found.has(part)
+        or (item.has(part)
+          and every need in needs { need.avoided.has(part) == need.avoided.has(first) }) {
+      more.has(part)
+    }
+  }
+
+  spec (list, before, after) = (any_list(item), Slot { values: found }, Slot { values: more })
+  claim classes.unseen(list, after, :position(0), as_lists(needs))
+    < classes.unseen(list, before, :position(0), as_lists(needs))
+
+  classes.pass_leaves_fewer(list, before, list, after, first, :position(0), as_lists(needs))
 }

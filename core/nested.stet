@@ -93,7 +93,12 @@ pub fn compare_by_slots(clause: Clause, others: [Clause]) -> Finding {
   if not others.any(other => other.base.is_list()) { return compare(clause, others) }
 
   var tuples = List<Clause>()
-  for other in others {
+  for at, other in others {
+    invariant every tuple in tuples { tuple.depth() <= depths.of_clauses(others) }
+    invariant every value: Value {
+      if clause.base.outline.has(value) { in_any(tuples, value) == in_any(others[..at], value) }
+    }
+
     if other.base.outline is not :list(lengths) {
       tuples.push(other)
     } else if lengths.has(size) and other.at_size(size) is some(tuple) {
@@ -157,6 +162,7 @@ spec fn is_blocked(obstacles: [Obstacle], value: Value) -> Bool {
 }
 
 fn Obstacle.of(base: Shape, clause: Clause) -> Obstacle {
+  proved require not base.is_list()
   claim identical(result.clause, clause) and result.is_for(base)
 
   ways_out = base.possible_ways_out(clause.base) else []
@@ -197,6 +203,7 @@ fn Search.run(self) -> Finding {
 
   // The nested types may be hard to compare, and there's no need to if the other parts will do.
   widened = @obstacles.map(obstacle => obstacle.clause.widened_at(obstacle.nested))
+  prove every wide in widened { wide.depth() <= @depth() }
   if unions.guess_outside(@clause, widened) is some(sample) { return :outside(sample) }
 
   var left = @clause, chosen = List<Key>(), has_guessed = false

@@ -33,17 +33,31 @@ fn shape_around(sample: Sample, part_limit: Int) -> Shape {
 
   if sample.form is :tuple(items, size) {
     var parts = List<Type>()
-    for item in items.value { parts.push(around(item, part_limit)) }
+    for item in items.value {
+      invariant every part in parts { part.depth() <= part_limit }
+
+      parts.push(around(item, part_limit))
+    }
+
     if parts.size == size { return Shape.tuple(parts) }
 
     var either = nothing()
-    for part in parts { either = either.union(part) }
+    for part in parts {
+      invariant either.depth() <= part_limit
+
+      either = either.union(part)
+    }
+
     return Shape.list(either, Lengths.only(size))
   }
 
   var slots = Map<Text, Slot>()
   if sample.form is :record(fields) {
-    for name, field in fields.value { slots[name] = Slot { values: around(field, part_limit) } }
+    for name, field in fields.value {
+      invariant every _, slot in slots { slot.depth() <= part_limit }
+
+      slots[name] = Slot { values: around(field, part_limit) }
+    }
   }
 
   Shape.record(slots, is_open: false)

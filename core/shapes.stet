@@ -79,6 +79,7 @@ pub proof fn Shape.allows_by_part(self) {
 pub spec fn Shape.depth(self) -> Int { depths.of_shape(self) }
 
 pub fn Shape.tuple(items: [Type]) -> Shape {
+  claim result.depth() == 1 or any item in items { result.depth() == item.depth() + 1 }
   claim every value: Value {
     result.has(value)
       == (value is :tuple(parts)
@@ -110,12 +111,16 @@ pub spec fn is_list_of(item: Type, lengths: Lengths, value: Value) -> Bool {
 
 pub fn Shape.list(item: Type, lengths: Lengths) -> Shape {
   claim result.depth() == item.depth() + 1
+  claim result.item is some(it) and identical(it.value, item)
   claim every value: Value { result.has(value) == is_list_of(item, lengths, value) }
 
-  Shape { outline: :list(lengths), slots: Frozen.of(Map()), item: Frozen.of(item) }
+  list = Shape { outline: :list(lengths), slots: Frozen.of(Map()), item: Frozen.of(item) }
+  proof list.allows_by_part()
+  list
 }
 
 pub fn Shape.record(fields: Map<Text, Slot>, is_open: Bool) -> Shape {
+  claim result.depth() == 1 or any _, slot in fields { result.depth() == slot.depth() + 1 }
   claim every value: Value {
     result.has(value)
       == (value is :record(parts)
@@ -162,6 +167,7 @@ pub fn Shape.as_list(self) -> (Type, Lengths)? {
       and every value: Value { @has(value) == is_list_of(item, lengths, value) }
   }
 
+  proof @allows_by_part()
   :list(lengths) = @outline else return none
   ((try @item).value, lengths)
 }
@@ -368,7 +374,7 @@ fn Shape.is_plainly_apart_from_list(self, list: Shape) -> Bool {
 // the parts' types, and doing that more than once at each level takes time exponential in how
 // deeply types are nested.
 pub fn Shape.is_plainly_within(self, other: Shape) -> Bool {
-  decreases (max(@depth(), other.depth()), 0, 1)
+  decreases (max(@depth(), other.depth()), 0, 2)
   claim if result {
     every value: Value {
       if @has(value) { other.has(value) }
@@ -376,14 +382,30 @@ pub fn Shape.is_plainly_within(self, other: Shape) -> Bool {
   }
 
   if @outline.intersection(other.outline) != @outline { return false }
-  if @is_list() { return @is_plainly_within_at(:position(0), other) }
-  if other.is_list() {
-    return @slots.all((key, _) => @is_plainly_within_at(key, other))
+  if other.is_list() { @has_items_plainly_within(other) } else { @has_slots_plainly_within(other) }
+}
+
+fn Shape.has_slots_plainly_within(self, other: Shape) -> Bool {
+  proved require @outline.is_within(other.outline) and not other.is_list()
+  decreases (max(@depth(), other.depth()), 0, 1)
+  claim if result {
+    every key: Key { @is_within_at(key, other) }
   }
 
   other.slots.all((key, _) => @is_plainly_within_at(key, other))
     and (other.outline is :open_record
       or @slots.all((key, slot) => other.slots.has(key) or slot.values.is_empty()))
+}
+
+fn Shape.has_items_plainly_within(self, list: Shape) -> Bool {
+  proved require @outline.is_within(list.outline) and list.is_list()
+  decreases (max(@depth(), list.depth()), 0, 1)
+  claim if result {
+    every key: Key { @is_within_at(key, list) }
+  }
+
+  if @is_list() { return @is_plainly_within_at(:position(0), list) }
+  @slots.all((key, _) => @is_plainly_within_at(key, list))
 }
 
 // Whether a tuple or a list plainly allows every value of a type at each of its positions.
@@ -473,6 +495,11 @@ fn Shape.intersection_by_slots(self, other: Shape) -> Shape? {
 }
 
 fn Outline.intersection(self, other: Outline) -> Outline? {
+  claim (result == self) == @is_within(other)
+  claim every value: Value {
+    (@has(value) and other.has(value)) == (result is some(common) and common.has(value))
+  }
+
   match (self, other) {
     (:open_record, :closed_record) | (:closed_record, :open_record) => :closed_record
     (:list(a), :list(b)) => :list(try a.intersection(b))
@@ -592,6 +619,7 @@ pub spec fn Shape.is_within_apart_from(self, keys: [Key], other: Shape) -> Bool 
 spec fn Outline.is_within(self, other: Outline) -> Bool {
   self == other
     or (self is :closed_record and other is :open_record)
+    or (self is :list(own) and other is :list(wider) and own.is_within(wider))
     or (self is :tuple(size) and other is :list(lengths) and lengths.low <= size <= lengths.high)
 }
 
@@ -682,6 +710,7 @@ pub fn Shape.is_nested_at(self, key: Key) -> Bool {
 // Allows any value at each of these parts that the shape names.
 pub fn Shape.widened_at(self, keys: [Key]) -> Shape {
   claim @narrows(result)
+  claim result.depth() <= @depth()
   claim every key: Key {
     every part: Value? {
       if part is none or not keys.has(key) { result.admits(key, part) == @admits(key, part) }
@@ -695,7 +724,9 @@ pub fn Shape.widened_at(self, keys: [Key]) -> Shape {
         slots.get(any_key) is some(slot)
           and slot.is_optional == was.is_optional
           and (identical(slot, was)
-            or (keys.has(any_key) and every value: Value { slot.values.has(value) }))
+            or (keys.has(any_key)
+              and slot.depth() == 0
+              and every value: Value { slot.values.has(value) }))
       } else {
         not slots.has(any_key)
       }

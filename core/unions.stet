@@ -207,6 +207,7 @@ pub fn example_outside(a: [Clause], b: [Clause]) -> Sample? {
 
   var doubtful = List<Clause>()
   for at, clause in a {
+    invariant every kept in doubtful { kept.depth() <= deepest_of(a, b) }
     invariant every value: Value {
       in_any(b, value) or in_any(doubtful, value) == in_any(a[..at], value)
     }
@@ -232,12 +233,14 @@ pub fn example_outside(a: [Clause], b: [Clause]) -> Sample? {
 
 // Takes the first way past each clause that has the current example, and never goes back.
 pub fn guess_outside(clause: Clause, others: [Clause]) -> Sample? {
+  decreases (max(clause.depth(), depths.of_clauses(others)), 7)
   claim if result is some(sample) {
     clause.has(sample.value) and not in_any(others, sample.value)
   }
 
   var left = clause
   for _ in 0..others.size + 1 {
+    invariant left.depth() <= max(clause.depth(), depths.of_clauses(others))
     invariant every value: Value {
       if left.has(value) { clause.has(value) }
     }

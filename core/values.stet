@@ -28,6 +28,10 @@ pub fn Value.part(self, key: Key) -> read Value? {
   }
 }
 
+pub spec fn Value.has_item(self, item: Value) -> Bool {
+  self is :tuple(items) and any own in items { identical(own, item) }
+}
+
 // Replaces a part, if the value has it. Only proofs use this, but a spec function can't edit a Map.
 pub fn Value.with_part(self, key: Key, part: Value) -> Value {
   claim never panics
