@@ -31,4 +31,5 @@ None.
 - Where an example needs a text or an extra field that the types don't name, it makes one up, such as `"other"` or `other2: null`.
 - A limit outside 0 to 100,000 is refused even if the list would be empty anyway.
 - Combining types can give a length that I couldn't give as a limit: `[int]` less `[int; ..=100000]` prints as `[int; 100001..]`.
-- Tuples alone never print as a list, so `() | (int,)` stays as it is.
+- Tuples alone never print as a list, so `() | (int,)` stays as it is. Beside a list of the same items, `(int, int)` may print as `[int; 2]`.
+- A list that can have no items prints as `()`, and a union that has every value prints as `any`.

@@ -1,5 +1,5 @@
 # typesets
-A Stet package for descriptions of data shapes, treated as sets of values. Build types from literals, integer ranges, tuples and records, and combine them by union, intersection, difference and complement. Then ask what's left, or whether one type fits inside another. The answers go by meaning, and a failed inclusion comes with a value that shows it.
+A Stet package for descriptions of data shapes, treated as sets of values. Build types from literals, integer ranges, tuples, lists and records, and combine them by union, intersection, difference and complement. Then ask what's left, or whether one type fits inside another. The answers go by meaning, and a failed inclusion comes with a value that shows it.
 
 Add it to your project with `stet add PATH/TO/THIS/FOLDER local/typesets`.
 
@@ -21,7 +21,7 @@ fn main() {
   }
 }
 ```
-demo/main.stet is a longer program, which checks a handler's cases and a schema's upgrade.
+demo/main.stet is a longer program, which checks a handler's cases, a schema's upgrade, and changes to an order's list of lines.
 
 ## Building types
 A `Value` is `:null`, `:boolean(Bool)`, `:integer(Int)`, `:text(Text)`, `:tuple(List<Value>)` or `:record(Map<Text, Value>)`. A `Type` is a set of those. It never changes, and it's cheap to copy.
@@ -33,6 +33,7 @@ A `Value` is `:null`, `:boolean(Bool)`, `:integer(Int)`, `:text(Text)`, `:tuple(
 | `any_boolean()`, `any_integer()`, `any_text()` | Every value of that kind | `bool`, `int`, `text` |
 | `range(1, 9)`, `range(1)`, `range(high: 9)` | Those integers, including the ends | `1..=9`, `1..`, `..=9` |
 | `tuple([a, b])` | Tuples of just that size | `(a, b)`, `(a,)`, `()` |
+| `list(a)`, `list(a, 1)`, `list(a, greatest: 5)`, `list(a, 2, 5)`, `list(a, 30, 30)` | Tuples of those lengths, including the ends, whose items `a` all allows | `[a]`, `[a; 1..]`, `[a; ..=5]`, `[a; 2..=5]`, `[a; 30]` |
 | `closed_record([required("x", a), optional("y", b)])` | Records with those fields and no others | `{x: a, y?: b}` |
 | `open_record([required("x", a)])` | Records with those fields and any others | `{x: a, ...}` |
 | `a.union(b)`, `union_of([a, b])` | What either allows | `a \| b` |
@@ -40,6 +41,15 @@ A `Value` is `:null`, `:boolean(Bool)`, `:integer(Int)`, `:text(Text)`, `:tuple(
 | `a.difference(b)`, `b.complement()` | What `b` rejects, out of `a` or of everything | `a except b`, `any except b` |
 
 A description is simplified, so `1..=9` less `5` prints as `1..=4 | 6..=9`. Where `|` and `except` meet, there are always parentheses. Texts are quoted as in JSON, and so is a field's name unless it's a plain word.
+
+## Lists
+A list's values are tuples, so list types and tuple types overlap: `[bool; 2]` is equivalent to `(bool, bool)`, and `[never]` to `()`. A least length above the greatest gives an empty type.
+
+**A limit is from 0 to 100,000,** which is `max_length_limit`. With no greatest length, a list may be longer than that. `list` fails with an `InvalidLimit` for any other limit, so catch that where you read limits from a schema: `list(item, least, greatest) catch refusal { … }`.
+
+When one list type isn't included in another, with no unions or exceptions around them, the counterexample has as few items as it can. When cases only add lengths to a list or take them away, and leave one run of lengths, it prints as one list. So `[int]` less `() | (any,)` prints as `[int; 2..]`.
+
+**Nested limits multiply.** The smallest value of `[[int; 100000]; 100000]` has ten billion integers. `example` and `example_outside` write their value out in full, and can run out of memory on such a type, or on a long list of very large items. No other call writes one out, so use `is_empty` or `is_subset_of` if you only need the answer.
 
 ## Asking about them
 | Call | Returns |
@@ -51,19 +61,21 @@ A description is simplified, so `1..=9` less `5` prints as `1..=4 | 6..=9`. Wher
 | `a.example_outside(b)` | A value that `a` allows and `b` rejects, or none |
 | `a.is_equivalent_to(b)` | Whether they allow the same values. Types have no `==` |
 | `a.field("x")`, `a.item(0)` | A `Slot`, whose `values` is the type of that field or tuple item, and whose `is_optional` says whether some value of `a` lacks it |
+| `a.item_type()` | The type of every item, at any position, of the tuples that `a` allows. It's what a loop over one can see |
 | `"{a}"` | The description |
 
 A `Slot` has its own `allows`, `is_empty`, `union`, `intersection`, `difference` and `is_equivalent_to`, which treat being absent as one more value.
 
 ## Speed
-Deciding inclusion is as hard as Boolean satisfiability, so some types take exponential time. No call gives up at a limit on work or depth, so every answer is exact. The work is done as types are combined, and again as they're printed. Unions of records take time quadratic in their number. Building, comparing and printing a union of 200,000 literals or 1,000 tagged records, a record of 10,000 fields, or records nested 50 deep each takes about a second or less.
+Deciding inclusion is as hard as Boolean satisfiability, so some types take exponential time. No call gives up at a limit on work or depth, so every answer is exact. The work is done as types are combined, and again as they're printed. Unions of records take time quadratic in their number. Building, comparing and printing a union of 200,000 literals or 1,000 tagged records, a record of 10,000 fields, or records or lists nested 50 deep each takes about a second or less. The size of a list's limits makes no difference, apart from writing out an example.
 
-Inclusion, `example_outside` and equivalence compare types part by part. So two types stay quick to compare when they're put at the same place in the same surroundings, such as a required or optional field, an item, or a field of one tagged variant. Each level around them does look through them again, so two unions of 1,000 tagged records take about a second inside 50 records.
+Inclusion, `example_outside` and equivalence compare types part by part. So two types stay quick to compare when they're put at the same place in the same surroundings, such as a required or optional field, an item, a list, or a field of one tagged variant. Each level around them does look through them again, so two unions of 1,000 tagged records take about a second inside 50 records or lists.
 
 These are known to take exponential time, even when they're easy for a person:
 - **Intersecting many unions that name different fields,** such as `{a1: any, ...} | {b1: any, ...}`, then the same with `a2` and `b2`, and so on. Twelve of them take about 6 s.
-- **Subtracting a union of untagged cases that each have an exception on their own fields.** Twelve cases take about 2 s, and what's left takes 40 s to print. An inclusion usually avoids that work, even if the union is inside a field or an item. It may not if the union is inside an exception, or in a field that overlapping, untagged cases limit in different ways.
-- **Using one type several times at each level,** as an unrolled binary tree does. Time goes by the size of the type when it's written out in full. So does memory if those parts are required: `tuple([t, t])` nested 22 deep takes gigabytes.
+- **Subtracting a union of untagged cases that each have an exception on their own fields.** Twelve cases take about 2 s, and what's left takes 40 s to print. An inclusion usually avoids that work, even if the union is inside a field, an item or a list. It may not if the union is inside an exception, or in a field or a list that overlapping, untagged cases limit in different ways.
+- **Using one type several times at each level,** as an unrolled binary tree does. Time goes by the size of the type when it's written out in full. So does the size of an example, if those parts are required.
+- **Taking many lists away from a list with a small greatest length,** where each item has to get past several of them.
 - **Nesting a type inside a complement or an exception at every level,** in some unions. Fourteen levels can take 2 s.
 
 The calls recurse as deeply as a type or a value is nested, and a search recurses once for each choice that it makes. Running out of stack is a panic. So limit the size and depth of schemas that you don't trust, and give the work a time limit with `tasks.isolated`.
@@ -71,20 +83,23 @@ The calls recurse as deeply as a type or a value is nested, and a search recurse
 ## What's proved
 Every call ends, and none panics unless it runs out of stack or memory. That says nothing of how long it takes. For every call that returns:
 - Each way to build a type allows just the values that the table says. For `literal`, those are the values of the same kind with the same contents, whatever the order of a record's fields.
+- `list` refuses a limit exactly when it isn't from 0 to 100,000.
 - A value belongs to a union, an intersection, a difference or a complement exactly as ordinary logic says.
 - A type is called empty exactly when it allows no value. Otherwise `example` returns a value that it allows.
 - One type is called a subset of another exactly when it is one. Otherwise `example_outside` returns a value that the first allows and the second rejects.
 - Two types are called equivalent exactly when they allow the same values.
 - The type of a field or an item has everything that it can hold and nothing more, and it's optional exactly when it can be absent. For a position of 2^48 or more, which no List reaches, it's only proved that the answer leaves nothing out.
+- A type's item type has every item of the tuples that it allows, and nothing more.
 - A type's printed text is a description that means the same set, and it can't be read in any other way. core/notation.stet defines how descriptions are spelled and what they mean.
 
-`stet add` still reports 12 unproved guards and 1 loop that may not terminate, since it counts them without proving the claims. The claims show that the loop ends, and that only a guard on the stack's depth can fail. `stet prove deps` proves them in your project.
+`stet add` still reports 13 unproved guards and 2 loops that may not terminate, since it counts them without proving the claims. The claims show that the loops end, and that only a guard on the stack's depth can fail. `stet prove deps` proves them in your project.
 
 ## What's only tested
 - That `literal(a)` allows `b` exactly when `a == b`. The proof uses its own definition of the same contents, since the prover can't follow `==` into a record's fields.
 - That a `Value`, such as a counterexample, prints as its literal type does.
-- How short a description is, and which example is chosen.
-- How long calls take (tests/growth.tests, tests/places.tests and test/scale.stet).
+- How short a description is, including that one run of lengths prints as one list.
+- Which example is chosen, including that the counterexample for two lists has as few items as it can.
+- How long calls take (tests/growth.tests, tests/places.tests, test/scale.stet and test/list_scale.stet).
 
 ## What's checked at run time
 - That there's enough stack. There's no fixed limit on depth.

@@ -2,12 +2,12 @@
 // matched, and it tells whether a new version of a schema still accepts the old one's data.
 
 import typesets {
-  Type, any_boolean, any_text, boolean, closed_record, integer, null, open_record, optional, range,
-  required, text, tuple, union_of,
+  Type, any_boolean, any_text, boolean, closed_record, integer, list, null, open_record, optional,
+  range, required, text, tuple, union_of,
 }
 
 fn main() {
-  for line in coverage_report() + [""] + upgrade_report() { Console.print(line) }
+  for line in coverage_report() + [""] + upgrade_report() + order_report() { Console.print(line) }
 }
 
 fn kind(name: Str) -> typesets.Field { required("kind", text(name)) }
@@ -51,6 +51,22 @@ fn upgrade_report() -> List<Text> {
     "Reading version 1 as version 2 {verdict(first, second)}",
     "Reading version 2 as version 1 {verdict(second, first)}",
   ]
+}
+
+fn order(least_quantity: Int, most_lines: Int) -> Type {
+  line = closed_record([required("sku", any_text()), required("qty", range(least_quantity))])
+  closed_record([required("lines", list(line, 1, most_lines))])
+}
+
+fn order_report() -> List<Text> {
+  current = order(least_quantity: 0, most_lines: 500)
+  [(0, 1_000), (1, 500), (0, 1), (0, 1_000_000)].map(((least_quantity, most_lines)) => {
+    outcome = verdict(current, order(least_quantity, most_lines)) catch refusal {
+      "can't be checked: {refusal}"
+    }
+
+    "Changing orders to qty {least_quantity}.. and ..={most_lines} lines {outcome}"
+  })
 }
 
 fn verdict(written: Type, accepted: Type) -> Text {

@@ -16,3 +16,11 @@ test "the upgrade is safe in one direction" {
   expect upgrade_report()
     == ["Reading version 1 as version 2 is safe", `Reading version 2 as version 1 fails on {id: 0}`]
 }
+
+test "a change to a list is safe, or fails on a short example, or has its limit refused" {
+  [longer, stricter, shorter, too_long] = order_report() else panic("a line is missing")
+  expect longer == "Changing orders to qty 0.. and ..=1000 lines is safe"
+  expect stricter.ends_with(`fails on {lines: ({qty: 0, sku: ""},)}`)
+  expect shorter.ends_with(`fails on {lines: ({qty: 0, sku: ""}, {qty: 0, sku: ""})}`)
+  expect too_long.contains("can't be checked")
+}
