@@ -61,7 +61,7 @@ pub fn Clause.of(base: Shape, exceptions: [Shape]) -> Clause? {
       and are_among(clause.exceptions, exceptions)
   }
 
-  if base.is_list() {
+  if base.outline is :list(_) {
     list = try lists.trimmed(base, exceptions)
     kept = exceptions.filter(exception => not exception.is_plainly_apart_from(list))
     return Clause { example: try lists.example(list, kept), base: list, exceptions: kept }
@@ -132,7 +132,12 @@ pub fn Clause.without(self, other: Clause) -> List<Clause> {
   if other.exceptions.is_empty() { return left }
 
   // The pieces may overlap, which saves a list from intersecting the types of its items.
-  common = if @base.is_list() { @base } else { @base.intersection(other.base) else return left }
+  common = if @base.outline is :list(_) {
+    @base
+  } else {
+    @base.intersection(other.base) else return left
+  }
+
   for at, exception in other.exceptions {
     // The prover can find this, but only by a long search.
     invariant every value: Value {
@@ -374,6 +379,7 @@ pub fn Clause.substitutes(self, key: Key) -> Slot {
   if @example.part(key) is none { return absent() }
   var slot = Slot { values: @base.slot(key).values }
   for at, exception in @exceptions {
+    invariant not slot.is_optional
     invariant every part: Value? {
       if @base.admits(key, part)
           and classes.are_alike(part, @example.value.part(key), key, @exceptions) {
@@ -399,7 +405,7 @@ pub fn Clause.pieces(self, limit: Int) -> List<Clause>? {
     every value: Value { in_any(pieces, value) == @has(value) }
   }
 
-  if @base.is_list() { return none }
+  if @base.outline is :list(_) { return none }
   var pieces = List<Clause>()
   if add_pieces(@base, @exceptions, Weights.of(@exceptions), limit, edit pieces) {
     pieces

@@ -129,9 +129,10 @@ spec fn is_run_of(run: Run, clause: Clause, item: Type) -> Bool {
 }
 
 fn of_run(clause: Clause, item: Type, run: Run, positions: Positions) -> Type {
-  proved require is_run_of(run, clause, item)
-  claim has_nothing_extra(result, clause, positions)
-  claim has_run(result, clause, positions, run.lengths)
+  proved require clause.base.outline is :list(lengths) and run.lengths.is_within(lengths)
+  proved require mixes.are_from(item, run.needs)
+  claim if is_run_of(run, clause, item) { has_nothing_extra(result, clause, positions) }
+  claim if is_run_of(run, clause, item) { has_run(result, clause, positions, run.lengths) }
 
   size = run.lengths.high
   if size <= positions.first { return nothing() }
@@ -142,7 +143,7 @@ fn of_run(clause: Clause, item: Type, run: Run, positions: Positions) -> Type {
   // The items of a mix can stand in any order.
   found = mixes.possible_items(item, run.needs, room: size)
   prove every parts: List<Value> {
-    if 0 < parts.size <= size and is_mix(item, run.needs, parts) {
+    if is_run_of(run, clause, item) and 0 < parts.size <= size and is_mix(item, run.needs, parts) {
       clause.can_hold(:position(positions.first), parts[0])
     }
   } by {
@@ -183,9 +184,6 @@ pub fn slot_of_list(clause: Clause, position: Size) -> Slot {
 
   values = of_list(clause, Positions { first: position, last: position })
   shorter = clause.without_shapes([Shape.list(anything(), Lengths { low: position + 1 })])
-  prove if shorter is some(short) {
-    clause.has(short.example.value) and short.example.value.part(:position(position)) is none
-  }
 
   Slot { values, is_optional: shorter is not none }
 }

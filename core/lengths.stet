@@ -16,7 +16,9 @@ pub fn Lengths.between(low: Int, high: Int) -> Lengths? {
   if first <= last { Lengths { low: first, high: last } } else { none }
 }
 
-pub fn Lengths.has(self, length: Int) -> Bool { @low <= length <= @high }
+pub spec fn Lengths.has(self, length: Int) -> Bool { @low <= length <= @high }
+
+pub fn Lengths.allows(self, length: Int) -> Bool { @low <= length <= @high }
 
 pub spec fn Lengths.is_within(self, other: Lengths) -> Bool {
   other.low <= @low and @high <= other.high

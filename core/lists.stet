@@ -42,10 +42,6 @@ pub fn trimmed(list: Shape, exceptions: [Shape]) -> Shape? {
 
   (first, last) = (try left.ranges.first(), try left.ranges.last())
   prove left.has(first.low) and left.has(last.high)
-  prove every length: Int {
-    if left.has(length) { first.low <= length <= last.high }
-  }
-
   Shape.list(item, try Lengths.between(first.low, last.high))
 }
 
@@ -91,16 +87,6 @@ pub fn runs(item: Type, lengths: Lengths, exceptions: [Shape]) -> List<Run> {
   var found = List<Run>(), low = Int(lengths.low)
   while low <= lengths.high {
     decreases lengths.high + 1 - low
-    invariant lengths.low <= low
-    invariant every run in found {
-      run.is_for(item, exceptions) and run.lengths.is_within(lengths)
-    }
-
-    invariant every value: Value {
-      if is_list_of(item, lengths, value) and passes(exceptions, value) and value is :tuple(parts) {
-        parts.size >= low or any run in found { is_list_of(item, run.lengths, value) }
-      }
-    }
 
     next = first_run(Lengths { low, high: lengths.high }, exceptions)
     if Run.of(next, exceptions, picks, proof_only(item)) is some(run) { found.push(run) }
@@ -128,10 +114,11 @@ fn picks_for(item: Type, exceptions: [Shape]) -> List<Pick?> {
 }
 
 spec fn has_all_or_none(exception: Shape, lengths: Lengths) -> Bool {
-  exception.outline.lengths() is not some(own)
-    or lengths.is_within(own)
-    or own.high < lengths.low
-    or lengths.high < own.low
+  match exception.outline {
+    :tuple(size) => lengths.low == lengths.high or not lengths.has(size)
+    :list(own) => lengths.is_within(own) or own.high < lengths.low or lengths.high < own.low
+    :open_record | :closed_record => true
+  }
 }
 
 // Stops where an exception starts or ends.
@@ -140,13 +127,10 @@ fn first_run(lengths: Lengths, exceptions: [Shape]) -> Lengths {
   claim every exception in exceptions { has_all_or_none(exception, result) }
 
   var run = lengths
-  for at, exception in exceptions {
-    invariant run.low == lengths.low and run.high <= lengths.high
-    invariant every done in exceptions[..at] { has_all_or_none(done, run) }
-
+  for exception in exceptions {
     other = exception.outline.lengths() else continue
     end = if run.low < other.low { other.low - 1 } else { other.high }
-    if run.has(end) { run = Lengths { low: run.low, high: end } }
+    if run.allows(end) { run = Lengths { low: run.low, high: end } }
   }
 
   run
@@ -154,24 +138,29 @@ fn first_run(lengths: Lengths, exceptions: [Shape]) -> Lengths {
 
 fn Run.of(lengths: Lengths, exceptions: [Shape], picks: [Pick?], item: ProofOnly<Type>) -> Run? {
   require picks.size == exceptions.size
-  proved require every at, exception in exceptions {
+  spec is_prepared = every at, exception in exceptions {
     has_all_or_none(exception, lengths) and is_pick_for(picks[at], item, exception)
   }
 
-  claim if result is some(run) {
-    run.lengths == lengths and run.is_for(item, exceptions)
-  } else {
-    every value: Value {
-      not (is_list_of(item, lengths, value) and passes(exceptions, value))
+  claim if is_prepared {
+    if result is some(run) {
+      run.lengths == lengths and run.is_for(item, exceptions)
+    } else {
+      every value: Value {
+        not (is_list_of(item, lengths, value) and passes(exceptions, value))
+      }
     }
   }
 
   var needs = List<Pick>(), has_tuples = false
   for at, exception in exceptions {
-    invariant are_from(item, needs) and are_within_depth(needs, depths.of_shapes(exceptions) - 1)
-    invariant not has_tuples or lengths.low == lengths.high
+    invariant if is_prepared {
+      are_from(item, needs) and are_within_depth(needs, depths.of_shapes(exceptions) - 1)
+    }
+
+    invariant if is_prepared and has_tuples { lengths.low == lengths.high }
     invariant every value: Value {
-      if is_list_of(item, lengths, value) and value is :tuple(parts) {
+      if is_prepared and is_list_of(item, lengths, value) and value is :tuple(parts) {
         if passes(exceptions[..at], value) {
           is_mix(item, needs, parts)
         } else {
@@ -182,7 +171,7 @@ fn Run.of(lengths: Lengths, exceptions: [Shape], picks: [Pick?], item: ProofOnly
 
     proof exception.allows_by_part()
     match exception.outline {
-      :list(other) if other.has(lengths.low) => needs.push(try picks[at])
+      :list(other) if other.allows(lengths.low) => needs.push(try picks[at])
       :tuple(size) if size == lengths.low => has_tuples = true
       else => {}
     }

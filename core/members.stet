@@ -98,7 +98,7 @@ pub fn Members.may_be_everything(self) -> Bool {
 
   prove @scalars.has(:null) == @scalars.has_null
   @scalars.has_null
-    and @clauses.any(clause => clause.base.is_list())
+    and @clauses.any(clause => clause.base.outline is :list(_))
     and @scalars.complement().is_empty()
 }
 
@@ -132,8 +132,7 @@ fn Members.outsider_in(self, shape: Shape) -> Sample? {
 
 // Returns a value that isn't a member.
 pub fn Members.plain_outsider(self) -> Sample {
-  proved require @has_plain_outsider()
-  claim not @has(result.value)
+  claim if @has_plain_outsider() { not @has(result.value) }
 
   if @scalars.complement().sample() is some(scalar) { return scalar }
   for size in 0..too_many_items {
@@ -194,7 +193,7 @@ pub fn Members.part(self, key: Key) -> Slot {
       if found.has(part) { @can_hold(key, part) }
     }
 
-    found = if key is :position(at) and clause.base.is_list() {
+    found = if key is :position(at) and clause.base.outline is :list(_) {
       found.union(items.slot_of_list(clause, at))
     } else {
       clause.gather(key, found)

@@ -10,21 +10,26 @@ import ./shapes { Shape }
 import ./slots { Slot }
 import ./values { Value, longest_tuple }
 
-// An item that was picked for being outside a type.
-pub type Pick { pub readonly avoided: Type, pub readonly sample: Sample }
-  claim not @avoided.has(@sample.value)
+// An item that was picked for being outside a type. It remembers the type that it came from, since
+// an importer's `must terminate` can't rest on a `proved require` that asks what a type has.
+pub type Pick {
+  pub readonly avoided: Type,
+  pub readonly sample: Sample,
+  pub readonly item: ProofOnly<Type>,
+}
+  claim @item.has(@sample.value) and not @avoided.has(@sample.value)
 
 // Returns none if every item is in the avoided type.
 pub fn Pick.of(item: Type, avoided: Type) -> Pick? {
   decreases (max(item.depth(), avoided.depth()), 18)
   claim is_answer(result, item, avoided)
 
-  Pick { avoided, sample: try item.sample_outside(avoided) }
+  Pick { avoided, sample: try item.sample_outside(avoided), item: proof_only(item) }
 }
 
 pub spec fn is_answer(answer: Pick?, item: Type, avoided: Type) -> Bool {
   if answer is some(pick) {
-    identical(pick.avoided, avoided) and item.has(pick.sample.value)
+    identical(pick.avoided, avoided) and identical(pick.item, item)
   } else {
     every value: Value {
       if item.has(value) { avoided.has(value) }
@@ -33,7 +38,7 @@ pub spec fn is_answer(answer: Pick?, item: Type, avoided: Type) -> Bool {
 }
 
 pub spec fn are_from(item: Type, picks: [Pick]) -> Bool {
-  every pick in picks { item.has(pick.sample.value) }
+  every pick in picks { identical(pick.item, item) }
 }
 
 pub spec fn are_within_depth(picks: [Pick], depth: Int) -> Bool {
@@ -96,7 +101,6 @@ pub fn find(item: Type, picks: [Pick], needs: [Pick], room: Int) -> List<Sample>
     } by {
       prove every at in picks.size..parts.size { need.avoided.has(parts[at]) } by {
         swapping_keeps_a_mix(item, others, parts, picks.size, at)
-        prove not is_wanted(item, more, others, room, swapped(parts, picks.size, at))
       }
     }
   }
@@ -125,10 +129,6 @@ pub spec fn swapped(parts: [Value], a: Int, b: Int) -> [Value] {
 pub proof fn swapping_keeps_a_mix(item: Type, needs: [Pick], parts: [Value], a: Int, b: Int) {
   require is_mix(item, needs, parts), 0 <= a < parts.size, 0 <= b < parts.size
   claim is_mix(item, needs, swapped(parts, a, b))
-
-  prove every at, part in parts {
-    identical(swapped(parts, a, b)[if at == a { b } else if at == b { a } else { at }], part)
-  }
 }
 
 fn Pick.is_met_by(self, items: [Sample]) -> Bool {
@@ -149,7 +149,6 @@ pub proof fn any_item_can_start(item: Type, needs: [Pick], room: Int, parts: [Va
 
   prove every at, part in parts { starts_a_mix(item, needs, room, part) } by {
     swapping_keeps_a_mix(item, needs, parts, 0, at)
-    prove identical(swapped(parts, 0, at)[0], part)
   }
 }
 
@@ -163,9 +162,6 @@ pub fn possible_items(item: Type, needs: [Pick], room: Int) -> Type {
   var found = nothing()
   loop {
     decreases classes.unseen(any_list(item), Slot { values: found }, :position(0), as_lists(needs))
-    invariant every part: Value {
-      if found.has(part) { starts_a_mix(item, needs, room, part) }
-    }
 
     start = [Pick.of(item, found) else return found]
     mix = find(item, start, needs, room) else return found

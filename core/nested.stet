@@ -77,7 +77,7 @@ fn as_plain_list(clause: Clause, item: Type) -> Shape? {
   }
 
   if not clause.exceptions.is_empty() { return none }
-  if clause.base.is_list() { return clause.base }
+  if clause.base.outline is :list(_) { return clause.base }
 
   lengths = try clause.base.outline.lengths()
   if clause.base.plainly_takes_any(item) { Shape.list(anything(), lengths) } else { none }
@@ -90,18 +90,17 @@ pub fn compare_by_slots(clause: Clause, others: [Clause]) -> Finding {
   claim result.is_true_of(clause, others)
 
   :tuple(size) = clause.base.outline else return compare(clause, others)
-  if not others.any(other => other.base.is_list()) { return compare(clause, others) }
+  if not others.any(other => other.base.outline is :list(_)) { return compare(clause, others) }
 
   var tuples = List<Clause>()
   for at, other in others {
-    invariant every tuple in tuples { tuple.depth() <= depths.of_clauses(others) }
     invariant every value: Value {
       if clause.base.outline.has(value) { in_any(tuples, value) == in_any(others[..at], value) }
     }
 
     if other.base.outline is not :list(lengths) {
       tuples.push(other)
-    } else if lengths.has(size) and other.at_size(size) is some(tuple) {
+    } else if lengths.allows(size) and other.at_size(size) is some(tuple) {
       tuples.push(tuple)
     }
   }
@@ -122,9 +121,6 @@ fn compare(clause: Clause, others: [Clause]) -> Finding {
   for at, other in others {
     invariant flat.size + obstacles.size <= at
     invariant every shape in flat { shape.depth() <= depths.of_clauses(others) }
-    invariant every obstacle in obstacles {
-      obstacle.is_for(clause.base) and obstacle.clause.depth() <= depths.of_clauses(others)
-    }
 
     invariant every value: Value {
       if clause.has(value) {
@@ -203,7 +199,6 @@ fn Search.run(self) -> Finding {
 
   // The nested types may be hard to compare, and there's no need to if the other parts will do.
   widened = @obstacles.map(obstacle => obstacle.clause.widened_at(obstacle.nested))
-  prove every wide in widened { wide.depth() <= @depth() }
   if unions.guess_outside(@clause, widened) is some(sample) { return :outside(sample) }
 
   var left = @clause, chosen = List<Key>(), has_guessed = false

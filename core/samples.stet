@@ -73,7 +73,6 @@ fn zipped(names: [Text], take parts: List<Value>) -> Map<Text, Value> {
 
   var by_name = Map<Text, Value>()
   for at, part in take parts {
-    invariant by_name.size <= at
     invariant if names.all_distinct(name => name) { lists(by_name, names[..at], (old parts)[..at]) }
 
     by_name[names[at]] = part
@@ -122,8 +121,6 @@ pub fn Sample.written_out(self) -> Value {
     :tuple(items, size) => {
       var parts = List<Value>()
       for at in 0..size {
-        invariant @value is :tuple(all) and identical(parts, all[..at])
-
         parts.push(items.value[min(at, items.size - 1)].written_out())
       }
 
@@ -131,11 +128,7 @@ pub fn Sample.written_out(self) -> Value {
     }
     :record(fields) => {
       var parts = List<Value>()
-      for at in 0..fields.size {
-        invariant identical(parts, parts_of(fields.value)[..at])
-
-        parts.push(fields.value_at(at).written_out())
-      }
+      for at in 0..fields.size { parts.push(fields.value_at(at).written_out()) }
 
       :record(zipped(fields.keys(), parts))
     }

@@ -156,7 +156,7 @@ pub fn Shape.record(fields: Map<Text, Slot>, is_open: Bool) -> Shape {
   shape
 }
 
-pub fn Shape.is_list(self) -> Bool { @outline is :list(_) }
+pub spec fn Shape.is_list(self) -> Bool { @outline is :list(_) }
 
 // Returns the type of a list's items and its lengths, or none for any other shape.
 pub fn Shape.as_list(self) -> (Type, Lengths)? {
@@ -218,7 +218,7 @@ pub fn Shape.allows(self, value: Value) -> Bool {
 
   if @as_list() is some((item, lengths)) {
     :tuple(parts) = value else return false
-    return lengths.has(parts.size) and parts.all(part => item.allows(part))
+    return lengths.allows(parts.size) and parts.all(part => item.allows(part))
   }
 
   has_outline = match (@outline, value) {
@@ -230,10 +230,6 @@ pub fn Shape.allows(self, value: Value) -> Bool {
 
   if not has_outline { return false }
   for key, slot in @slots.value {
-    invariant every done: Key {
-      if @slots.has(done) and not _rest.has(done) { @admits(done, value.part(done)) }
-    }
-
     if not slot.allows(value.part(key)) { return false }
   }
 
@@ -246,7 +242,7 @@ pub fn Shape.allows_sample(self, sample: Sample) -> Bool {
 
   (item, lengths) = @as_list() else return @allows_apart_from(none, sample)
   :tuple(parts, size) = sample.form else return false
-  lengths.has(size) and parts.all(part => item.allows_sample(part))
+  lengths.allows(size) and parts.all(part => item.allows_sample(part))
 }
 
 // Whether the shape allows all of a sample but one part, which it may or may not allow.
@@ -259,7 +255,7 @@ pub fn Shape.allows_apart_from(self, ignored: Key?, sample: Sample) -> Bool {
   has_outline = match (@outline, sample.form) {
     (:tuple(size), :tuple(_, length)) => length == size
     (:list(lengths), :tuple(_, length)) =>
-      lengths.has(length) and @allows_items_apart_from(ignored, sample, length)
+      lengths.allows(length) and @allows_items_apart_from(ignored, sample, length)
     (:open_record, :record(_)) => true
     (:closed_record, :record(fields)) =>
       fields.all((name, _) => @slots.has(:name(name)) or ignored == Key.name(name))
@@ -343,8 +339,8 @@ pub fn Shape.is_plainly_apart_from(self, other: Shape) -> Bool {
   }
 
   if @outline.intersection(other.outline) is none { return true }
-  if @is_list() { return other.is_plainly_apart_from_list(self) }
-  if other.is_list() { return @is_plainly_apart_from_list(other) }
+  if @outline is :list(_) { return other.is_plainly_apart_from_list(self) }
+  if other.outline is :list(_) { return @is_plainly_apart_from_list(other) }
 
   @slots.any((key, slot) => {
     if other.slots.get(key) is some(other_slot) {
@@ -382,7 +378,11 @@ pub fn Shape.is_plainly_within(self, other: Shape) -> Bool {
   }
 
   if @outline.intersection(other.outline) != @outline { return false }
-  if other.is_list() { @has_items_plainly_within(other) } else { @has_slots_plainly_within(other) }
+  if other.outline is :list(_) {
+    @has_items_plainly_within(other)
+  } else {
+    @has_slots_plainly_within(other)
+  }
 }
 
 fn Shape.has_slots_plainly_within(self, other: Shape) -> Bool {
@@ -404,7 +404,7 @@ fn Shape.has_items_plainly_within(self, list: Shape) -> Bool {
     every key: Key { @is_within_at(key, list) }
   }
 
-  if @is_list() { return @is_plainly_within_at(:position(0), list) }
+  if @outline is :list(_) { return @is_plainly_within_at(:position(0), list) }
   @slots.all((key, _) => @is_plainly_within_at(key, list))
 }
 
@@ -503,7 +503,7 @@ fn Outline.intersection(self, other: Outline) -> Outline? {
   match (self, other) {
     (:open_record, :closed_record) | (:closed_record, :open_record) => :closed_record
     (:list(a), :list(b)) => :list(try a.intersection(b))
-    (:list(lengths), :tuple(size)) | (:tuple(size), :list(lengths)) => if lengths.has(size) {
+    (:list(lengths), :tuple(size)) | (:tuple(size), :list(lengths)) => if lengths.allows(size) {
       :tuple(size)
     } else {
       none

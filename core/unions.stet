@@ -213,7 +213,7 @@ pub fn example_outside(a: [Clause], b: [Clause]) -> Sample? {
     }
 
     if plainly_covers(b, clause) { continue }
-    if clause.base.is_list() { return nested.list_outside(clause, b) else continue }
+    if clause.base.outline is :list(_) { return nested.list_outside(clause, b) else continue }
 
     match nested.compare_by_slots(clause, b) {
       :outside(sample) => return sample
