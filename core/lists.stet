@@ -12,7 +12,7 @@ import ./lengths { Lengths }
 import ./mixes { Pick, are_from, are_within_depth, is_mix }
 import ./samples { Sample }
 import ./shapes { Shape, is_list_of }
-import ./values { Value, too_many_items }
+import ./values { Value }
 
 // Moves the list's limits past the lengths that its exceptions plainly take away. Returns none if
 // that's all of them.
