@@ -189,6 +189,7 @@ pub fn Members.part(self, key: Key) -> Slot {
 
   var found = Slot { values: nothing(), is_optional: @scalars.example() is not none }
   for clause in @clauses {
+    // Nothing is found that the members can't hold.
     invariant every part: Value? {
       if found.has(part) { @can_hold(key, part) }
     }
