@@ -92,7 +92,7 @@ Every call ends, and none panics unless it runs out of stack or memory. That say
 - A type's item type has every item of the tuples that it allows, and nothing more.
 - A type's printed text is a description that means the same set, and it can't be read in any other way. core/notation.stet defines how descriptions are spelled and what they mean.
 
-`stet add` still reports 13 unproved guards and 2 loops that may not terminate, since it counts them without proving the claims. The claims show that the loops end, and that only a guard on the stack's depth can fail. `stet prove deps` proves them in your project.
+`stet add` still reports 13 unproved guards and 2 loops that may not terminate, since it counts them without proving the claims. The claims show that the loops end, and that only a guard on the stack's depth can fail. `stet prove deps` proves them in your project. After changing a claim here, run slow/importer.sh, which takes a few minutes and checks that an importer can still say `must terminate`.
 
 ## What's only tested
 - That `literal(a)` allows `b` exactly when `a == b`. The proof uses its own definition of the same contents, since the prover can't follow `==` into a record's fields.
