@@ -1,7 +1,7 @@
 # Notes
 
 ## Open questions about the spec
-None.
+- If I give one name to two different types, which does it mean? Using it for both would break rule 6. For now it means the first, and the later ones are passed over, even where the first fits nothing.
 
 ## Rules that always hold
 1. A type allows just the values that I described, and a value belongs to a union, an intersection, a difference or a complement exactly as ordinary logic says.
@@ -9,7 +9,7 @@ None.
 3. Every failed inclusion comes with a value that the first type allows and the second rejects.
 4. Types that allow the same values are equivalent, however I wrote them.
 5. The type of a field has everything that the field can hold, and nothing that it can't.
-6. A printed description means the same set as the type that it describes.
+6. A printed description means the same set as the type that it describes, with each name read as the type that I gave it.
 7. Every call gives me an answer in the end, unless it runs out of stack or memory.
 8. Putting two types in the same field, item, list or field of a tagged variant, at any depth, doesn't make them much slower to compare.
 9. What's quick stays quick, including unions nested 50 deep and unions of 1,000 tagged records.
@@ -19,6 +19,8 @@ None.
 13. A limit of 100,000 doesn't make a call hang or a description long, unless nested limits multiply into a huge value.
 14. When one list type isn't included in another, with no unions or exceptions around them, the counterexample has as few items as it can.
 15. When cases only add lengths to a list or take them away, and leave one unbroken run of lengths, it prints as one list.
+16. A name replaces a part of a description only if its type allows just the same values as that part.
+17. With no names, or none that fit, I get the ordinary description.
 
 ## Other rules that a user would notice
 - The integers are the 64-bit ones, so the range from the lowest to the highest is the same type as "any integer".
@@ -33,3 +35,5 @@ None.
 - Combining types can give a length that I couldn't give as a limit: `[int]` less `[int; ..=100000]` prints as `[int; 100001..]`.
 - Tuples alone never print as a list, so `() | (int,)` stays as it is. Beside a list of the same items, `(int, int)` may print as `[int; 2]`.
 - A list that can have no items prints as `()`, and a union that has every value prints as `any`.
+- A word that descriptions already use, such as `text` or `except`, can't be a name, even for the type that it already means. Case matters, so `Text` can.
+- Names don't change how a type is simplified. Two named records that ordinarily print as one, such as `{kind: "a" | "b"}`, still do, without their names.
