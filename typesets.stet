@@ -620,3 +620,12 @@ pub Type is Shown {
     phrase.text
   }
 }
+
+// A type and the name to print for it, from `named`.
+pub data NamedType { name: Text, allowed: Type }
+
+pub fn named(name: Str, allowed: Type) -> NamedType {
+  claim result.name == name and identical(result.allowed, allowed)
+
+  NamedType { name, allowed }
+}

@@ -97,9 +97,11 @@ pub fn record_text(entries: [Text]) -> Text { "\{{entries.join(", ")}}" }
 
 // Quotes a field's name unless it's a plain word.
 pub fn name_text(name: Str) -> Text {
-  is_word = name.get(0) is some(first)
+  if is_plain_word(name) { name } else { json.quote(name) }
+}
+
+pub fn is_plain_word(name: Str) -> Bool {
+  name.get(0) is some(first)
     and not first.is_digit()
     and name.bytes.all(byte => byte.is_letter() or byte.is_digit() or byte == '_')
-
-  if is_word { name } else { json.quote(name) }
 }
