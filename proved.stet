@@ -1,7 +1,7 @@
 // Proves that no call of the package panics, even inside std, unless it runs out of stack. Between
 // them, these functions make every public call, on any arguments.
 
-import ./typesets { Field, Key, Slot, Type, Value }
+import ./typesets { Field, Key, NamedType, Slot, Type, Value }
 
 pub fn scalar_types(truth: Bool, low: Int, high: Int, content: Str) -> List<Type> {
   claim never panics
@@ -95,4 +95,10 @@ pub fn descriptions(a: Type, value: Value) -> List<Text> {
   claim never panics except ["deep recursion"]
 
   ["{a}", "{value}"]
+}
+
+pub fn descriptions_with_names(a: Type, names: [NamedType], name: Str, b: Type) -> List<Text> {
+  claim never panics except ["deep recursion"]
+
+  [a.described_with(names), a.described_with([typesets.named(name, b)])]
 }

@@ -12,11 +12,12 @@ must terminate
 import ./core/clauses { Clause }
 import ./core/depths
 import ./core/describe { describe }
+import ./core/glossary { Glossary }
 import ./core/integers { Integers }
 import ./core/items
 import ./core/lengths { Lengths }
 import ./core/members { Members }
-import ./core/notation { Syntax }
+import ./core/notation { Names, Syntax }
 import ./core/readings
 import ./core/samples { Sample }
 import ./core/scalars { Scalars }
@@ -70,7 +71,7 @@ internal fn scalar_type(take scalars: Scalars) -> Type {
   Type { is_complement: false, members: Frozen.of(Members { scalars }) }
 }
 
-fn shape_type(shape: Shape) -> Type {
+internal fn shape_type(shape: Shape) -> Type {
   claim every value: Value { result.has(value) == shape.has(value) }
 
   type_of(shape_members(shape))
@@ -600,17 +601,18 @@ fn Type.overlaps(self, other: Type) -> Bool {
 pub Type is Shown {
   fn text(self) -> Text {
     claim any syntax: Syntax {
-      syntax.spelling() == result and every value: Value { syntax.has(value) == @has(value) }
+      syntax.spelling() == result
+        and every value: Value, names: Names { syntax.has(value, names) == @has(value) }
     }
 
     // It can't be read as any other set.
     claim every syntax: Syntax {
       if syntax.spelling() == result {
-        every value: Value { syntax.has(value) == @has(value) }
+        every value: Value, names: Names { syntax.has(value, names) == @has(value) }
       }
     }
 
-    phrase = describe(self)
+    phrase = describe(self, Glossary.of([]))
     prove every syntax: Syntax {
       if syntax.spelling() == phrase.text { identical(syntax, phrase.syntax) }
     } by {
@@ -628,4 +630,29 @@ pub fn named(name: Str, allowed: Type) -> NamedType {
   claim result.name == name and identical(result.allowed, allowed)
 
   NamedType { name, allowed }
+}
+
+// Returns the description, with a name in place of each part that has just that name's values. The
+// outermost part and the first name win. A name is passed over if it isn't a plain word, if it's
+// one that descriptions already use, such as `text`, or if it came earlier in the list.
+pub fn Type.described_with(self, names: [NamedType]) -> Text {
+  claim any syntax: Syntax {
+    syntax.spelling() == result and every value: Value { syntax.has(value, names) == @has(value) }
+  }
+
+  // No name, however odd, lets it be read as any other set.
+  claim every syntax: Syntax {
+    if syntax.spelling() == result {
+      every value: Value { syntax.has(value, names) == @has(value) }
+    }
+  }
+
+  phrase = describe(self, Glossary.of(names))
+  prove every syntax: Syntax {
+    if syntax.spelling() == phrase.text { identical(syntax, phrase.syntax) }
+  } by {
+    readings.a_description_has_one_reading(syntax, phrase.syntax)
+  }
+
+  phrase.text
 }

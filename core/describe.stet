@@ -1,11 +1,13 @@
 // Prints types. README.md gives the notation.
 
-import ../typesets { Type }
+import ../typesets { Type, shape_type }
 import ./clauses { Clause, in_any }
 import ./depths
+import ./glossary { Glossary }
 import ./integers { Integers, Range }
 import ./joins { with_lists_joined }
 import ./lengths { Lengths }
+import ./notation { Names }
 import ./phrases { Line, Phrase, in_one_of, one_of, word }
 import ./scalars { Scalars }
 import ./shapes { Shape, is_list_of }
@@ -15,13 +17,17 @@ import ./texts { Texts }
 import ./values { Value }
 
 // allow(deep-input): it goes as deep as the type is nested.
-pub fn describe(allowed: Type) -> Phrase {
+pub fn describe(allowed: Type, glossary: Glossary) -> Phrase {
   decreases (allowed.depth(), 4)
   claim terminates
-  claim every value: Value { result.has(value) == allowed.has(value) }
+  claim every value: Value, names: Names {
+    if glossary.is_from(names) { result.has(value, names) == allowed.has(value) }
+  }
 
-  shapes = in_order(clause_phrases(simplified(with_lists_joined(allowed.members.clauses))))
-  choices = scalar_phrases(allowed.members.scalars) + shapes
+  if glossary.name_for(allowed) is some(name) { return phrases.type_name(name) }
+
+  shapes = clause_phrases(simplified(with_lists_joined(allowed.members.clauses)), glossary)
+  choices = scalar_phrases(allowed.members.scalars) + in_order(shapes)
 
   if allowed.is_complement {
     word("any", proof_only(:anything)).except(choices)
@@ -31,13 +37,15 @@ pub fn describe(allowed: Type) -> Phrase {
 }
 
 fn in_order(choices: [Phrase]) -> List<Phrase> {
-  claim every value: Value { in_one_of(result, value) == in_one_of(choices, value) }
+  claim every value: Value, names: Names {
+    in_one_of(result, value, names) == in_one_of(choices, value, names)
+  }
 
   choices.sorted_by(choice => choice.text[..])
 }
 
 fn scalar_phrases(scalars: Scalars) -> List<Phrase> {
-  claim every value: Value { in_one_of(result, value) == scalars.has(value) }
+  claim every value: Value, names: Names { in_one_of(result, value, names) == scalars.has(value) }
 
   var words = List<Phrase>()
   if scalars.has_null { words.push(word("null", proof_only(:null))) }
@@ -52,8 +60,8 @@ fn scalar_phrases(scalars: Scalars) -> List<Phrase> {
 }
 
 fn integer_phrases(integers: Integers) -> List<Phrase> {
-  claim every value: Value {
-    in_one_of(result, value) == (value is :integer(number) and integers.has(number))
+  claim every value: Value, names: Names {
+    in_one_of(result, value, names) == (value is :integer(number) and integers.has(number))
   }
 
   if integers.allows(Int.min_value()) and integers.allows(Int.max_value()) {
@@ -66,8 +74,8 @@ fn integer_phrases(integers: Integers) -> List<Phrase> {
 
 fn range_phrase(range: Range) -> Phrase {
   claim result.only_word() is not none
-  claim every value: Value {
-    result.has(value) == (value is :integer(number) and range.low <= number <= range.high)
+  claim every value: Value, names: Names {
+    result.has(value, names) == (value is :integer(number) and range.low <= number <= range.high)
   }
 
   Range { low, high } = range
@@ -78,8 +86,8 @@ fn range_phrase(range: Range) -> Phrase {
 }
 
 fn text_phrases(texts: Texts) -> List<Phrase> {
-  claim every value: Value {
-    in_one_of(result, value) == (value is :text(text) and texts.allows(text))
+  claim every value: Value, names: Names {
+    in_one_of(result, value, names) == (value is :text(text) and texts.allows(text))
   }
 
   contents = texts.listed.keys().sorted()
@@ -88,81 +96,105 @@ fn text_phrases(texts: Texts) -> List<Phrase> {
   // Sorting and quoting neither add nor lose a text.
   proof {
     prove every text: Text { contents.has(text) == texts.listed.has(text) }
-    prove every value: Value {
-      in_one_of(listed, value) == (value is :text(text) and contents.has(text))
+    prove every value: Value, names: Names {
+      in_one_of(listed, value, names) == (value is :text(text) and contents.has(text))
     }
   }
 
   if texts.is_complement { [word("text", proof_only(:any_text)).except(listed)] } else { listed }
 }
 
-fn clause_phrases(clauses: [Clause]) -> List<Phrase> {
+fn clause_phrases(clauses: [Clause], glossary: Glossary) -> List<Phrase> {
   decreases (depths.of_clauses(clauses), 3)
-  claim every value: Value { in_one_of(result, value) == in_any(clauses, value) }
+  claim every value: Value, names: Names {
+    if glossary.is_from(names) { in_one_of(result, value, names) == in_any(clauses, value) }
+  }
 
   var choices = List<Phrase>()
-  for clause in clauses { choices.push(clause_phrase(clause)) }
+  for clause in clauses { choices.push(clause_phrase(clause, glossary)) }
   choices
 }
 
-fn clause_phrase(clause: Clause) -> Phrase {
+fn clause_phrase(clause: Clause, glossary: Glossary) -> Phrase {
   decreases (clause.depth(), 2)
-  claim every value: Value { result.has(value) == clause.has(value) }
+  claim every value: Value, names: Names {
+    if glossary.is_from(names) { result.has(value, names) == clause.has(value) }
+  }
 
   var exceptions = List<Phrase>()
-  for exception in clause.exceptions { exceptions.push(shape_phrase(exception)) }
+  for exception in clause.exceptions { exceptions.push(shape_phrase(exception, glossary)) }
 
-  shape_phrase(clause.base).except(in_order(exceptions))
+  shape_phrase(clause.base, glossary).except(in_order(exceptions))
 }
 
-fn shape_phrase(shape: Shape) -> Phrase {
+fn shape_phrase(shape: Shape, glossary: Glossary) -> Phrase {
   decreases (shape.depth(), 1)
-  claim every value: Value { result.has(value) == shape.has(value) }
+  claim every value: Value, names: Names {
+    if glossary.is_from(names) { result.has(value, names) == shape.has(value) }
+  }
 
-  if shape.as_list() is some((item, lengths)) { return list_phrase(item, lengths) }
-  :tuple(size) = shape.outline else return record_phrase(shape)
+  if not glossary.types.is_empty() and glossary.name_for(shape_type(shape)) is some(name) {
+    return phrases.type_name(name)
+  }
+
+  if shape.as_list() is some((item, lengths)) { return list_phrase(item, lengths, glossary) }
+  :tuple(size) = shape.outline else return record_phrase(shape, glossary)
   var items = List<Phrase>()
   for at in 0..size {
     invariant items.size == at and every done, item in items {
-      every part: Value { item.has(part) == shape.admits(:position(done), part) }
+      every part: Value, names: Names {
+        if glossary.is_from(names) { item.has(part, names) == shape.admits(:position(done), part) }
+      }
     }
 
-    items.push(describe(shape.slot(:position(at)).values))
+    items.push(describe(shape.slot(:position(at)).values, glossary))
   }
 
   phrases.tuple(items)
 }
 
-fn list_phrase(item: Type, lengths: Lengths) -> Phrase {
+fn list_phrase(item: Type, lengths: Lengths, glossary: Glossary) -> Phrase {
   decreases (item.depth(), 5)
-  claim every value: Value { result.has(value) == is_list_of(item, lengths, value) }
+  claim every value: Value, names: Names {
+    if glossary.is_from(names) { result.has(value, names) == is_list_of(item, lengths, value) }
+  }
 
   if lengths.high == 0 or (lengths.low == 0 and item.is_empty()) { return phrases.tuple([]) }
-  if lengths == Lengths {} { return phrases.list(describe(item), none) }
+  if lengths == Lengths {} { return phrases.list(describe(item, glossary), none) }
 
   low = if lengths.low == 0 { Int.min_value() } else { lengths.low }
   high = if lengths.is_unlimited() { Int.max_value() } else { lengths.high }
-  phrases.list(describe(item), range_phrase(Range { low, high }))
+  phrases.list(describe(item, glossary), range_phrase(Range { low, high }))
 }
 
-fn record_phrase(shape: Shape) -> Phrase {
+fn record_phrase(shape: Shape, glossary: Glossary) -> Phrase {
   proved require shape.outline is :open_record | :closed_record
   decreases (shape.depth(), 0)
-  claim every value: Value { result.has(value) == shape.has(value) }
+  claim every value: Value, names: Names {
+    if glossary.is_from(names) { result.has(value, names) == shape.has(value) }
+  }
 
   is_open = shape.outline is :open_record
-  names = shape.names().sorted()
+  fields = shape.names().sorted()
   var lines = List<Line>()
-  for at, name in names {
+  for at, name in fields {
     invariant every line in lines {
-      every part: Value? { line.has(part) == shape.admits(:name(line.name), part) }
+      every part: Value?, names: Names {
+        if glossary.is_from(names) {
+          line.has(part, names) == shape.admits(:name(line.name), part)
+        }
+      }
     }
 
-    invariant every done in names[..at] { is_settled(done, lines, shape) }
+    invariant every done in fields[..at] { is_settled(done, lines, shape) }
 
     slot = shape.slot(:name(name))
     if goes_without_saying(slot, is_open) { continue }
-    lines.push(Line { name, is_optional: slot.is_optional, allowed: describe(slot.values) })
+    lines.push(Line {
+      name,
+      is_optional: slot.is_optional,
+      allowed: describe(slot.values, glossary),
+    })
   }
 
   prove every name: Text { is_settled(name, lines, shape) }

@@ -1,7 +1,7 @@
 import ../typesets { any_integer, nothing, null }
 
 fn described(lengths: Lengths, item: Type = any_integer()) -> Text {
-  shape_phrase(Shape.list(item, lengths)).text
+  shape_phrase(Shape.list(item, lengths), Glossary.of([])).text
 }
 
 test "a list's lengths print as a range does" {

@@ -1,14 +1,23 @@
 // The names that a description may use, and the search for one that fits a part.
 
 import ../typesets { NamedType, Type }
+import ./notation { is_type_name, type_called }
 import ./values { Value, is_plain_word }
 
 // An empty one gives the ordinary description.
 pub type Glossary { pub readonly types: Map<Text, Type> }
+  claim every name, _ in @types { is_type_name(name) }
+
+// Whether someone who reads with these names takes each one for the type that the glossary does.
+pub spec fn Glossary.is_from(self, names: [NamedType]) -> Bool {
+  every name, allowed in @types { identical(type_called(name, names), some(allowed)) }
+}
 
 // Passes over the names that can't be used. A repeated name keeps its first type, since a reader
 // couldn't tell which one was meant.
 pub fn Glossary.of(names: [NamedType]) -> Glossary {
+  claim result.is_from(names)
+
   var types = Map<Text, Type>()
   for given in names {
     if is_usable(given.name) and not types.has(given.name) { types[given.name] = given.allowed }
@@ -18,6 +27,8 @@ pub fn Glossary.of(names: [NamedType]) -> Glossary {
 }
 
 fn is_usable(name: Str) -> Bool {
+  claim result == is_type_name(name)
+
   is_plain_word(name)
     and name is not ("any" | "never" | "null" | "bool" | "true" | "false" | "int" | "text"
       | "except")

@@ -2,12 +2,14 @@
 // is what the printer is proved against, so it uses none of the printer's code.
 
 import json
+import ../typesets { NamedType, Type }
 import ./values { Value }
 
 pub spec type Syntax = one_of(Operand, List<Operand>) | except(Operand, Operand)
 
 pub spec type Operand =
   | word(Word)
+  | name(TypeName)
   | quoted(List<u8>)
   | group(Syntax)
   | tuple(List<Syntax>)
@@ -15,6 +17,37 @@ pub spec type Operand =
   | record(List<Entry>, Bool)  // The Bool says whether it's open.
 
 pub spec data Entry { name: Text, is_optional: Bool, allowed: Syntax }
+
+pub spec type TypeName { pub readonly text: Text }
+  claim is_type_name(@text)
+
+pub spec fn TypeName.of(text: Text) -> TypeName {
+  require is_type_name(text)
+
+  TypeName { text }
+}
+
+// A type's name is a plain word that has no other meaning in a description.
+pub spec fn is_type_name(name: [u8]) -> Bool {
+  is_plain_name(name)
+    and name != "never"
+    and name != "any"
+    and name != "null"
+    and name != "true"
+    and name != "false"
+    and name != "bool"
+    and name != "int"
+    and name != "text"
+    and name != "except"
+}
+
+// The names that a description is read with.
+pub type Names = List<NamedType>
+
+// A name stands for the first type that's listed with it.
+pub spec fn type_called(name: Text, names: [NamedType]) -> Type? {
+  (try names.first_where(given => given.name == name)).allowed
+}
 
 pub spec type Word =
   | nothing
@@ -29,28 +62,30 @@ pub spec type Word =
   | at_most(Int)
   | between(Int, Int)
 
-pub spec fn Syntax.has(self, value: Value) -> Bool {
+pub spec fn Syntax.has(self, value: Value, names: [NamedType]) -> Bool {
   match self {
-    :one_of(first, others) => first.has(value) or any other in others { other.has(value) }
-    :except(base, exception) => base.has(value) and not exception.has(value)
+    :one_of(first, others) => first.has(value, names)
+      or any other in others { other.has(value, names) }
+    :except(base, exception) => base.has(value, names) and not exception.has(value, names)
   }
 }
 
-pub spec fn Operand.has(self, value: Value) -> Bool {
+pub spec fn Operand.has(self, value: Value, names: [NamedType]) -> Bool {
   match self {
     :word(word) => word.has(value)
+    :name(name) => type_called(name.text, names) is some(allowed) and allowed.has(value)
     :quoted(content) => value is :text(text) and text.bytes == content
-    :group(inner) => inner.has(value)
+    :group(inner) => inner.has(value, names)
     :tuple(items) => value is :tuple(parts)
       and parts.size == items.size
-      and every at, item in items { item.has(parts[at]) }
+      and every at, item in items { item.has(parts[at], names) }
     :list(item, lengths) => value is :tuple(parts)
       and (lengths is not some(word) or word.has(:integer(parts.size)))
-      and every part in parts { item.has(part) }
+      and every part in parts { item.has(part, names) }
     :record(entries, is_open) => value is :record(parts)
       and (every entry in entries {
         if parts.get(entry.name) is some(part) {
-          entry.allowed.has(part)
+          entry.allowed.has(part, names)
         } else {
           entry.is_optional
         }
@@ -88,6 +123,7 @@ pub spec fn Syntax.spelling(self) -> [u8] {
 pub spec fn Operand.spelling(self) -> [u8] {
   match self {
     :word(word) => word.spelling()
+    :name(name) => name.text
     :quoted(content) => json.quoted(content)
     :group(inner) => "(" + inner.spelling() + ")"
     :tuple(items) => "("

@@ -1,7 +1,8 @@
 // Pieces of a description, and the ways to join them.
 
 import json
-import ./notation { Operand, Syntax, Word }
+import ../typesets { NamedType }
+import ./notation { Names, Operand, Syntax, TypeName, Word, is_type_name, type_called }
 import ./values { Value, name_text, record_text, tuple_text }
 
 // A description that has an operator at its top needs parentheses to be the operand of another.
@@ -13,14 +14,14 @@ pub type Phrase {
   claim @text == @syntax.spelling()
   claim @has_operator or (@syntax is :one_of(_, others) and others.is_empty())
 
-pub spec fn Phrase.has(self, value: Value) -> Bool {
+pub spec fn Phrase.has(self, value: Value, names: [NamedType]) -> Bool {
   opaque
 
-  @syntax.has(value)
+  @syntax.has(value, names)
 }
 
-pub spec fn in_one_of(phrases: [Phrase], value: Value) -> Bool {
-  any phrase in phrases { phrase.has(value) }
+pub spec fn in_one_of(phrases: [Phrase], value: Value, names: [NamedType]) -> Bool {
+  any phrase in phrases { phrase.has(value, names) }
 }
 
 pub spec fn Phrase.only_word(self) -> Word? {
@@ -30,20 +31,31 @@ pub spec fn Phrase.only_word(self) -> Word? {
 pub fn word(take text: Text, meaning: ProofOnly<Word>) -> Phrase {
   proved require text == meaning.spelling()
   claim result.only_word() is not none
-  claim every value: Value { result.has(value) == meaning.has(value) }
+  claim every value: Value, names: Names { result.has(value, names) == meaning.has(value) }
 
   single(text, proof_only(:word(meaning)))
 }
 
+pub fn type_name(name: Text) -> Phrase {
+  proved require is_type_name(name)
+  claim every value: Value, names: Names {
+    result.has(value, names) == (type_called(name, names) is some(allowed) and allowed.has(value))
+  }
+
+  single(name, proof_only(:name(TypeName.of(name))))
+}
+
 pub fn quoted(content: Str) -> Phrase {
-  claim every value: Value { result.has(value) == (value is :text(it) and it == content) }
+  claim every value: Value, names: Names {
+    result.has(value, names) == (value is :text(it) and it == content)
+  }
 
   single(json.quote(content), proof_only(:quoted(content.bytes)))
 }
 
 fn single(take text: Text, operand: ProofOnly<Operand>) -> Phrase {
   proved require text == operand.spelling()
-  claim every value: Value { result.has(value) == operand.has(value) }
+  claim every value: Value, names: Names { result.has(value, names) == operand.has(value, names) }
 
   Phrase { text, syntax: proof_only(:one_of(operand, [])) }
 }
@@ -55,13 +67,15 @@ fn Phrase.operand(self) -> Text {
 }
 
 spec fn Phrase.operand_syntax(self) -> Operand {
-  claim every value: Value { result.has(value) == @has(value) }
+  claim every value: Value, names: Names { result.has(value, names) == @has(value, names) }
 
   if not @has_operator and @syntax is :one_of(only, _) { only } else { :group(@syntax) }
 }
 
 pub fn one_of(choices: [Phrase]) -> Phrase {
-  claim every value: Value { result.has(value) == in_one_of(choices, value) }
+  claim every value: Value, names: Names {
+    result.has(value, names) == in_one_of(choices, value, names)
+  }
 
   match choices {
     [] => word("never", proof_only(:nothing))
@@ -77,8 +91,8 @@ pub fn one_of(choices: [Phrase]) -> Phrase {
 }
 
 pub fn Phrase.except(self, exceptions: [Phrase]) -> Phrase {
-  claim every value: Value {
-    result.has(value) == (@has(value) and not in_one_of(exceptions, value))
+  claim every value: Value, names: Names {
+    result.has(value, names) == (@has(value, names) and not in_one_of(exceptions, value, names))
   }
 
   if exceptions.is_empty() { return self }
@@ -91,11 +105,11 @@ pub fn Phrase.except(self, exceptions: [Phrase]) -> Phrase {
 }
 
 pub fn tuple(items: [Phrase]) -> Phrase {
-  claim every value: Value {
-    result.has(value)
+  claim every value: Value, names: Names {
+    result.has(value, names)
       == (value is :tuple(parts)
         and parts.size == items.size
-        and every at, item in items { item.has(parts[at]) })
+        and every at, item in items { item.has(parts[at], names) })
   }
 
   single(
@@ -106,11 +120,11 @@ pub fn tuple(items: [Phrase]) -> Phrase {
 
 pub fn list(item: Phrase, lengths: Phrase?) -> Phrase {
   proved require lengths is not some(it) or it.only_word() is not none
-  claim every value: Value {
-    result.has(value)
+  claim every value: Value, names: Names {
+    result.has(value, names)
       == (value is :tuple(parts)
-        and (lengths is not some(it) or it.has(:integer(parts.size)))
-        and every part in parts { item.has(part) })
+        and (lengths is not some(it) or it.has(:integer(parts.size), names))
+        and every part in parts { item.has(part, names) })
   }
 
   limits = lengths else return single("[{item.text}]", proof_only(:list(item.syntax, none)))
@@ -120,8 +134,8 @@ pub fn list(item: Phrase, lengths: Phrase?) -> Phrase {
 // One field of a record.
 pub data Line { name: Text, is_optional: Bool, allowed: Phrase }
 
-pub spec fn Line.has(self, part: Value?) -> Bool {
-  if part is some(value) { @allowed.has(value) } else { @is_optional }
+pub spec fn Line.has(self, part: Value?, names: [NamedType]) -> Bool {
+  if part is some(value) { @allowed.has(value, names) } else { @is_optional }
 }
 
 spec fn Line.entry(self) -> notation.Entry {
@@ -135,10 +149,10 @@ fn Line.text(self) -> Text {
 }
 
 pub fn record(lines: [Line], is_open: Bool) -> Phrase {
-  claim every value: Value {
-    result.has(value)
+  claim every value: Value, names: Names {
+    result.has(value, names)
       == (value is :record(parts)
-        and (every line in lines { line.has(parts.get(line.name)) })
+        and (every line in lines { line.has(parts.get(line.name), names) })
         and (is_open or every name, _ in parts {
           any line in lines { line.name == name }
         }))

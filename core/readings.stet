@@ -99,7 +99,7 @@ proof fn one_operand(text: [u8], a: Operand, rest_a: [u8], b: Operand, rest_b: [
   // The first byte tells the kind of operand.
   first_byte(a, rest_a)
   first_byte(b, rest_b)
-  if a is :word(x) and b is :word(y) { words.one_word(x, rest_a, y, rest_b) }
+  if words.is_in_word(text[0]) { words.one_word_or_type_name(a, rest_a, b, rest_b) }
   if a is :quoted(x) and b is :quoted(y) { words.one_quoted(x, rest_a, y, rest_b) }
   if text[0] == '(' { one_in_parentheses(text[1..], a, rest_a, b, rest_b) }
   if a is :list(x, lengths_a) and b is :list(y, lengths_b) {
@@ -118,7 +118,7 @@ proof fn one_operand(text: [u8], a: Operand, rest_a: [u8], b: Operand, rest_b: [
 proof fn first_byte(operand: Operand, rest: [u8]) {
   spec text = operand.spelling() + rest
   claim text.size > 0 and match operand {
-    :word(_) => words.is_in_word(text[0])
+    :word(_) | :name(_) => words.is_in_word(text[0])
     :quoted(_) => text[0] == '"'
     :group(_) | :tuple(_) => text[0] == '('
     :list(_, _) => text[0] == '['

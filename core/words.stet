@@ -1,9 +1,11 @@
 // Shows that a word, a quoted text or a name can only be read in one way, given what may follow it.
 
 import json
-import ./notation { Word, name_spelling }
+import ./notation { Operand, Word, is_type_name, name_spelling }
 
-pub spec fn is_in_word(byte: u8) -> Bool { byte is 'a'..='z' | '.' | '=' or is_in_number(byte) }
+pub spec fn is_in_word(byte: u8) -> Bool {
+  byte is 'a'..='z' | 'A'..='Z' | '_' | '.' | '=' or is_in_number(byte)
+}
 
 spec fn is_in_number(byte: u8) -> Bool { byte is '0'..='9' | '-' }
 
@@ -20,6 +22,31 @@ pub proof fn one_word(a: Word, after_a: [u8], b: Word, after_b: [u8]) {
   word_bytes(b)
   one_run(a.spelling(), after_a, b.spelling(), after_b, byte => is_in_word(byte))
   words_are_spelled_differently(a, b)
+}
+
+pub proof fn one_word_or_type_name(a: Operand, after_a: [u8], b: Operand, after_b: [u8]) {
+  require a is :word(_) | :name(_), b is :word(_) | :name(_)
+  require a.spelling() + after_a == b.spelling() + after_b, ends_word(after_a), ends_word(after_b)
+  claim identical(a, b) and after_a == after_b
+
+  if a is :word(x) {
+    word_bytes(x)
+    word_is_not_a_name(x)
+  }
+
+  if b is :word(y) {
+    word_bytes(y)
+    word_is_not_a_name(y)
+  }
+
+  one_run(a.spelling(), after_a, b.spelling(), after_b, byte => is_in_word(byte))
+  if a is :word(x) and b is :word(y) { words_are_spelled_differently(x, y) }
+}
+
+proof fn word_is_not_a_name(word: Word) {
+  claim not is_type_name(word.spelling())
+
+  number_bytes(first_number(word))
 }
 
 pub proof fn word_bytes(word: Word) {
