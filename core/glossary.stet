@@ -37,13 +37,35 @@ fn is_usable(name: Str) -> Bool {
 // Returns the first name whose type allows just the same values as the part.
 pub fn Glossary.name_for(self, part: Type) -> Text? {
   claim if result is some(name) {
-    @types.get(name) is some(allowed)
-      and every value: Value { allowed.has(value) == part.has(value) }
+    @types.get(name) is some(allowed) and are_same(allowed, part)
+  } else {
+    every _, allowed in @types { not are_same(allowed, part) }
   }
 
   for name, allowed in @types {
+    if plainly_differs(part, allowed) or plainly_differs(allowed, part) { continue }
     if allowed.is_equivalent_to(part) { return name }
   }
 
   none
+}
+
+pub spec fn are_same(a: Type, b: Type) -> Bool {
+  every value: Value { a.has(value) == b.has(value) }
+}
+
+// A quick test that builds nothing, since every part meets every name and few of them fit. It looks
+// for one of the first type's members that the second treats differently.
+fn plainly_differs(a: Type, b: Type) -> Bool {
+  claim if result { not are_same(a, b) }
+
+  if a.allows(:null) != b.allows(:null) { return true }
+  (own, other) = (a.members, b.members)
+  if a.is_complement == b.is_complement {
+    not own.scalars.is_within(other.scalars)
+      or own.clauses.any(clause => not other.allows_sample(clause.example))
+  } else {
+    own.scalars.overlaps(other.scalars)
+      or own.clauses.any(clause => other.allows_sample(clause.example))
+  }
 }

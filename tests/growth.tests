@@ -1,7 +1,7 @@
 // Small types that could take an operation exponential time. A test that does runs out of time.
 
 import typesets {
-  Type, any_integer, any_text, integer, list, open_record, range, required, tuple, union_of,
+  Type, any_integer, any_text, integer, list, named, open_record, range, required, tuple, union_of,
 }
 import ./model { Drawer, Line, Written }
 
@@ -28,15 +28,7 @@ test "a nested union isn't included in a version that lacks some of its values" 
 }
 
 test "unions of any cases can be nested, and then combined and compared" (seed: u32) {
-  var drawer = Drawer(seed)
-  level = Level {
-    names: copy drawer.vocabulary.names,
-    neighbor: drawer.draw(operators: 1, depth: 0),
-    other_cases: [drawer.draw(operators: 0, depth: 1), drawer.draw(operators: 0, depth: 1)],
-    is_open: seed % 2 == 0,
-    is_optional: seed % 4 < 2,
-  }
-
+  level = Level.drawn(seed)
   (a, b) = (level.nested_around(:range(0, 9)), level.nested_around(:range(5, 15)))
   (built_a, built_b) = (a.build(), b.build())
   expect built_a.is_equivalent_to(a.build())
@@ -53,6 +45,17 @@ type Level {
   other_cases: List<Written>,
   is_open: Bool,
   is_optional: Bool,
+}
+
+fn Level.drawn(seed: u32) -> Level {
+  var drawer = Drawer(seed)
+  Level {
+    names: copy drawer.vocabulary.names,
+    neighbor: drawer.draw(operators: 1, depth: 0),
+    other_cases: [drawer.draw(operators: 0, depth: 1), drawer.draw(operators: 0, depth: 1)],
+    is_open: seed % 2 == 0,
+    is_optional: seed % 4 < 2,
+  }
 }
 
 fn Level.nested_around(self, leaf: Written) -> Written {
@@ -122,4 +125,12 @@ test "a tuple that adds a length to a list doesn't double it at each level" {
   }
 
   expect "{nested}" == "{expected}"
+}
+
+test "nested unions of any cases can be described with a name that nearly fits" (seed: u32) {
+  level = Level.drawn(seed)
+  (a, b) = (level.nested_around(:range(0, 9)).build(), level.nested_around(:range(0, 5)).build())
+  names = [named("Narrow", b)]
+  expect (a.described_with(names) == "Narrow") == a.is_equivalent_to(b)
+  expect tuple([b]).described_with(names) == "(Narrow,)"
 }
