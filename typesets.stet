@@ -647,6 +647,8 @@ pub fn Type.described_with(self, names: [NamedType]) -> Text {
     }
   }
 
+  claim if @text() returns ordinary { not names.is_empty() or result == ordinary }
+
   phrase = describe(self, Glossary.of(names))
   prove every syntax: Syntax {
     if syntax.spelling() == phrase.text { identical(syntax, phrase.syntax) }

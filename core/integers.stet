@@ -44,6 +44,8 @@ pub fn Integers.is_within(self, other: Integers) -> Bool {
     }
   }
 
+  claim result or any number: Int { @has(number) and not other.has(number) }
+
   @ranges.all(range => {
     other.first_reaching(range.high) is some(cover) and cover.low <= range.low
   })
@@ -54,11 +56,19 @@ pub fn Integers.overlaps(self, other: Integers) -> Bool {
     every number: Int { not (@has(number) and other.has(number)) }
   }
 
+  claim not result or any number: Int { @has(number) and other.has(number) }
+
   @ranges.any(range => other.first_reaching(range.low) is some(next) and next.low <= range.high)
 }
 
 // Returns the range that has the number, or else the next one above it.
 fn Integers.first_reaching(self, number: Int) -> Range? {
+  claim if result is some(next) {
+    @has(max(number, next.low)) and not @has(min(number, next.low - 1))
+  } else {
+    not @has(number)
+  }
+
   @ranges.get(@ranges.partition_point(range => range.high < number))
 }
 

@@ -127,11 +127,29 @@ pub fn Scalars.difference(self, other: Scalars) -> Scalars {
   }
 }
 
+// Names a value of each kind, for the prover to try as one that tells two sets apart.
+proof fn Scalars.has_by_kind(self) {
+  claim @has(:null) == @has_null
+  claim @has(:boolean(false)) == @has_false and @has(:boolean(true)) == @has_true
+  claim every number: Int {
+    if @integers.has(number) { @has(:integer(number)) }
+  }
+
+  claim every text: Text { @has(:text(text)) == @texts.allows(text) }
+}
+
 pub fn Scalars.is_within(self, other: Scalars) -> Bool {
   claim if result {
     every value: Value {
       if @has(value) { other.has(value) }
     }
+  }
+
+  claim result or any value: Value { @has(value) and not other.has(value) }
+
+  proof {
+    @has_by_kind()
+    other.has_by_kind()
   }
 
   (other.has_null or not @has_null)
@@ -144,6 +162,13 @@ pub fn Scalars.is_within(self, other: Scalars) -> Bool {
 pub fn Scalars.overlaps(self, other: Scalars) -> Bool {
   claim if not result {
     every value: Value { not (@has(value) and other.has(value)) }
+  }
+
+  claim not result or any value: Value { @has(value) and other.has(value) }
+
+  proof {
+    @has_by_kind()
+    other.has_by_kind()
   }
 
   (@has_null and other.has_null)

@@ -31,6 +31,9 @@ pub fn Texts.is_within(self, other: Texts) -> Bool {
     }
   }
 
+  claim result or any text: Text { @allows(text) and not other.allows(text) }
+
+  proof some_text_is_unlisted(self, other)
   match (@is_complement, other.is_complement) {
     (false, false) => other.listed.has_all(@listed)
     (false, true) => not other.listed.has_any(@listed)
@@ -44,6 +47,9 @@ pub fn Texts.overlaps(self, other: Texts) -> Bool {
     every text: Text { not (@allows(text) and other.allows(text)) }
   }
 
+  claim not result or any text: Text { @allows(text) and other.allows(text) }
+
+  proof some_text_is_unlisted(self, other)
   match (@is_complement, other.is_complement) {
     (false, false) => other.listed.has_any(@listed)
     (false, true) => not other.listed.has_all(@listed)
@@ -85,6 +91,17 @@ proof fn some_name_is_unused(taken: Set<Text>) {
 
   if every number in 2..taken.size + 3 { taken.has("other{number}") } {
     pigeonhole(range_list(2, taken.size + 3), number => "other{number}", taken.keys())
+  }
+}
+
+proof fn some_text_is_unlisted(a: Texts, b: Texts) {
+  claim any number in 0..a.listed.size + b.listed.size + 1 {
+    not a.listed.has("other{number}") and not b.listed.has("other{number}")
+  }
+
+  taken = a.listed.keys() + b.listed.keys()
+  if every number in 0..taken.size + 1 { taken.has("other{number}") } {
+    pigeonhole(range_list(0, taken.size + 1), number => "other{number}", taken)
   }
 }
 
