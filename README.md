@@ -4,7 +4,7 @@ A Stet package for descriptions of data shapes, treated as sets of values. Build
 Add it to your project with `stet add PATH/TO/THIS/FOLDER local/typesets`.
 
 ```stet
-import local/typesets { any_text, closed_record, integer, open_record, range, required }
+import local/typesets { any_text, closed_record, integer, named, open_record, range, required }
 
 fn main() {
   ok = closed_record([required("status", integer(200)), required("body", any_text())])
@@ -19,6 +19,9 @@ fn main() {
   if reply.example_outside(handled) is some(value) {
     Console.print("not handled: {value}")  // not handled: {status: 500}
   }
+
+  names = [named("Ok", ok), named("ErrorCode", range(400, 599))]
+  Console.print(reply.described_with(names))  // Ok | {status: ErrorCode}
 }
 ```
 demo/main.stet is a longer program, which checks a handler's cases, a schema's upgrade, and changes to an order's list of lines.
@@ -63,13 +66,31 @@ When one list type isn't included in another, with no unions or exceptions aroun
 | `a.field("x")`, `a.item(0)` | A `Slot`, whose `values` is the type of that field or tuple item, and whose `is_optional` says whether some value of `a` lacks it |
 | `a.item_type()` | The type of every item, at any position, of the tuples that `a` allows. It's what a loop over one can see |
 | `"{a}"` | The description |
+| `a.described_with([named("Line", b)])` | The description, using your names |
 
 A `Slot` has its own `allows`, `is_empty`, `union`, `intersection`, `difference` and `is_equivalent_to`, which treat being absent as one more value.
+
+## Names
+To shorten a description, give `described_with` a list of names, each with its type. `order.described_with([named("Address", address), named("Line", line)])` might return `{bill: Address, lines: [Line; 1..=500], ship?: null | Address}`.
+
+It's the ordinary description, except that a part which allows just the same values as a named type prints as that name, and that a union's cases may come in another order. These are the parts, at any depth:
+- The whole type.
+- The type of a field, of a tuple's item, or of a list's items.
+- Each record, tuple or list that's written out, including one beside a `|` or an `except`.
+
+Nothing else is replaced, so a name for `1..=5` isn't used in `null | 1..=5`. Where one named part is inside another, the outer one wins, so leave a type's own name out to see what's in it. Where several names fit a part, the first in your list wins.
+
+**A name that can't be used is passed over,** without an error. To be used, it has to:
+- Be a plain word, of ASCII letters, digits and underscores, that doesn't start with a digit.
+- Not be `any`, `never`, `null`, `bool`, `true`, `false`, `int`, `text` or `except`.
+- Not have come earlier in your list, so that one name never stands for two types.
 
 ## Speed
 Deciding inclusion is as hard as Boolean satisfiability, so some types take exponential time. No call gives up at a limit on work or depth, so every answer is exact. The work is done as types are combined, and again as they're printed. Unions of records take time quadratic in their number. Building, comparing and printing a union of 200,000 literals or 1,000 tagged records, a record of 10,000 fields, or records or lists nested 50 deep each takes about a second or less. The size of a list's limits makes no difference, apart from writing out an example.
 
 Inclusion, `example_outside` and equivalence compare types part by part. So two types stay quick to compare when they're put at the same place in the same surroundings, such as a required or optional field, an item, a list, or a field of one tagged variant. Each level around them does look through them again, so two unions of 1,000 tagged records take about a second inside 50 records or lists.
+
+`described_with` compares each part with each name, so it can be slow wherever `is_equivalent_to` is. A record of 1,000 fields takes about 10 ms with 200 names for tagged records. Names that nearly fit cost the most: a type that's nested 50 deep can take over a second with 50 names that only differ from its levels at the bottom.
 
 These are known to take exponential time, even when they're easy for a person:
 - **Intersecting many unions that name different fields,** such as `{a1: any, ...} | {b1: any, ...}`, then the same with `a2` and `b2`, and so on. Twelve of them take about 6 s.
@@ -91,6 +112,7 @@ Every call ends, and none panics unless it runs out of stack or memory. That say
 - The type of a field or an item has everything that it can hold and nothing more, and it's optional exactly when it can be absent. For a position of 2^48 or more, which no List reaches, it's only proved that the answer leaves nothing out.
 - A type's item type has every item of the tuples that it allows, and nothing more.
 - A type's printed text is a description that means the same set, and it can't be read in any other way. core/notation.stet defines how descriptions are spelled and what they mean.
+- So is a description with names, whatever names you give, if each is read as the first type that you gave it. A name replaces a part only if its type allows just the same values. With no names, it's the ordinary description.
 
 `stet add` still reports 13 unproved guards and 2 loops that may not terminate, since it counts them without proving the claims. The claims show that the loops end, and that only a guard on the stack's depth can fail. `stet prove deps` proves them in your project. After changing a claim here, run slow/importer.sh, which takes a few minutes and checks that an importer can still say `must terminate`.
 
@@ -98,8 +120,10 @@ Every call ends, and none panics unless it runs out of stack or memory. That say
 - That `literal(a)` allows `b` exactly when `a == b`. The proof uses its own definition of the same contents, since the prover can't follow `==` into a record's fields.
 - That a `Value`, such as a counterexample, prints as its literal type does.
 - How short a description is, including that one run of lengths prints as one list.
+- That every part which a usable name fits is replaced and nothing else is, that the outer part and the first name win, and that names which fit nothing leave the ordinary description. tests/drawn_names.tests checks those against a model.
+- What the example above prints (test/readme.sh).
 - Which example is chosen, including that the counterexample for two lists has as few items as it can.
-- How long calls take (tests/growth.tests, tests/places.tests, test/scale.stet and test/list_scale.stet).
+- How long calls take (tests/growth.tests, tests/places.tests, test/scale.stet, test/list_scale.stet and test/name_scale.stet).
 
 ## What's checked at run time
 - That there's enough stack. There's no fixed limit on depth.
