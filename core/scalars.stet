@@ -147,11 +147,7 @@ pub fn Scalars.is_within(self, other: Scalars) -> Bool {
 
   claim result or any value: Value { @has(value) and not other.has(value) }
 
-  proof {
-    @has_by_kind()
-    other.has_by_kind()
-  }
-
+  proof @has_by_kind()
   (other.has_null or not @has_null)
     and (other.has_false or not @has_false)
     and (other.has_true or not @has_true)
@@ -166,11 +162,7 @@ pub fn Scalars.overlaps(self, other: Scalars) -> Bool {
 
   claim not result or any value: Value { @has(value) and other.has(value) }
 
-  proof {
-    @has_by_kind()
-    other.has_by_kind()
-  }
-
+  proof @has_by_kind()
   (@has_null and other.has_null)
     or (@has_false and other.has_false)
     or (@has_true and other.has_true)

@@ -29,28 +29,16 @@ pub proof fn one_word_or_type_name(a: Operand, after_a: [u8], b: Operand, after_
   require a.spelling() + after_a == b.spelling() + after_b, ends_word(after_a), ends_word(after_b)
   claim identical(a, b) and after_a == after_b
 
-  if a is :word(x) {
-    word_bytes(x)
-    word_is_not_a_name(x)
-  }
-
-  if b is :word(y) {
-    word_bytes(y)
-    word_is_not_a_name(y)
-  }
-
+  // Both run up to the first byte that can't be in a word, and no word is spelled as a name is.
+  if a is :word(x) { word_bytes(x) }
+  if b is :word(y) { word_bytes(y) }
   one_run(a.spelling(), after_a, b.spelling(), after_b, byte => is_in_word(byte))
   if a is :word(x) and b is :word(y) { words_are_spelled_differently(x, y) }
 }
 
-proof fn word_is_not_a_name(word: Word) {
-  claim not is_type_name(word.spelling())
-
-  number_bytes(first_number(word))
-}
-
 pub proof fn word_bytes(word: Word) {
   claim word.spelling().size > 0 and every byte in word.spelling() { is_in_word(byte) }
+  claim not is_type_name(word.spelling())
 }
 
 spec fn first_number(word: Word) -> Int {
