@@ -112,7 +112,7 @@ Every call ends, and none panics unless it runs out of stack or memory. That say
 - The type of a field or an item has everything that it can hold and nothing more, and it's optional exactly when it can be absent. For a position of 2^48 or more, which no List reaches, it's only proved that the answer leaves nothing out.
 - A type's item type has every item of the tuples that it allows, and nothing more.
 - A type's printed text is a description that means the same set, and it can't be read in any other way. core/notation.stet defines how descriptions are spelled and what they mean.
-- So is a description with names, whatever names you give, if each is read as the first type that you gave it. A name replaces a part only if its type allows just the same values. With no names, it's the ordinary description.
+- The same goes for a description with names, whatever names you give, if each is read as the first type that you gave it. A name replaces a part only if its type allows just the same values. With no names, it's the ordinary description.
 
 `stet add` still reports 13 unproved guards and 2 loops that may not terminate, since it counts them without proving the claims. The claims show that the loops end, and that only a guard on the stack's depth can fail. `stet prove deps` proves them in your project. After changing a claim here, run slow/importer.sh, which takes a few minutes and checks that an importer can still say `must terminate`.
 
