@@ -109,10 +109,11 @@ Every call ends, and none panics unless it runs out of stack or memory. That say
 - A type is called empty exactly when it allows no value. Otherwise `example` returns a value that it allows.
 - One type is called a subset of another exactly when it is one. Otherwise `example_outside` returns a value that the first allows and the second rejects.
 - Two types are called equivalent exactly when they allow the same values.
-- The type of a field or an item has everything that it can hold and nothing more, and it's optional exactly when it can be absent. For a position of 2^48 or more, which no List reaches, it's only proved that the answer leaves nothing out.
-- A type's item type has every item of the tuples that it allows, and nothing more.
+- The type of a field or an item has everything that it can hold and nothing more, and it's optional exactly when it can be absent. For a position of 2^48 or more, which no tuple can reach, it's only proved that the answer leaves nothing out.
+- `item_type` has every item of the tuples that a type allows, and nothing more.
 - A type's printed text is a description that means the same set, and it can't be read in any other way. core/notation.stet defines how descriptions are spelled and what they mean.
-- The same goes for a description with names, whatever names you give, if each is read as the first type that you gave it. A name replaces a part only if its type allows just the same values. With no names, it's the ordinary description.
+- A description with names also means the same set and has one reading, whatever names you give. A name that you list twice means its first type.
+- A name replaces a part only if its type allows just the same values as that part. With no names, you get the ordinary description.
 
 `stet add` still reports 13 unproved guards and 2 loops that may not terminate, since it counts them without proving the claims. The claims show that the loops end, and that only a guard on the stack's depth can fail. `stet prove deps` proves them in your project. After changing a claim here, run slow/importer.sh, which takes a few minutes and checks that an importer can still say `must terminate`.
 
@@ -120,7 +121,7 @@ Every call ends, and none panics unless it runs out of stack or memory. That say
 - That `literal(a)` allows `b` exactly when `a == b`. The proof uses its own definition of the same contents, since the prover can't follow `==` into a record's fields.
 - That a `Value`, such as a counterexample, prints as its literal type does.
 - How short a description is, including that one run of lengths prints as one list.
-- That every part which a usable name fits is replaced and nothing else is, that the outer part and the first name win, and that names which fit nothing leave the ordinary description. tests/drawn_names.tests checks those against a model.
+- Where names are used: every part that a usable name fits is replaced, nothing else is, and the outer part and the first name win. Names that fit nothing leave the ordinary description. tests/drawn_names.tests checks those against a model.
 - What the example above prints (test/readme.sh).
 - Which example is chosen, including that the counterexample for two lists has as few items as it can.
 - How long calls take (tests/growth.tests, tests/places.tests, test/scale.stet, test/list_scale.stet and test/name_scale.stet).
