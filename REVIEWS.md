@@ -50,3 +50,94 @@ All of it went through a caller that isn't committed.
 - 20,000 pairs of drawn types with limits up to 100,000, timing their descriptions, comparisons, fields and items. Also 200 drawn schemas of 60 definitions, with names and against an edited version.
 - Pairs of types in thousands of drawn surroundings up to 40 deep, which showed bug 1, and the union of 30 cases with exceptions in shallower ones.
 - Unions of 1,000 records, tuples or lists, records of 10,000 fields, and a list of 100,000 less its own example.
+
+## 2027-01-08, again, at ce96cbc
+Three more bugs, all of speed. The review above mostly timed comparisons and names, so this one timed combining types and printing the result. I saw no wrong answer and no panic. Times are from `stet build`.
+
+### Bugs
+None of these is a slow kind that README.md lists. Each is one operation on two types that have no exception or complement, and in the nested ones each level uses the one below once.
+
+**1. The difference of two nested unions of records takes twice as long with each level.**
+
+```stet
+fn overlapping(depth: Int, leaf: Type) -> Type {
+  labeled = open_record([required("a", any_text())])
+  other = open_record([required("b", labeled), required("c", any_integer())])
+  var nested = leaf
+  for _ in 0..depth { nested = open_record([required("b", nested)]).union(other) }
+  nested
+}
+```
+So each level is `{b: the level below, ...} | {b: {a: text, ...}, c: int, ...}`. With `a = overlapping(depth, any_integer())` and `b = overlapping(depth, range(0))`:
+
+| Depth | `a.difference(b)` | Printing that | Its description |
+|-|-|-|-|
+| 16 | 0.2 s | 0.6 s | 803 bytes |
+| 20 | 4 s | 9 s | 1,003 bytes |
+| 24 | 55 s | 139 s | 1,203 bytes |
+
+- Both should come at once. Asking what's left is the spec's main job, the answer grows by just 50 bytes a level, and rule 9 says that unions nested 50 deep stay quick. `a.is_subset_of(b)` takes 10 ms at depth 50.
+- Unlike the first review's bug 1, it needs no lists, and it's as slow with the union's operands swapped.
+- It's milder with levels of `{c: {b: the level below, c: int, ...}, ...} | {c: {c: any, ...}}`, where `0..=5` less `3..=9` takes 18 s at depth 50.
+
+**2. Printing what's left of a pair of tagged unions takes minutes for a few hundred variants.**
+
+```stet
+variants = List.filled_by(count, n => {
+  closed_record([required("kind", text("k{n}")), required("f{n}", any_integer())])
+})
+event = union_of(variants)
+matching = union_of(variants.map(variant => tuple([variant, variant])))
+left = tuple([event, event]).difference(matching)
+```
+That's what is left once a handler has a case for each pair of events of the same kind.
+
+| Variants | Building `left` | `"{left}"` | Its description |
+|-|-|-|-|
+| 100 | 3 ms | 0.4 s | 10 KB |
+| 200 | 11 ms | 5 s | 22 KB |
+| 400 | 43 ms | 66 s | 44 KB |
+| 500 | 58 ms | 150 s | 56 KB |
+
+- It should take seconds at most. Rule 9 and README.md's "Speed" say that unions of 1,000 tagged records stay quick, and take quadratic time. Here twice as many take 12 to 14 times as long.
+- `{e: event, t: 0..=399}` less the 400 cases `{e: variant n, t: n}` takes 77 s to print.
+- The union of 1,000 lists `[variant n]`, less the same with `0..` for `int`, takes 1.4 s to build and 131 s to print, as 67 KB.
+
+**3. Printing the intersection of two nested unions takes twice as long with each level.**
+
+```stet
+fn either(depth: Int, leaf: Type) -> Type {
+  var nested = leaf
+  for _ in 0..depth {
+    nested = open_record([optional("c", nested)]).union(open_record([required("a", leaf)]))
+  }
+
+  nested
+}
+```
+With `both = either(depth, range(0, 5)).intersection(either(depth, range(3, 9)))`:
+
+| Depth | Building `both` | `"{both}"` | Its description |
+|-|-|-|-|
+| 16 | 1 ms | 1 s | 8 KB |
+| 20 | 2 ms | 15 s | 13 KB |
+| 24 | 3 ms | 228 s | 18 KB |
+
+- It should come at once, by rule 9. The description only grows with the square of the depth, and either operand prints in under 1 ms at depth 50. README.md warns of intersecting many unions that name different fields, but these are two, with the same fields.
+- It's milder with levels of `(any, any) | [{c: the level below}]`, where the intersection takes 14 s to print at depth 50, as 1,005 bytes.
+
+The first review's bug 1 is still there.
+
+### For the owner to decide
+README.md allows each of these, but a user could be hurt by it.
+- **A dozen rules like "if `a` is there, so is `b`" are too many,** though schemas often have them. Intersecting `{a1?: never, ...} | {b1: any, ...}` and so on took 8 s for 12 rules and 31 s for 13. Written as `{...}` less the union of `{a1: any, b1?: never, ...}` and so on, the same 13 are built and printed in under 2 ms. README.md names the slow way, but not the quick one.
+- **Adding one limit to a list can make a counterexample of gigabytes.** For a `row` of 200 integer fields, finding and printing the example of `[row]` outside `[row; ..=100000]` took 4.5 GB.
+- **A complement is never turned back into what it allows.** The complement of `null | bool | text | [any] | {...}` is just `int`, but prints as `any except (null | bool | text | [any] | {...})`. An editor would show that once the other kinds of an unknown value were handled.
+
+### What was tried
+All of it went through callers that aren't committed.
+- Unions, intersections, differences, their descriptions, and the fields and items of differences and complements, timed in 31 chosen surroundings 50 deep and thousands of drawn ones 26 deep. That showed bugs 1 and 3.
+- Common patterns of schemas, with 10 and 30 cases: if-then rules on a tag, exactly one of, the first match, lists that must contain an item, and versions of a record. All were quick.
+- Up to 1,000 variants in envelopes, pairs and lists, or added and handled one at a time, which showed bug 2. With a shared header of 100 nested fields, their union took 4 s to build. Also tuples of 10,000 items.
+- Awkward texts and fields' names, including control characters, where a value has to print as its literal does. Also the ends of the integers, item positions up to 2^56, and types that use the made-up name `other`.
+- 10,000 drawn types or pairs for each of three rules in NOTES.md: tuples alone never print as a list, a union with every value prints as `any`, and a list that can have no items prints as `()`. All held.
