@@ -1,7 +1,7 @@
 # Notes
 
 ## Open questions about the spec
-- If I give one name to two different types, which does it mean? Using it for both would break rule 6. For now it means the first, and the later ones are passed over, even where the first fits nothing.
+None.
 
 ## Rules that always hold
 1. A type allows just the values that I described, and a value belongs to a union, an intersection, a difference or a complement exactly as ordinary logic says.
@@ -36,4 +36,5 @@
 - Tuples alone never print as a list, so `() | (int,)` stays as it is. Beside a list of the same items, `(int, int)` may print as `[int; 2]`.
 - A list that can have no items prints as `()`, and a union that has every value prints as `any`.
 - A word that descriptions already use, such as `text` or `except`, can't be a name, even for the type that it already means. Case matters, so `Text` can.
+- A name that I give twice keeps its first type, even where that fits nothing.
 - Names don't change how a type is simplified. Two named records that ordinarily print as one, such as `{kind: "a" | "b"}`, still do, without their names.
