@@ -12,6 +12,7 @@ must terminate
 import ./core/clauses { Clause }
 import ./core/depths
 import ./core/describe { describe }
+import ./core/fingerprints { Fingerprint, are_copies }
 import ./core/glossary { Glossary }
 import ./core/integers { Integers }
 import ./core/items
@@ -35,6 +36,7 @@ pub type Type {
   internal is_complement: Bool,
   internal readonly members: Frozen<Members>,
   internal readonly known_depth: Int = 0,
+  internal readonly members_fingerprint: Fingerprint,
   outsider: Frozen<Outsider>? = none,
 }
   claim @known_depth <= @members.value.depth()
@@ -63,12 +65,19 @@ internal fn type_of(take members: Members) -> Type {
     outsider = Frozen.of(Outsider { sample: members.search_for_outsider() else return anything() })
   }
 
-  known_depth = depths.counted(members.clauses)
-  Type { is_complement: false, members: Frozen.of(members), known_depth, outsider }
+  Type {
+    is_complement: false,
+    known_depth: depths.counted(members.clauses),
+    members_fingerprint: fingerprints.of_members(members),
+    members: Frozen.of(members),
+    outsider,
+  }
 }
 
 internal fn scalar_type(take scalars: Scalars) -> Type {
-  Type { is_complement: false, members: Frozen.of(Members { scalars }) }
+  members = Members { scalars }
+  members_fingerprint = fingerprints.of_members(members)
+  Type { is_complement: false, members: Frozen.of(members), members_fingerprint }
 }
 
 internal fn shape_type(shape: Shape) -> Type {
@@ -330,6 +339,7 @@ internal fn Type.is_plainly_within(self, other: Type) -> Bool {
     }
   }
 
+  if @known_depth > 0 and are_copies(self, other) { return true }
   match (@is_complement, other.is_complement) {
     (false, false) => @members.is_plainly_within(other.members.value)
     (false, true) => @members.is_plainly_apart_from(other.members.value)
