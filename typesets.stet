@@ -18,7 +18,9 @@ import ./core/integers { Integers }
 import ./core/items
 import ./core/lengths { Lengths }
 import ./core/members { Members }
+import ./core/memo { Answers, Memo }
 import ./core/notation { Names, Syntax }
+import ./core/phrases { Phrase }
 import ./core/readings
 import ./core/samples { Sample }
 import ./core/scalars { Scalars }
@@ -83,7 +85,7 @@ internal fn scalar_type(take scalars: Scalars) -> Type {
 internal fn shape_type(shape: Shape) -> Type {
   claim every value: Value { result.has(value) == shape.has(value) }
 
-  type_of(shape_members(shape))
+  with Memo = Answers {} { type_of(shape_members(shape)) }
 }
 
 fn shape_members(shape: Shape) -> Members {
@@ -315,7 +317,24 @@ pub fn Type.complement(self) -> Type {
 }
 
 pub fn Type.intersection(self, other: Type) -> Type {
-  decreases (max(@depth(), other.depth()), 13)
+  claim result.depth() <= max(@depth(), other.depth())
+  claim every value: Value { result.has(value) == (@has(value) and other.has(value)) }
+
+  with Memo = Answers {} { @common_with(other) }
+}
+
+// This, `minus` and `plus` use the caller's Memo.
+internal fn Type.common_with(self, other: Type) -> Type {
+  decreases (max(@depth(), other.depth()), 13, 3)
+  claim result.depth() <= max(@depth(), other.depth())
+  claim every value: Value { result.has(value) == (@has(value) and other.has(value)) }
+
+  memo.intersection(self, other)
+}
+
+// Works out an intersection that the Memo doesn't have.
+internal fn Type.new_intersection(self, other: Type) -> Type {
+  decreases (max(@depth(), other.depth()), 13, 1)
   claim result.depth() <= max(@depth(), other.depth())
   claim every value: Value { result.has(value) == (@has(value) and other.has(value)) }
 
@@ -357,19 +376,33 @@ internal fn Type.is_plainly_same_as(self, other: Type) -> Bool {
 }
 
 pub fn Type.difference(self, other: Type) -> Type {
+  claim result.depth() <= max(@depth(), other.depth())
+  claim every value: Value { result.has(value) == (@has(value) and not other.has(value)) }
+
+  with Memo = Answers {} { @minus(other) }
+}
+
+internal fn Type.minus(self, other: Type) -> Type {
   decreases (max(@depth(), other.depth()), 14)
   claim result.depth() <= max(@depth(), other.depth())
   claim every value: Value { result.has(value) == (@has(value) and not other.has(value)) }
 
-  @intersection(other.complement())
+  @common_with(other.complement())
 }
 
 pub fn Type.union(self, other: Type) -> Type {
+  claim result.depth() <= max(@depth(), other.depth())
+  claim every value: Value { result.has(value) == (@has(value) or other.has(value)) }
+
+  with Memo = Answers {} { @plus(other) }
+}
+
+internal fn Type.plus(self, other: Type) -> Type {
   decreases (max(@depth(), other.depth()), 15)
   claim result.depth() <= max(@depth(), other.depth())
   claim every value: Value { result.has(value) == (@has(value) or other.has(value)) }
 
-  @complement().difference(other).complement()
+  @complement().minus(other).complement()
 }
 
 // The union of all the types. For a long list, this is faster than adding them one at a time.
@@ -442,11 +475,12 @@ pub fn Type.example_outside(self, other: Type) -> Value? {
     }
   }
 
-  (try @sample_outside(other)).written_out()
+  outside = with Memo = Answers {} { @sample_outside(other) }
+  (try outside).written_out()
 }
 
 internal fn Type.sample_outside(self, other: Type) -> Sample? {
-  decreases (max(@depth(), other.depth()), 15)
+  decreases (max(@depth(), other.depth()), 15, 3)
   claim if result is some(sample) {
     @has(sample.value) and not other.has(sample.value)
   } else {
@@ -455,11 +489,19 @@ internal fn Type.sample_outside(self, other: Type) -> Sample? {
     }
   }
 
+  memo.sample_outside(self, other)
+}
+
+// Makes a comparison that the Memo doesn't have.
+internal fn Type.new_sample_outside(self, other: Type) -> Sample? {
+  decreases (max(@depth(), other.depth()), 15, 1)
+  claim memo.settles(result, self, other)
+
   match (@is_complement, other.is_complement) {
     (false, false) => @members.example_outside(other.members.value)
     (true, true) => other.members.example_outside(@members.value)
     // The members are intersected or joined, so no clause is split.
-    else => @difference(other).sample()
+    else => @minus(other).sample()
   }
 }
 
@@ -469,7 +511,7 @@ pub fn Type.is_subset_of(self, other: Type) -> Bool {
     if @has(value) { other.has(value) }
   }
 
-  @sample_outside(other) is none
+  with Memo = Answers {} { @sample_outside(other) is none }
 }
 
 pub fn Type.is_equivalent_to(self, other: Type) -> Bool {
@@ -494,10 +536,12 @@ pub fn Type.field(self, name: Str) -> Slot {
     if result.has(part) { @can_hold(:name(name), part) }
   }
 
-  if not @is_complement { return @members.part(:name(name)) }
+  with Memo = Answers {} {
+    if not @is_complement { return @members.part(:name(name)) }
 
-  slot = @members_among(Shape.record(Map(), is_open: true)).part(:name(name))
-  Slot { values: slot.values, is_optional: slot.is_optional or @has_non_record() }
+    slot = @members_among(Shape.record(Map(), is_open: true)).part(:name(name))
+    Slot { values: slot.values, is_optional: slot.is_optional or @has_non_record() }
+  }
 }
 
 // The same as `field`, for the item of a tuple. The first position is 0.
@@ -510,12 +554,17 @@ pub fn Type.item(self, position: Size) -> Slot {
     if result.has(part) and position < longest_tuple { @can_hold(:position(position), part) }
   }
 
-  // No List reaches this far, and no type tells such positions apart.
-  if position >= longest_tuple {
-    return Slot { values: @reachable_item(longest_tuple - 1).values, is_optional: not @is_empty() }
-  }
+  with Memo = Answers {} {
+    // No List reaches this far, and no type tells such positions apart.
+    if position >= longest_tuple {
+      return Slot {
+        values: @reachable_item(longest_tuple - 1).values,
+        is_optional: not @is_empty(),
+      }
+    }
 
-  @reachable_item(position)
+    @reachable_item(position)
+  }
 }
 
 fn Type.reachable_item(self, position: Size) -> Slot {
@@ -547,9 +596,11 @@ pub spec fn Type.has_item(self, item: Value) -> Bool {
 pub fn Type.item_type(self) -> Type {
   claim every item: Value { result.has(item) == @has_item(item) }
 
-  if not @is_complement { return items.of_clauses(@members.clauses) }
-  if @members.has_unlimited_list() {
-    return items.of_clauses(@members_among(Shape.list(anything(), Lengths {})).clauses)
+  with Memo = Answers {} {
+    if not @is_complement { return items.of_clauses(@members.clauses) }
+    if @members.has_unlimited_list() {
+      return items.of_clauses(@members_among(Shape.list(anything(), Lengths {})).clauses)
+    }
   }
 
   prove every item: Value { @has_item(item) } by { complement_has_long_tuples(self, 0, item) }
@@ -607,6 +658,14 @@ fn Type.overlaps(self, other: Type) -> Bool {
   @intersection(other).sample() is not none
 }
 
+fn Type.phrase(self, glossary: Glossary) -> Phrase {
+  claim every value: Value, names: Names {
+    if glossary.is_from(names) { result.has(value, names) == @has(value) }
+  }
+
+  with Memo = Answers {} { describe(self, glossary) }
+}
+
 // A type prints as a simplified description, such as `null | {id: 1.., name?: text, ...}`.
 pub Type is Shown {
   fn text(self) -> Text {
@@ -622,7 +681,7 @@ pub Type is Shown {
       }
     }
 
-    phrase = describe(self, Glossary.of([]))
+    phrase = @phrase(Glossary.of([]))
     prove every syntax: Syntax {
       if syntax.spelling() == phrase.text { identical(syntax, phrase.syntax) }
     } by {
@@ -659,7 +718,7 @@ pub fn Type.described_with(self, names: [NamedType]) -> Text {
 
   claim if @text() returns ordinary { not names.is_empty() or result == ordinary }
 
-  phrase = describe(self, Glossary.of(names))
+  phrase = @phrase(Glossary.of(names))
   prove every syntax: Syntax {
     if syntax.spelling() == phrase.text { identical(syntax, phrase.syntax) }
   } by {

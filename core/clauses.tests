@@ -1,5 +1,8 @@
 import ../typesets { Type, any_boolean, any_integer, boolean, integer }
+import ./memo { Answers, Memo }
 import ./slots { Slot }
+
+with Memo = Answers {}
 
 fn pair(first: Bool?, second: Bool?) -> Shape { Shape.tuple([truth(first), truth(second)]) }
 

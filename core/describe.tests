@@ -1,4 +1,7 @@
 import ../typesets { any_integer, nothing, null }
+import ./memo { Answers, Memo }
+
+with Memo = Answers {}
 
 fn described(lengths: Lengths, item: Type = any_integer()) -> Text {
   shape_phrase(Shape.list(item, lengths), Glossary.of([])).text

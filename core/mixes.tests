@@ -1,4 +1,7 @@
 import ../typesets { integer, range }
+import ./memo { Answers, Memo }
+
+with Memo = Answers {}
 
 fn needs(item: Type, avoided: [Type]) -> List<Pick> {
   avoided.map(other => Pick.of(item, other) else panic("no item avoids it"))

@@ -1,4 +1,7 @@
 import ../typesets { Type, range, tuple }
+import ./memo { Answers, Memo }
+
+with Memo = Answers {}
 
 fn pair(first: Type, second: Type) -> Clause {
   Clause.of(Shape.tuple([first, second]), []) else panic("it's empty")

@@ -1,3 +1,7 @@
+import ./memo { Answers, Memo }
+
+with Memo = Answers {}
+
 fn number(n: Int) -> Sample { Sample.scalar(:integer(n)) }
 
 test "a pin is the sample's literal type, unless that's long or too deep" {

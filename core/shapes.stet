@@ -437,7 +437,7 @@ pub fn Shape.intersection(self, other: Shape) -> Shape? {
 
   if @is_plainly_apart_from(other) { return none }
   if @as_list() is some((item, lengths)) and other.as_list() is some((other_item, other_lengths)) {
-    return Shape.list(item.intersection(other_item), try lengths.intersection(other_lengths))
+    return Shape.list(item.common_with(other_item), try lengths.intersection(other_lengths))
   }
 
   @cut_to_length_of(other) else other.cut_to_length_of(self) else @intersection_by_slots(other)
@@ -486,7 +486,7 @@ fn Shape.intersection_by_slots(self, other: Shape) -> Shape? {
       }
     }
 
-    slot = @slot(key).intersection(other.slot(key))
+    slot = @slot(key).common_with(other.slot(key))
     if slot.is_empty() { return none }
     slots[key] = slot
   }
@@ -602,9 +602,9 @@ pub fn Shape.first_fork(self, keys: [Key], other: Shape) -> Fork? {
     invariant every done in keys[..at] { @is_within_at(done, other) }
 
     (slot, other_slot) = (@slot(key), other.slot(key))
-    outside = slot.difference(other_slot)
+    outside = slot.minus(other_slot)
     if outside.is_empty() { continue }
-    return Fork { key, inside: slot.intersection(other_slot), outside }
+    return Fork { key, inside: slot.common_with(other_slot), outside }
   }
 
   none
@@ -683,7 +683,7 @@ pub fn Shape.merged_with(self, other: Shape) -> Shape? {
   }
 
   key = differing else return self
-  @with_slot(key, @slot(key).union(other.slot(key)))
+  @with_slot(key, @slot(key).plus(other.slot(key)))
 }
 
 pub fn Shape.with_slot(self, key: Key, slot: Slot) -> Shape {

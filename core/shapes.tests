@@ -1,4 +1,7 @@
 import ../typesets { any_integer, integer, nothing, range }
+import ./memo { Answers, Memo }
+
+with Memo = Answers {}
 
 fn record(fields: List<(Text, Slot)>, is_open: Bool = false) -> Shape {
   Shape.record(Map.of_pairs(fields), is_open)

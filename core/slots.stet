@@ -1,6 +1,7 @@
 // What one field of a record, or one item of a tuple, can be.
 
 import ../typesets { Type, anything, nothing }
+import ./memo { Answers, Memo }
 import ./samples { Sample, value_of }
 import ./values { Value }
 
@@ -42,36 +43,58 @@ pub fn Slot.is_empty(self) -> Bool {
 }
 
 pub fn Slot.intersection(self, other: Slot) -> Slot {
+  claim result.depth() <= max(@depth(), other.depth())
+  claim every part: Value? { result.has(part) == (@has(part) and other.has(part)) }
+  claim result.is_optional == (@is_optional and other.is_optional)
+
+  with Memo = Answers {} { @common_with(other) }
+}
+
+// This, `minus` and `plus` use the caller's Memo.
+internal fn Slot.common_with(self, other: Slot) -> Slot {
   decreases (max(@depth(), other.depth()), 18)
   claim result.depth() <= max(@depth(), other.depth())
   claim every part: Value? { result.has(part) == (@has(part) and other.has(part)) }
   claim result.is_optional == (@is_optional and other.is_optional)
 
   Slot {
-    values: @values.intersection(other.values),
+    values: @values.common_with(other.values),
     is_optional: @is_optional and other.is_optional,
   }
 }
 
 pub fn Slot.difference(self, other: Slot) -> Slot {
+  claim result.depth() <= max(@depth(), other.depth())
+  claim every part: Value? { result.has(part) == (@has(part) and not other.has(part)) }
+  claim result.is_optional == (@is_optional and not other.is_optional)
+
+  with Memo = Answers {} { @minus(other) }
+}
+
+internal fn Slot.minus(self, other: Slot) -> Slot {
   decreases (max(@depth(), other.depth()), 18)
   claim result.depth() <= max(@depth(), other.depth())
   claim every part: Value? { result.has(part) == (@has(part) and not other.has(part)) }
   claim result.is_optional == (@is_optional and not other.is_optional)
 
-  Slot {
-    values: @values.difference(other.values),
-    is_optional: @is_optional and not other.is_optional,
-  }
+  Slot { values: @values.minus(other.values), is_optional: @is_optional and not other.is_optional }
 }
 
 pub fn Slot.union(self, other: Slot) -> Slot {
+  claim result.depth() <= max(@depth(), other.depth())
+  claim every part: Value? { result.has(part) == (@has(part) or other.has(part)) }
+  claim result.is_optional == (@is_optional or other.is_optional)
+
+  with Memo = Answers {} { @plus(other) }
+}
+
+internal fn Slot.plus(self, other: Slot) -> Slot {
   decreases (max(@depth(), other.depth()), 18)
   claim result.depth() <= max(@depth(), other.depth())
   claim every part: Value? { result.has(part) == (@has(part) or other.has(part)) }
   claim result.is_optional == (@is_optional or other.is_optional)
 
-  Slot { values: @values.union(other.values), is_optional: @is_optional or other.is_optional }
+  Slot { values: @values.plus(other.values), is_optional: @is_optional or other.is_optional }
 }
 
 pub fn Slot.is_equivalent_to(self, other: Slot) -> Bool {

@@ -1,5 +1,8 @@
 import ../typesets { range }
+import ./memo { Answers, Memo }
 import ./shapes { Shape }
+
+with Memo = Answers {}
 
 fn block(left: Int, right: Int, top: Int, bottom: Int) -> Clause {
   Clause.of(Shape.tuple([range(left, right), range(top, bottom)]), []) else panic("it's empty")
