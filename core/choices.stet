@@ -1,14 +1,11 @@
 // Picks where a search branches next. Any choice gives a right answer, but a poor one can take
 // exponentially longer.
 
-import ./shapes { Fork, Shape }
+import ./shapes { Shape }
 import ./values { Key }
 
 // An exception, and the parts that may be ways out of it. A search takes the one that costs least.
 pub data Candidate { exception: Size, keys: List<Key>, cost: F64 }
-
-// One of the ways out of an exception.
-pub data Choice { exception: Size, fork: Fork, ways_out: Size }
 
 // How much each part matters: the number of exceptions that name it, plus the number of times that
 // branching on it has found nothing on either side.
@@ -26,7 +23,7 @@ pub fn Weights.of(exceptions: [Shape]) -> Weights {
 
 // Without this, a search would find the same dead end again under every combination of the choices
 // that have nothing to do with it.
-pub fn Weights.count_dead_end(edit self, choice: Choice) { @by_key.increment(choice.fork.key) }
+pub fn Weights.count_dead_end(edit self, key: Key) { @by_key.increment(key) }
 
 fn Weights.of_key(self, key: Key) -> F64 { F64(@by_key.get(key) else 0) }
 

@@ -1,5 +1,5 @@
 import ../typesets { null }
-import ./slots { Slot, absent }
+import ./slots { Slot }
 
 fn naming(names: [Text]) -> Shape {
   Shape.record(Map.of(names, name => (name, Slot { values: null() })), is_open: true)
@@ -17,7 +17,6 @@ test "a dead end makes its choice cheaper than one that was level with it" {
   (first, second) = (keys(["a", "b"]), keys(["c", "d"]))
   expect weights.cost(first) == weights.cost(second)
 
-  fork = Fork { key: :name("c"), inside: Slot { values: null() }, outside: absent() }
-  weights.count_dead_end(Choice { exception: 1, fork, ways_out: 2 })
+  weights.count_dead_end(:name("c"))
   expect weights.cost(second) < weights.cost(first)
 }

@@ -5,7 +5,7 @@
 // So it takes a search to tell whether a clause is empty. That's done when it's built.
 
 import ../typesets { Type }
-import ./choices { Candidate, Choice, Weights }
+import ./choices { Candidate, Weights }
 import ./classes
 import ./depths
 import ./lists
@@ -229,7 +229,9 @@ pub fn Clause.is_plainly_within(self, other: Clause) -> Bool {
   }
 
   // The example settles most cases at little cost.
-  if not (other.allows_sample(@example) and @base.is_plainly_within(other.base)) { return false }
+  if not other.base.may_allow(@example) { return false }
+  if other.exceptions.any(exception => exception.allows_sample(@example)) { return false }
+  if not @base.is_plainly_within(other.base) { return false }
   for exception in other.exceptions {
     if not (exception.is_plainly_apart_from(@base) or is_plainly_in_any(exception, @exceptions)) {
       return false
@@ -435,7 +437,8 @@ fn add_pieces(
   // One side of a choice can be empty, and there's no use in cutting that up.
   if base.example() is none { return true }
   draft = Draft.of(base, exceptions, weights) else return true
-  if draft.branches() is some((first, second)) {
+  if draft.candidate is not none {
+    Choice { first, second, .. } = draft.choice(weights) else return true
     return add_pieces(first.base, first.exceptions, weights, limit, edit pieces)
       and add_pieces(second.base, second.exceptions, weights, limit, edit pieces)
   }
@@ -450,11 +453,11 @@ pub spec fn in_any(clauses: [Clause], value: Value) -> Bool {
 
 // A clause of tuples or records that may be empty. Each exception that could be dropped or folded
 // into the base has been.
-type Draft { base: Shape, exceptions: List<Shape>, choice: Choice? }
+type Draft { base: Shape, exceptions: List<Shape>, candidate: Candidate? }
   claim not @base.is_list()
-  claim if @choice is some(choice) {
-    choice.exception < @exceptions.size
-      and choice.fork.divides(@base, @exceptions[choice.exception])
+  claim if @candidate is some(it) {
+    it.exception < @exceptions.size
+      and @base.is_within_apart_from(it.keys, @exceptions[it.exception])
   } else {
     every exception in @exceptions {
       @base.outline is :open_record and exception.outline is :closed_record
@@ -520,11 +523,7 @@ fn Draft.of(shape: Shape, exceptions: [Shape], weights: Weights) -> Draft? {
 
   // A narrower base may settle exceptions that were passed over earlier.
   if has_narrowed { return Draft.of(base, kept, weights) }
-
-  Candidate { exception, keys, .. } = best
-    else return Draft { base, exceptions: kept, choice: none }
-  fork = try base.first_fork(weights.heaviest_first(keys), kept[exception])
-  Draft { base, exceptions: kept, choice: Choice { exception, fork, ways_out: keys.size } }
+  Draft { base, exceptions: kept, candidate: best }
 }
 
 // One side of a choice.
@@ -538,35 +537,35 @@ spec fn Branch.is_smaller_than(self, draft: Draft) -> Bool {
   ways_out.count(@base, @exceptions) < ways_out.count(draft.base, draft.exceptions)
 }
 
-// Returns both sides of the choice, or none if there's no choice to make. The first is the one that
-// can end sooner: going inside uses up the ways out, and going outside uses up the exceptions.
-fn Draft.branches(self) -> (Branch, Branch)? {
-  claim if result is some((first, second)) { max(first.depth(), second.depth()) <= @depth() }
-  claim if result is some((first, second)) {
-    first.is_smaller_than(self) and second.is_smaller_than(self)
+// Both sides of a choice at one part. The first is the one that can end sooner: going inside uses
+// up the ways out, and going outside uses up the exceptions.
+type Choice { key: Key, first: Branch, second: Branch }
+
+// Returns none if there's no candidate, or if it turns out to leave nothing. This subtracts a
+// part's type, so it waits until an example has failed.
+fn Draft.choice(self, weights: Weights) -> Choice? {
+  decreases (@depth(), 1, 0)
+  claim if result is some(it) { max(it.first.depth(), it.second.depth()) <= @depth() }
+  claim if result is some(it) {
+    it.first.is_smaller_than(self) and it.second.is_smaller_than(self)
   }
 
-  claim (result is none) == (@choice is none)
-  claim if result is some((first, second)) { not (first.base.is_list() or second.base.is_list()) }
-  claim if result is some((first, second)) {
-    every value: Value { @has(value) == (first.has(value) or second.has(value)) }
+  claim if result is some(it) { not (it.first.base.is_list() or it.second.base.is_list()) }
+  claim result is none or @candidate is not none
+  claim if @candidate is not none {
+    every value: Value {
+      @has(value) == (result is some(it) and (it.first.has(value) or it.second.has(value)))
+    }
   }
 
-  choice = try @choice
-  inside = Branch {
-    base: @base.with_slot(choice.fork.key, choice.fork.inside),
-    exceptions: @exceptions,
-  }
-
-  var outside = Branch {
-    base: @base.with_slot(choice.fork.key, choice.fork.outside),
-    exceptions: @exceptions,
-  }
-
-  _ = outside.exceptions.remove(choice.exception)
+  Candidate { exception, keys, .. } = try @candidate
+  fork = try @base.first_fork(weights.heaviest_first(keys), @exceptions[exception])
+  key = fork.key
+  inside = Branch { base: @base.with_slot(key, fork.inside), exceptions: @exceptions }
+  var outside = Branch { base: @base.with_slot(key, fork.outside), exceptions: @exceptions }
+  _ = outside.exceptions.remove(exception)
   prove every value: Value {
-    inside.base.has(value)
-      == (@base.has(value) and choice.fork.inside.has(value.part(choice.fork.key)))
+    inside.base.has(value) == (@base.has(value) and fork.inside.has(value.part(key)))
   }
 
   prove every value: Value {
@@ -574,12 +573,15 @@ fn Draft.branches(self) -> (Branch, Branch)? {
   }
 
   proof {
-    key = choice.fork.key
-    ways_out.branching_leaves_fewer(inside.base, @base, @exceptions, choice.exception, key)
-    ways_out.branching_leaves_fewer(outside.base, @base, @exceptions, choice.exception, key)
+    ways_out.branching_leaves_fewer(inside.base, @base, @exceptions, exception, key)
+    ways_out.branching_leaves_fewer(outside.base, @base, @exceptions, exception, key)
   }
 
-  if choice.ways_out < @exceptions.size { (inside, outside) } else { (outside, inside) }
+  if keys.size < @exceptions.size {
+    Choice { key, first: inside, second: outside }
+  } else {
+    Choice { key, first: outside, second: inside }
+  }
 }
 
 fn Draft.search(self, edit weights: Weights) -> Sample? {
@@ -592,13 +594,14 @@ fn Draft.search(self, edit weights: Weights) -> Sample? {
 
   simplest = try @base.example()
   if not @exceptions.any(exception => exception.allows_sample(simplest)) { return simplest }
-  (first, second) = @branches() else return with_field(simplest, @base.unused_name(@exceptions))
+  if @candidate is none { return with_field(simplest, @base.unused_name(@exceptions)) }
+  Choice { key, first, second } = try @choice(weights)
   for branch in [first, second] {
     draft = Draft.of(branch.base, branch.exceptions, weights) else continue
     if draft.search(edit weights) is some(sample) { return sample }
   }
 
-  if @choice is some(choice) { weights.count_dead_end(choice) }
+  weights.count_dead_end(key)
   none
 }
 

@@ -245,6 +245,21 @@ pub fn Shape.allows_sample(self, sample: Sample) -> Bool {
   lengths.allows(size) and parts.all(part => item.allows_sample(part))
 }
 
+// Comparing a smaller part than this costs little more than testing a sample against it.
+const large_part_size = 200
+
+// A test to make before comparing parts in order. It passes over the first large one, which is
+// tested when its turn comes. Otherwise a deep type would be tested again at every level.
+pub fn Shape.may_allow(self, sample: Sample) -> Bool {
+  for key, slot in @slots.value {
+    if slot.values.members_fingerprint.size >= large_part_size {
+      return @allows_apart_from(key, sample)
+    }
+  }
+
+  @allows_sample(sample)
+}
+
 // Whether the shape allows all of a sample but one part, which it may or may not allow.
 pub fn Shape.allows_apart_from(self, ignored: Key?, sample: Sample) -> Bool {
   decreases (@depth(), 0, 1)

@@ -14,6 +14,7 @@ type Case =
   | named_lists
   | overlapping_records
   | either_field
+  | repeated_levels
 
 type Order = as_written | reversed
 
@@ -37,10 +38,11 @@ fn passes(case: Case, order: Order) -> Bool {
     :named_lists => named_lists(order)
     :overlapping_records => overlapping_records(order)
     :either_field => either_field(order)
+    :repeated_levels => repeated_levels(order)
   }
 }
 
-type Level = lists | short_lists | pairs | closed | overlap | either
+type Level = lists | short_lists | pairs | closed | overlap | either | loose
 
 fn Level.cases(self, below: Type, leaf: Type) -> (Type, Type) {
   match self {
@@ -51,6 +53,7 @@ fn Level.cases(self, below: Type, leaf: Type) -> (Type, Type) {
       (having("c", counted(below)), closed_record([required("c", having("c", anything()))]))
     :overlap => (having("b", below), counted(having("a", any_text())))
     :either => (open_record([optional("c", below)]), having("a", leaf))
+    :loose => (having("c", below), open_record([optional("a", leaf)]))
   }
 }
 
@@ -109,6 +112,12 @@ fn buried(number: Int) -> Value {
 fn either_field(order: Order) -> Bool {
   both = nested(:either, order, range(0, 5)).intersection(nested(:either, order, range(3, 9)))
   "{both}".size <= 76_000 and both.allows(beside_null(4)) and not both.allows(beside_null(9))
+}
+
+// Here the second case allows the first one's example, so they're harder to tell apart.
+fn repeated_levels(order: Order) -> Bool {
+  both = nested(:loose, order, range(0, 5)).intersection(nested(:loose, order, range(3, 9)))
+  "{both}".count("3..=5") == 51
 }
 
 fn beside_null(number: Int) -> Value {
