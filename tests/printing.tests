@@ -74,6 +74,19 @@ test "what's left is listed, when that's no longer than what was taken away" {
     == "(bool, (int, int)) except (true, (0, 0))"
 }
 
+test "what's left of a pair of two variants is listed" {
+  (first, second) = (`{f0: int, kind: "k0"}`, `{f1: int, kind: "k1"}`)
+  (event, matching) = ("{first} | {second}", "({first}, {first}) | ({second}, {second})")
+  expect simplified("({event}, {event}) except ({matching})")
+    == "({first}, {second}) | ({second}, {first})"
+}
+
+test "pieces that each repeat a large part are listed if they merge" {
+  row = "({List.filled(100, "()").join(", ")})"
+  handled = List.filled_by(9, n => "(any, {n}, 1..={n + 1})").join(" | ")
+  expect simplified("({row}, 0..=8, 0..=1) except ({handled})") == "({row}, 0..=8, 0)"
+}
+
 test "an exception that's given back, or that others cover, is dropped" {
   expect simplified(`({...} except {}) | {}`) == `{...}`
   expect simplified("((int, int, int) except (0, 0, 0)) | (0, 0, 0)") == "(int, int, int)"
