@@ -1,11 +1,32 @@
 // Runs the built package on what's left of large unions of tagged records, inside tuples, records
 // and lists. It checks each answer, and prints how long each case took.
 
-import typesets { Type, any_integer, closed_record, list, range, required, text, tuple, union_of }
+import typesets {
+  Type, any_integer, closed_record, integer, list, null, range, required, text, tuple, union_of,
+}
 
 fn main() {
   check_description(:pairs, count: 400, most_bytes: 45_000, limit: 5s)
   check_description(:lists, count: 1_000, most_bytes: 67_000, limit: 10s)
+  for case in Case.all {
+    // Other scripts run at the same time, so one try can be unlucky.
+    if not (grows_gently(case) or grows_gently(case) or grows_gently(case)) {
+      panic("{case.name} grows faster than the square of its size")
+    }
+  }
+}
+
+// Four times as many variants should take 16 times as long. Cubic time would take 64.
+fn grows_gently(case: Case) -> Bool {
+  (few, many) = (time_to_print(case.left(75)), time_to_print(case.left(300)))
+  Log.line("{case.name}: {few.ms()} ms, then {many.ms()} ms")
+  many < few * 30 + 50ms
+}
+
+fn time_to_print(left: Type) -> Duration {
+  start = Clock.monotonic()
+  if not "{left}".contains("kind") { panic("no variant is left") }
+  Clock.monotonic() - start
 }
 
 fn check_description(case: Case, count: Size, most_bytes: Int, limit: Duration) {
@@ -18,7 +39,20 @@ fn check_description(case: Case, count: Size, most_bytes: Int, limit: Duration) 
   if elapsed > limit { panic("{case.name} was too slow") }
 }
 
-type Case = pairs | lists
+type Case =
+  | alone
+  | pairs
+  | triples
+  | pairs_less_lists
+  | envelopes
+  | numbered
+  | batches
+  | mixed_list
+  | lists
+  | half_the_lists
+  | lists_less_singles
+  | lists_with_gaps
+  | lists_in_tuples
 
 // Takes away a handler that has one case for each variant.
 fn Case.left(self, count: Size) -> Type {
@@ -29,16 +63,38 @@ fn Case.left(self, count: Size) -> Type {
 fn Case.whole(self, variants: [Type]) -> Type {
   event = union_of(variants)
   match self {
-    :pairs => tuple([event, event])
-    :lists => union_of(variants.map(only => list(only)))
+    :alone => event
+    :pairs | :pairs_less_lists => tuple([event, event])
+    :triples => tuple([event, event, event])
+    :envelopes => envelope(event, any_integer())
+    :numbered => tuple([any_integer(), event])
+    :batches => tuple([event, list(event)])
+    :mixed_list => list(event)
+    :lists | :half_the_lists | :lists_less_singles => union_of(variants.map(only => list(only)))
+    :lists_with_gaps => union_of(variants.map(only => list(only.union(null()))))
+    :lists_in_tuples => union_of(variants.map(only => tuple([list(only)])))
   }
 }
 
 fn Case.handled(self, n: Int) -> Type {
   match self {
+    :alone => narrowed(n)
     :pairs => tuple([variant(n), variant(n)])
+    :triples => tuple([narrowed(n), variant(n), variant(n)])
+    :pairs_less_lists | :mixed_list => list(variant(n))
+    :envelopes => envelope(variant(n), integer(n))
+    :numbered => tuple([integer(n), variant(n)])
+    :batches => tuple([variant(n), list(variant(n))])
     :lists => list(narrowed(n))
+    :half_the_lists => list(variant(n / 2))
+    :lists_less_singles => tuple([narrowed(n)])
+    :lists_with_gaps => list(narrowed(n).union(null()))
+    :lists_in_tuples => tuple([list(narrowed(n))])
   }
+}
+
+fn envelope(event: Type, time: Type) -> Type {
+  closed_record([required("e", event), required("t", time)])
 }
 
 fn variant(n: Int) -> Type { tagged(n, any_integer()) }
