@@ -5,13 +5,15 @@
 // So it takes a search to tell whether a clause is empty. That's done when it's built.
 
 import ../typesets { Type }
+import ./budgets { Budget }
 import ./choices { Candidate, Weights }
 import ./classes
 import ./depths
 import ./lists
 import ./samples { Sample }
-import ./shapes { Outline, Shape }
+import ./shapes { Fork, Outline, Shape }
 import ./slots { Slot, absent }
+import ./unions
 import ./values { Key, Value }
 import ./ways_out
 
@@ -400,51 +402,47 @@ pub fn Clause.substitutes(self, key: Key) -> Slot {
 }
 
 // Cuts the clause into pieces that need no exceptions, apart from closed records that are taken
-// from open ones. Returns none if there would be more than `limit`, or if it's a list.
-pub fn Clause.pieces(self, limit: Int) -> List<Clause>? {
+// from open ones. Returns none if they grow much longer than the clause, or if it's a list.
+pub fn Clause.pieces(self) -> List<Clause>? {
   claim if result is some(pieces) { depths.of_clauses(pieces) <= @depth() }
   claim if result is some(pieces) {
     every value: Value { in_any(pieces, value) == @has(value) }
   }
 
   if @base.outline is :list(_) { return none }
-  var pieces = List<Clause>()
-  if add_pieces(@base, @exceptions, Weights.of(@exceptions), limit, edit pieces) {
-    pieces
-  } else {
-    none
-  }
+  var pieces = List<Clause>(), budget = Budget.of(self)
+  whole = Branch { base: @base, exceptions: @exceptions }
+  if add_pieces(whole, Weights.of(@exceptions), edit budget, edit pieces) { pieces } else { none }
 }
 
 // allow(deep-input): it branches as Draft.search does.
 fn add_pieces(
-  base: Shape,
-  exceptions: [Shape],
+  branch: Branch,
   weights: Weights,
-  limit: Int,
+  edit budget: Budget,
   edit pieces: List<Clause>,
 ) -> Bool {
-  proved require not base.is_list()
-  decreases ways_out.count(base, exceptions)
+  proved require not branch.base.is_list()
+  decreases ways_out.count(branch.base, branch.exceptions)
   claim terminates
-  claim depths.of_clauses(pieces) <= max(depths.of_clauses(old pieces), depth_of(base, exceptions))
+  claim depths.of_clauses(pieces) <= max(depths.of_clauses(old pieces), branch.depth())
   claim if result {
     every value: Value {
-      in_any(pieces, value) == (in_any(old pieces, value) or is_left(base, exceptions, value))
+      in_any(pieces, value) == (in_any(old pieces, value) or branch.has(value))
     }
   }
 
   // One side of a choice can be empty, and there's no use in cutting that up.
-  if base.example() is none { return true }
-  draft = Draft.of(base, exceptions, weights) else return true
+  if branch.base.example() is none { return true }
+  draft = Draft.of(branch.base, branch.exceptions, weights, branch.passed) else return true
   if draft.candidate is not none {
     Choice { first, second, .. } = draft.choice(weights) else return true
-    return add_pieces(first.base, first.exceptions, weights, limit, edit pieces)
-      and add_pieces(second.base, second.exceptions, weights, limit, edit pieces)
+    return add_pieces(first, weights, edit budget, edit pieces)
+      and add_pieces(second, weights, edit budget, edit pieces)
   }
 
-  if Clause.of(draft.base, draft.exceptions) is some(piece) { pieces.push(piece) }
-  pieces.size <= limit
+  unions.add(edit pieces, Clause.of(draft.base, draft.exceptions) else return true)
+  budget.spend(pieces)
 }
 
 pub spec fn in_any(clauses: [Clause], value: Value) -> Bool {
@@ -469,7 +467,7 @@ spec fn Draft.has(self, value: Value) -> Bool { is_left(@base, @exceptions, valu
 spec fn Draft.depth(self) -> Int { depth_of(@base, @exceptions) }
 
 // Returns none if it's plain without a search that nothing is left.
-fn Draft.of(shape: Shape, exceptions: [Shape], weights: Weights) -> Draft? {
+fn Draft.of(shape: Shape, exceptions: [Shape], weights: Weights, passed: Fork? = none) -> Draft? {
   proved require not shape.is_list()
   decreases (depth_of(shape, exceptions), 1, exceptions.size)
   claim if result is some(draft) { draft.depth() <= depth_of(shape, exceptions) }
@@ -500,6 +498,7 @@ fn Draft.of(shape: Shape, exceptions: [Shape], weights: Weights) -> Draft? {
         }
       }
 
+    if not still_meets(exception, passed) and exception.is_plainly_apart_from(base) { continue }
     match base.without(exception) {
       :everything => {}
       :nothing => return none
@@ -526,8 +525,14 @@ fn Draft.of(shape: Shape, exceptions: [Shape], weights: Weights) -> Draft? {
   Draft { base, exceptions: kept, candidate: best }
 }
 
-// One side of a choice.
-type Branch { base: Shape, exceptions: List<Shape> }
+// An exception met the base before a fork was passed, so it still does if it missed all that the
+// base lost there. That saves looking through a large union for each exception, after each choice.
+fn still_meets(exception: Shape, passed: Fork?) -> Bool {
+  passed is some(fork) and exception.slot(fork.key).is_plainly_apart_from(fork.inside)
+}
+
+// One side of a choice. It has passed the fork if it went outside it.
+type Branch { base: Shape, exceptions: List<Shape>, passed: Fork? = none }
 
 spec fn Branch.has(self, value: Value) -> Bool { is_left(@base, @exceptions, value) }
 
@@ -562,12 +567,17 @@ fn Draft.choice(self, weights: Weights) -> Choice? {
   fork = try @base.first_fork(weights.heaviest_first(keys), @exceptions[exception])
   key = fork.key
   inside = Branch { base: @base.with_slot(key, fork.inside), exceptions: @exceptions }
-  var outside = Branch { base: @base.with_slot(key, fork.outside), exceptions: @exceptions }
-  _ = outside.exceptions.remove(exception)
   prove every value: Value {
     inside.base.has(value) == (@base.has(value) and fork.inside.has(value.part(key)))
   }
 
+  var outside = Branch {
+    base: @base.with_slot(key, fork.outside),
+    exceptions: @exceptions,
+    passed: fork,
+  }
+
+  _ = outside.exceptions.remove(exception)
   prove every value: Value {
     outside.base.has(value) == (@base.has(value) and not inside.base.has(value))
   }
@@ -597,7 +607,7 @@ fn Draft.search(self, edit weights: Weights) -> Sample? {
   if @candidate is none { return with_field(simplest, @base.unused_name(@exceptions)) }
   Choice { key, first, second } = try @choice(weights)
   for branch in [first, second] {
-    draft = Draft.of(branch.base, branch.exceptions, weights) else continue
+    draft = Draft.of(branch.base, branch.exceptions, weights, branch.passed) else continue
     if draft.search(edit weights) is some(sample) { return sample }
   }
 

@@ -5,13 +5,12 @@ import ./clauses { Clause, in_any }
 import ./depths
 import ./glossary { Glossary }
 import ./integers { Integers, Range }
-import ./joins { with_lists_joined }
 import ./lengths { Lengths }
+import ./memo
 import ./notation { Names }
 import ./phrases { Line, Phrase, in_one_of, one_of, word }
 import ./scalars { Scalars }
 import ./shapes { Shape, is_list_of }
-import ./simplify { simplified }
 import ./slots { Slot }
 import ./texts { Texts }
 import ./values { Value }
@@ -26,7 +25,7 @@ pub fn describe(allowed: Type, glossary: Glossary) -> Phrase {
 
   if glossary.name_for(allowed) is some(name) { return phrases.type_name(name) }
 
-  shapes = clause_phrases(simplified(with_lists_joined(allowed.members.clauses)), glossary)
+  shapes = clause_phrases(memo.simplified_clauses(allowed), glossary)
   choices = scalar_phrases(allowed.members.scalars) + in_order(shapes)
 
   if allowed.is_complement {

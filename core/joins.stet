@@ -13,6 +13,7 @@ pub fn with_lists_joined(clauses: [Clause]) -> List<Clause> {
   claim depths.of_clauses(result) <= depths.of_clauses(clauses)
   claim every value: Value { in_any(result, value) == in_any(clauses, value) }
 
+  empties = clauses.filter(is_empty_tuple)
   var joined = List<Clause>()
   for clause in clauses {
     invariant every list in joined { list.depth() <= depths.of_clauses(clauses) }
@@ -21,7 +22,7 @@ pub fn with_lists_joined(clauses: [Clause]) -> List<Clause> {
     }
 
     if unions.plainly_covers(joined, clause) { continue }
-    if stretched(clause, clauses) is some(list) { joined.push(list) }
+    if stretched(clause, clauses, empties) is some(list) { joined.push(list) }
   }
 
   joined + clauses.filter(clause => not unions.covers(joined, clause))
@@ -29,7 +30,7 @@ pub fn with_lists_joined(clauses: [Clause]) -> List<Clause> {
 
 // Returns the plain list of the clause's items that the union has around the clause, or none if
 // that wouldn't replace anything.
-fn stretched(clause: Clause, whole: [Clause]) -> Clause? {
+fn stretched(clause: Clause, whole: [Clause], empties: [Clause]) -> Clause? {
   claim if result is some(list) {
     list.depth() <= clause.depth() and every value: Value {
       if list.has(value) { in_any(whole, value) }
@@ -38,8 +39,7 @@ fn stretched(clause: Clause, whole: [Clause]) -> Clause? {
 
   (item, _) = try clause.base.as_list()
   :tuple(_, size) = clause.example.form else return none
-  any_length = [try Clause.of(Shape.list(item, Lengths {}), [])]
-  cases = whole.filter(other => unions.covers(any_length, other))
+  cases = try lists_of(item, whole, empties)
   if cases.size == 1 and clause.exceptions.is_empty() { return none }
 
   joined = [try Clause.of(Shape.list(item, try run_around(size, item, cases)), [])]
@@ -47,6 +47,26 @@ fn stretched(clause: Clause, whole: [Clause]) -> Clause? {
 
   replaced = cases.count(case => unions.covers(joined, case))
   if replaced == 1 and clause.exceptions.is_empty() { none } else { joined[0] }
+}
+
+fn is_empty_tuple(clause: Clause) -> Bool {
+  Clause.of(Shape.tuple([]), []) is some(empty) and unions.covers([empty], clause)
+}
+
+// Returns the clauses that only have lists of the item. Those that only have `()` count for every
+// item, and finding them beforehand saves comparing each list with all the others.
+fn lists_of(item: Type, whole: [Clause], empties: [Clause]) -> List<Clause>? {
+  claim if result is some(cases) {
+    every value: Value {
+      if in_any(cases, value) { in_any(whole, value) or in_any(empties, value) }
+    }
+  }
+
+  any_length = [try Clause.of(Shape.list(item, Lengths {}), [])]
+  filled = Shape.list(item, Lengths { low: 1 })
+  whole.filter(
+    other => not other.base.is_plainly_apart_from(filled) and unions.covers(any_length, other)
+  ) + empties.filter(other => other.base.is_plainly_apart_from(filled))
 }
 
 // Returns the lengths around a size at which the cases have every list of the item.

@@ -46,7 +46,8 @@ pub fn list_outside(list: Clause, others: [Clause]) -> Sample? {
   (item, _) = list.base.as_list() else return unions.example_outside([list], others)
   if not others.any(other => other.allows_sample(list.example)) { return list.example }
 
-  left = try list.without_shapes(others.filter_map(other => as_plain_list(other, item)))
+  plain = others.filter_map(other => as_plain_list(other, item))
+  left = try list.without_shapes(plain.filter(other => not other.is_plainly_apart_from(list.base)))
   at = others.find_where(other => other.allows_sample(left.example)) else return left.example
   var rest = copy others
   obstacle = rest.remove(at)

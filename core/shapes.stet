@@ -570,7 +570,6 @@ pub fn Shape.without(self, other: Shape) -> Remainder {
     :extra_fields => @outline is :open_record and other.outline is :closed_record
   }
 
-  if other.is_plainly_apart_from(self) { return :everything }
   keys = @possible_ways_out(other) else return :extra_fields
   if keys.size > 1 { return :forked(keys) }
 

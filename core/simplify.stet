@@ -1,6 +1,7 @@
 // Rewrites a union of clauses for people to read. This looks at the union as a whole, which costs
 // too much to do after every operation.
 
+import ./budgets { shape_count }
 import ./clauses { Clause, in_any, is_left }
 import ./depths
 import ./shapes { Shape }
@@ -27,6 +28,10 @@ pub fn simplified(clauses: [Clause]) -> List<Clause> {
   without_spares(rewritten)
 }
 
+// Lists of different items all share `()`, so each clause of a union can have an exception for each
+// case that was taken away. Merging them all reads a little better, but takes cubic time.
+const most_merged_in_full = 16
+
 // Drops each exception that keeps nothing out of the whole union.
 fn widened(clause: Clause, whole: [Clause]) -> Clause {
   claim result.depth() <= clause.depth()
@@ -39,7 +44,8 @@ fn widened(clause: Clause, whole: [Clause]) -> Clause {
   }
 
   if clause.exceptions.is_empty() { return clause }
-  var needed = merged(clause.exceptions)
+  is_large = min(whole.size, clause.exceptions.size) > most_merged_in_full
+  var needed = if is_large { merged(without_repeats(clause)) } else { merged(clause.exceptions) }
   for at in reverse 0..needed.size {
     invariant every shape in needed { shape.depth() <= clause.depth() }
     invariant every value: Value {
@@ -56,6 +62,21 @@ fn widened(clause: Clause, whole: [Clause]) -> Clause {
 
   // The clause's example is still left.
   Clause.of(clause.base, needed) else never
+}
+
+// Leaves out each exception that plainly takes no more from the base than one of the others does.
+fn without_repeats(clause: Clause) -> List<Shape> {
+  claim depths.of_shapes(result) <= clause.depth()
+  claim every value: Value { is_left(clause.base, result, value) == clause.has(value) }
+
+  var needed = copy clause.exceptions
+  for at in reverse 0..needed.size {
+    exception = needed.remove(at)
+    common = clause.base.intersection(exception) else continue
+    if not needed.any(other => common.is_plainly_within(other)) { needed.insert(at, exception) }
+  }
+
+  needed
 }
 
 fn keeps_something_out(base: Shape, exception: Shape, others: [Shape], whole: [Clause]) -> Bool {
@@ -84,36 +105,8 @@ fn shortest_form(clause: Clause) -> List<Clause> {
   claim every value: Value { in_any(result, value) == clause.has(value) }
 
   if clause.exceptions.is_empty() { return [clause] }
-
-  // Pieces often merge, so it's worth finding a few times as many as could be accepted.
-  pieces = clause.pieces(limit: 4 * (1 + clause.exceptions.size)) else return [clause]
-  listed = unions.union([], pieces)
+  listed = clause.pieces() else return [clause]
   if shape_count(listed) <= shape_count([clause]) { listed } else { [clause] }
-}
-
-// Counts nested shapes too, since each piece repeats the parts that it wasn't cut on. The count
-// only chooses between two right answers, so it can stop at the largest Int.
-// allow(deep-input): it goes as deep as the type is nested.
-fn shape_count(clauses: [Clause]) -> Int {
-  decreases depths.of_clauses(clauses)
-  claim terminates
-
-  var count = 0
-  for clause in clauses {
-    for shape in [clause.base] + clause.exceptions {
-      prove shape.depth() <= clause.depth() <= depths.of_clauses(clauses)
-      count = count.saturating_add(1)
-      if shape.item is some(item) {
-        count = count.saturating_add(shape_count(item.members.clauses))
-      }
-
-      for _, slot in shape.slots.value {
-        count = count.saturating_add(shape_count(slot.values.members.clauses))
-      }
-    }
-  }
-
-  count
 }
 
 // Drops each clause that the others cover between them.
