@@ -49,7 +49,7 @@ pub spec fn Clause.can_hold(self, key: Key, part: Value?) -> Bool {
 
 // Returns none if the exceptions leave nothing of the base.
 // allow(deep-input): the types' size limits the depth, and README.md says to limit that.
-pub fn Clause.of(base: Shape, exceptions: [Shape]) -> Clause? {
+pub fn Clause.of(base: Shape, exceptions: [Shape], met: Met = :unknown) -> Clause? {
   decreases (depth_of(base, exceptions), 3, if base.is_list() { 2 } else { 0 })
   claim terminates
   claim if result is some(clause) { clause.depth() <= depth_of(base, exceptions) }
@@ -65,12 +65,12 @@ pub fn Clause.of(base: Shape, exceptions: [Shape]) -> Clause? {
 
   if base.outline is :list(_) {
     list = try lists.trimmed(base, exceptions)
-    kept = exceptions.filter(exception => not exception.is_plainly_apart_from(list))
+    kept = meeting(list, exceptions, if list.outline == base.outline { met } else { :unknown })
     return Clause { example: try lists.example(list, kept), base: list, exceptions: kept }
   }
 
   var weights = Weights.of(exceptions)
-  draft = try Draft.of(base, exceptions, weights)
+  draft = try Draft.of(base, exceptions, weights, met)
   example = try draft.search(edit weights)
   Clause { base: draft.base, exceptions: draft.exceptions, example }
 }
@@ -117,7 +117,7 @@ pub fn Clause.without_shapes(self, shapes: [Shape]) -> Clause? {
       == (result is some(left) and left.has(value))
   }
 
-  Clause.of(@base, joined(@exceptions, shapes))
+  Clause.of(@base, joined(@exceptions, shapes), :first(@exceptions.size))
 }
 
 // Returns clauses whose union is what's left. A value gets past the other clause by being outside
@@ -434,7 +434,7 @@ fn add_pieces(
 
   // One side of a choice can be empty, and there's no use in cutting that up.
   if branch.base.example() is none { return true }
-  draft = Draft.of(branch.base, branch.exceptions, weights, branch.passed) else return true
+  draft = Draft.of(branch.base, branch.exceptions, weights, branch.met) else return true
   if draft.candidate is not none {
     Choice { first, second, .. } = draft.choice(weights) else return true
     return add_pieces(first, weights, edit budget, edit pieces)
@@ -467,7 +467,7 @@ spec fn Draft.has(self, value: Value) -> Bool { is_left(@base, @exceptions, valu
 spec fn Draft.depth(self) -> Int { depth_of(@base, @exceptions) }
 
 // Returns none if it's plain without a search that nothing is left.
-fn Draft.of(shape: Shape, exceptions: [Shape], weights: Weights, passed: Fork? = none) -> Draft? {
+fn Draft.of(shape: Shape, exceptions: [Shape], weights: Weights, met: Met = :unknown) -> Draft? {
   proved require not shape.is_list()
   decreases (depth_of(shape, exceptions), 1, exceptions.size)
   claim if result is some(draft) { draft.depth() <= depth_of(shape, exceptions) }
@@ -498,7 +498,7 @@ fn Draft.of(shape: Shape, exceptions: [Shape], weights: Weights, passed: Fork? =
         }
       }
 
-    if not still_meets(exception, passed) and exception.is_plainly_apart_from(base) { continue }
+    if not met.has(at, exception) and exception.is_plainly_apart_from(base) { continue }
     match base.without(exception) {
       :everything => {}
       :nothing => return none
@@ -525,14 +525,39 @@ fn Draft.of(shape: Shape, exceptions: [Shape], weights: Weights, passed: Fork? =
   Draft { base, exceptions: kept, candidate: best }
 }
 
-// An exception met the base before a fork was passed, so it still does if it missed all that the
-// base lost there. That saves looking through a large union for each exception, after each choice.
-fn still_meets(exception: Shape, passed: Fork?) -> Bool {
-  passed is some(fork) and exception.slot(fork.key).is_plainly_apart_from(fork.inside)
+// The exceptions that are known to meet a base. Testing one again can mean looking through a large
+// union, and doing that for each of them after every step would take cubic time.
+pub type Met =
+  | unknown
+  | first(Size)  // This many came with the base.
+  // The base has just lost the fork's inside, which only matters to those it meets.
+  | missing(Fork)
+
+fn Met.has(self, at: Size, exception: Shape) -> Bool {
+  match self {
+    :unknown => false
+    :first(count) => at < count
+    :missing(fork) => exception.slot(fork.key).is_plainly_apart_from(fork.inside)
+  }
 }
 
-// One side of a choice. It has passed the fork if it went outside it.
-type Branch { base: Shape, exceptions: List<Shape>, passed: Fork? = none }
+// Leaves out the exceptions that are plainly apart from the base.
+fn meeting(base: Shape, exceptions: [Shape], met: Met) -> List<Shape> {
+  claim result.size <= exceptions.size and are_among(result, exceptions)
+  claim every value: Value {
+    is_left(base, result, value) == is_left(base, exceptions, value)
+  }
+
+  var kept = List<Shape>()
+  for at, exception in exceptions {
+    if met.has(at, exception) or not exception.is_plainly_apart_from(base) { kept.push(exception) }
+  }
+
+  kept
+}
+
+// One side of a choice.
+type Branch { base: Shape, exceptions: List<Shape>, met: Met = :unknown }
 
 spec fn Branch.has(self, value: Value) -> Bool { is_left(@base, @exceptions, value) }
 
@@ -574,7 +599,7 @@ fn Draft.choice(self, weights: Weights) -> Choice? {
   var outside = Branch {
     base: @base.with_slot(key, fork.outside),
     exceptions: @exceptions,
-    passed: fork,
+    met: :missing(fork),
   }
 
   _ = outside.exceptions.remove(exception)
@@ -607,7 +632,7 @@ fn Draft.search(self, edit weights: Weights) -> Sample? {
   if @candidate is none { return with_field(simplest, @base.unused_name(@exceptions)) }
   Choice { key, first, second } = try @choice(weights)
   for branch in [first, second] {
-    draft = Draft.of(branch.base, branch.exceptions, weights, branch.passed) else continue
+    draft = Draft.of(branch.base, branch.exceptions, weights, branch.met) else continue
     if draft.search(edit weights) is some(sample) { return sample }
   }
 

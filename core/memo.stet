@@ -142,7 +142,7 @@ fn Question.of(topic: Topic, a: Type, b: Type) -> Question? {
 const steps_per_question = 5_000
 
 fn keep_if_costly(question: Question, take answer: Answer, start: Int) {
-  if start.saturating_add(question.about.size / steps_per_question) <= Memo.question_count() {
+  if start.saturating_add(question.about.size / steps_per_question) < Memo.question_count() {
     Memo.keep(question, answer)
   }
 }

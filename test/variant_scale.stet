@@ -45,6 +45,8 @@ type Case =
   | triples
   | pairs_less_lists
   | envelopes
+  | enveloped_pairs
+  | enveloped_lists
   | numbered
   | batches
   | mixed_list
@@ -67,6 +69,8 @@ fn Case.whole(self, variants: [Type]) -> Type {
     :pairs | :pairs_less_lists => tuple([event, event])
     :triples => tuple([event, event, event])
     :envelopes => envelope(event, any_integer())
+    :enveloped_pairs => envelope(tuple([event, event]), any_integer())
+    :enveloped_lists => envelope(list(event, 1), any_integer())
     :numbered => tuple([any_integer(), event])
     :batches => tuple([event, list(event)])
     :mixed_list => list(event)
@@ -83,6 +87,8 @@ fn Case.handled(self, n: Int) -> Type {
     :triples => tuple([narrowed(n), variant(n), variant(n)])
     :pairs_less_lists | :mixed_list => list(variant(n))
     :envelopes => envelope(variant(n), integer(n))
+    :enveloped_pairs => envelope(tuple([variant(n), variant(n)]), integer(n))
+    :enveloped_lists => envelope(list(variant(n), 1), integer(n))
     :numbered => tuple([integer(n), variant(n)])
     :batches => tuple([variant(n), list(variant(n))])
     :lists => list(narrowed(n))
