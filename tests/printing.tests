@@ -117,6 +117,11 @@ test "it may take several cases to add one length or take it away" {
     == "[1..=3; 3..]"
 }
 
+test "a tuple adds its length to a list, however its item was built" {
+  item = each("[int]", "([int] except [0]) | [0]")
+  expect simplified("([[int]; 4..] | ({item},) | ()) except [[int]; 4..]") == "[[int]; ..=1]"
+}
+
 type Short = Int where 0 <= it <= 5
 data LengthCase { is_added: Bool, low: Short, high: Short?, is_tuple: Bool }
 
