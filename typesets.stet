@@ -505,6 +505,18 @@ internal fn Type.new_sample_outside(self, other: Type) -> Sample? {
   }
 }
 
+// An inclusion that uses the caller's Memo, and tries the quick tests first.
+internal fn Type.is_within(self, other: Type) -> Bool {
+  decreases (max(@depth(), other.depth()), 16)
+  claim result == every value: Value {
+    if @has(value) { other.has(value) }
+  }
+
+  if @is_plainly_within(other) { return true }
+  if @sample() is some(sample) and not other.allows_sample(sample) { return false }
+  @sample_outside(other) is none
+}
+
 // Whether the other type allows all that this one does. If it doesn't, `example_outside` says why.
 pub fn Type.is_subset_of(self, other: Type) -> Bool {
   claim result == every value: Value {

@@ -137,7 +137,7 @@ pub fn Clause.without(self, other: Clause) -> List<Clause> {
   common = if @base.outline is :list(_) {
     @base
   } else {
-    @base.intersection(other.base) else return left
+    @base.narrowed_to(other.base) else return left
   }
 
   for at, exception in other.exceptions {
@@ -147,7 +147,7 @@ pub fn Clause.without(self, other: Clause) -> List<Clause> {
         == (@has(value) and not is_left(other.base, other.exceptions[..at], value))
     }
 
-    base = common.intersection(exception) else continue
+    base = common.narrowed_to(exception) else continue
     if Clause.of(base, @exceptions) is some(excepted) { left.push(excepted) }
   }
 
@@ -287,6 +287,7 @@ pub fn Clause.merged_with(self, other: Clause) -> Clause? {
 
 // Rewrites a plain tuple as a list, if it has the items of another clause's list.
 pub fn Clause.as_list_like(self, other: Clause) -> Clause? {
+  decreases (max(@depth(), other.depth()), 4)
   claim if result is some(list) {
     list.exceptions.is_empty()
       and list.depth() <= other.depth()

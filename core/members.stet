@@ -97,9 +97,7 @@ pub fn Members.may_be_everything(self) -> Bool {
   }
 
   prove @scalars.has(:null) == @scalars.has_null
-  @scalars.has_null
-    and @clauses.any(clause => clause.base.outline is :list(_))
-    and @scalars.complement().is_empty()
+  @scalars.has_null and @has_list() and @scalars.complement().is_empty()
 }
 
 // Returns a tuple or a record that isn't a member.
@@ -151,15 +149,23 @@ pub fn Members.union(self, other: Members) -> Members {
 }
 
 pub fn Members.intersection(self, other: Members) -> Members {
-  decreases (max(@depth(), other.depth()), 12)
+  decreases (max(@depth(), other.depth()), 12, 5)
   claim result.depth() <= max(@depth(), other.depth())
   claim every value: Value { result.has(value) == (@has(value) and other.has(value)) }
 
-  Members {
+  common = Members {
     scalars: @scalars.intersection(other.scalars),
     clauses: unions.intersection(@clauses, other.clauses),
   }
+
+  // Tuples that lose nothing stay as they are, as they would if it had been plain from the start.
+  if not common.has_list() { return common }
+  if not @has_list() and @example_outside(common) is none { return self }
+  if not other.has_list() and other.example_outside(common) is none { return other }
+  common
 }
+
+fn Members.has_list(self) -> Bool { @clauses.any(clause => clause.base.outline is :list(_)) }
 
 pub fn Members.difference(self, other: Members) -> Members {
   decreases (max(@depth(), other.depth()), 12)

@@ -43,6 +43,7 @@ pub fn add(edit clauses: List<Clause>, clause: Clause) {
 // A tuple that adds a length to a list becomes a list, whichever of them is new. Then they can
 // merge, and it stays a list if the other's lengths are taken away.
 fn with_tuples_as_lists(edit clauses: List<Clause>, clause: Clause) -> Clause {
+  decreases (max(depths.of_clauses(clauses), clause.depth()), 7)
   spec deepest = max(depths.of_clauses(old clauses), clause.depth())
   claim max(depths.of_clauses(clauses), result.depth()) <= deepest
     and clauses.size == old clauses.size
