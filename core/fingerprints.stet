@@ -8,7 +8,7 @@ import ./clauses { Clause, in_any }
 import ./members { Members }
 import ./scalars { Scalars }
 import ./shapes { Shape }
-import ./values { Value }
+import ./values { Key, Value }
 
 // `size` is roughly the number of steps in comparing a type with a copy. It only guides what's
 // worth remembering, so it can stop at the largest Int.
@@ -144,10 +144,25 @@ fn are_shape_copies(a: Shape, b: Shape) -> Bool {
     return b.item is some(other) and are_copies(item.value, other.value)
   }
 
-  b.slots.all((key, _) => a.slots.has(key))
-    and a.slots.all(
-      (key, slot) => b.slots.get(key) is some(other)
-        and slot.is_optional == other.is_optional
-        and are_copies(slot.values, other.values)
-    )
+  for key, slot in a.slots.value {
+    invariant every done, own in a.slots.value {
+      _rest.has(done)
+        or (b.slots.get(done) is some(other)
+          and own.depth() == other.depth()
+          and own.is_optional == other.is_optional
+          and every value: Value { own.values.has(value) == other.values.has(value) })
+    }
+
+    other = b.slots.get(key) else return false
+    if slot.is_optional != other.is_optional or not are_copies(slot.values, other.values) {
+      return false
+    }
+  }
+
+  if not b.slots.all((key, _) => a.slots.has(key)) { return false }
+  prove every key: Key {
+    every part: Value? { a.admits(key, part) == b.admits(key, part) }
+  }
+
+  true
 }

@@ -13,7 +13,7 @@ pub fn with_lists_joined(clauses: [Clause]) -> List<Clause> {
   claim depths.of_clauses(result) <= depths.of_clauses(clauses)
   claim every value: Value { in_any(result, value) == in_any(clauses, value) }
 
-  empties = clauses.filter(is_empty_tuple)
+  empties = empty_tuples(clauses)
   var joined = List<Clause>()
   for clause in clauses {
     invariant every list in joined { list.depth() <= depths.of_clauses(clauses) }
@@ -25,7 +25,21 @@ pub fn with_lists_joined(clauses: [Clause]) -> List<Clause> {
     if stretched(clause, clauses, empties) is some(list) { joined.push(list) }
   }
 
-  joined + clauses.filter(clause => not unions.covers(joined, clause))
+  joined + uncovered(clauses, joined)
+}
+
+fn uncovered(clauses: [Clause], cover: [Clause]) -> List<Clause> {
+  claim depths.of_clauses(result) <= depths.of_clauses(clauses)
+  claim every value: Value {
+    in_any(cover, value) or in_any(result, value) == in_any(clauses, value)
+  }
+
+  var kept = List<Clause>()
+  for clause in clauses {
+    if not unions.covers(cover, clause) { kept.push(clause) }
+  }
+
+  kept
 }
 
 // Returns the plain list of the clause's items that the union has around the clause, or none if
@@ -33,7 +47,7 @@ pub fn with_lists_joined(clauses: [Clause]) -> List<Clause> {
 fn stretched(clause: Clause, whole: [Clause], empties: [Clause]) -> Clause? {
   claim if result is some(list) {
     list.depth() <= clause.depth() and every value: Value {
-      if list.has(value) { in_any(whole, value) }
+      if list.has(value) { in_any(whole, value) or in_any(empties, value) }
     }
   }
 
@@ -49,8 +63,14 @@ fn stretched(clause: Clause, whole: [Clause], empties: [Clause]) -> Clause? {
   if replaced == 1 and clause.exceptions.is_empty() { none } else { joined[0] }
 }
 
-fn is_empty_tuple(clause: Clause) -> Bool {
-  Clause.of(Shape.tuple([]), []) is some(empty) and unions.covers([empty], clause)
+// Returns the clauses whose only value is `()`.
+fn empty_tuples(clauses: [Clause]) -> List<Clause> {
+  claim every value: Value {
+    if in_any(result, value) { in_any(clauses, value) }
+  }
+
+  empty = [Clause.of(Shape.tuple([]), []) else return []]
+  clauses.filter(clause => unions.covers(empty, clause))
 }
 
 // Returns the clauses that only have lists of the item. Those that only have `()` count for every

@@ -220,7 +220,11 @@ pub fn example(list: Shape, exceptions: [Shape]) -> Sample? {
     tuples.push(list.at_size(run.lengths.low))
   }
 
-  for tuple in tuples {
+  for at, tuple in tuples {
+    invariant every done in tuples[..at] {
+      every value: Value { not is_left(done, exceptions, value) }
+    }
+
     if Clause.of(tuple, exceptions) is some(left) { return left.example }
   }
 

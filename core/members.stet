@@ -194,7 +194,12 @@ pub fn Members.part(self, key: Key) -> Slot {
   }
 
   var found = Slot { values: nothing(), is_optional: @scalars.example() is not none }
-  for clause in @clauses {
+  for count, clause in @clauses {
+    // The prover can find this, but only by a long search.
+    invariant every value: Value {
+      if @scalars.has(value) or in_any(@clauses[..count], value) { found.has(value.part(key)) }
+    }
+
     // Nothing is found that the members can't hold.
     invariant every part: Value? {
       if found.has(part) { @can_hold(key, part) }

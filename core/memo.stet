@@ -66,11 +66,15 @@ const answers_per_batch = 50_000
 
 pub Answers is Memo {
   fn recall(edit self, question: Question) -> Answer? {
+    claim terminates
+
     @asked = @asked.saturating_add(1)
     @recent.get(question) else @older.get(question)
   }
 
   fn keep(edit self, question: Question, take answer: Answer) {
+    claim terminates
+
     if @recent.size >= answers_per_batch { @older = replace(edit @recent, Map()) }
     @recent[question] = answer
   }

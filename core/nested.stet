@@ -43,17 +43,20 @@ pub fn list_outside(list: Clause, others: [Clause]) -> Sample? {
   }
 
   // Getting past an exception can leave just tuples.
-  (item, _) = list.base.as_list() else return unions.example_outside([list], others)
+  if list.base.outline is not :list(_) { return unions.example_outside([list], others) }
   if not others.any(other => other.allows_sample(list.example)) { return list.example }
 
-  plain = others.filter_map(other => as_plain_list(other, item))
-  left = try list.without_shapes(plain.filter(other => not other.is_plainly_apart_from(list.base)))
+  left = try list.without_shapes(plain_lists_near(list.base, others))
   at = others.find_where(other => other.allows_sample(left.example)) else return left.example
   var rest = copy others
   obstacle = rest.remove(at)
+  prove every value: Value {
+    in_any(others, value) == (obstacle.has(value) or in_any(rest, value))
+  }
 
   // Tuples are compared part by part, and that settles their length.
   if obstacle.base.outline is :tuple(size) {
+    prove list.base.has(left.example.value) and obstacle.base.has(left.example.value)
     if list.at_size(size) is some(tuple)
         and unions.example_outside([tuple], others) is some(sample) {
       return sample
@@ -62,11 +65,30 @@ pub fn list_outside(list: Clause, others: [Clause]) -> Sample? {
     return list_outside(try list.without_shapes([Shape.list(anything(), Lengths.only(size))]), rest)
   }
 
-  for piece in list.without(obstacle) {
+  pieces = list.without(obstacle)
+  for count, piece in pieces {
+    invariant every value: Value {
+      if in_any(pieces[..count], value) { in_any(rest, value) }
+    }
+
     if list_outside(piece, rest) is some(sample) { return sample }
   }
 
   none
+}
+
+// Returns the others that meet the list and can be taken from it as plain lists.
+fn plain_lists_near(list: Shape, others: [Clause]) -> List<Shape> {
+  claim every shape in result { shape.depth() <= depths.of_clauses(others) }
+  claim every shape in result {
+    every value: Value {
+      if list.has(value) and shape.has(value) { in_any(others, value) }
+    }
+  }
+
+  (item, _) = list.as_list() else return []
+  plain = others.filter_map(other => as_plain_list(other, item))
+  plain.filter(shape => not shape.is_plainly_apart_from(list))
 }
 
 // Returns a list's shape that has the same lists of this item as the clause does, if that's plain.

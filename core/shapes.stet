@@ -481,10 +481,17 @@ fn Shape.cut_to_length_of(self, tuple: Shape) -> Shape? {
   (item, lengths) = try @as_list()
   :tuple(size) = tuple.outline else return none
   if size == 0 or not lengths.allows(size) { return none }
-  for _, slot in tuple.slots.value {
-    if not item.is_within(slot.values) { return none }
+  for at in 0..size {
+    invariant every done in 0..at {
+      every part: Value {
+        if item.has(part) { tuple.admits(:position(done), part) }
+      }
+    }
+
+    if not item.is_within(tuple.slot(:position(at)).values) { return none }
   }
 
+  proof tuple.allows_by_part()
   Shape.list(item, Lengths.only(size))
 }
 
@@ -607,6 +614,7 @@ pub fn Shape.without(self, other: Shape) -> Remainder {
     :extra_fields => @outline is :open_record and other.outline is :closed_record
   }
 
+  if @outline.intersection(other.outline) is none { return :everything }
   keys = @possible_ways_out(other) else return :extra_fields
   if keys.size > 1 { return :forked(keys) }
 

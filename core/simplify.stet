@@ -96,7 +96,17 @@ fn merged(shapes: [Shape]) -> List<Shape> {
     (any shape in result { shape.has(value) }) == any shape in shapes { shape.has(value) }
   }
 
-  unions.union([], shapes.filter_map(shape => Clause.of(shape, []))).map(clause => clause.base)
+  var clauses = List<Clause>()
+  for at, shape in shapes {
+    invariant unions.are_plain(clauses) and depths.of_clauses(clauses) <= depths.of_shapes(shapes)
+    invariant every value: Value {
+      in_any(clauses, value) == any done in shapes[..at] { done.has(value) }
+    }
+
+    if Clause.of(shape, []) is some(clause) { unions.add(edit clauses, clause) }
+  }
+
+  clauses.map(clause => clause.base)
 }
 
 // Lists what's left in place of what was taken away, unless that takes more shapes.
