@@ -1,5 +1,5 @@
-// Tells when two types are copies, which are written alike apart from the order of their fields and
-// texts. Copies have the same fingerprint, and other types hardly ever do.
+// Tells when two types are copies, which were written in just the same way. Copies have the same
+// fingerprint, and other types hardly ever do.
 
 import fnv
 import splitmix { mix }
@@ -35,10 +35,10 @@ fn of_scalars(scalars: Scalars) -> Fingerprint {
   var whole =
     of_number(Int(has_null) + 2 * Int(has_false) + 4 * Int(has_true) + 8 * Int(texts.is_complement))
   for range in integers.ranges {
-    whole = whole.along_with(of_number(range.low).followed_by(of_number(range.high)))
+    whole = whole.followed_by(of_number(range.low).followed_by(of_number(range.high)))
   }
 
-  for text in texts.listed { whole = whole.along_with(of_text(text)) }
+  for text in texts.listed { whole = whole.followed_by(of_text(text)) }
   whole
 }
 
@@ -57,7 +57,7 @@ fn of_shape(shape: Shape) -> Fingerprint {
       :name(name) => of_text(name).followed_by(of_number(Int(slot.is_optional)))
     }
 
-    whole = whole.along_with(place.followed_by(of_type(slot.values)))
+    whole = whole.followed_by(place.followed_by(of_type(slot.values)))
   }
 
   whole
@@ -68,12 +68,8 @@ fn of_number(number: Int) -> Fingerprint { Fingerprint { hash: u64.wrap(number) 
 fn of_text(text: Str) -> Fingerprint { Fingerprint { hash: fnv.hash_64(text) } }
 
 pub fn Fingerprint.followed_by(self, next: Fingerprint) -> Fingerprint {
-  Fingerprint { hash: mix(@hash +% splitmix.increment), size: @size }.along_with(next)
-}
-
-// The order of these parts makes no difference.
-fn Fingerprint.along_with(self, part: Fingerprint) -> Fingerprint {
-  Fingerprint { hash: @hash +% mix(part.hash), size: @size.saturating_add(part.size) }
+  hash = mix((@hash +% 1) *% splitmix.increment +% next.hash)
+  Fingerprint { hash, size: @size.saturating_add(next.size) }
 }
 
 // It compares the types in full, so no answer rests on a fingerprint.

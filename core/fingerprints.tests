@@ -30,10 +30,9 @@ test "types are copies, and share a fingerprint, only if they're written alike" 
   expect (of_type(types[at]).hash == of_type(again[other]).hash) == (at == other)
 }
 
-test "the order of fields and texts makes no difference" {
-  (first, second) = (text("x").union(text("y")), text("y").union(text("x")))
-  expect are_copies(
-    closed_record([required("a", first), required("b", range(0))]),
-    closed_record([required("b", range(0)), required("a", second)]),
-  )
+// The order can decide which example is chosen, and how a description is cut into pieces.
+test "a copy has its fields and texts in the same order" {
+  (a, b) = (required("a", range(0)), required("b", range(0)))
+  expect not are_copies(closed_record([a, b]), closed_record([b, a]))
+  expect not are_copies(text("x").union(text("y")), text("y").union(text("x")))
 }
