@@ -50,7 +50,7 @@ A list's values are tuples, so list types and tuple types overlap: `[bool; 2]` i
 
 **A limit is from 0 to 100,000,** which is `max_length_limit`. With no greatest length, a list may be longer than that. `list` fails with an `InvalidLimit` for any other limit, so catch that where you read limits from a schema: `list(item, least, greatest) catch refusal { … }`.
 
-When one list type isn't included in another, with no unions or exceptions around them, the counterexample has as few items as it can. When cases only add lengths to a list or take them away, and leave one run of lengths, it prints as one list. So `[int]` less `() | (any,)` prints as `[int; 2..]`.
+When one list type isn't included in another, with no unions or exceptions around them, the counterexample has as few items as it can. When cases only add lengths to a list or take them away, and leave one run of lengths, it prints as one list. So `[int]` less `() | (any,)` prints as `[int; 2..]`. It makes no difference how the items' type was built.
 
 **Nested limits multiply.** The smallest value of `[[int; 100000]; 100000]` has ten billion integers. `example` and `example_outside` write their value out in full, and can run out of memory on such a type, or on a long list of very large items. No other call writes one out, so use `is_empty` or `is_subset_of` if you only need the answer.
 
@@ -88,16 +88,22 @@ Nothing else is replaced, so a name for `1..=5` isn't used in `null | 1..=5`. Wh
 ## Speed
 Deciding inclusion is as hard as Boolean satisfiability, so some types take exponential time. No call gives up at a limit on work or depth, so every answer is exact. The work is done as types are combined, and again as they're printed. Unions of records take time quadratic in their number. Building, comparing and printing a union of 200,000 literals or 1,000 tagged records, a record of 10,000 fields, or records or lists nested 50 deep each takes about a second or less. The size of a list's limits makes no difference, apart from writing out an example.
 
+Printing what's left of a union of tagged records is quadratic too, also inside tuples or lists. With 400 variants, `(Event, Event)` less each pair of the same variant is built and printed in about 0.2 s. A union of 1,000 lists of one variant each, less 1,000 narrower lists, takes about 3 s.
+
+One comparison, difference or intersection of two unions nested 50 deep, and printing the result, usually takes a small part of a second, in whatever order their cases are written. The kinds that don't are listed below. Each call remembers what it has worked out about nested parts, and keeps nothing afterward.
+
 Inclusion, `example_outside` and equivalence compare types part by part. So two types stay quick to compare when they're put at the same place in the same surroundings, such as a required or optional field, an item, a list, or a field of one tagged variant. Each level around them does look through them again, so two unions of 1,000 tagged records take about a second inside 50 records or lists.
 
 `described_with` compares each part with each name, so it can be slow wherever `is_equivalent_to` is. A record of 1,000 fields takes about 10 ms with 200 names for tagged records. Names that nearly fit cost the most: a type that's nested 50 deep can take over a second with 50 names that only differ from its levels at the bottom.
+
+**Printing what two deep unions share or leave can take several seconds if their cases overlap** the one that holds the next level. That happens with open records that have no tag, as in `{c?: the level below, ...} | {a: x, ...} | {b?: x, ...}`, and with a list beside tuples that it could hold. The result then repeats the lower levels at every level, so its description can reach a megabyte at 50 deep, and twice the depth takes 10 to 20 times as long. With two cases in each level it seldom takes over a second at 50 deep, and with four it can take 5 s.
 
 These are known to take exponential time, even when they're easy for a person:
 - **Intersecting many unions that name different fields,** such as `{a1: any, ...} | {b1: any, ...}`, then the same with `a2` and `b2`, and so on. Twelve of them take about 6 s.
 - **Subtracting a union of untagged cases that each have an exception on their own fields.** Twelve cases take about 2 s, and what's left takes 40 s to print. An inclusion usually avoids that work, even if the union is inside a field, an item or a list. It may not if the union is inside an exception, or in a field or a list that overlapping, untagged cases limit in different ways.
 - **Using one type several times at each level,** as an unrolled binary tree does. Time goes by the size of the type when it's written out in full. So does the size of an example, if those parts are required.
 - **Taking many lists away from a list with a small greatest length,** where each item has to get past several of them.
-- **Nesting a type inside a complement or an exception at every level,** in some unions. Fourteen levels can take 2 s.
+- **Nesting a type inside a complement or an exception at every level,** in some unions. Thirty levels can take over a second, and each further one half as long again.
 
 The calls recurse as deeply as a type or a value is nested, and a search recurses once for each choice that it makes. Running out of stack is a panic. So limit the size and depth of schemas that you don't trust, and give the work a time limit with `tasks.isolated`.
 
@@ -115,16 +121,18 @@ Every call ends, and none panics unless it runs out of stack or memory. That say
 - A description with names also means the same set and has one reading, whatever names you give. A name that you list twice means its first type.
 - A name replaces a part only if its type allows just the same values as that part. With no names, you get the ordinary description.
 
+A remembered answer is only used once its types have been compared in full, so nothing above rests on a hash.
+
 `stet add` still reports 13 unproved guards and 2 loops that may not terminate, since it counts them without proving the claims. The claims show that the loops end, and that only a guard on the stack's depth can fail. `stet prove deps` proves them in your project. After changing a claim here, run slow/importer.sh, which takes a few minutes and checks that an importer can still say `must terminate`.
 
 ## What's only tested
 - That `literal(a)` allows `b` exactly when `a == b`. The proof uses its own definition of the same contents, since the prover can't follow `==` into a record's fields.
 - That a `Value`, such as a counterexample, prints as its literal type does.
-- How short a description is, including that one run of lengths prints as one list.
+- How short a description is, including that one run of lengths prints as one list, however its items were built.
 - Where names are used: every part that a usable name fits is replaced, nothing else is, and the outer part and the first name win. Names that fit nothing leave the ordinary description. tests/drawn_names.tests checks those against a model.
 - What the example above prints (test/readme.sh).
 - Which example is chosen, including that the counterexample for two lists has as few items as it can.
-- How long calls take (tests/growth.tests, tests/places.tests, test/scale.stet, test/list_scale.stet and test/name_scale.stet).
+- How long calls take (tests/growth.tests, tests/places.tests, tests/drawn_nesting.tests and the .stet scripts in test/).
 
 ## What's checked at run time
 - That there's enough stack. There's no fixed limit on depth.
