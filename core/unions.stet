@@ -277,5 +277,28 @@ pub fn covers(clauses: [Clause], clause: Clause) -> Bool {
   }
 
   clauses.any(other => other.allows_sample(clause.example))
+    and not has_easy_way_past(clause, clauses)
     and example_outside([clause], clauses) is none
+}
+
+// Each guess gets past one more case, and looks through them all again.
+const most_easy_guesses = 8
+
+// Looks for a value that the others lack, leaving alone the clause's nested parts. A full
+// comparison subtracts every case that's near the clause, which is slow if those are deep.
+fn has_easy_way_past(clause: Clause, others: [Clause]) -> Bool {
+  if not is_just_slots(clause) { return false }
+  var left = clause
+  for _ in 0..most_easy_guesses {
+    in_the_way = others.first_where(other => other.allows_sample(left.example)) else return true
+    if not is_just_slots(in_the_way) { return false }
+    keys = in_the_way.base.slots.keys().filter(key => left.base.is_nested_at(key))
+    left = left.without_shapes([in_the_way.base.widened_at(keys)]) else return false
+  }
+
+  false
+}
+
+fn is_just_slots(clause: Clause) -> Bool {
+  clause.exceptions.is_empty() and clause.base.item is none
 }

@@ -15,6 +15,7 @@ type Case =
   | overlapping_records
   | either_field
   | repeated_levels
+  | untagged_cases
 
 type Order = as_written | reversed
 
@@ -39,10 +40,11 @@ fn passes(case: Case, order: Order) -> Bool {
     :overlapping_records => overlapping_records(order)
     :either_field => either_field(order)
     :repeated_levels => repeated_levels(order)
+    :untagged_cases => untagged_cases(order)
   }
 }
 
-type Level = lists | short_lists | pairs | closed | overlap | either | loose
+type Level = lists | short_lists | pairs | closed | overlap | either | loose | untagged
 
 fn Level.cases(self, below: Type, leaf: Type) -> (Type, Type) {
   match self {
@@ -53,6 +55,7 @@ fn Level.cases(self, below: Type, leaf: Type) -> (Type, Type) {
       (having("c", counted(below)), closed_record([required("c", having("c", anything()))]))
     :overlap => (having("b", below), counted(having("a", any_text())))
     :either => (open_record([optional("c", below)]), having("a", leaf))
+    :untagged => (having("c", below), having("a", leaf).union(open_record([optional("b", leaf)])))
     :loose => (having("c", below), open_record([optional("a", leaf)]))
   }
 }
@@ -118,6 +121,11 @@ fn either_field(order: Order) -> Bool {
 fn repeated_levels(order: Order) -> Bool {
   both = nested(:loose, order, range(0, 5)).intersection(nested(:loose, order, range(3, 9)))
   "{both}".count("3..=5") == 51
+}
+
+fn untagged_cases(order: Order) -> Bool {
+  both = nested(:untagged, order, range(0, 5)).intersection(nested(:untagged, order, range(3, 9)))
+  "{both}".count("3..=5") == 101
 }
 
 fn beside_null(number: Int) -> Value {
