@@ -96,7 +96,7 @@ Inclusion, `example_outside` and equivalence compare types part by part. So two 
 
 `described_with` compares each part with each name, so it can be slow wherever `is_equivalent_to` is. A record of 1,000 fields takes about 10 ms with 200 names for tagged records. Names that nearly fit cost the most: a type that's nested 50 deep can take over a second with 50 names that only differ from its levels at the bottom.
 
-**Printing what two deep unions share or leave can take several seconds if their cases overlap** the one that holds the next level. That happens with open records that have no tag, as in `{c?: the level below, ...} | {a: x, ...} | {b?: x, ...}`, and with a list beside tuples that it could hold. The result then repeats the lower levels at every level, so its description can reach a megabyte at 50 deep, and twice the depth takes 10 to 20 times as long. With two cases in each level it seldom takes over a second at 50 deep, and with four it can take 5 s.
+**Intersecting or subtracting two deep unions, and printing the result, can be slow if several of a level's cases overlap the one that holds the next level.** That happens with open records that have no tag, as in `{c: the level below, ...} | {a: x, ...} | {b: x, ...}`, and with a list beside tuples that it could hold. The result then repeats the lower levels at every level, so its description can run to megabytes at 50 deep, and twice the depth takes 10 to 20 times as long. At 50 deep, two cases in each level seldom take over a second. Three to five usually take a second or two at most, but can take 20 s, and ten can take a minute. Giving each case a tag avoids all that.
 
 These are known to take exponential time, even when they're easy for a person:
 - **Intersecting many unions that name different fields,** such as `{a1: any, ...} | {b1: any, ...}`, then the same with `a2` and `b2`, and so on. Twelve of them take about 6 s.
@@ -121,9 +121,9 @@ Every call ends, and none panics unless it runs out of stack or memory. That say
 - A description with names also means the same set and has one reading, whatever names you give. A name that you list twice means its first type.
 - A name replaces a part only if its type allows just the same values as that part. With no names, you get the ordinary description.
 
-A remembered answer is only used once its types have been compared in full, so nothing above rests on a hash.
+A remembered answer is only used once its types have been compared in full, so nothing above rests on a hash. The prover assumes that the three operations of `Memo` return. Their only provider is in core/memo.stet, and has no loop or recursion.
 
-`stet add` still reports 13 unproved guards and 2 loops that may not terminate, since it counts them without proving the claims. The claims show that the loops end, and that only a guard on the stack's depth can fail. `stet prove deps` proves them in your project. After changing a claim here, run slow/importer.sh, which takes a few minutes and checks that an importer can still say `must terminate`.
+`stet add` still reports 23 unproved guards and 2 loops that may not terminate, since it counts them without proving the claims. The claims show that the loops end, and that only a guard on the stack's depth can fail. `stet prove deps` proves them in your project. After changing a claim here, run slow/importer.sh, which takes a few minutes and checks that an importer can still say `must terminate`.
 
 ## What's only tested
 - That `literal(a)` allows `b` exactly when `a == b`. The proof uses its own definition of the same contents, since the prover can't follow `==` into a record's fields.
@@ -132,7 +132,7 @@ A remembered answer is only used once its types have been compared in full, so n
 - Where names are used: every part that a usable name fits is replaced, nothing else is, and the outer part and the first name win. Names that fit nothing leave the ordinary description. tests/drawn_names.tests checks those against a model.
 - What the example above prints (test/readme.sh).
 - Which example is chosen, including that the counterexample for two lists has as few items as it can.
-- How long calls take (tests/growth.tests, tests/places.tests, tests/drawn_nesting.tests and the .stet scripts in test/).
+- How long calls take (tests/growth.tests, tests/places.tests, tests/drawn_nesting.tests, the .stet scripts in test/, and bench/, which test/bench.sh runs).
 
 ## What's checked at run time
 - That there's enough stack. There's no fixed limit on depth.

@@ -530,9 +530,8 @@ fn Draft.of(shape: Shape, exceptions: [Shape], weights: Weights, met: Met = :unk
 // union, and doing that for each of them after every step would take cubic time.
 pub type Met =
   | unknown
-  | first(Size)  // This many came with the base.
-  // The base has just lost the fork's inside, which only matters to those it meets.
-  | missing(Fork)
+  | first(Size)    // This many came with the base.
+  | missing(Fork)  // Those that miss the fork's inside, which is all that the base has lost.
 
 fn Met.has(self, at: Size, exception: Shape) -> Bool {
   match self {

@@ -5,7 +5,7 @@
 // depth of its arguments, and claims that its result is no deeper. The depth falls when a shape
 // turns to its slots. Until then the second number does, which is the function's layer:
 //
-//     0 shapes    1 to 6 clauses    7 to 11 unions    12 members    13 to 15 types    18 slots
+//     0 shapes    1 to 6 clauses    7 to 11 unions    12 members    13 to 16 types    18 slots
 //
 // The functions in nested.stet count as unions, those in lists.stet as clauses, and those in
 // mixes.stet and pins.stet as slots. Those in memo.stet count as types. An inclusion takes a

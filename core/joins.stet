@@ -84,9 +84,11 @@ fn lists_of(item: Type, whole: [Clause], empties: [Clause]) -> List<Clause>? {
 
   any_length = [try Clause.of(Shape.list(item, Lengths {}), [])]
   filled = Shape.list(item, Lengths { low: 1 })
-  whole.filter(
-    other => not other.base.is_plainly_apart_from(filled) and unions.covers(any_length, other)
-  ) + empties.filter(other => other.base.is_plainly_apart_from(filled))
+  near = whole.filter(other => {
+    not other.base.is_plainly_apart_from(filled) and unions.covers(any_length, other)
+  })
+
+  near + empties.filter(other => other.base.is_plainly_apart_from(filled))
 }
 
 // Returns the lengths around a size at which the cases have every list of the item.
