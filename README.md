@@ -96,7 +96,7 @@ Inclusion, `example_outside` and equivalence compare types part by part. So two 
 
 `described_with` compares each part with each name, so it can be slow wherever `is_equivalent_to` is. A record of 1,000 fields takes about 10 ms with 200 names for tagged records. Names that nearly fit cost the most: a type that's nested 50 deep can take over a second with 50 names that only differ from its levels at the bottom.
 
-**Intersecting or subtracting two deep unions, and printing the result, can be slow if several of a level's cases overlap the one that holds the next level.** That happens with open records that have no tag, as in `{c: the level below, ...} | {a: x, ...} | {b: x, ...}`, and with a list beside tuples that it could hold. The result then repeats the lower levels at every level, so its description can run to megabytes at 50 deep, and twice the depth takes 10 to 20 times as long. At 50 deep, two cases in each level seldom take over a second. Three to five usually take a second or two at most, but can take 20 s, and ten can take a minute. Giving each case a tag avoids all that.
+**Intersecting or subtracting two deep unions, and printing the result, can be slow if a level's other cases overlap the one that holds the next level.** That happens with open records that have no tag, as in `{c: the level below, ...} | {a: x, ...} | {b: x, ...}`, and with a list beside tuples that it could hold. The result then repeats the lower levels at every level, so its description can run to megabytes at 50 deep, and twice the depth takes 10 to 20 times as long. At 50 deep, two cases in each level seldom take over a second. Three to five usually take a second or two at most, but can take 20 s, and ten can take a minute. Giving each case a tag avoids all that.
 
 These are known to take exponential time, even when they're easy for a person:
 - **Intersecting many unions that name different fields,** such as `{a1: any, ...} | {b1: any, ...}`, then the same with `a2` and `b2`, and so on. Twelve of them take about 6 s.

@@ -1,6 +1,6 @@
 #!/bin/sh
-# Runs the programs in bench/, one at a time. Their time limits are for a build by `stet build`, which
-# is two or three times as fast as a script's.
+# Runs the programs in bench/, one at a time. Their time limits are for a build by `stet build`,
+# which is two or three times as fast as a script's.
 set -eu
 
 scratch=$(mktemp -d)
