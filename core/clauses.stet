@@ -5,15 +5,14 @@
 // So it takes a search to tell whether a clause is empty. That's done when it's built.
 
 import ../typesets { Type }
-import ./budgets { Budget }
 import ./choices { Candidate, Weights }
 import ./classes
 import ./depths
 import ./lists
+import ./piles { Pile }
 import ./samples { Sample }
 import ./shapes { Fork, Outline, Shape }
 import ./slots { Slot, absent }
-import ./unions
 import ./values { Key, Value }
 import ./ways_out
 
@@ -411,25 +410,20 @@ pub fn Clause.pieces(self) -> List<Clause>? {
   }
 
   if @base.outline is :list(_) { return none }
-  var pieces = List<Clause>(), budget = Budget.of(self)
+  var pile = Pile.for_pieces_of(self)
   whole = Branch { base: @base, exceptions: @exceptions }
-  if add_pieces(whole, Weights.of(@exceptions), edit budget, edit pieces) { pieces } else { none }
+  if add_pieces(whole, Weights.of(@exceptions), edit pile) { pile.finish() } else { none }
 }
 
 // allow(deep-input): it branches as Draft.search does.
-fn add_pieces(
-  branch: Branch,
-  weights: Weights,
-  edit budget: Budget,
-  edit pieces: List<Clause>,
-) -> Bool {
+fn add_pieces(branch: Branch, weights: Weights, edit pile: Pile) -> Bool {
   proved require not branch.base.is_list()
   decreases ways_out.count(branch.base, branch.exceptions)
   claim terminates
-  claim depths.of_clauses(pieces) <= max(depths.of_clauses(old pieces), branch.depth())
+  claim pile.depth() <= max((old pile).depth(), branch.depth())
   claim if result {
     every value: Value {
-      in_any(pieces, value) == (in_any(old pieces, value) or branch.has(value))
+      pile.has(value) == ((old pile).has(value) or branch.has(value))
     }
   }
 
@@ -438,12 +432,10 @@ fn add_pieces(
   draft = Draft.of(branch.base, branch.exceptions, weights, branch.met) else return true
   if draft.candidate is not none {
     Choice { first, second, .. } = draft.choice(weights) else return true
-    return add_pieces(first, weights, edit budget, edit pieces)
-      and add_pieces(second, weights, edit budget, edit pieces)
+    return add_pieces(first, weights, edit pile) and add_pieces(second, weights, edit pile)
   }
 
-  unions.add(edit pieces, Clause.of(draft.base, draft.exceptions) else return true)
-  budget.spend(pieces)
+  pile.add(Clause.of(draft.base, draft.exceptions) else return true)
 }
 
 pub spec fn in_any(clauses: [Clause], value: Value) -> Bool {

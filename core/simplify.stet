@@ -1,9 +1,9 @@
 // Rewrites a union of clauses for people to read. This looks at the union as a whole, which costs
 // too much to do after every operation.
 
-import ./budgets { shape_count }
 import ./clauses { Clause, in_any, is_left }
 import ./depths
+import ./piles { shape_count }
 import ./shapes { Shape }
 import ./unions
 import ./values { Value }

@@ -1,0 +1,100 @@
+// Collects and merges the pieces that a clause is cut into. They're only printed if they're no
+// longer than the clause, so it gives up once there are too many, or they're too large.
+
+import ./clauses { Clause, in_any }
+import ./depths
+import ./unions
+import ./values { Value }
+
+pub type Pile {
+  merged: List<Clause> = [],
+  waiting: List<Clause> = [],
+  count: Int = 0,
+  most_pieces: Int,
+  most_shapes: Int,
+}
+
+pub spec fn Pile.has(self, value: Value) -> Bool {
+  in_any(@merged, value) or in_any(@waiting, value)
+}
+
+pub spec fn Pile.depth(self) -> Int { max(depths.of_clauses(@merged), depths.of_clauses(@waiting)) }
+
+// Pieces often merge, so it's worth finding a few times as much as could be accepted.
+pub fn Pile.for_pieces_of(clause: Clause) -> Pile {
+  claim result.depth() == 0 and every value: Value { not result.has(value) }
+
+  Pile {
+    most_pieces: 4 * (1 + clause.exceptions.size),
+    most_shapes: shape_count([clause]).saturating_mul(4),
+  }
+}
+
+// Merging the first few pieces shows whether they're far too large. The rest wait until it's known
+// that there aren't too many, since merging compares every pair.
+const most_merged_at_once = 32
+
+// Returns false if it's time to give up.
+pub fn Pile.add(edit self, piece: Clause) -> Bool {
+  claim @depth() <= max((old self).depth(), piece.depth())
+  claim if result {
+    every value: Value { @has(value) == ((old self).has(value) or piece.has(value)) }
+  }
+
+  if @count >= @most_pieces { return false }
+  @count += 1
+  @waiting.push(piece)
+  @count > most_merged_at_once or @merge_waiting()
+}
+
+// Returns all of the pieces, merged, or none if they're too large.
+pub fn Pile.finish(edit self) -> List<Clause>? {
+  claim if result is some(pieces) { depths.of_clauses(pieces) <= (old self).depth() }
+  claim if result is some(pieces) {
+    every value: Value { in_any(pieces, value) == (old self).has(value) }
+  }
+
+  if @merge_waiting() { @merged } else { none }
+}
+
+fn Pile.merge_waiting(edit self) -> Bool {
+  claim @depth() <= (old self).depth()
+  claim if result {
+    every value: Value { in_any(@merged, value) == (old self).has(value) }
+  }
+
+  claim @waiting.is_empty()
+
+  pieces = replace(edit @waiting, [])
+  for piece in pieces {
+    unions.add(edit @merged, piece)
+    if shape_count(@merged) > @most_shapes { return false }
+  }
+
+  true
+}
+
+// Counts nested shapes too, since each piece repeats the parts that it wasn't cut on. The count
+// only chooses between two right answers, so it can stop at the largest Int.
+// allow(deep-input): it goes as deep as the type is nested.
+pub fn shape_count(clauses: [Clause]) -> Int {
+  decreases depths.of_clauses(clauses)
+  claim terminates
+
+  var count = 0
+  for clause in clauses {
+    for shape in [clause.base] + clause.exceptions {
+      prove shape.depth() <= clause.depth() <= depths.of_clauses(clauses)
+      count = count.saturating_add(1)
+      if shape.item is some(item) {
+        count = count.saturating_add(shape_count(item.members.clauses))
+      }
+
+      for _, slot in shape.slots.value {
+        count = count.saturating_add(shape_count(slot.values.members.clauses))
+      }
+    }
+  }
+
+  count
+}
