@@ -3,16 +3,21 @@
 
 import ./clauses { Clause, in_any }
 import ./depths
-import ./unions
+import ./sketches { Sketch }
 import ./values { Value }
 
 pub type Pile {
   merged: List<Clause> = [],
+  summaries: List<Summary> = [],
   waiting: List<Clause> = [],
   count: Int = 0,
   most_pieces: Int,
   most_shapes: Int,
 }
+  claim @summaries.size == @merged.size
+
+// What's kept of each merged piece, so that adding another needn't look through its parts.
+type Summary { sketch: Sketch, shape_count: Int }
 
 pub spec fn Pile.has(self, value: Value) -> Bool {
   in_any(@merged, value) or in_any(@waiting, value)
@@ -67,11 +72,36 @@ fn Pile.merge_waiting(edit self) -> Bool {
 
   pieces = replace(edit @waiting, [])
   for piece in pieces {
-    unions.add(edit @merged, piece)
-    if shape_count(@merged) > @most_shapes { return false }
+    @merge(piece)
+    var total = 0
+    for summary in @summaries { total = total.saturating_add(summary.shape_count) }
+    if total > @most_shapes { return false }
   }
 
   true
+}
+
+// Pieces share no value, so unlike in `unions.add`, none can cover another.
+// allow(deep-input): each level merges two pieces, as in `unions.add`.
+fn Pile.merge(edit self, piece: Clause) {
+  decreases @merged.size
+  claim depths.of_clauses(@merged) <= max(depths.of_clauses(old @merged), piece.depth())
+  claim every value: Value {
+    in_any(@merged, value) == (in_any(old @merged, value) or piece.has(value))
+  }
+
+  sketch = Sketch.of(piece.base)
+  for at in 0..@merged.size {
+    if @summaries[at].sketch.may_merge_with(sketch)
+        and @merged[at].merged_with(piece) is some(both) {
+      _ = @merged.remove(at)
+      _ = @summaries.remove(at)
+      return @merge(both)
+    }
+  }
+
+  @summaries.push(Summary { sketch, shape_count: shape_count([piece]) })
+  @merged.push(piece)
 }
 
 // Counts nested shapes too, since each piece repeats the parts that it wasn't cut on. The count

@@ -1,6 +1,7 @@
-import ../typesets { Type, integer, tuple, union_of }
+import ../typesets { Type, integer, shape_type, tuple, union_of }
 import ./memo { Answers, Memo }
 import ./shapes { Shape }
+import ./unions
 
 with Memo = Answers {}
 
@@ -36,3 +37,16 @@ test "it gives up on pieces that were too large before the last ones merged" {
   for n in 0..50 { expect pile.add(pair(integer(n).complement(), n)) }
   expect pile.finish()?.size == if most_shapes == 50 { some(1) } else { none }
 }
+
+test "pieces merge just as they would in a union" (cells: List<u8>) {
+  var pile = Pile { most_pieces: 64, most_shapes: 64 }, union = List<Clause>()
+  for cell in Set.of(cells.map(cell => Int(cell) % 64)) {
+    piece = pair(integer(cell / 8), cell % 8)
+    expect pile.add(piece)
+    unions.add(edit union, piece)
+  }
+
+  expect pile.finish() is some(merged) and descriptions(merged) == descriptions(union)
+}
+
+fn descriptions(pieces: [Clause]) -> List<Text> { pieces.map(piece => "{shape_type(piece.base)}") }

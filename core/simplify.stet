@@ -12,6 +12,9 @@ pub fn simplified(clauses: [Clause]) -> List<Clause> {
   claim depths.of_clauses(result) <= depths.of_clauses(clauses)
   claim every value: Value { in_any(result, value) == in_any(clauses, value) }
 
+  // One clause's pieces are already merged, and none is spare.
+  if clauses is [only] { return shortest_form(widened(only, clauses)) }
+
   var rewritten = List<Clause>()
   for at, clause in clauses {
     invariant every value: Value {
