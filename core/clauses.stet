@@ -492,13 +492,10 @@ fn Draft.of(shape: Shape, exceptions: [Shape], weights: Weights, met: Met = :unk
       }
 
     if not met.has(at, exception) and exception.is_plainly_apart_from(base) { continue }
-    match base.without(exception) {
+    match base.take_away(exception) {
       :everything => {}
       :nothing => return none
-      :narrower(left) => {
-        base = left
-        has_narrowed = true
-      }
+      :narrower => has_narrowed = true
       :forked(keys) => {
         cost = weights.cost(keys)
         if best is not some(it) or cost < it.cost {

@@ -575,7 +575,7 @@ fn Outline.intersection(self, other: Outline) -> Outline? {
 pub type Remainder =
   | everything
   | nothing
-  | narrower(Shape)    // Just one part can fall outside the other shape, so it has to.
+  | narrower           // Just one part can fall outside the other shape, so it has to.
   | forked(List<Key>)  // Any of these parts may be a way out, and no other is.
   | extra_fields       // An open record lost a closed one, so at least its larger records are left.
 
@@ -593,13 +593,16 @@ pub spec fn Fork.divides(self, shape: Shape, other: Shape) -> Bool {
     }
 }
 
-// A search asks this again after each choice, so it only subtracts a part's type if that settles
-// the other shape for good. See is_plainly_within.
-pub fn Shape.without(self, other: Shape) -> Remainder {
+// Narrows this shape to what the other leaves of it, if that's one shape, and otherwise leaves it
+// alone. A search asks this again after each choice, so it only subtracts a part's type if that
+// settles the other shape for good. See is_plainly_within.
+pub fn Shape.take_away(edit self, other: Shape) -> Remainder {
   proved require not @is_list()
   decreases (max(@depth(), other.depth()), 0, 2)
-  claim if result is :narrower(left) {
-    left.narrows(self) and left.depth() <= max(@depth(), other.depth())
+  claim if result is :narrower {
+    @narrows(old self) and @depth() <= max((old self).depth(), other.depth())
+  } else {
+    identical(self, old self)
   }
 
   claim match result {
@@ -607,8 +610,8 @@ pub fn Shape.without(self, other: Shape) -> Remainder {
     :nothing => every value: Value {
       if @has(value) { other.has(value) }
     }
-    :narrower(left) => every value: Value {
-      left.has(value) == (@has(value) and not other.has(value))
+    :narrower => every value: Value {
+      @has(value) == ((old self).has(value) and not other.has(value))
     }
     :forked(keys) => @is_within_apart_from(keys, other)
     :extra_fields => @outline is :open_record and other.outline is :closed_record
@@ -626,7 +629,9 @@ pub fn Shape.without(self, other: Shape) -> Remainder {
     }
   }
 
-  if only.inside.is_empty() { :everything } else { :narrower(@with_slot(only.key, only.outside)) }
+  if only.inside.is_empty() { return :everything }
+  @set_slot(only.key, only.outside)
+  :narrower
 }
 
 // Returns the parts at which a value of this shape may fall outside the other, or none if it can do
@@ -756,9 +761,24 @@ pub fn Shape.with_slot(self, key: Key, slot: Slot) -> Shape {
     }
   }
 
-  var slots = copy @slots.value
-  slots[key] = slot
-  Shape { outline: @outline, slots: Frozen.of(slots) }
+  var changed = self
+  changed.set_slot(key, slot)
+  changed
+}
+
+// The other slots are only copied if another shape shares them.
+fn Shape.set_slot(edit self, key: Key, slot: Slot) {
+  proved require fits(@outline, key, slot)
+  claim @depth() <= max((old self).depth(), slot.depth() + 1)
+  claim @outline == old @outline
+  claim every any_key: Key {
+    every part: Value? {
+      @admits(any_key, part)
+        == if any_key == key { slot.has(part) } else { (old self).admits(any_key, part) }
+    }
+  }
+
+  @slots.edit_value(slots => { slots[key] = slot })
 }
 
 // Whether the type of a part has shapes of its own.

@@ -68,3 +68,12 @@ test "a list meets the tuples and the lists that share a length with it" {
   expect Shape.tuple([integer(1), integer(2)]).is_plainly_within(list)
   expect not pair.is_plainly_within(list)
 }
+
+test "taking a shape away narrows this one, and not its copies" {
+  whole = Shape.tuple([range(0, 1), integer(3)])
+  var left = copy whole
+  expect left.take_away(Shape.tuple([integer(0), any_integer()])) is :narrower
+  lost = Value.tuple([:integer(0), :integer(3)])
+  expect whole.allows(lost) and not left.allows(lost)
+  expect left.allows(:tuple([:integer(1), :integer(3)]))
+}
