@@ -17,6 +17,14 @@ fn main() {
       }
     }
   }
+
+  // Few draws have rules that ask for one of several fields, which the simplest record breaks.
+  for tags in Tags.all {
+    check_growth(Style {
+      ..Style.drawn(:next_rule, tags, false, edit rng),
+      tests: [:absent, :absent, :absent],
+    })
+  }
 }
 
 table Case     | rules: Size | bytes: Int | limit: Duration {
