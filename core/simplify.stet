@@ -4,6 +4,7 @@
 import ./clauses { Clause, in_any, is_left }
 import ./depths
 import ./piles { shape_count }
+import ./samples { Sample }
 import ./shapes { Shape }
 import ./unions
 import ./values { Value }
@@ -49,6 +50,7 @@ fn widened(clause: Clause, whole: [Clause]) -> Clause {
   if clause.exceptions.is_empty() { return clause }
   is_large = min(whole.size, clause.exceptions.size) > most_merged_in_full
   var needed = if is_large { merged(without_repeats(clause)) } else { merged(clause.exceptions) }
+  var last_guess = clause.example
   for at in reverse 0..needed.size {
     invariant every shape in needed { shape.depth() <= clause.depth() }
     invariant every value: Value {
@@ -60,7 +62,14 @@ fn widened(clause: Clause, whole: [Clause]) -> Clause {
     }
 
     exception = needed.remove(at)
-    if keeps_something_out(clause.base, exception, needed, whole) { needed.insert(at, exception) }
+    if guess_kept_out(clause.base, exception, needed, last_guess) is some(guess)
+        and not whole.any(other => other.allows_sample(guess)) {
+      last_guess = guess
+    } else if not keeps_something_out(clause.base, exception, needed, whole) {
+      continue
+    }
+
+    needed.insert(at, exception)
   }
 
   // The clause's example is still left.
@@ -80,6 +89,39 @@ fn without_repeats(clause: Clause) -> List<Shape> {
   }
 
   needed
+}
+
+// Each try gets past the exceptions that stopped those before it.
+const most_tries = 4
+
+// Looks for a record that just one exception takes from the base, by changing a few fields of one
+// that gets past most of them. A new search might have to make a choice for every exception.
+fn guess_kept_out(base: Shape, exception: Shape, others: [Shape], start: Sample) -> Sample? {
+  claim if result is some(guess) {
+    is_left(base, others, guess.value) and exception.has(guess.value)
+  }
+
+  :record(known) = start.form else return none
+  common = try base.intersection(exception)
+  var fields = copy known.value, near = List<Shape>()
+  for _ in 0..most_tries {
+    changes = (try Clause.of(common, near)).example
+    for name in exception.names() + near.flat_map(other => other.names()) {
+      if changes.part(:name(name)) is some(part) {
+        fields[name] = part
+      } else {
+        _ = fields.swap_remove(name)
+      }
+    }
+
+    guess = Sample.record(copy fields)
+    if not common.allows_sample(guess) { return none }
+    in_the_way = others.filter(other => other.allows_sample(guess))
+    if in_the_way.is_empty() { return guess }
+    near.append(in_the_way)
+  }
+
+  none
 }
 
 fn keeps_something_out(base: Shape, exception: Shape, others: [Shape], whole: [Clause]) -> Bool {

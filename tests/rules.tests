@@ -21,3 +21,14 @@ test "two rules print as the ways to break them" {
   expect both.described_with([named("Broken", broken(0))])
     == `{...} except (Broken | {a1: any, b1?: never, ...})`
 }
+
+test "a rule that follows from the others isn't printed" {
+  needed = [open_record([lacks("a"), lacks("b")]), open_record([has("b"), lacks("c")]), broken(0)]
+  implied = open_record([lacks("a"), lacks("c")])
+  expect "{form(needed + [implied])}" == "{form(needed)}"
+}
+
+test "a rule isn't printed if another case allows the records that break it" {
+  either = form([broken(0), broken(1), broken(2)]).union(open_record([has("a2")]))
+  expect "{either}" == "({form([broken(0), broken(1)])}) | " + `{a2: any, ...}`
+}
