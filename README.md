@@ -90,6 +90,8 @@ Deciding inclusion is as hard as Boolean satisfiability, so some types take expo
 
 Printing what's left of a union of tagged records is quadratic too, also inside tuples or lists. With 400 variants, `(Event, Event)` less each pair of the same variant is built and printed in about 0.2 s. A union of 1,000 lists of one variant each, less 1,000 narrower lists, takes about 3 s.
 
+Printing a record that has many rules taken away from it is quadratic as well, whether it's open or closed, and whether or not the rules have a tag or share their fields. `{...}` less 200 records such as `{a7: any, b7?: never, ...}` is built and printed in about 0.2 s, and less 400 in about 0.9 s. Some rules leave a case or two for each rule. Those cases are still compared field by field if the union has other records, tuples or lists too, or if they only differ in a tag and inside a nested field. Then the time also grows with the number of fields, and can be 1.5 s for 200 rules and 400 fields.
+
 One comparison, difference or intersection of two unions nested 50 deep, and printing the result, usually takes a small part of a second, in whatever order their cases are written. The kinds that don't are listed below. Each call remembers what it has worked out about nested parts, and keeps nothing afterward.
 
 Inclusion, `example_outside` and equivalence compare types part by part. So two types stay quick to compare when they're put at the same place in the same surroundings, such as a required or optional field, an item, a list, or a field of one tagged variant. Each level around them does look through them again, so two unions of 1,000 tagged records take about a second inside 50 records or lists.
