@@ -24,7 +24,7 @@ None.
 18. One comparison, difference or intersection of two unions nested 50 deep is quick, and so is printing the result, whichever way round their cases are written, unless they're of a slow kind that README.md names.
 19. Printing what's left of a union of tagged records takes about four times as long for twice as many, and no more, also where they're inside tuples or lists.
 20. Whether one run of lengths prints as one list doesn't depend on how its items' type was built.
-21. Printing a record that has many rules taken away from it takes about four times as long for twice as many rules, and no more, whether or not they have a tag.
+21. Printing a record that has many rules taken away from it takes about four times as long for twice as many rules, and no more, whether or not they have a tag. README.md says when the number of fields counts too.
 
 ## Other rules that a user would notice
 - The integers are the 64-bit ones, so the range from the lowest to the highest is the same type as "any integer".

@@ -90,7 +90,7 @@ Deciding inclusion is as hard as Boolean satisfiability, so some types take expo
 
 Printing what's left of a union of tagged records is quadratic too, also inside tuples or lists. With 400 variants, `(Event, Event)` less each pair of the same variant is built and printed in about 0.2 s. A union of 1,000 lists of one variant each, less 1,000 narrower lists, takes about 3 s.
 
-Printing a record that has many rules taken away from it is quadratic as well, whether it's open or closed, and whether or not the rules have a tag or share their fields. `{...}` less 200 records such as `{a7: any, b7?: never, ...}` is built and printed in about 0.2 s, and less 400 in about 0.9 s. Some rules leave a case or two for each rule. Those cases are still compared field by field if the union has other records, tuples or lists too, or if they only differ in a tag and inside a nested field. Then the time also grows with the number of fields, and can be 1.5 s for 200 rules and 400 fields.
+Printing a record that has many rules taken away from it is quadratic as well, whether it's open or closed, and whether or not the rules have a tag or share their fields. `{...}` less 200 records such as `{a7: any, b7?: never, ...}` is built and printed in about 0.2 s, and less 400 in about 0.9 s. Memory grows in the same way, to about 0.6 GB for 400 rules. Some rules leave a case or two for each rule. Those cases are still compared field by field if the union has other records, tuples or lists too, or if they only differ in a tag and inside a nested field. Then the time also grows with the number of fields, and can be 1.5 s for 200 rules and 400 fields.
 
 One comparison, difference or intersection of two unions nested 50 deep, and printing the result, usually takes a small part of a second, in whatever order their cases are written. The kinds that don't are listed below. Each call remembers what it has worked out about nested parts, and keeps nothing afterward.
 
@@ -125,7 +125,7 @@ Every call ends, and none panics unless it runs out of stack or memory. That say
 
 A remembered answer is only used once its types have been compared in full, so nothing above rests on a hash. The prover assumes that the three operations of `Memo` return. Their only provider is in core/memo.stet, and has no loop or recursion.
 
-`stet add` still reports 23 unproved guards and 2 loops that may not terminate, since it counts them without proving the claims. The claims show that the loops end, and that only a guard on the stack's depth can fail. `stet prove deps` proves them in your project. After changing a claim here, run slow/importer.sh, which takes a few minutes and checks that an importer can still say `must terminate`.
+`stet add` still reports 24 unproved guards and 2 loops that may not terminate, since it counts them without proving the claims. The claims show that the loops end, and that only a guard on the stack's depth can fail. `stet prove deps` proves them in your project. After changing a claim here, run slow/importer.sh, which takes a few minutes and checks that an importer can still say `must terminate`.
 
 ## What's only tested
 - That `literal(a)` allows `b` exactly when `a == b`. The proof uses its own definition of the same contents, since the prover can't follow `==` into a record's fields.
