@@ -51,6 +51,11 @@ test "the first name wins, and lengths and a union's scalars stay as they are" {
     == `{a: Stars, b: [Stars; 1..=5], c: null | 1..=5}`
 }
 
+test "named records that print as one lose their names" {
+  (a, b) = (`{kind: "a"}`, `{kind: "b"}`)
+  expect shortened("{a} | {b}", [called("A", a), called("B", b)]) == `{kind: "a" | "b"}`
+}
+
 test "nothing but a part is replaced" {
   (description, piece) = each(
     ("any except null", "any"),

@@ -1,4 +1,4 @@
-import typesets { Value, any_integer, anything, list, literal, range, tuple }
+import typesets { Type, Value, any_integer, anything, list, literal, range, tuple }
 import ./model { Drawer }
 import ./reader { read_description }
 
@@ -120,6 +120,26 @@ test "it may take several cases to add one length or take it away" {
 test "a tuple adds its length to a list, however its item was built" {
   item = each("[int]", "([int] except [0]) | [0]")
   expect simplified("([[int]; 4..] | ({item},) | ()) except [[int]; 4..]") == "[[int]; ..=1]"
+}
+
+// Prints the result with the two types in each order.
+fn both_ways(a: Str, b: Str, combine: fn(Type, Type) -> Type) -> List<Text> {
+  (first, second) = (read_description(a).build(), read_description(b).build())
+  ["{combine(first, second)}", "{combine(second, first)}"]
+}
+
+test "an intersection is a list if the tuple only limits its length, and loses something" {
+  (tuples, expected) =
+    each(("() | (int,)", "() | (int,)"), ("(any, any)", "[int; 2]"), ("(any, 0)", "(int, 0)"))
+
+  expect both_ways("[int]", tuples, (a, b) => a.intersection(b)) == [expected, expected]
+}
+
+test "a tuple in a union becomes a list only beside a list of its own items" {
+  (lists, expected) =
+    each(("[int; 4..]", "[int; 2] | [int; 4..]"), ("[text; 4..]", "(int, int) | [text; 4..]"))
+
+  expect both_ways(lists, "(int, int)", (a, b) => a.union(b)) == [expected, expected]
 }
 
 type Short = Int where 0 <= it <= 5
