@@ -1,46 +1,27 @@
-// Runs the built package on unions that are nested 50 deep, with their cases in either order. It
-// checks each answer, and prints how long each case took.
+// Times the built package on unions that are nested 50 deep, with their cases in either order. See
+// support/timing.stet.
 
 import typesets {
   Type, Value, any_integer, any_text, anything, closed_record, list, named, open_record, optional,
   range, required, tuple,
 }
-
-// These have two seconds each, and take a small part of that.
-type Case =
-  | lists_beside_pairs
-  | closed_beside_open
-  | compared_lists
-  | named_lists
-  | overlapping_records
-  | either_field
-  | repeated_levels
-  | untagged_cases
+import ../support/timing { check }
 
 type Order = as_written | reversed
 
 fn main() {
-  for case in Case.all {
-    for order in Order.all {
-      start = Clock.monotonic()
-      if not passes(case, order) { panic("{case.name} gave a wrong answer") }
-      elapsed = Clock.monotonic() - start
-      Log.line("{case.name}, {order.name}: {elapsed.ms()} ms")
-      if elapsed > 2s { panic("{case.name} was too slow") }
-    }
-  }
-}
+  for order in Order.all {
+    check("lists_beside_pairs, {order}", 2s, () => lists_beside_pairs(order))
+    check("closed_beside_open, {order}", 2s, () => closed_beside_open(order))
+    check("compared_lists, {order}", 2s, () => {
+      compared_lists(:lists, order) and compared_lists(:short_lists, order)
+    })
 
-fn passes(case: Case, order: Order) -> Bool {
-  match case {
-    :lists_beside_pairs => lists_beside_pairs(order)
-    :closed_beside_open => closed_beside_open(order)
-    :compared_lists => compared_lists(:lists, order) and compared_lists(:short_lists, order)
-    :named_lists => named_lists(order)
-    :overlapping_records => overlapping_records(order)
-    :either_field => either_field(order)
-    :repeated_levels => repeated_levels(order)
-    :untagged_cases => untagged_cases(order)
+    check("named_lists, {order}", 2s, () => named_lists(order))
+    check("overlapping_records, {order}", 2s, () => overlapping_records(order))
+    check("either_field, {order}", 2s, () => either_field(order))
+    check("repeated_levels, {order}", 2s, () => repeated_levels(order))
+    check("untagged_cases, {order}", 2s, () => untagged_cases(order))
   }
 }
 

@@ -1,59 +1,38 @@
-// Runs the built package on records that have many rules taken away from them. It checks each
-// answer, and prints how long each case took.
+// Times the built package on records that have many rules taken away from them. See
+// support/timing.stet.
 
 import random
 import typesets {
   Field, Type, Value, any_integer, any_text, anything, boolean, closed_record, list, named, nothing,
   open_record, optional, range, required, text, union_of,
 }
+import ../support/timing { check, check_growth }
 
 fn main() {
-  for case in Case.all { check_description(case) }
-  var rng = random.new(1)
-  for sharing in Sharing.all {
-    for tags in Tags.all {
-      for is_closed in [false, true] {
-        check_growth(Style.drawn(sharing, tags, is_closed, edit rng))
-      }
-    }
-  }
+  check("plain", 1s, () => prints_rightly(:plain, rules: 200, bytes: 6_392))
+  check("larger", 3s, () => prints_rightly(:plain, rules: 400, bytes: 12_992))
+  check("with_a_name", 1s, () => prints_rightly(:with_a_name, rules: 200, bytes: 6_372))
+  check("in_rows", 1s, () => prints_rightly(:in_rows, rules: 200, bytes: 6_402))
+  check("closed", 1s, () => prints_rightly(:closed, rules: 200, bytes: 10_967))
+  check("three_fields", 1s, () => prints_rightly(:three_fields, rules: 200, bytes: 8_882))
+  check("never_both", 1s, () => prints_rightly(:never_both, rules: 200, bytes: 5_792))
 
-  // Few draws have rules that ask for one of several fields, which the simplest record breaks.
-  for tags in Tags.all {
-    check_growth(Style {
-      ..Style.drawn(:next_rule, tags, false, edit rng),
-      tests: [:absent, :absent, :absent],
-    })
+  for style in drawn_styles() {
+    check_growth("{style}", 50, word: "b49", of_size: rules => style.form(rules))
   }
 }
 
-table Case     | rules: Size | bytes: Int | limit: Duration {
-  plain        | 200         | 6_392      | 1s
-  larger       | 400         | 12_992     | 3s
-  with_a_name  | 200         | 6_372      | 1s
-  in_rows      | 200         | 6_402      | 1s
-  closed       | 200         | 10_967     | 1s
-  three_fields | 200         | 8_882      | 1s
-  never_both   | 200         | 5_792      | 1s
-}
+type Case = plain | with_a_name | in_rows | closed | three_fields | never_both
 
-fn check_description(case: Case) {
-  start = Clock.monotonic()
-  description = case.description()
-  elapsed = Clock.monotonic() - start
-  Log.line("{case.name}: {elapsed.ms()} ms")
-  if description.size != case.bytes { panic("{case.name} gave a wrong answer") }
-  if elapsed > case.limit { panic("{case.name} was too slow") }
-}
-
-fn Case.description(self) -> Text {
-  form = @whole().difference(union_of(List.filled_by(@rules, n => @broken(n))))
-  if self is :plain and not needs_b7_for_a7(form) { panic("the form allows the wrong records") }
-  match self {
-    :with_a_name => form.described_with([named("Broken", @broken(0))])
+fn prints_rightly(case: Case, rules: Size, bytes: Int) -> Bool {
+  form = case.whole(rules).difference(union_of(List.filled_by(rules, n => case.broken(n))))
+  description = match case {
+    :with_a_name => form.described_with([named("Broken", case.broken(0))])
     :in_rows => "{closed_record([required("rows", list(form))])}"
     else => "{form}"
   }
+
+  description.size == bytes and (case is not :plain or needs_b7_for_a7(form))
 }
 
 fn needs_b7_for_a7(form: Type) -> Bool {
@@ -61,9 +40,9 @@ fn needs_b7_for_a7(form: Type) -> Bool {
     and not form.allows(:record(Map.of_pairs([("a7", Value.integer(1))])))
 }
 
-fn Case.whole(self) -> Type {
+fn Case.whole(self, rules: Size) -> Type {
   if self is not :closed { return open_record([]) }
-  closed_record(["a", "b"].flat_map(letter => numbered_fields(letter, @rules, any_integer())))
+  closed_record(["a", "b"].flat_map(letter => numbered_fields(letter, rules, any_integer())))
 }
 
 fn Case.broken(self, n: Int) -> Type {
@@ -97,24 +76,23 @@ fn Style.drawn(sharing: Sharing, tags: Tags, is_closed: Bool, edit rng: random.R
   Style { sharing, tags, is_closed, has_address: rng.below(2) == 0, tests }
 }
 
-fn check_growth(style: Style) {
-  // Other scripts run at the same time, so one try can be unlucky.
-  if not (grows_gently(style) or grows_gently(style) or grows_gently(style)) {
-    panic("{style} grows faster than the square of its rules")
+fn drawn_styles() -> List<Style> {
+  var rng = random.new(1), styles = List<Style>()
+  for sharing in Sharing.all {
+    for tags in Tags.all {
+      for is_closed in [false, true] {
+        styles.push(Style.drawn(sharing, tags, is_closed, edit rng))
+      }
+    }
   }
-}
 
-// Four times as many rules should take 16 times as long. Cubic time would take 64.
-fn grows_gently(style: Style) -> Bool {
-  (few, many) = (time_to_print(style.form(50)), time_to_print(style.form(200)))
-  Log.line("{style}: {few.ms()} ms, then {many.ms()} ms")
-  many < few * 30 + 50ms
-}
+  // Few draws have rules that ask for one of several fields, which the simplest record breaks.
+  for tags in Tags.all {
+    drawn = Style.drawn(:next_rule, tags, false, edit rng)
+    styles.push(Style { ..drawn, tests: [:absent, :absent, :absent] })
+  }
 
-fn time_to_print(form: Type) -> Duration {
-  start = Clock.monotonic()
-  if not "{form}".contains("b49") { panic("a rule was lost") }
-  Clock.monotonic() - start
+  styles
 }
 
 fn Style.form(self, rules: Size) -> Type {

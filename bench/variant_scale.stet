@@ -1,42 +1,22 @@
-// Runs the built package on what's left of large unions of tagged records, inside tuples, records
-// and lists. It checks each answer, and prints how long each case took.
+// Times the built package on what's left of large unions of tagged records, inside tuples, records
+// and lists. See support/timing.stet.
 
 import typesets {
   Type, any_integer, closed_record, integer, list, null, range, required, text, tuple, union_of,
 }
+import ../support/timing { check, check_growth }
 
 fn main() {
-  check_description(:pairs, count: 400, most_bytes: 45_000, limit: 5s)
-  check_description(:lists, count: 1_000, most_bytes: 67_000, limit: 10s)
+  check("pairs, 400", 5s, () => prints_rightly(:pairs, count: 400, most_bytes: 45_000))
+  check("lists, 1,000", 10s, () => prints_rightly(:lists, count: 1_000, most_bytes: 67_000))
   for case in Case.all {
-    // Other scripts run at the same time, so one try can be unlucky.
-    if not (grows_gently(case) or grows_gently(case) or grows_gently(case)) {
-      panic("{case.name} grows faster than the square of its size")
-    }
+    check_growth(case.name, 75, word: "kind", of_size: count => case.left(count))
   }
 }
 
-// Four times as many variants should take 16 times as long. Cubic time would take 64.
-fn grows_gently(case: Case) -> Bool {
-  (few, many) = (time_to_print(case.left(75)), time_to_print(case.left(300)))
-  Log.line("{case.name}: {few.ms()} ms, then {many.ms()} ms")
-  many < few * 30 + 50ms
-}
-
-fn time_to_print(left: Type) -> Duration {
-  start = Clock.monotonic()
-  if not "{left}".contains("kind") { panic("no variant is left") }
-  Clock.monotonic() - start
-}
-
-fn check_description(case: Case, count: Size, most_bytes: Int, limit: Duration) {
-  start = Clock.monotonic()
+fn prints_rightly(case: Case, count: Size, most_bytes: Int) -> Bool {
   description = "{case.left(count)}"
-  elapsed = Clock.monotonic() - start
-  Log.line("{case.name}: {elapsed.ms()} ms")
-  if description.size > most_bytes { panic("{case.name} printed too much") }
-  if description.count("kind") < 2 * count { panic("{case.name} gave a wrong answer") }
-  if elapsed > limit { panic("{case.name} was too slow") }
+  description.size <= most_bytes and description.count("kind") >= 2 * count
 }
 
 type Case =

@@ -1,45 +1,23 @@
-// Runs the built package on lists that are long, deeply nested or have large items. It checks each
-// answer, and prints how long each case took.
+// Times the built package on lists that are long, deeply nested or have large items. See
+// support/timing.stet.
 
 import typesets {
   Type, any_integer, any_text, anything, closed_record, integer, list, null, open_record, range,
   required, text, tuple, union_of,
 }
+import ../support/timing { check }
 
 const limit = 100_000
 
-// These have a second each, and take a small part of that.
-type Case =
-  | longest_limits
-  | deep_lists
-  | list_of_variants
-  | list_of_overlapping_cases
-  | long_list_of_wide_records
-  | long_list_in_deep_records
-  | multiplied_limits
-  | too_short_to_mix
-
 fn main() {
-  for case in Case.all {
-    start = Clock.monotonic()
-    if not passes(case) { panic("{case.name} gave a wrong answer") }
-    elapsed = Clock.monotonic() - start
-    Log.line("{case.name}: {elapsed.ms()} ms")
-    if elapsed > 1s { panic("{case.name} was too slow") }
-  }
-}
-
-fn passes(case: Case) -> Bool {
-  match case {
-    :longest_limits => longest_limits()
-    :deep_lists => deep_lists(50)
-    :list_of_variants => list_of_variants(1_000)
-    :list_of_overlapping_cases => list_of_overlapping_cases(30)
-    :long_list_of_wide_records => long_list_of_wide_records(1_000)
-    :long_list_in_deep_records => long_list_in_deep_records(50)
-    :multiplied_limits => multiplied_limits(10)
-    :too_short_to_mix => too_short_to_mix(40)
-  }
+  check("longest_limits", 1s, () => longest_limits())
+  check("deep_lists", 1s, () => deep_lists(50))
+  check("list_of_variants", 1s, () => list_of_variants(1_000))
+  check("list_of_overlapping_cases", 1s, () => list_of_overlapping_cases(30))
+  check("long_list_of_wide_records", 1s, () => long_list_of_wide_records(1_000))
+  check("long_list_in_deep_records", 1s, () => long_list_in_deep_records(50))
+  check("multiplied_limits", 1s, () => multiplied_limits(10))
+  check("too_short_to_mix", 1s, () => too_short_to_mix(40))
 }
 
 fn outside(a: Type, b: Type) -> Text? { "{try a.example_outside(b)}" }

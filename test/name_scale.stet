@@ -1,43 +1,28 @@
-// Runs the built package on descriptions with many names, or with large or deep named types. It
-// checks each answer, and prints how long each case took.
+// Times the built package on descriptions with many names, or with large or deep named types. See
+// support/timing.stet.
 
 import typesets {
   NamedType, Type, any_integer, any_text, closed_record, integer, list, named, null, range,
   required, text, union_of,
 }
-
-// These have a second each, and take a small part of that.
-type Case =
-  | many_records
-  | many_lists
-  | many_variants
-  | large_enum_that_fits_nothing
-  | deep_unions
-  | multiplied_limits
+import ../support/timing { check }
 
 fn main() {
-  for case in Case.all {
-    Trial { whole, names, expected } = trial(case)
-    start = Clock.monotonic()
-    if whole.described_with(names) != expected { panic("{case.name} gave a wrong answer") }
-    elapsed = Clock.monotonic() - start
-    Log.line("{case.name}: {elapsed.ms()} ms")
-    if elapsed > 1s { panic("{case.name} was too slow") }
-  }
+  check_trial("many_records", 1s, wide_record(tagged_records()))
+
+  // These all have the same example, which is the empty tuple.
+  check_trial("many_lists", 1s, wide_record(tagged_records().map(record => list(record))))
+  check_trial("many_variants", 1s, many_variants(1_000))
+  check_trial("large_enum_that_fits_nothing", 1s, large_enum_that_fits_nothing(100_000))
+  check_trial("deep_unions", 1s, deep_unions(50))
+  check_trial("multiplied_limits", 1s, multiplied_limits(10))
 }
 
+// Its types are built beforehand, so that only the description is timed.
 type Trial { whole: Type, names: List<NamedType>, expected: Text }
 
-fn trial(case: Case) -> Trial {
-  match case {
-    :many_records => wide_record(tagged_records())
-    // These all have the same example, which is the empty tuple.
-    :many_lists => wide_record(tagged_records().map(record => list(record)))
-    :many_variants => many_variants(1_000)
-    :large_enum_that_fits_nothing => large_enum_that_fits_nothing(100_000)
-    :deep_unions => deep_unions(50)
-    :multiplied_limits => multiplied_limits(10)
-  }
+fn check_trial(name: Str, limit: Duration, trial: Trial) {
+  check(name, limit, () => trial.whole.described_with(trial.names) == trial.expected)
 }
 
 fn numbered(types: [Type]) -> List<NamedType> {

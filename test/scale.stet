@@ -1,54 +1,37 @@
-// Runs the built package on types as large as a big schema's, and on those that make a simple
-// algorithm take exponential time. It checks each answer, and prints how long each case took.
+// Times the built package on types as large as a big schema's, and on those that make a simple
+// algorithm take exponential time. See support/timing.stet.
 
 import random
 import typesets {
   Field, Type, any_boolean, any_integer, any_text, boolean, closed_record, integer, null,
   open_record, optional, range, required, text, tuple, union_of,
 }
-
-type Case =
-  | many_literals
-  | many_variants
-  | one_case_at_a_time
-  | unknown_variants
-  | variants_with_exceptions
-  | unrelated_cases
-  | shared_tags
-  | shared_enums
-  | wide_records
-  | deep_records
-  | deep_unions
-  | missing_case_in_a_field
-  | grid_of_cases
-  | many_flags
+import ../support/timing { check, measure }
 
 fn main() {
-  wanted = Env.args()
-  for case in Case.all {
-    if not wanted.is_empty() and not wanted.any(name => name == case.name) { continue }
-    start = Clock.monotonic()
-    if not passes(case) { panic("{case.name} gave a wrong answer") }
-    Log.line("{case.name}: {(Clock.monotonic() - start).ms()} ms")
-  }
-}
+  check("many_literals", 10s, () => many_literals(100_000))
+  check("many_variants", 5s, () => many_variants(1_000))
+  check("one_case_at_a_time", 3s, () => one_case_at_a_time(1_000))
+  check("unknown_variants", 30s, () => unknown_variants(1_000))
+  check("variants_with_exceptions", 3s, () => variants_with_exceptions(300))
+  check("unrelated_cases", 3s, () => unrelated_cases(300))
+  check("shared_tags", 3s, () => shared_tags(500))
+  check("wide_records", 2s, () => wide_records(10_000))
+  check("deep_records", 1s, () => deep_records(50))
+  check("deep_unions", 1s, () => deep_unions(50))
+  check("grid_of_cases", 20s, () => grid_of_cases(20))
+  check("many_flags", 3s, () => many_flags(50))
 
-fn passes(case: Case) -> Bool {
-  match case {
-    :many_literals => many_literals(100_000)
-    :many_variants => many_variants(1_000)
-    :one_case_at_a_time => one_case_at_a_time(1_000)
-    :unknown_variants => unknown_variants(1_000)
-    :variants_with_exceptions => variants_with_exceptions(300)
-    :unrelated_cases => unrelated_cases(300)
-    :shared_tags => shared_tags(500)
-    :shared_enums => shared_enums(500)
-    :wide_records => wide_records(10_000)
-    :deep_records => deep_records(50)
-    :deep_unions => deep_unions(50)
-    :missing_case_in_a_field => missing_case_in_a_field(30, depth: 50)
-    :grid_of_cases => grid_of_cases(20)
-    :many_flags => many_flags(50)
+  for place in Place.all {
+    check("missing_case, {place.name}", 1s, () => finds_missing_case(30, place, depth: 1))
+    check("missing_case, {place.name}, deep", 2s, () => finds_missing_case(30, place, depth: 50))
+  }
+
+  // A field that every variant has can't tell them apart, so its size should hardly matter.
+  if measure("shared_enums, text", () => shared_field(500, any_text())) is some(usual) {
+    for (name, allowed) in large_enums() {
+      check("shared_enums, {name}", usual * 20 + 1s, () => shared_field(500, allowed))
+    }
   }
 }
 
@@ -147,23 +130,21 @@ fn shared_tags(count: Size) -> Bool {
     and all.difference(low).item(1).values.is_equivalent_to(range(1, count))
 }
 
-// A field that every variant has can't tell them apart, so its size should hardly matter.
-fn shared_enums(count: Size) -> Bool {
-  usual = time_with_shared_field(count, any_text())
+fn large_enums() -> List<(Text, Type)> {
   codes = union_of(List.filled_by(1_000, n => text("code {n}")))
   numbers = union_of(List.filled_by(10_000, n => integer(2 * n)))
-  large = [codes, any_text().difference(codes), numbers, tuple([codes, numbers])]
-  large.all(allowed => time_with_shared_field(count, allowed) < usual * 20 + 1s)
+  [
+    ("codes", codes),
+    ("other texts", any_text().difference(codes)),
+    ("numbers", numbers),
+    ("pairs", tuple([codes, numbers])),
+  ]
 }
 
-fn time_with_shared_field(count: Size, allowed: Type) -> Duration {
-  start = Clock.monotonic()
+fn shared_field(count: Size, allowed: Type) -> Bool {
   shared = open_record([required("shared", allowed)])
   variants = List.filled_by(count, n => shared.intersection(variant(n)))
-  all = union_of(variants)
-  is_right = all.difference(union_of(variants[1..])).is_equivalent_to(variants[0])
-  if not is_right { panic("the wrong variant is left") }
-  Clock.monotonic() - start
+  union_of(variants).difference(union_of(variants[1..])).is_equivalent_to(variants[0])
 }
 
 fn wide_records(count: Size) -> Bool {
@@ -218,16 +199,6 @@ fn deep_unions(depth: Int) -> Bool {
     and left.union(narrow).is_equivalent_to(wide)
     and left.intersection(narrow).is_empty()
     and "{left}".contains("node")
-}
-
-// The union is put in each place once, which has to take under a second, and then `depth` times.
-fn missing_case_in_a_field(count: Size, depth: Int) -> Bool {
-  Place.all.all(place => {
-    start = Clock.monotonic()
-    finds_missing_case(count, place, 1)
-      and Clock.monotonic() - start < 1s
-      and finds_missing_case(count, place, depth)
-  })
 }
 
 type Place = field | item | optional_field | variant
