@@ -7,14 +7,13 @@
 
 import ../typesets { Type }
 import ./choices { Weights }
-import ./classes
 import ./depths
 import ./lists
 import ./piles { Pile }
 import ./samples { Sample }
 import ./search { Branch, Choice, Draft, Met, meeting }
 import ./shapes { Outline, Shape }
-import ./slots { Slot, absent }
+import ./slots { Slot }
 import ./values { Key, Value }
 import ./ways_out
 
@@ -302,105 +301,6 @@ pub fn Clause.as_list_like(self, other: Clause) -> Clause? {
 // The number of parts at which this clause's base rejects the other's example.
 fn Clause.parts_against(self, other: Clause) -> Int {
   @base.slots.count((key, slot) => not slot.allows_sample(other.example.part(key)))
-}
-
-// Returns `found`, along with all that one part can be among this clause's values.
-pub fn Clause.gather(self, key: Key, found: Slot) -> Slot {
-  proved require key is :name(_) or not @base.is_list()
-  claim terminates
-  claim every part: Value? {
-    if found.has(part) { result.has(part) }
-  }
-
-  claim every value: Value {
-    if @has(value) { result.has(value.part(key)) }
-  }
-
-  claim every part: Value? {
-    if result.has(part) { found.has(part) or @can_hold(key, part) }
-  }
-
-  if not @base.can_have(key) { return found.union(absent()) }
-
-  // Each pass finds a value whose part is new, and with it all the parts that could stand there.
-  var gathered = found, left = self
-
-  loop {
-    decreases classes.unseen(left.base, gathered, key, @exceptions)
-    invariant left.base.can_have(key) and are_among(left.exceptions, @exceptions)
-
-    invariant every value: Value {
-      if @has(value) {
-        gathered.has(value.part(key)) or left.has(value)
-      } else {
-        not left.has(value)
-      }
-    }
-
-    // Nothing is gathered that the clause can't hold.
-    invariant every part: Value? {
-      if gathered.has(part) { found.has(part) or @can_hold(key, part) }
-    }
-
-    spec (was_left, was_gathered) = (left, gathered)
-    unseen = left.base.slot(key).difference(gathered)
-    if unseen.is_empty() { return gathered }
-    base = left.base.with_slot(key, unseen)
-    prove every value: Value {
-      base.has(value) == (left.base.has(value) and not gathered.has(value.part(key)))
-    }
-
-    left = Clause.of(base, left.exceptions) else return gathered
-    prove every value: Value {
-      if left.has(value) { @has(value) }
-    }
-
-    gathered = gathered.union(left.substitutes(key))
-    proof {
-      part = left.example.value.part(key)
-      prove base.narrows(was_left.base)
-      prove base.has(left.example.value)
-      prove base.admits(key, part)
-      classes.pass_leaves_fewer(
-        was_left.base, was_gathered, left.base, gathered, part, key, @exceptions,
-      )
-    }
-  }
-}
-
-// Returns all that could replace one part of the example, and leave it in the clause. It doesn't
-// try adding or removing that part.
-pub fn Clause.substitutes(self, key: Key) -> Slot {
-  claim every part: Value? {
-    if result.has(part) { @can_hold(key, part) }
-  }
-
-  claim every part: Value? {
-    if @base.admits(key, part)
-        and classes.are_alike(part, @example.value.part(key), key, @exceptions) {
-      result.has(part)
-    }
-  }
-
-  if @example.part(key) is none { return absent() }
-  var slot = Slot { values: @base.slot(key).values }
-  for at, exception in @exceptions {
-    invariant not slot.is_optional
-    invariant every part: Value? {
-      if @base.admits(key, part)
-          and classes.are_alike(part, @example.value.part(key), key, @exceptions) {
-        slot.has(part)
-      }
-    }
-
-    invariant every part: Value {
-      slot.has(part) == is_left(@base, @exceptions[..at], @example.value.with_part(key, part))
-    }
-
-    if exception.allows_apart_from(key, @example) { slot = slot.difference(exception.slot(key)) }
-  }
-
-  slot
 }
 
 // Cuts the clause into pieces that need no exceptions, apart from closed records that are taken

@@ -2,6 +2,7 @@
 
 import ../typesets { Type, anything, nothing, union_of }
 import ./clauses { Clause, in_any }
+import ./gathering { gather, substitutes }
 import ./lengths { Lengths }
 import ./lists { Run }
 import ./mixes { is_mix }
@@ -76,7 +77,7 @@ fn of_tuple(clause: Clause, size: Size, positions: Positions) -> Type {
     }
 
     proof clause.base.allows_by_part()
-    nearby.push(clause.substitutes(:position(at)).values)
+    nearby.push(substitutes(clause, :position(at)).values)
   }
 
   var found = Slot { values: union_of(nearby) }
@@ -88,7 +89,7 @@ fn of_tuple(clause: Clause, size: Size, positions: Positions) -> Type {
       if clause.has(value) { has_items(found.values, positions.first, at - 1, value) }
     }
 
-    found = clause.gather(:position(at), found)
+    found = gather(clause, :position(at), found)
   }
 
   found.values
@@ -174,7 +175,7 @@ proof fn first_item_can_move(clause: Clause, item: Type, run: Run, parts: [Value
   prove clause.has(moved) and identical(moved.part(:position(position)), some(parts[0]))
 }
 
-// What Clause.gather finds for a tuple.
+// What `gather` finds for a tuple.
 pub fn slot_of_list(clause: Clause, position: Size) -> Slot {
   require position < longest_tuple
   proved require clause.base.is_list()

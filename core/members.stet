@@ -4,6 +4,7 @@
 import ../typesets { anything, nothing }
 import ./clauses { Clause, in_any }
 import ./depths
+import ./gathering { gather }
 import ./items
 import ./lengths { Lengths }
 import ./samples { Sample }
@@ -208,7 +209,7 @@ pub fn Members.part(self, key: Key) -> Slot {
     found = if key is :position(at) and clause.base.outline is :list(_) {
       found.union(items.slot_of_list(clause, at))
     } else {
-      clause.gather(key, found)
+      gather(clause, key, found)
     }
   }
 
