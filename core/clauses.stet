@@ -9,13 +9,11 @@ import ../typesets { Type }
 import ./choices { Weights }
 import ./depths
 import ./lists
-import ./piles { Pile }
 import ./samples { Sample }
-import ./search { Branch, Choice, Draft, Met, meeting }
+import ./search { Draft, Met, meeting }
 import ./shapes { Outline, Shape }
 import ./slots { Slot }
 import ./values { Key, Value }
-import ./ways_out
 
 // A clause is never empty, and carries a value that shows it.
 pub type Clause {
@@ -301,43 +299,6 @@ pub fn Clause.as_list_like(self, other: Clause) -> Clause? {
 // The number of parts at which this clause's base rejects the other's example.
 fn Clause.parts_against(self, other: Clause) -> Int {
   @base.slots.count((key, slot) => not slot.allows_sample(other.example.part(key)))
-}
-
-// Cuts the clause into pieces that need no exceptions, apart from closed records that are taken
-// from open ones. Returns none if they grow much longer than the clause, or if it's a list.
-pub fn Clause.pieces(self) -> List<Clause>? {
-  claim if result is some(pieces) { depths.of_clauses(pieces) <= @depth() }
-  claim if result is some(pieces) {
-    every value: Value { in_any(pieces, value) == @has(value) }
-  }
-
-  if @base.outline is :list(_) { return none }
-  var pile = Pile.for_pieces_of(self)
-  whole = Branch { base: @base, exceptions: @exceptions }
-  if add_pieces(whole, Weights.of(@exceptions), edit pile) { pile.finish() } else { none }
-}
-
-// allow(deep-input): it branches as Draft.search does.
-fn add_pieces(branch: Branch, weights: Weights, edit pile: Pile) -> Bool {
-  proved require not branch.base.is_list()
-  decreases ways_out.count(branch.base, branch.exceptions)
-  claim terminates
-  claim pile.depth() <= max((old pile).depth(), branch.depth())
-  claim if result {
-    every value: Value {
-      pile.has(value) == ((old pile).has(value) or branch.has(value))
-    }
-  }
-
-  // One side of a choice can be empty, and there's no use in cutting that up.
-  if branch.base.example() is none { return true }
-  draft = Draft.of(branch.base, branch.exceptions, weights, branch.met) else return true
-  if draft.candidate is not none {
-    Choice { first, second, .. } = draft.choice(weights) else return true
-    return add_pieces(first, weights, edit pile) and add_pieces(second, weights, edit pile)
-  }
-
-  pile.add(Clause.of(draft.base, draft.exceptions) else return true)
 }
 
 pub spec fn in_any(clauses: [Clause], value: Value) -> Bool {

@@ -3,7 +3,7 @@
 
 import ./clauses { Clause, in_any, is_left }
 import ./depths
-import ./piles { shape_count }
+import ./pieces { shortest_form }
 import ./samples { Sample }
 import ./shapes { Shape }
 import ./unions
@@ -152,16 +152,6 @@ fn merged(shapes: [Shape]) -> List<Shape> {
   }
 
   clauses.map(clause => clause.base)
-}
-
-// Lists what's left in place of what was taken away, unless that takes more shapes.
-fn shortest_form(clause: Clause) -> List<Clause> {
-  claim depths.of_clauses(result) <= clause.depth()
-  claim every value: Value { in_any(result, value) == clause.has(value) }
-
-  if clause.exceptions.is_empty() { return [clause] }
-  listed = clause.pieces() else return [clause]
-  if shape_count(listed) <= shape_count([clause]) { listed } else { [clause] }
 }
 
 // Drops each clause that the others cover between them.

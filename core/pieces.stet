@@ -1,12 +1,64 @@
-// Collects and merges the pieces that a clause is cut into. They're only printed if they're no
-// longer than the clause, so it gives up once there are too many, or they're too large.
+// Cuts a clause into plain pieces, so that it can print as what's left and not as what was taken
+// away. It makes the same choices as search.stet, but follows both sides of each.
 
+import ./choices { Weights }
 import ./clauses { Clause, in_any }
 import ./depths
+import ./search { Branch, Choice, Draft }
 import ./sketches { Sketch }
 import ./values { Value }
+import ./ways_out
 
-pub type Pile {
+// Lists what's left in place of what was taken away, unless that takes more shapes.
+pub fn shortest_form(clause: Clause) -> List<Clause> {
+  claim depths.of_clauses(result) <= clause.depth()
+  claim every value: Value { in_any(result, value) == clause.has(value) }
+
+  if clause.exceptions.is_empty() { return [clause] }
+  listed = pieces_of(clause) else return [clause]
+  if shape_count(listed) <= shape_count([clause]) { listed } else { [clause] }
+}
+
+// Cuts the clause into pieces that need no exceptions, apart from closed records that are taken
+// from open ones. Returns none if they grow much longer than the clause, or if it's a list.
+fn pieces_of(clause: Clause) -> List<Clause>? {
+  claim if result is some(pieces) { depths.of_clauses(pieces) <= clause.depth() }
+  claim if result is some(pieces) {
+    every value: Value { in_any(pieces, value) == clause.has(value) }
+  }
+
+  if clause.base.outline is :list(_) { return none }
+  var pile = Pile.for_pieces_of(clause)
+  whole = Branch { base: clause.base, exceptions: clause.exceptions }
+  if add_pieces(whole, Weights.of(clause.exceptions), edit pile) { pile.finish() } else { none }
+}
+
+// allow(deep-input): it branches as Draft.search does.
+fn add_pieces(branch: Branch, weights: Weights, edit pile: Pile) -> Bool {
+  proved require not branch.base.is_list()
+  decreases ways_out.count(branch.base, branch.exceptions)
+  claim terminates
+  claim pile.depth() <= max((old pile).depth(), branch.depth())
+  claim if result {
+    every value: Value {
+      pile.has(value) == ((old pile).has(value) or branch.has(value))
+    }
+  }
+
+  // One side of a choice can be empty, and there's no use in cutting that up.
+  if branch.base.example() is none { return true }
+  draft = Draft.of(branch.base, branch.exceptions, weights, branch.met) else return true
+  if draft.candidate is not none {
+    Choice { first, second, .. } = draft.choice(weights) else return true
+    return add_pieces(first, weights, edit pile) and add_pieces(second, weights, edit pile)
+  }
+
+  pile.add(Clause.of(draft.base, draft.exceptions) else return true)
+}
+
+// Collects and merges the pieces. They're only printed if they're no longer than the clause, so it
+// gives up once there are too many, or they're too large.
+type Pile {
   merged: List<Clause> = [],
   summaries: List<Summary> = [],
   waiting: List<Clause> = [],
@@ -19,14 +71,12 @@ pub type Pile {
 // What's kept of each merged piece, so that adding another needn't look through its parts.
 type Summary { sketch: Sketch, shape_count: Int }
 
-pub spec fn Pile.has(self, value: Value) -> Bool {
-  in_any(@merged, value) or in_any(@waiting, value)
-}
+spec fn Pile.has(self, value: Value) -> Bool { in_any(@merged, value) or in_any(@waiting, value) }
 
-pub spec fn Pile.depth(self) -> Int { max(depths.of_clauses(@merged), depths.of_clauses(@waiting)) }
+spec fn Pile.depth(self) -> Int { max(depths.of_clauses(@merged), depths.of_clauses(@waiting)) }
 
 // Pieces often merge, so it's worth finding a few times as much as could be accepted.
-pub fn Pile.for_pieces_of(clause: Clause) -> Pile {
+fn Pile.for_pieces_of(clause: Clause) -> Pile {
   claim result.depth() == 0 and every value: Value { not result.has(value) }
 
   Pile {
@@ -40,7 +90,7 @@ pub fn Pile.for_pieces_of(clause: Clause) -> Pile {
 const most_merged_at_once = 32
 
 // Returns false if it's time to give up.
-pub fn Pile.add(edit self, piece: Clause) -> Bool {
+fn Pile.add(edit self, piece: Clause) -> Bool {
   claim @depth() <= max((old self).depth(), piece.depth())
   claim if result {
     every value: Value { @has(value) == ((old self).has(value) or piece.has(value)) }
@@ -53,7 +103,7 @@ pub fn Pile.add(edit self, piece: Clause) -> Bool {
 }
 
 // Returns all of the pieces, merged, or none if they're too large.
-pub fn Pile.finish(edit self) -> List<Clause>? {
+fn Pile.finish(edit self) -> List<Clause>? {
   claim if result is some(pieces) { depths.of_clauses(pieces) <= (old self).depth() }
   claim if result is some(pieces) {
     every value: Value { in_any(pieces, value) == (old self).has(value) }
@@ -107,7 +157,7 @@ fn Pile.merge(edit self, piece: Clause) {
 // Counts nested shapes too, since each piece repeats the parts that it wasn't cut on. The count
 // only chooses between two right answers, so it can stop at the largest Int.
 // allow(deep-input): it goes as deep as the type is nested.
-pub fn shape_count(clauses: [Clause]) -> Int {
+fn shape_count(clauses: [Clause]) -> Int {
   decreases depths.of_clauses(clauses)
   claim terminates
 
