@@ -8,6 +8,7 @@
 import ../typesets { Type }
 import ./choices { Weights }
 import ./depths
+import ./list_forms
 import ./lists
 import ./samples { Sample }
 import ./search { Draft, Met, meeting }
@@ -135,7 +136,7 @@ pub fn Clause.without(self, other: Clause) -> List<Clause> {
   common = if @base.outline is :list(_) {
     @base
   } else {
-    @base.narrowed_to(other.base) else return left
+    list_forms.narrowed(@base, other.base) else return left
   }
 
   for at, exception in other.exceptions {
@@ -145,7 +146,7 @@ pub fn Clause.without(self, other: Clause) -> List<Clause> {
         == (@has(value) and not is_left(other.base, other.exceptions[..at], value))
     }
 
-    base = common.narrowed_to(exception) else continue
+    base = list_forms.narrowed(common, exception) else continue
     if Clause.of(base, @exceptions) is some(excepted) { left.push(excepted) }
   }
 
@@ -183,6 +184,14 @@ pub fn Clause.widened_at(self, keys: [Key]) -> Clause {
   }
 
   Clause { ..self, base: @base.widened_at(keys) }
+}
+
+// Replaces the base with another that has the same values, so it takes no search.
+pub fn Clause.with_equal_base(self, take base: Shape) -> Clause {
+  proved require every value: Value { base.has(value) == @base.has(value) }
+  claim identical(result.base, old base) and identical(result.exceptions, @exceptions)
+
+  Clause { ..self, base }
 }
 
 // Replaces the type of one part.
@@ -281,19 +290,6 @@ pub fn Clause.merged_with(self, other: Clause) -> Clause? {
   // The examples rule out most pairs, without going through the parts that they share.
   if @parts_against(other) > 1 or other.parts_against(self) > 1 { return none }
   Clause.of(try @base.merged_with(other.base), [])
-}
-
-// Rewrites a plain tuple as a list, if it has the items of another clause's list.
-pub fn Clause.as_list_like(self, other: Clause) -> Clause? {
-  decreases (max(@depth(), other.depth()), 4)
-  claim if result is some(list) {
-    list.exceptions.is_empty()
-      and list.depth() <= other.depth()
-      and every value: Value { list.has(value) == @has(value) }
-  }
-
-  if not @exceptions.is_empty() { return none }
-  Clause { ..self, base: try @base.as_list_of((try other.base.item).value) }
 }
 
 // The number of parts at which this clause's base rejects the other's example.

@@ -1,4 +1,5 @@
 // Joins the cases that add lengths to a list or take them away, so that they print as one list.
+// That's point 5 of the rule in list_forms.stet.
 
 import ../typesets { Type }
 import ./clauses { Clause, in_any }

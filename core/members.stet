@@ -7,6 +7,7 @@ import ./depths
 import ./gathering { gather }
 import ./items
 import ./lengths { Lengths }
+import ./list_forms
 import ./samples { Sample }
 import ./scalars { Scalars }
 import ./shapes { Shape }
@@ -159,14 +160,10 @@ pub fn Members.intersection(self, other: Members) -> Members {
     clauses: unions.intersection(@clauses, other.clauses),
   }
 
-  // Tuples that lose nothing stay as they are, as they would if it had been plain from the start.
-  if not common.has_list() { return common }
-  if not @has_list() and @example_outside(common) is none { return self }
-  if not other.has_list() and other.example_outside(common) is none { return other }
-  common
+  list_forms.keeping_tuples(self, other, common)
 }
 
-fn Members.has_list(self) -> Bool { @clauses.any(clause => clause.base.outline is :list(_)) }
+pub fn Members.has_list(self) -> Bool { @clauses.any(clause => clause.base.outline is :list(_)) }
 
 pub fn Members.difference(self, other: Members) -> Members {
   decreases (max(@depth(), other.depth()), 12)

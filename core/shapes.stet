@@ -8,6 +8,7 @@ part shapes/membership, shapes/quick_tests, shapes/intersection, shapes/subtract
 import ../typesets { Type, anything }
 import ./depths
 import ./lengths { Lengths }
+import ./list_forms { cut_to_length }
 import ./samples { Sample }
 import ./slots { Slot, absent, unrestricted }
 import ./texts { unused_name }

@@ -3,6 +3,7 @@
 
 import ./clauses { Clause, in_any }
 import ./depths
+import ./list_forms
 import ./nested
 import ./samples { Sample }
 import ./values { Value }
@@ -29,7 +30,7 @@ pub fn add(edit clauses: List<Clause>, clause: Clause) {
 
   if plainly_covers(clauses, clause) { return }
   drop_within(edit clauses, clause)
-  added = with_tuples_as_lists(edit clauses, clause)
+  added = list_forms.with_tuples_as_lists(edit clauses, clause)
   for at in 0..clauses.size {
     if clauses[at].merged_with(added) is some(merged) {
       _ = clauses.remove(at)
@@ -38,29 +39,6 @@ pub fn add(edit clauses: List<Clause>, clause: Clause) {
   }
 
   clauses.push(added)
-}
-
-// A tuple that adds a length to a list becomes a list, whichever of them is new. Then they can
-// merge, and it stays a list if the other's lengths are taken away.
-fn with_tuples_as_lists(edit clauses: List<Clause>, clause: Clause) -> Clause {
-  decreases (max(depths.of_clauses(clauses), clause.depth()), 7)
-  spec deepest = max(depths.of_clauses(old clauses), clause.depth())
-  claim max(depths.of_clauses(clauses), result.depth()) <= deepest
-    and clauses.size == old clauses.size
-  claim every value: Value {
-    in_any(clauses, value) == in_any(old clauses, value) and result.has(value) == clause.has(value)
-  }
-
-  claim if are_plain(old clauses) { are_plain(clauses) }
-  claim if clause.exceptions.is_empty() { result.exceptions.is_empty() }
-
-  if clause.base.outline.lengths() is none { return clause }
-  for at in 0..clauses.size {
-    if clause.as_list_like(clauses[at]) is some(list) { return list }
-    if clauses[at].as_list_like(clause) is some(list) { clauses[at] = list }
-  }
-
-  clause
 }
 
 fn drop_within(edit clauses: List<Clause>, cover: Clause) {
