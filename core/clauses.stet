@@ -77,6 +77,9 @@ pub fn Clause.of(base: Shape, exceptions: [Shape], met: Met = :unknown) -> Claus
 // Returns a plain clause with this example, or none if the base rejects it.
 pub fn Clause.around(base: Shape, example: Sample) -> Clause? {
   claim if result is some(clause) { clause.depth() == base.depth() }
+  claim if result is some(clause) {
+    identical(clause.base, base) and clause.exceptions.is_empty()
+  }
 
   if base.allows_sample(example) { Clause { base, exceptions: [], example } } else { none }
 }
@@ -184,14 +187,6 @@ pub fn Clause.widened_at(self, keys: [Key]) -> Clause {
   }
 
   Clause { ..self, base: @base.widened_at(keys) }
-}
-
-// Replaces the base with another that has the same values, so it takes no search.
-pub fn Clause.with_equal_base(self, take base: Shape) -> Clause {
-  proved require every value: Value { base.has(value) == @base.has(value) }
-  claim identical(result.base, old base) and identical(result.exceptions, @exceptions)
-
-  Clause { ..self, base }
 }
 
 // Replaces the type of one part.

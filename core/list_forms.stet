@@ -58,7 +58,7 @@ fn as_list_like(clause: Clause, other: Clause) -> Clause? {
   }
 
   if not clause.exceptions.is_empty() { return none }
-  clause.with_equal_base(try as_list_of(clause.base, (try other.base.item).value))
+  Clause.around(try as_list_of(clause.base, (try other.base.item).value), clause.example)
 }
 
 // Rewrites a tuple as a list, if each of its items has just this type's values.
