@@ -320,11 +320,11 @@ pub fn Type.intersection(self, other: Type) -> Type {
   claim result.depth() <= max(@depth(), other.depth())
   claim every value: Value { result.has(value) == (@has(value) and other.has(value)) }
 
-  with Memo = Answers {} { @common_with(other) }
+  with Memo = Answers {} { @intersection_sharing_memo(other) }
 }
 
-// This, `minus` and `plus` use the caller's Memo.
-internal fn Type.common_with(self, other: Type) -> Type {
+// A name that ends in `_sharing_memo` does what the public call does, but uses its caller's Memo.
+internal fn Type.intersection_sharing_memo(self, other: Type) -> Type {
   decreases (max(@depth(), other.depth()), 13, 3)
   claim result.depth() <= max(@depth(), other.depth())
   claim every value: Value { result.has(value) == (@has(value) and other.has(value)) }
@@ -333,7 +333,7 @@ internal fn Type.common_with(self, other: Type) -> Type {
 }
 
 // Works out an intersection that the Memo doesn't have.
-internal fn Type.new_intersection(self, other: Type) -> Type {
+internal fn Type.work_out_intersection(self, other: Type) -> Type {
   decreases (max(@depth(), other.depth()), 13, 1)
   claim result.depth() <= max(@depth(), other.depth())
   claim every value: Value { result.has(value) == (@has(value) and other.has(value)) }
@@ -379,30 +379,30 @@ pub fn Type.difference(self, other: Type) -> Type {
   claim result.depth() <= max(@depth(), other.depth())
   claim every value: Value { result.has(value) == (@has(value) and not other.has(value)) }
 
-  with Memo = Answers {} { @minus(other) }
+  with Memo = Answers {} { @difference_sharing_memo(other) }
 }
 
-internal fn Type.minus(self, other: Type) -> Type {
+internal fn Type.difference_sharing_memo(self, other: Type) -> Type {
   decreases (max(@depth(), other.depth()), 14)
   claim result.depth() <= max(@depth(), other.depth())
   claim every value: Value { result.has(value) == (@has(value) and not other.has(value)) }
 
-  @common_with(other.complement())
+  @intersection_sharing_memo(other.complement())
 }
 
 pub fn Type.union(self, other: Type) -> Type {
   claim result.depth() <= max(@depth(), other.depth())
   claim every value: Value { result.has(value) == (@has(value) or other.has(value)) }
 
-  with Memo = Answers {} { @plus(other) }
+  with Memo = Answers {} { @union_sharing_memo(other) }
 }
 
-internal fn Type.plus(self, other: Type) -> Type {
+internal fn Type.union_sharing_memo(self, other: Type) -> Type {
   decreases (max(@depth(), other.depth()), 15)
   claim result.depth() <= max(@depth(), other.depth())
   claim every value: Value { result.has(value) == (@has(value) or other.has(value)) }
 
-  @complement().minus(other).complement()
+  @complement().difference_sharing_memo(other).complement()
 }
 
 // The union of all the types. For a long list, this is faster than adding them one at a time.
@@ -492,8 +492,8 @@ internal fn Type.sample_outside(self, other: Type) -> Sample? {
   memo.sample_outside(self, other)
 }
 
-// Makes a comparison that the Memo doesn't have.
-internal fn Type.new_sample_outside(self, other: Type) -> Sample? {
+// Works out a comparison that the Memo doesn't have.
+internal fn Type.work_out_sample_outside(self, other: Type) -> Sample? {
   decreases (max(@depth(), other.depth()), 15, 1)
   claim memo.settles(result, self, other)
 
@@ -501,12 +501,12 @@ internal fn Type.new_sample_outside(self, other: Type) -> Sample? {
     (false, false) => @members.example_outside(other.members.value)
     (true, true) => other.members.example_outside(@members.value)
     // The members are intersected or joined, so no clause is split.
-    else => @minus(other).sample()
+    else => @difference_sharing_memo(other).sample()
   }
 }
 
-// An inclusion that uses the caller's Memo, and tries the quick tests first.
-internal fn Type.is_within(self, other: Type) -> Bool {
+// Unlike `is_subset_of`, it tries the quick tests first.
+internal fn Type.is_subset_sharing_memo(self, other: Type) -> Bool {
   decreases (max(@depth(), other.depth()), 16)
   claim result == every value: Value {
     if @has(value) { other.has(value) }

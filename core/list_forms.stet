@@ -91,7 +91,7 @@ pub fn cut_to_length(list: Shape, tuple: Shape) -> Shape? {
       }
     }
 
-    if not item.is_within(tuple.slot(:position(at)).values) { return none }
+    if not item.is_subset_sharing_memo(tuple.slot(:position(at)).values) { return none }
   }
 
   proof tuple.allows_by_part()
@@ -99,7 +99,7 @@ pub fn cut_to_length(list: Shape, tuple: Shape) -> Shape? {
 }
 
 // Point 4, for two types whose intersection is `common`. It returns one that has no list and lost
-// nothing, as Type.new_intersection does when that's plain from the start.
+// nothing, as Type.work_out_intersection does when that's plain from the start.
 pub fn keeping_tuples(a: Members, b: Members, take common: Members) -> Members {
   decreases (max(max(a.depth(), b.depth()), common.depth()), 12, 4)
   claim result.depth() <= max(max(a.depth(), b.depth()), (old common).depth())
@@ -136,7 +136,7 @@ fn is_tuple_within(shape: Shape, list: Shape) -> Bool {
   (item, lengths) = list.as_list() else return false
   if not lengths.allows(size) { return false }
   for _, slot in shape.slots.value {
-    if not slot.values.is_within(item) { return false }
+    if not slot.values.is_subset_sharing_memo(item) { return false }
   }
 
   true

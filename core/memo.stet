@@ -3,7 +3,7 @@
 // An operation often asks about the same two parts more than once, as when a search meets a second
 // exception. Working each answer out again would take time exponential in how deeply types are
 // nested. So a public call starts with `with Memo = Answers {}`. The code that recurses below it
-// shares those, by calling `common_with`, `minus` and `plus` in place of the public operations.
+// shares those, by calling the `_sharing_memo` versions of the public operations.
 
 import ../typesets { Type }
 import ./clauses { Clause, in_any }
@@ -87,7 +87,7 @@ pub fn intersection(a: Type, b: Type) -> Type {
   claim result.depth() <= max(a.depth(), b.depth())
   claim every value: Value { result.has(value) == (a.has(value) and b.has(value)) }
 
-  question = Question.of(:intersection, a, b) else return a.new_intersection(b)
+  question = Question.of(:intersection, a, b) else return a.work_out_intersection(b)
   if Memo.recall(question) is :intersection(known)
       and are_copies(a, known.a)
       and are_copies(b, known.b) {
@@ -95,7 +95,7 @@ pub fn intersection(a: Type, b: Type) -> Type {
   }
 
   start = Memo.question_count()
-  common = a.new_intersection(b)
+  common = a.work_out_intersection(b)
   keep_if_costly(question, :intersection(Intersection { a, b, common }), start)
   common
 }
@@ -104,7 +104,7 @@ pub fn sample_outside(a: Type, b: Type) -> Sample? {
   decreases (max(a.depth(), b.depth()), 15, 2)
   claim settles(result, a, b)
 
-  question = Question.of(:comparison, a, b) else return a.new_sample_outside(b)
+  question = Question.of(:comparison, a, b) else return a.work_out_sample_outside(b)
   if Memo.recall(question) is :comparison(known)
       and are_copies(a, known.a)
       and are_copies(b, known.b) {
@@ -112,7 +112,7 @@ pub fn sample_outside(a: Type, b: Type) -> Sample? {
   }
 
   start = Memo.question_count()
-  outside = a.new_sample_outside(b)
+  outside = a.work_out_sample_outside(b)
   keep_if_costly(question, :comparison(Comparison { a, b, outside }), start)
   outside
 }

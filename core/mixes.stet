@@ -113,7 +113,7 @@ pub fn find(item: Type, picks: [Pick], needs: [Pick], room: Int) -> List<Sample>
     }
 
     var changed = copy picks
-    changed[at] = Pick.of(item, pick.avoided.plus(need.avoided)) else continue
+    changed[at] = Pick.of(item, pick.avoided.union_sharing_memo(need.avoided)) else continue
     if find(item, changed, others, room) is some(mix) { return mix }
   }
 

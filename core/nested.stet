@@ -315,7 +315,7 @@ fn Search.part_outside(self, shape: Shape, key: Key) -> Type? {
 
     if obstacle.clause.exceptions.is_empty() and obstacle.ways_out is [only] and only == key {
       proof @clause.base.one_part_decides(key, obstacle.clause.base)
-      avoided = avoided.plus(obstacle.clause.base.slot(key).values)
+      avoided = avoided.union_sharing_memo(obstacle.clause.base.slot(key).values)
     }
   }
 

@@ -45,7 +45,7 @@ fn shape_around(sample: Sample, part_limit: Int) -> Shape {
     for part in parts {
       invariant either.depth() <= part_limit
 
-      either = either.plus(part)
+      either = either.union_sharing_memo(part)
     }
 
     return Shape.list(either, Lengths.only(size))

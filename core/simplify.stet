@@ -14,7 +14,9 @@ pub fn simplified(clauses: [Clause]) -> List<Clause> {
   claim every value: Value { in_any(result, value) == in_any(clauses, value) }
 
   // One clause's pieces are already merged, and none is spare.
-  if clauses is [only] { return shortest_form(widened(only, clauses)) }
+  if clauses is [only] {
+    return shortest_form(without_spare_exceptions(only, clauses))
+  }
 
   var rewritten = List<Clause>()
   for at, clause in clauses {
@@ -26,10 +28,10 @@ pub fn simplified(clauses: [Clause]) -> List<Clause> {
       if in_any(clauses[..at], value) { in_any(rewritten, value) }
     }
 
-    unions.add_all(edit rewritten, shortest_form(widened(clause, clauses)))
+    unions.add_all(edit rewritten, shortest_form(without_spare_exceptions(clause, clauses)))
   }
 
-  without_spares(rewritten)
+  without_spare_clauses(rewritten)
 }
 
 // Lists of different items all share `()`, so each clause of a union can have an exception for each
@@ -37,7 +39,7 @@ pub fn simplified(clauses: [Clause]) -> List<Clause> {
 const most_merged_in_full = 16
 
 // Drops each exception that keeps nothing out of the whole union.
-fn widened(clause: Clause, whole: [Clause]) -> Clause {
+fn without_spare_exceptions(clause: Clause, whole: [Clause]) -> Clause {
   claim result.depth() <= clause.depth()
   claim every value: Value {
     if clause.has(value) { result.has(value) }
@@ -155,7 +157,7 @@ fn merged(shapes: [Shape]) -> List<Shape> {
 }
 
 // Drops each clause that the others cover between them.
-fn without_spares(take clauses: List<Clause>) -> List<Clause> {
+fn without_spare_clauses(take clauses: List<Clause>) -> List<Clause> {
   claim depths.of_clauses(result) <= depths.of_clauses(old clauses)
   claim every value: Value { in_any(result, value) == in_any(old clauses, value) }
 

@@ -47,18 +47,18 @@ pub fn Slot.intersection(self, other: Slot) -> Slot {
   claim every part: Value? { result.has(part) == (@has(part) and other.has(part)) }
   claim result.is_optional == (@is_optional and other.is_optional)
 
-  with Memo = Answers {} { @common_with(other) }
+  with Memo = Answers {} { @intersection_sharing_memo(other) }
 }
 
-// This, `minus` and `plus` use the caller's Memo.
-internal fn Slot.common_with(self, other: Slot) -> Slot {
+// See Type.intersection_sharing_memo.
+internal fn Slot.intersection_sharing_memo(self, other: Slot) -> Slot {
   decreases (max(@depth(), other.depth()), 18)
   claim result.depth() <= max(@depth(), other.depth())
   claim every part: Value? { result.has(part) == (@has(part) and other.has(part)) }
   claim result.is_optional == (@is_optional and other.is_optional)
 
   Slot {
-    values: @values.common_with(other.values),
+    values: @values.intersection_sharing_memo(other.values),
     is_optional: @is_optional and other.is_optional,
   }
 }
@@ -68,16 +68,19 @@ pub fn Slot.difference(self, other: Slot) -> Slot {
   claim every part: Value? { result.has(part) == (@has(part) and not other.has(part)) }
   claim result.is_optional == (@is_optional and not other.is_optional)
 
-  with Memo = Answers {} { @minus(other) }
+  with Memo = Answers {} { @difference_sharing_memo(other) }
 }
 
-internal fn Slot.minus(self, other: Slot) -> Slot {
+internal fn Slot.difference_sharing_memo(self, other: Slot) -> Slot {
   decreases (max(@depth(), other.depth()), 18)
   claim result.depth() <= max(@depth(), other.depth())
   claim every part: Value? { result.has(part) == (@has(part) and not other.has(part)) }
   claim result.is_optional == (@is_optional and not other.is_optional)
 
-  Slot { values: @values.minus(other.values), is_optional: @is_optional and not other.is_optional }
+  Slot {
+    values: @values.difference_sharing_memo(other.values),
+    is_optional: @is_optional and not other.is_optional,
+  }
 }
 
 pub fn Slot.union(self, other: Slot) -> Slot {
@@ -85,16 +88,19 @@ pub fn Slot.union(self, other: Slot) -> Slot {
   claim every part: Value? { result.has(part) == (@has(part) or other.has(part)) }
   claim result.is_optional == (@is_optional or other.is_optional)
 
-  with Memo = Answers {} { @plus(other) }
+  with Memo = Answers {} { @union_sharing_memo(other) }
 }
 
-internal fn Slot.plus(self, other: Slot) -> Slot {
+internal fn Slot.union_sharing_memo(self, other: Slot) -> Slot {
   decreases (max(@depth(), other.depth()), 18)
   claim result.depth() <= max(@depth(), other.depth())
   claim every part: Value? { result.has(part) == (@has(part) or other.has(part)) }
   claim result.is_optional == (@is_optional or other.is_optional)
 
-  Slot { values: @values.plus(other.values), is_optional: @is_optional or other.is_optional }
+  Slot {
+    values: @values.union_sharing_memo(other.values),
+    is_optional: @is_optional or other.is_optional,
+  }
 }
 
 pub fn Slot.is_equivalent_to(self, other: Slot) -> Bool {

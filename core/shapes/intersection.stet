@@ -12,7 +12,10 @@ pub fn Shape.intersection(self, other: Shape) -> Shape? {
 
   if @is_plainly_apart_from(other) { return none }
   if @as_list() is some((item, lengths)) and other.as_list() is some((other_item, other_lengths)) {
-    return Shape.list(item.common_with(other_item), try lengths.intersection(other_lengths))
+    return Shape.list(
+      item.intersection_sharing_memo(other_item),
+      try lengths.intersection(other_lengths),
+    )
   }
 
   cut_to_length(self, other) else cut_to_length(other, self) else @intersection_by_slots(other)
@@ -38,7 +41,7 @@ fn Shape.intersection_by_slots(self, other: Shape) -> Shape? {
       }
     }
 
-    slot = @slot(key).common_with(other.slot(key))
+    slot = @slot(key).intersection_sharing_memo(other.slot(key))
     if slot.is_empty() { return none }
     slots[key] = slot
   }

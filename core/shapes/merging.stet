@@ -36,5 +36,5 @@ pub fn Shape.merged_with(self, other: Shape) -> Shape? {
   }
 
   key = differing else return self
-  @with_slot(key, @slot(key).plus(other.slot(key)))
+  @with_slot(key, @slot(key).union_sharing_memo(other.slot(key)))
 }

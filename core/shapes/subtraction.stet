@@ -97,9 +97,9 @@ pub fn Shape.first_fork(self, keys: [Key], other: Shape) -> Fork? {
     invariant every done in keys[..at] { @is_within_at(done, other) }
 
     (slot, other_slot) = (@slot(key), other.slot(key))
-    outside = slot.minus(other_slot)
+    outside = slot.difference_sharing_memo(other_slot)
     if outside.is_empty() { continue }
-    return Fork { key, inside: slot.common_with(other_slot), outside }
+    return Fork { key, inside: slot.intersection_sharing_memo(other_slot), outside }
   }
 
   none
