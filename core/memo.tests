@@ -1,23 +1,51 @@
-import ../typesets { any_integer, list, open_record, optional, range, required }
+import ../typesets { Type, any_integer, list, open_record, optional, range, required }
 
-// It gives its latest answer to every question, as if all types had the same fingerprint.
-type Confused { latest: Answer? = none }
+// It gives its latest answer to every question, as if all types had the same fingerprint. Its count
+// is higher each time that it's read, so every answer seems costly enough to keep.
+type Confused { latest: Answer? = none, count: Int = 0, kept: Int = 0 }
 
 Confused is Memo {
   fn recall(self, _question: Question) -> Answer? { @latest }
 
-  fn keep(edit self, _question: Question, take answer: Answer) { @latest = answer }
+  fn keep(edit self, _question: Question, take answer: Answer) {
+    @latest = answer
+    @kept += 1
+  }
 
-  fn question_count(self) -> Int { 0 }
+  fn question_count(edit self) -> Int {
+    @count += 1
+    @count
+  }
 }
 
+fn numbers(low: Int, high: Int) -> Type { list(range(low, high), 1) }
+
+// Each question differs from the one before in just its first type, its second, or its topic.
 test "an answer about other types isn't used" with Memo = Confused {} {
-  (low, middle, high) = (list(range(0, 5), 1), list(range(3, 4), 1), list(range(3, 9), 1))
-  expect "{intersection(low, high)}" == "[3..=5; 1..]"
+  (low, middle, high) = (numbers(0, 5), numbers(3, 4), numbers(4, 9))
+  expect "{intersection(low, high)}" == "[4..=5; 1..]"
   expect "{intersection(low, middle)}" == "[3..=4; 1..]"
-  expect sample_outside(middle, high) is none and sample_outside(low, high) is not none
+  expect "{intersection(high, middle)}" == "[4; 1..]"
+  expect sample_outside(high, middle) is not none
+  expect sample_outside(middle, middle) is none
+  expect sample_outside(middle, high) is not none
+  expect "{intersection(middle, high)}" == "[4; 1..]"
   expect simplified_clauses(low)[0].example.written_out() == low.example()
   expect simplified_clauses(high)[0].example.written_out() == high.example()
+  expect Memo.kept == 9
+}
+
+test "an answer about copies of the types is used" with Memo = Confused {} {
+  for _ in 0..2 {
+    expect "{intersection(numbers(0, 5), numbers(4, 9))}" == "[4..=5; 1..]"
+  }
+
+  for _ in 0..2 {
+    expect sample_outside(numbers(0, 5), numbers(4, 9)) is not none
+  }
+
+  for _ in 0..2 { expect simplified_clauses(numbers(0, 5)).size == 1 }
+  expect Memo.kept == 3
 }
 
 test "an easy question about a huge type stays easy the second time" {
