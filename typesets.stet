@@ -325,7 +325,7 @@ pub fn Type.intersection(self, other: Type) -> Type {
 
 // A name that ends in `_sharing_memo` does what the public call does, but uses its caller's Memo.
 internal fn Type.intersection_sharing_memo(self, other: Type) -> Type {
-  decreases (max(@depth(), other.depth()), 13, 3)
+  decreases (max(@depth(), other.depth()), 13, 5)
   claim result.depth() <= max(@depth(), other.depth())
   claim every value: Value { result.has(value) == (@has(value) and other.has(value)) }
 
@@ -480,7 +480,7 @@ pub fn Type.example_outside(self, other: Type) -> Value? {
 }
 
 internal fn Type.sample_outside(self, other: Type) -> Sample? {
-  decreases (max(@depth(), other.depth()), 15, 3)
+  decreases (max(@depth(), other.depth()), 15, 5)
   claim if result is some(sample) {
     @has(sample.value) and not other.has(sample.value)
   } else {

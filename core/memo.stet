@@ -20,22 +20,29 @@ pub port Memo {
   question_count() -> Int
 }
 
-pub type Topic = intersection | comparison | simplification
+pub type Topic = pair(Operation) | simplification
+
+// What can be asked about a pair of types.
+pub type Operation = intersection | comparison
 
 // Other types can have the same fingerprint, so each answer says which ones it's about.
 pub data Question { topic: Topic, about: Fingerprint }
 
-pub type Answer =
-  | intersection(Intersection)
-  | comparison(Comparison)
-  | simplification(Simplification)
+pub type Answer = pair(PairAnswer) | simplification(Simplification)
 
-pub type Intersection { a: Type, b: Type, common: Type }
-  claim @common.depth() <= max(@a.depth(), @b.depth())
-  claim every value: Value { @common.has(value) == (@a.has(value) and @b.has(value)) }
+pub type PairAnswer { operation: Operation, a: Type, b: Type, outcome: Outcome }
+  claim @outcome.is_right_for(@operation, @a, @b)
 
-pub type Comparison { a: Type, b: Type, outside: Sample? }
-  claim settles(@outside, @a, @b)
+pub type Outcome = common(Type) | outside(Sample?)
+
+pub spec fn Outcome.is_right_for(self, operation: Operation, a: Type, b: Type) -> Bool {
+  match self {
+    :common(common) => operation is :intersection
+      and common.depth() <= max(a.depth(), b.depth())
+      and every value: Value { common.has(value) == (a.has(value) and b.has(value)) }
+    :outside(outside) => operation is :comparison and settles(outside, a, b)
+  }
+}
 
 // Either it's a value that's in a and not in b, or there isn't one.
 pub spec fn settles(outside: Sample?, a: Type, b: Type) -> Bool {
@@ -83,41 +90,71 @@ pub Answers is Memo {
 }
 
 pub fn intersection(a: Type, b: Type) -> Type {
-  decreases (max(a.depth(), b.depth()), 13, 2)
+  decreases (max(a.depth(), b.depth()), 13, 4)
   claim result.depth() <= max(a.depth(), b.depth())
   claim every value: Value { result.has(value) == (a.has(value) and b.has(value)) }
 
-  question = Question.of(:intersection, a, b) else return a.work_out_intersection(b)
-  if Memo.recall(question) is :intersection(known)
-      and are_copies(a, known.a)
-      and are_copies(b, known.b) {
-    return known.common
-  }
-
-  start = Memo.question_count()
-  common = a.work_out_intersection(b)
-  keep_if_costly(question, :intersection(Intersection { a, b, common }), start)
+  :common(common) = look_up(:intersection, a, b) else never
   common
 }
 
 pub fn sample_outside(a: Type, b: Type) -> Sample? {
-  decreases (max(a.depth(), b.depth()), 15, 2)
+  decreases (max(a.depth(), b.depth()), 15, 4)
   claim settles(result, a, b)
 
-  question = Question.of(:comparison, a, b) else return a.work_out_sample_outside(b)
-  if Memo.recall(question) is :comparison(known)
-      and are_copies(a, known.a)
-      and are_copies(b, known.b) {
-    return known.outside
-  }
-
-  start = Memo.question_count()
-  outside = a.work_out_sample_outside(b)
-  keep_if_costly(question, :comparison(Comparison { a, b, outside }), start)
+  :outside(outside) = look_up(:comparison, a, b) else never
   outside
 }
 
-// Returns a type's clauses as they're printed.
+// See depths.stet.
+spec fn Operation.layer(self) -> Int {
+  if self is :intersection { 13 } else { 15 }
+}
+
+// Using an answer means comparing its types in full. For an easy question about a huge type, that's
+// slower than starting again, so each question that it saves only pays for this many steps.
+const steps_per_question = 5_000
+
+// Recalls the outcome, or else works it out and keeps it if that was costly.
+fn look_up(operation: Operation, a: Type, b: Type) -> Outcome {
+  decreases (max(a.depth(), b.depth()), operation.layer(), 3)
+  claim result.is_right_for(operation, a, b)
+
+  question = Question.of(operation, a, b) else return work_out(operation, a, b)
+  if Memo.recall(question) is :pair(known)
+      and known.operation == operation
+      and are_copies(a, known.a)
+      and are_copies(b, known.b) {
+    return known.outcome
+  }
+
+  start = Memo.question_count()
+  outcome = work_out(operation, a, b)
+  if start.saturating_add(question.about.size / steps_per_question) < Memo.question_count() {
+    Memo.keep(question, :pair(PairAnswer { operation, a, b, outcome }))
+  }
+
+  outcome
+}
+
+fn work_out(operation: Operation, a: Type, b: Type) -> Outcome {
+  decreases (max(a.depth(), b.depth()), operation.layer(), 2)
+  claim result.is_right_for(operation, a, b)
+
+  match operation {
+    :intersection => :common(a.work_out_intersection(b))
+    :comparison => :outside(a.work_out_sample_outside(b))
+  }
+}
+
+// Returns none if either type has no shapes, since then their parts never meet.
+fn Question.of(operation: Operation, a: Type, b: Type) -> Question? {
+  if a.members.clauses.is_empty() or b.members.clauses.is_empty() { return none }
+  about = fingerprints.of_type(a).followed_by(fingerprints.of_type(b))
+  Question { topic: :pair(operation), about }
+}
+
+// Returns a type's clauses as they're printed. Unlike an answer about a pair, they're always kept.
 pub fn simplified_clauses(allowed: Type) -> List<Clause> {
   claim depths.of_clauses(result) <= allowed.depth()
   claim every value: Value {
@@ -133,20 +170,4 @@ pub fn simplified_clauses(allowed: Type) -> List<Clause> {
   clauses = simplified(with_lists_joined(allowed.members.clauses))
   Memo.keep(question, :simplification(Simplification { allowed, clauses }))
   clauses
-}
-
-// Returns none if either type has no shapes, since then their parts never meet.
-fn Question.of(topic: Topic, a: Type, b: Type) -> Question? {
-  if a.members.clauses.is_empty() or b.members.clauses.is_empty() { return none }
-  Question { topic, about: fingerprints.of_type(a).followed_by(fingerprints.of_type(b)) }
-}
-
-// Using an answer means comparing its types in full. For an easy question about a huge type, that's
-// slower than starting again, so each question that it saves only pays for this many steps.
-const steps_per_question = 5_000
-
-fn keep_if_costly(question: Question, take answer: Answer, start: Int) {
-  if start.saturating_add(question.about.size / steps_per_question) < Memo.question_count() {
-    Memo.keep(question, answer)
-  }
 }
