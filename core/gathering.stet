@@ -25,6 +25,7 @@ pub fn gather(clause: Clause, key: Key, found: Slot) -> Slot {
   if not clause.base.can_have(key) { return found.union(absent()) }
 
   // Each pass finds a value whose part is new, and with it all the parts that could stand there.
+  // Each public operation here has a Memo of its own, and memo.stet says why that's safe.
   var gathered = found, left = clause
 
   loop {

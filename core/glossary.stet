@@ -34,7 +34,8 @@ fn is_usable(name: Str) -> Bool {
       | "except")
 }
 
-// Returns the first name whose type allows just the same values as the part.
+// Returns the first name whose type allows just the same values as the part. Each comparison has a
+// Memo of its own, and memo.stet says why that's safe.
 pub fn Glossary.name_for(self, part: Type) -> Text? {
   claim if result is some(name) {
     @types.get(name) is some(allowed) and are_same(allowed, part)

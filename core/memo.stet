@@ -2,8 +2,13 @@
 //
 // An operation often asks about the same two parts more than once, as when a search meets a second
 // exception. Working each answer out again would take time exponential in how deeply types are
-// nested. So a public call starts with `with Memo = Answers {}`. The code that recurses below it
-// shares those, by calling the `_sharing_memo` versions of the public operations.
+// nested. So a public call starts with `with Memo = Answers {}`, and the operations, which all call
+// one another, share those answers. Where a public one has a `_sharing_memo` twin, they call that.
+//
+// Other code may call the public operations, and so start a new Memo for each. The loops in
+// gathering.stet, items.stet and `mixes.possible_items` do, as does `Glossary.name_for`. No
+// operation calls back into them, so the work that they repeat doesn't multiply with each level. In
+// return, one pass's answers, and the types that those hold, are freed before the next.
 
 import ../typesets { Type }
 import ./clauses { Clause, in_any }

@@ -159,6 +159,7 @@ pub fn possible_items(item: Type, needs: [Pick], room: Int) -> Type {
   claim every part: Value { result.has(part) == starts_a_mix(item, needs, room, part) }
 
   // Each pass finds a mix that starts with a new item, and then all that could stand in its place.
+  // Each public operation here has a Memo of its own, and memo.stet says why that's safe.
   var found = nothing()
   loop {
     decreases classes.unseen(any_list(item), Slot { values: found }, :position(0), as_lists(needs))
