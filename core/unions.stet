@@ -210,15 +210,23 @@ pub fn example_outside(a: [Clause], b: [Clause]) -> Sample? {
   (try difference(left, splitting).first()).example
 }
 
+// How hard a guess tries. An easy one leaves the nested parts alone, since subtracting those is
+// slow if they're deep. It also gives up at a list or an exception, and after a few steps.
+pub type Effort = full | easy
+
+// Each step gets past one more clause, and looks through them all again.
+const most_easy_steps = 8
+
 // Takes the first way past each clause that has the current example, and never goes back.
-pub fn guess_outside(clause: Clause, others: [Clause]) -> Sample? {
-  decreases (max(clause.depth(), depths.of_clauses(others)), 7)
+pub fn guess_outside(clause: Clause, others: [Clause], effort: Effort = :full) -> Sample? {
+  decreases (max(clause.depth(), depths.of_clauses(others)), 7, 1)
   claim if result is some(sample) {
     clause.has(sample.value) and not in_any(others, sample.value)
   }
 
+  most_steps = if effort is :easy { most_easy_steps } else { others.size + 1 }
   var left = clause
-  for _ in 0..others.size + 1 {
+  for _ in 0..most_steps {
     invariant left.depth() <= max(clause.depth(), depths.of_clauses(others))
     invariant every value: Value {
       if left.has(value) { clause.has(value) }
@@ -226,10 +234,31 @@ pub fn guess_outside(clause: Clause, others: [Clause]) -> Sample? {
 
     in_the_way =
       others.first_where(other => other.allows_sample(left.example)) else return left.example
-    left = try left.without(in_the_way).first()
+    left = match effort {
+      :full => try left.without(in_the_way).first()
+      :easy => try easy_way_past(left, in_the_way)
+    }
   }
 
   none
+}
+
+// Returns the values that get past the other by a part that isn't nested.
+fn easy_way_past(clause: Clause, other: Clause) -> Clause? {
+  decreases (max(clause.depth(), other.depth()), 7, 0)
+  claim if result is some(left) {
+    left.depth() <= max(clause.depth(), other.depth()) and every value: Value {
+      if left.has(value) { clause.has(value) }
+    }
+  }
+
+  if not is_just_slots(other) { return none }
+  keys = other.base.slots.keys().filter(key => clause.base.is_nested_at(key))
+  clause.without_shapes([other.base.widened_at(keys)])
+}
+
+fn is_just_slots(clause: Clause) -> Bool {
+  clause.exceptions.is_empty() and clause.base.item is none
 }
 
 pub fn plainly_covers(clauses: [Clause], clause: Clause) -> Bool {
@@ -254,29 +283,9 @@ pub fn covers(clauses: [Clause], clause: Clause) -> Bool {
     }
   }
 
-  clauses.any(other => other.allows_sample(clause.example))
-    and not has_easy_way_past(clause, clauses)
-    and example_outside([clause], clauses) is none
-}
+  if not clauses.any(other => other.allows_sample(clause.example)) { return false }
 
-// Each guess gets past one more case, and looks through them all again.
-const most_easy_guesses = 8
-
-// Looks for a value that the others lack, leaving alone the clause's nested parts. A full
-// comparison subtracts every case that's near the clause, which is slow if those are deep.
-fn has_easy_way_past(clause: Clause, others: [Clause]) -> Bool {
-  if not is_just_slots(clause) { return false }
-  var left = clause
-  for _ in 0..most_easy_guesses {
-    in_the_way = others.first_where(other => other.allows_sample(left.example)) else return true
-    if not is_just_slots(in_the_way) { return false }
-    keys = in_the_way.base.slots.keys().filter(key => left.base.is_nested_at(key))
-    left = left.without_shapes([in_the_way.base.widened_at(keys)]) else return false
-  }
-
-  false
-}
-
-fn is_just_slots(clause: Clause) -> Bool {
-  clause.exceptions.is_empty() and clause.base.item is none
+  // A full comparison subtracts every case that's near the clause, which is slow if those are deep.
+  if is_just_slots(clause) and guess_outside(clause, clauses, :easy) is not none { return false }
+  example_outside([clause], clauses) is none
 }
