@@ -25,6 +25,7 @@ import ./core/readings
 import ./core/samples { Sample }
 import ./core/scalars { Scalars }
 import ./core/shapes { Shape }
+import ./core/sizes
 import ./core/slots
 import ./core/texts { Texts }
 import ./core/values { longest_tuple }
@@ -57,6 +58,9 @@ pub spec fn Type.has(self, value: Value) -> Bool { @is_complement != @members.va
 
 internal spec fn Type.depth(self) -> Int { depths.of_type(self) }
 
+// Whether its members include a tuple, a list or a record.
+internal fn Type.has_shapes(self) -> Bool { not @members.clauses.is_empty() }
+
 internal fn type_of(take members: Members) -> Type {
   decreases (members.depth(), 12, 5)
   claim result.depth() <= (old members).depth()
@@ -69,7 +73,7 @@ internal fn type_of(take members: Members) -> Type {
 
   Type {
     is_complement: false,
-    known_depth: depths.counted(members.clauses),
+    known_depth: sizes.known_depth(members.clauses),
     members_fingerprint: fingerprints.of_members(members),
     members: Frozen.of(members),
     outsider,
@@ -358,7 +362,9 @@ internal fn Type.is_plainly_within(self, other: Type) -> Bool {
     }
   }
 
-  if @known_depth > 0 and are_copies(self, other) { return true }
+  // A copy takes one pass to recognize, where the test below tries each clause against the others.
+  // With no shapes, that test is one pass too.
+  if @has_shapes() and are_copies(self, other) { return true }
   match (@is_complement, other.is_complement) {
     (false, false) => @members.is_plainly_within(other.members.value)
     (false, true) => @members.is_plainly_apart_from(other.members.value)

@@ -56,25 +56,3 @@ pub spec fn of_shape(shape: Shape) -> Int {
   for _, slot in shape.slots.value { deepest = max(deepest, of_type(slot.values)) }
   1 + deepest
 }
-
-// The depth that a type keeps, to limit its pins (see pins.stet). A lower limit would still be
-// safe, so it can stop at the largest Int.
-pub fn counted(clauses: [Clause]) -> Int {
-  claim result <= of_clauses(clauses)
-
-  var deepest = 0
-  for clause in clauses {
-    deepest = max(deepest, counted_in(clause.base))
-    for exception in clause.exceptions { deepest = max(deepest, counted_in(exception)) }
-  }
-
-  deepest
-}
-
-fn counted_in(shape: Shape) -> Int {
-  claim result <= of_shape(shape)
-
-  var deepest = shape.item?.known_depth else 0
-  for _, slot in shape.slots.value { deepest = max(deepest, slot.values.known_depth) }
-  deepest.saturating_add(1)
-}

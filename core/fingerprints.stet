@@ -10,9 +10,9 @@ import ./scalars { Scalars }
 import ./shapes { Shape }
 import ./values { Key, Value }
 
-// `size` is roughly the number of steps in comparing a type with a copy. It only guides what's
-// worth remembering, so it can stop at the largest Int.
-pub data Fingerprint { hash: u64, size: Int = 1 }
+// `steps` is roughly the number that it takes to compare a type with a copy. It only decides
+// whether a shortcut is worth taking (see sizes.stet), so it can stop at the largest Int.
+pub data Fingerprint { hash: u64, steps: Int = 1 }
 
 pub fn of_type(allowed: Type) -> Fingerprint {
   allowed.members_fingerprint.followed_by(of_number(Int(allowed.is_complement)))
@@ -69,7 +69,7 @@ fn of_text(text: Str) -> Fingerprint { Fingerprint { hash: fnv.hash_64(text) } }
 
 pub fn Fingerprint.followed_by(self, next: Fingerprint) -> Fingerprint {
   hash = mix((@hash +% 1) *% splitmix.increment +% next.hash)
-  Fingerprint { hash, size: @size.saturating_add(next.size) }
+  Fingerprint { hash, steps: @steps.saturating_add(next.steps) }
 }
 
 // It compares the types in full, so no answer rests on a fingerprint.

@@ -135,7 +135,7 @@ fn look_up(operation: Operation, a: Type, b: Type) -> Outcome {
 
   start = Memo.question_count()
   outcome = work_out(operation, a, b)
-  if start.saturating_add(question.about.size / steps_per_question) < Memo.question_count() {
+  if start.saturating_add(question.about.steps / steps_per_question) < Memo.question_count() {
     Memo.keep(question, :pair(PairAnswer { operation, a, b, outcome }))
   }
 
@@ -154,7 +154,7 @@ fn work_out(operation: Operation, a: Type, b: Type) -> Outcome {
 
 // Returns none if either type has no shapes, since then their parts never meet.
 fn Question.of(operation: Operation, a: Type, b: Type) -> Question? {
-  if a.members.clauses.is_empty() or b.members.clauses.is_empty() { return none }
+  if not (a.has_shapes() and b.has_shapes()) { return none }
   about = fingerprints.of_type(a).followed_by(fingerprints.of_type(b))
   Question { topic: :pair(operation), about }
 }
@@ -166,7 +166,7 @@ pub fn simplified_clauses(allowed: Type) -> List<Clause> {
     in_any(result, value) == in_any(allowed.members.clauses, value)
   }
 
-  if allowed.members.clauses.is_empty() { return [] }
+  if not allowed.has_shapes() { return [] }
   question = Question { topic: :simplification, about: fingerprints.of_type(allowed) }
   if Memo.recall(question) is :simplification(known) and are_copies(allowed, known.allowed) {
     return known.clauses

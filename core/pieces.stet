@@ -5,6 +5,7 @@ import ./choices { Weights }
 import ./clauses { Clause, in_any }
 import ./depths
 import ./search { Branch, Choice, Draft }
+import ./sizes { shape_count }
 import ./sketches { Sketch }
 import ./values { Value }
 import ./ways_out
@@ -152,29 +153,4 @@ fn Pile.merge(edit self, piece: Clause) {
 
   @summaries.push(Summary { sketch, shape_count: shape_count([piece]) })
   @merged.push(piece)
-}
-
-// Counts nested shapes too, since each piece repeats the parts that it wasn't cut on. The count
-// only chooses between two right answers, so it can stop at the largest Int.
-// allow(deep-input): it goes as deep as the type is nested.
-fn shape_count(clauses: [Clause]) -> Int {
-  decreases depths.of_clauses(clauses)
-  claim terminates
-
-  var count = 0
-  for clause in clauses {
-    for shape in [clause.base] + clause.exceptions {
-      prove shape.depth() <= clause.depth() <= depths.of_clauses(clauses)
-      count = count.saturating_add(1)
-      if shape.item is some(item) {
-        count = count.saturating_add(shape_count(item.members.clauses))
-      }
-
-      for _, slot in shape.slots.value {
-        count = count.saturating_add(shape_count(slot.values.members.clauses))
-      }
-    }
-  }
-
-  count
 }

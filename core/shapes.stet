@@ -285,7 +285,7 @@ fn Shape.set_slot(edit self, key: Key, slot: Slot) {
 
 // Whether the type of a part has shapes of its own.
 pub fn Shape.is_nested_at(self, key: Key) -> Bool {
-  @slots.get(key) is some(slot) and not slot.values.members.clauses.is_empty()
+  @slots.get(key) is some(slot) and slot.values.has_shapes()
 }
 
 // Allows any value at each of these parts that the shape names.

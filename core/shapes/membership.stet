@@ -35,14 +35,14 @@ pub fn Shape.allows_sample(self, sample: Sample) -> Bool {
   lengths.allows(size) and parts.all(part => item.allows_sample(part))
 }
 
-// Comparing a smaller part than this costs little more than testing a sample against it.
-const large_part_size = 200
+// Comparing a part of fewer steps than this costs little more than testing a sample against it.
+const large_part_steps = 200
 
 // A test to make before comparing parts in order. It passes over the first large one, which is
 // tested when its turn comes. Otherwise a deep type would be tested again at every level.
 pub fn Shape.may_allow(self, sample: Sample) -> Bool {
   for key, slot in @slots.value {
-    if slot.values.members_fingerprint.size >= large_part_size {
+    if slot.values.members_fingerprint.steps >= large_part_steps {
       return @allows_apart_from(key, sample)
     }
   }
