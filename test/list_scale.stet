@@ -5,6 +5,7 @@ import typesets {
   Type, any_integer, any_text, anything, closed_record, integer, list, null, open_record, range,
   required, text, tuple, union_of,
 }
+import ../support/fixtures { outside, overlapping_cases }
 import ../support/timing { check }
 
 const limit = 100_000
@@ -13,14 +14,12 @@ fn main() {
   check("longest_limits", 1s, () => longest_limits())
   check("deep_lists", 1s, () => deep_lists(50))
   check("list_of_variants", 1s, () => list_of_variants(1_000))
-  check("list_of_overlapping_cases", 1s, () => list_of_overlapping_cases(30))
+  check("list_of_overlapping_cases", 1s, () => list_of_overlapping_cases())
   check("long_list_of_wide_records", 1s, () => long_list_of_wide_records(1_000))
   check("long_list_in_deep_records", 1s, () => long_list_in_deep_records(50))
   check("multiplied_limits", 1s, () => multiplied_limits(10))
   check("too_short_to_mix", 1s, () => too_short_to_mix(40))
 }
-
-fn outside(a: Type, b: Type) -> Text? { "{try a.example_outside(b)}" }
 
 fn longest_limits() -> Bool {
   bounded = list(any_integer(), greatest: limit)
@@ -47,12 +46,8 @@ fn list_of_variants(count: Size) -> Bool {
   outside(list(union_of(variants)), list(union_of(variants[1..]))) == `({id: 0, kind: "k1"},)`
 }
 
-fn list_of_overlapping_cases(count: Size) -> Bool {
-  cases = List.filled_by(count, n => {
-    excepted = [required("b{n + 1}", any_integer()), required("c{n + 1}", any_integer())]
-    open_record([required("a{n + 1}", any_integer())]).difference(open_record(excepted))
-  })
-
+fn list_of_overlapping_cases() -> Bool {
+  cases = overlapping_cases()
   (before, after) = (list(union_of(cases)), list(union_of(cases[1..])))
   outside(before, after) == `({a1: 0},)` and after.is_subset_of(before)
 }

@@ -6,6 +6,7 @@ import typesets {
   Field, Type, any_boolean, any_integer, any_text, boolean, closed_record, integer, null,
   open_record, optional, range, required, text, tuple, union_of,
 }
+import ../support/fixtures { Schema, overlapping_cases }
 import ../support/timing { check, measure }
 
 fn main() {
@@ -22,9 +23,9 @@ fn main() {
   check("grid_of_cases", 20s, () => grid_of_cases(20))
   check("many_flags", 3s, () => many_flags(50))
 
-  for place in Place.all {
-    check("missing_case, {place.name}", 1s, () => finds_missing_case(30, place, depth: 1))
-    check("missing_case, {place.name}, deep", 2s, () => finds_missing_case(30, place, depth: 50))
+  for schema in Schema.all {
+    check("missing_case, {schema.name}", 1s, () => finds_missing_case(schema, depth: 1))
+    check("missing_case, {schema.name}, deep", 2s, () => finds_missing_case(schema, depth: 50))
   }
 
   // A field that every variant has can't tell them apart, so its size should hardly matter.
@@ -91,24 +92,18 @@ fn variants_with_exceptions(count: Size) -> Bool {
     and "{all.difference(retired)}".count("tag") == 2 * count
 }
 
-// Five blocks tile a square, and no two of them merge. A search that first branched on each of the
+// Five tiles cover a square, and no two of them merge. A search that first branched on each of the
 // other cases would show that again in every branch.
 fn unrelated_cases(count: Size) -> Bool {
   unrelated = List.filled_by(count, n => open_record(flag_pair(n, boolean(false))))
-  tiles = [
-    block(0, 1, 0, 0),
-    block(2, 2, 0, 1),
-    block(1, 2, 2, 2),
-    block(0, 0, 1, 2),
-    block(1, 1, 1, 1),
-  ]
+  tiles = [tile(0, 1, 0, 0), tile(2, 2, 0, 1), tile(1, 2, 2, 2), tile(0, 0, 1, 2), tile(1, 1, 1, 1)]
 
   handled = union_of(unrelated + tiles)
   flagged =
     open_record(List.filled_by(count, n => flag_pair(n, any_boolean())).flat_map(pair => pair))
   [open_record([]), flagged].all(records => {
-    left = records.intersection(block(0, 3, 0, 2)).difference(handled)
-    records.intersection(block(0, 2, 0, 2)).is_subset_of(handled)
+    left = records.intersection(tile(0, 3, 0, 2)).difference(handled)
+    records.intersection(tile(0, 2, 0, 2)).is_subset_of(handled)
       and left.field("x").values.is_equivalent_to(integer(3))
   })
 }
@@ -117,7 +112,8 @@ fn flag_pair(n: Int, allowed: Type) -> List<Field> {
   [required("a {n}", allowed), required("b {n}", allowed)]
 }
 
-fn block(left: Int, right: Int, top: Int, bottom: Int) -> Type {
+// It's an open record, so that it overlaps the unrelated cases.
+fn tile(left: Int, right: Int, top: Int, bottom: Int) -> Type {
   open_record([required("x", range(left, right)), required("y", range(top, bottom))])
 }
 
@@ -201,32 +197,11 @@ fn deep_unions(depth: Int) -> Bool {
     and "{left}".contains("node")
 }
 
-type Place = field | item | optional_field | variant
-
-fn Place.around(self, body: Type) -> Type {
-  match self {
-    :field => closed_record([required("id", any_integer()), required("body", body)])
-    :item => tuple([any_integer(), body])
-    :optional_field => {
-      parts = closed_record([optional("parts", tuple([any_text(), body]))])
-      open_record([required("reply", null().union(parts))])
-    }
-    :variant => union_of([
-      closed_record([required("kind", text("ok")), required("body", body)]),
-      closed_record([required("kind", text("error")), required("body", any_text())]),
-    ])
-  }
-}
-
-fn finds_missing_case(count: Size, place: Place, depth: Int) -> Bool {
-  cases = List.filled_by(count, n => {
-    excepted = open_record(flag_pair(n, any_integer()))
-    open_record([required("case {n}", any_integer())]).difference(excepted)
-  })
-
+fn finds_missing_case(schema: Schema, depth: Int) -> Bool {
+  cases = overlapping_cases()
   var before = union_of(cases), after = union_of(cases[1..])
   for _ in 0..depth {
-    (before, after) = (place.around(before), place.around(after))
+    (before, after) = (schema.around(before), schema.around(after))
   }
 
   value = before.example_outside(after) else return false

@@ -2,7 +2,7 @@
 
 import random
 import typesets { Value, anything }
-import ./model { Drawer, Written, draw_limits }
+import ./model { Drawer, Written, draw_limits, non_tuples }
 import ./reader { read_description }
 
 // A flat type's items only tell these apart. Null stands for all that isn't 0, 1 or 2.
@@ -35,8 +35,6 @@ fn draw_flat(edit rng: random.Rng, operators: Int = 3) -> Written {
     else => :either(first, draw_flat(edit rng, operators - 1))
   }
 }
-
-fn non_tuples() -> Written { read_description(`null | bool | int | text | {...}`) }
 
 fn draw_list(edit rng: random.Rng) -> Written {
   (least, greatest) = draw_limits(edit rng)

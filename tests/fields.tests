@@ -2,7 +2,7 @@ import typesets {
   Slot, Type, Value, any_boolean, any_integer, any_text, anything, boolean, closed_record, integer,
   literal, nothing, null, open_record, optional, range, required, text, tuple, union_of,
 }
-import ./model { Drawer, Written }
+import ./model { Drawer, Written, non_tuples }
 
 fn is_always(slot: Slot, expected: Type) -> Bool {
   not slot.is_optional and slot.values.is_equivalent_to(expected)
@@ -75,7 +75,7 @@ test "a complement has fields and items too" {
   not_numbered = open_record([required("a", any_integer())]).complement()
   expect is_sometimes(not_numbered.field("a"), any_integer().complement())
 
-  short = union_of([null(), any_boolean(), any_integer(), any_text(), open_record([]), tuple([])])
+  short = non_tuples().build().union(tuple([]))
   expect is_always(short.complement().item(0), anything())
   expect is_sometimes(short.complement().item(each(1, 1_000_000_000_000)), anything())
 }
@@ -130,8 +130,8 @@ test "an item can be a value just when some tuple of the type holds it there" (s
   for position in 0..3 {
     slot = built.item(position)
     shorter = tuples_sized(0, position, position, anything())
-    non_tuples = union_of([null(), any_boolean(), any_integer(), any_text(), open_record([])])
-    expect slot.is_optional == not built.intersection(non_tuples.union(shorter)).is_empty()
+    without_item = non_tuples().build().union(shorter)
+    expect slot.is_optional == not built.intersection(without_item).is_empty()
     for part in drawer.vocabulary.sample_parts() + examples_of(slot) {
       holders = built.intersection(tuples_sized(position + 1, 3, position, literal(part)))
       expect slot.values.allows(part) == not holders.is_empty()

@@ -1,9 +1,11 @@
 import typesets { InvalidLimit, Type, Value, any_integer, anything, list, range }
+import ../support/fixtures { outside }
+import ./model { non_tuples }
 import ./reader { described }
 
 fn value(description: Str) -> Value { described(description).example() else panic("it's empty") }
 
-fn outside(a: Str, b: Str) -> Text? { "{try described(a).example_outside(described(b))}" }
+fn counterexample(a: Str, b: Str) -> Text? { outside(described(a), described(b)) }
 
 test "a list allows the tuples of its lengths whose items are all allowed" {
   digits = list(range(1, 9), 1, 3)
@@ -35,23 +37,21 @@ test "lists and tuples overlap" {
 }
 
 test "a list of a union isn't a union of lists, unless it's too short to mix them" {
-  expect outside("[int | text]", "[int] | [text]") == `("", 0)`
-  expect outside("[1..=3; ..=2]", "[1..=2] | [2..=3] | [1 | 3]") is none
-  expect outside("[1..=3; ..=3]", "[2..=3] | [1 | 3] | [1..=2]") == "(1, 2, 3)"
+  expect counterexample("[int | text]", "[int] | [text]") == `("", 0)`
+  expect counterexample("[1..=3; ..=2]", "[1..=2] | [2..=3] | [1 | 3]") is none
+  expect counterexample("[1..=3; ..=3]", "[2..=3] | [1 | 3] | [1..=2]") == "(1, 2, 3)"
 }
 
 test "a narrower item is found in a long list, and in a field" {
-  expect outside(
+  expect counterexample(
     `{lines: [{qty: 0.., sku: text}; 1..=500]}`,
     `{lines: [{qty: 1.., sku: text}; 1..=500]}`,
   ) == `{lines: ({qty: 0, sku: ""},)}`
 
-  expect outside("[int; ..=500]", "[1..; ..=100]") == "(0,)"
+  expect counterexample("[int; ..=500]", "[1..; ..=100]") == "(0,)"
 }
 
-fn with_non_tuples(description: Str) -> Type {
-  described(`null | bool | int | text | {...}`).union(described(description))
-}
+fn with_non_tuples(description: Str) -> Type { non_tuples().build().union(described(description)) }
 
 test "with lists, a union can have every value" {
   all = with_non_tuples(each("[any]", "() | [any; 1..]", "[int] | ([any] except [int])"))
@@ -64,7 +64,7 @@ test "a complement has just the lengths, or the records, that are missing" {
   long = with_non_tuples("[any; ..=2]").complement()
   expect long.is_equivalent_to(described("[any; 3..]"))
   expect long.example() == value("(null, null, null)")
-  expect outside("any", "null | bool | int | text | [any]") == `{}`
+  expect counterexample("any", "null | bool | int | text | [any]") == `{}`
 }
 
 fn item_at(allowed: Type, position: Size) -> Text {

@@ -91,6 +91,13 @@ fn field_of(line: Line) -> Field {
   }
 }
 
+// This is `null | bool | int | text | {...}`.
+pub fn non_tuples() -> Written {
+  booleans = Written.either(:boolean(false), :boolean(true))
+  integers = Written.range(Int.min_value(), Int.max_value())
+  :either(:either(:null, booleans), :either(integers, :either(:any_text, :record([], true))))
+}
+
 // Types drawn evenly would seldom overlap, so each run favors one family and uses few literals.
 type Family = pairs | records | mixed | with_lists
 

@@ -5,31 +5,7 @@ import typesets {
   Type, any_integer, any_text, closed_record, list, null, open_record, optional, range, required,
   text, tuple, union_of,
 }
-
-fn overlapping_cases() -> List<Type> {
-  List.filled_by(30, n => {
-    excepted = [required("b{n + 1}", any_integer()), required("c{n + 1}", any_integer())]
-    open_record([required("a{n + 1}", any_integer())]).difference(open_record(excepted))
-  })
-}
-
-type Schema = message | pair | reply | outcome | page
-
-fn Schema.around(self, body: Type) -> Type {
-  match self {
-    :message => closed_record([required("id", any_integer()), required("body", body)])
-    :pair => tuple([any_integer(), body])
-    :page => list(body)
-    :reply => {
-      parts = closed_record([optional("parts", tuple([any_text(), body]))])
-      open_record([required("reply", null().union(parts))])
-    }
-    :outcome => union_of([
-      closed_record([required("kind", text("ok")), required("body", body)]),
-      closed_record([required("kind", text("error")), required("body", any_text())]),
-    ])
-  }
-}
+import ../support/fixtures { Schema, block, overlapping_cases }
 
 test "a missing case is found inside a field or an item" {
   (schema, cases) = (each(Schema.all), overlapping_cases())
@@ -71,8 +47,8 @@ fn Change.versions(self) -> (Type, Type) {
     // Here the difference is small, and it's the intersection that's large.
     :every_case_moved => (one_field_cases(range(0, 9)), one_field_cases(range(5, 15)))
     :rewritten => {
-      halves = [block(0, 1, top: 3), block(2, 3, top: 4)]
-      (union_of(cases + [block(0, 3, top: 2)]), union_of(cases + halves))
+      halves = [block(0, 1, 0, 3), block(2, 3, 0, 4)]
+      (union_of(cases + [block(0, 3, 0, 2)]), union_of(cases + halves))
     }
   }
 }
@@ -80,8 +56,6 @@ fn Change.versions(self) -> (Type, Type) {
 fn one_field_cases(allowed: Type) -> Type {
   union_of(List.filled_by(100, n => open_record([required("a{n}", allowed)])))
 }
-
-fn block(left: Int, right: Int, top: Int) -> Type { tuple([range(left, right), range(0, top)]) }
 
 type Place =
   | field(Form)

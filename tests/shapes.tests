@@ -2,9 +2,9 @@ import typesets {
   Type, Value, any_boolean, any_integer, any_text, anything, boolean, closed_record, integer,
   literal, nothing, null, open_record, optional, range, required, text, tuple, union_of,
 }
+import ../support/fixtures { outside }
+import ./model { non_tuples }
 import ./vocabulary { Vocabulary }
-
-fn outside(a: Type, b: Type) -> Text? { "{try a.example_outside(b)}" }
 
 test "a tuple of unions is a union of tuples" {
   (a, b) = (integer(1), text("b"))
@@ -46,9 +46,8 @@ test "what an exception took away can be found again" {
 }
 
 test "no list of tuples covers every size" {
-  scalars = [null(), any_boolean(), any_integer(), any_text(), open_record([])]
   short = [tuple([]), tuple([anything()]), tuple([anything(), anything(), anything()])]
-  expect outside(anything(), union_of(scalars).union(union_of(short))) == "(null, null)"
+  expect outside(anything(), non_tuples().build().union(union_of(short))) == "(null, null)"
 }
 
 test "a literal allows its value and no other" (value: Value, other: Value) {
