@@ -1,7 +1,9 @@
 # typesets
-A Stet package for descriptions of data shapes, treated as sets of values. Build types from literals, integer ranges, tuples, lists and records, and combine them by union, intersection, difference and complement. Then ask what's left, or whether one type fits inside another. The answers go by meaning, and a failed inclusion comes with a value that shows it.
+This Stet package is for schema tools and editors. It tells you what's left of a type once some cases have been handled, and whether one type fits inside another. If it doesn't fit, you get a value that shows why.
 
-Add it to your project with `stet add PATH/TO/THIS/FOLDER local/typesets`.
+You build types from literals, integer ranges, tuples, lists and records, without recursion, and combine them by union, intersection, difference and complement. Each type stands for the set of values that it allows, so how you wrote it never changes whether it fits.
+
+Add it to your project with `stet add PATH/TO/THIS/FOLDER local/typesets`. This program describes a server's replies, and finds those that a handler misses. Each comment shows what its line prints.
 
 ```stet
 import local/typesets { any_text, closed_record, integer, named, open_record, range, required }
@@ -86,28 +88,47 @@ Nothing else is replaced, so a name for `1..=5` isn't used in `null | 1..=5`. Wh
 - Not have come earlier in your list, so that one name never stands for two types.
 
 ## Speed
-Deciding inclusion is as hard as Boolean satisfiability, so some types take exponential time. No call gives up at a limit on work or depth, so every answer is exact. The work is done as types are combined, and again as they're printed. Unions of records take time quadratic in their number. Building, comparing and printing a union of 200,000 literals or 1,000 tagged records, a record of 10,000 fields, or records or lists nested 50 deep each takes about a second or less. The size of a list's limits makes no difference, apart from writing out an example.
+Deciding inclusion is as hard as Boolean satisfiability, so some types take exponential time, either as they're combined or as they're printed. No call gives up at a limit on work or depth, so every answer is exact. Calls recurse for each level of nesting and each choice in a search, and running out of stack is a panic. So limit the size and depth of schemas that you don't trust, and give the work a time limit with `tasks.isolated`.
 
-Printing what's left of a union of tagged records is quadratic too, also inside tuples or lists. With 400 variants, `(Event, Event)` less each pair of the same variant is built and printed in about 0.2 s. A union of 1,000 lists of one variant each, less 1,000 narrower lists, takes about 3 s.
+### What's quick
+- It takes about a second or less to build, compare and print a union of 200,000 literals or 1,000 tagged records, a record of 10,000 fields, or records or lists nested 50 deep. A list's limits make no difference, apart from writing out an example.
+- Comparing, intersecting or subtracting two unions nested 50 deep, and printing the result, usually takes a small part of a second, whatever the order of their cases.
+- Two types stay quick to compare inside the same fields, items, lists or tagged variants. Each level looks through them again, so two unions of 1,000 tagged records take about a second at 50 deep.
+- Unions of records take quadratic time, as does printing what's left of tagged ones, even inside tuples or lists. A union of 1,000 lists less 1,000 narrower ones takes about 3 s.
+- Printing a record that has many rules taken away from it, as in the program below, takes quadratic time and memory. That's about 0.9 s and 0.6 GB for 400 rules.
 
-Printing a record that has many rules taken away from it is quadratic as well, whether it's open or closed, and whether or not the rules have a tag or share their fields. `{...}` less 200 records such as `{a7: any, b7?: never, ...}` is built and printed in about 0.2 s, and less 400 in about 0.9 s. Memory grows in the same way, to about 0.6 GB for 400 rules. Some rules leave a case or two for each rule. Those cases are still compared field by field if the union has other records, tuples or lists too, or if they only differ in a tag and inside a nested field. Then the time also grows with the number of fields, and can be 1.5 s for 200 rules and 400 fields.
+### What's slow
+- **Intersecting or subtracting deep unions is slow if a level's other cases overlap the one that holds the next level.** That happens with untagged open records, as in `{c: the level below, ...} | {a: x, ...} | {b: x, ...}`, and with a list beside tuples that it could hold. Twice the depth takes 10 to 20 times as long. At 50 deep, the description can run to megabytes, three to five cases in each level can take 20 s, and ten can take a minute.
+- **Two kinds of record with many rules also take longer to print as their fields grow,** which can mean 1.5 s for 200 rules and 400 fields. In both, the rules leave a case or two each. Either the union has other records, tuples or lists too, or those cases only differ in a tag and inside a nested field.
+- **`described_with` is slow wherever `is_equivalent_to` is,** since it compares each part with each name. Names that nearly fit cost the most, so a type that's 50 deep can take over a second with 50 names that only differ from its levels at the bottom.
 
-One comparison, difference or intersection of two unions nested 50 deep, and printing the result, usually takes a small part of a second, in whatever order their cases are written. The kinds that don't are listed below. Each call remembers what it has worked out about nested parts, and keeps nothing afterward.
+These take exponential time, even when they're easy for a person:
+- **You intersect many unions that name different fields,** such as `{a1: any, ...} | {b1: any, ...}`, then the same with `a2` and `b2`, and so on. Twelve take about 6 s.
+- **You subtract a union of untagged cases that each have an exception on their own fields.** Twelve take about 2 s, and what's left takes 40 s to print.
+- **You use one type several times at each level,** as an unrolled binary tree does. Time goes by its size when it's written out in full. So does an example's size, if those parts are required.
+- **You take many lists away from a list with a small greatest length,** so that each item has to get past several of them.
+- **You nest a type inside a complement or an exception at every level.** In some unions, thirty levels can take over a second, and each further one half as long again.
 
-Inclusion, `example_outside` and equivalence compare types part by part. So two types stay quick to compare when they're put at the same place in the same surroundings, such as a required or optional field, an item, a list, or a field of one tagged variant. Each level around them does look through them again, so two unions of 1,000 tagged records take about a second inside 50 records or lists.
+### What to write instead
+Give each case of a deep union a tag, so that the cases don't overlap.
 
-`described_with` compares each part with each name, so it can be slow wherever `is_equivalent_to` is. A record of 1,000 fields takes about 10 ms with 200 names for tagged records. Names that nearly fit cost the most: a type that's nested 50 deep can take over a second with 50 names that only differ from its levels at the bottom.
+If you only need to know whether anything is left, call `is_subset_of` or `example_outside`, and not `difference`. That usually avoids subtracting untagged cases, even inside a field, an item or a list. It may not if their union is inside an exception, or in a field or a list that overlapping, untagged cases limit in different ways.
 
-**Intersecting or subtracting two deep unions, and printing the result, can be slow if a level's other cases overlap the one that holds the next level.** That happens with open records that have no tag, as in `{c: the level below, ...} | {a: x, ...} | {b: x, ...}`, and with a list beside tuples that it could hold. The result then repeats the lower levels at every level, so its description can run to megabytes at 50 deep, and twice the depth takes 10 to 20 times as long. At 50 deep, two cases in each level seldom take over a second. Three to five usually take a second or two at most, but can take 20 s, and ten can take a minute. Giving each case a tag avoids all that.
+For rules like "if `a` is there, so is `b`", don't intersect a union for each rule. Write `{...}` less the union of the records that break them. It allows the same values, and 200 such rules are built and printed in about 0.2 s.
 
-These are known to take exponential time, even when they're easy for a person:
-- **Intersecting many unions that name different fields,** such as `{a1: any, ...} | {b1: any, ...}`, then the same with `a2` and `b2`, and so on. Twelve of them take about 6 s.
-- **Subtracting a union of untagged cases that each have an exception on their own fields.** Twelve cases take about 2 s, and what's left takes 40 s to print. An inclusion usually avoids that work, even if the union is inside a field, an item or a list. It may not if the union is inside an exception, or in a field or a list that overlapping, untagged cases limit in different ways.
-- **Using one type several times at each level,** as an unrolled binary tree does. Time goes by the size of the type when it's written out in full. So does the size of an example, if those parts are required.
-- **Taking many lists away from a list with a small greatest length,** where each item has to get past several of them.
-- **Nesting a type inside a complement or an exception at every level,** in some unions. Thirty levels can take over a second, and each further one half as long again.
+```stet
+import local/typesets { Type, anything, nothing, open_record, optional, required, union_of }
 
-The calls recurse as deeply as a type or a value is nested, and a search recurses once for each choice that it makes. Running out of stack is a panic. So limit the size and depth of schemas that you don't trust, and give the work a time limit with `tasks.isolated`.
+fn has_without(present: Str, missing: Str) -> Type {
+  open_record([required(present, anything()), optional(missing, nothing())])
+}
+
+fn main() {
+  broken = union_of([has_without("a", "b"), has_without("c", "d")])
+  form = open_record([]).difference(broken)
+  Console.print("{form}")  // {...} except ({a: any, b?: never, ...} | {c: any, d?: never, ...})
+}
+```
 
 ## What's proved
 Every call ends, and none panics unless it runs out of stack or memory. That says nothing of how long it takes. For every call that returns:
@@ -128,16 +149,15 @@ A remembered answer is only used once its types have been compared in full, so n
 `stet add` still reports 24 unproved guards and 2 loops that may not terminate, since it counts them without proving the claims. The claims show that the loops end, and that only a guard on the stack's depth can fail. `stet prove deps` proves them in your project. After changing a claim here, run slow/importer.sh, which takes a few minutes and checks that an importer can still say `must terminate`.
 
 ## What's only tested
-- That `literal(a)` allows `b` exactly when `a == b`. The proof uses its own definition of the same contents, since the prover can't follow `==` into a record's fields.
-- That a `Value`, such as a counterexample, prints as its literal type does.
-- How short a description is, including that one run of lengths prints as one list, however its items were built.
-- Where names are used: every part that a usable name fits is replaced, nothing else is, and the outer part and the first name win. Names that fit nothing leave the ordinary description. tests/drawn_names.tests checks those against a model.
-- What the example above prints (test/readme.sh).
-- Which example is chosen, including that the counterexample for two lists has as few items as it can.
-- How long calls take (tests/growth.tests, tests/places.tests, tests/drawn_nesting.tests, the .stet scripts in test/, and bench/, which test/bench.sh runs).
+- `literal(a)` allows `b` exactly when `a == b`. The proof uses its own definition of the same contents, since the prover can't follow `==` into a record's fields.
+- A `Value`, such as a counterexample, prints as its literal type does.
+- Descriptions are short. In particular, one run of lengths prints as one list, however its items were built.
+- Every part that a usable name fits is replaced, nothing else is, and the outer part and the first name win. Names that fit nothing leave the ordinary description. tests/drawn_names.tests checks those against a model.
+- The two programs above print what their comments say. test/readme.sh runs them.
+- The counterexample for two lists has as few items as it can. The proofs say nothing of which example is chosen.
+- Large and deep types are quick. tests/growth.tests, tests/places.tests and tests/drawn_nesting.tests check that, as do the timing programs that support/timing.stet lists.
 
-## What's checked at run time
-- That there's enough stack. There's no fixed limit on depth.
+Whether there's enough stack is checked at run time. There's no fixed limit on depth.
 
 ## Where the proofs are
 Most claims are on the functions that they're about. These files are only for proofs:

@@ -1,6 +1,6 @@
 #!/bin/sh
-# Runs and proves README.md's example in a project of its own, under `must terminate`. The package's
-# proofs have to be found afresh there, and can fail even though they pass here.
+# Runs and proves README.md's first example in a project of its own, under `must terminate`. The
+# package's proofs have to be found afresh there, and can fail even though they pass here.
 set -eu
 
 package=$(pwd)
@@ -12,7 +12,7 @@ cd "$scratch/importer"
 stet add "$package" local/typesets
 {
   printf 'must terminate\n\n'
-  sed -n '/^```stet$/,/^```$/p' "$package/README.md" | grep -v '^```'
+  sed '/^```$/q' "$package/README.md" | sed -n '/^```stet$/,$p' | grep -v '^```'
 } > src/main.stet
 
 # The example's comments say what it prints.
