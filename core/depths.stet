@@ -7,9 +7,9 @@
 //
 //     0 shapes    1 to 6 clauses    7 to 11 unions    12 members    13 to 16 types    18 slots
 //
-// The functions in nested.stet count as unions, those in lists.stet as clauses, and those in
-// mixes.stet and pins.stet as slots. Those in memo.stet count as types, and those in
-// list_forms.stet as what they return. An inclusion takes a difference, so it shares layer 12.
+// The functions in nested.stet count as unions, those in search.stet and lists.stet as clauses, and
+// those in mixes.stet and pins.stet as slots. Those in memo.stet count as types, and those in
+// list_forms.stet as what they work on. An inclusion takes a difference, so it shares layer 12.
 
 import ../typesets { Type }
 import ./clauses { Clause }
