@@ -88,31 +88,29 @@ Nothing else is replaced, so a name for `1..=5` isn't used in `null | 1..=5`. Wh
 - Not have come earlier in your list, so that one name never stands for two types.
 
 ## Speed
-Deciding inclusion is as hard as Boolean satisfiability, so some types take exponential time, either as they're combined or as they're printed. No call gives up at a limit on work or depth, so every answer is exact. Calls recurse for each level of nesting and each choice in a search, and running out of stack is a panic. So limit the size and depth of schemas that you don't trust, and give the work a time limit with `tasks.isolated`.
+Deciding inclusion is as hard as Boolean satisfiability, and no call gives up, so some types take exponential time to combine or print. Calls recurse for each level of nesting and each choice in a search, and running out of stack is a panic. So limit the size and depth of schemas that you don't trust, and give the work a time limit with `tasks.isolated`.
 
 ### What's quick
-- It takes about a second or less to build, compare and print a union of 200,000 literals or 1,000 tagged records, a record of 10,000 fields, or records or lists nested 50 deep. A list's limits make no difference, apart from writing out an example.
-- Comparing, intersecting or subtracting two unions nested 50 deep, and printing the result, usually takes a small part of a second, whatever the order of their cases.
-- Two types stay quick to compare inside the same fields, items, lists or tagged variants. Each level looks through them again, so two unions of 1,000 tagged records take about a second at 50 deep.
-- Unions of records take quadratic time, as does printing what's left of tagged ones, even inside tuples or lists. A union of 1,000 lists less 1,000 narrower ones takes about 3 s.
-- Printing a record that has many rules taken away from it, as in the program below, takes quadratic time and memory. That's about 0.9 s and 0.6 GB for 400 rules.
+Building, comparing and printing 200,000 literals, 1,000 tagged records, 10,000 fields, or records or lists nested 50 deep takes about a second or less. So, usually, does combining two unions nested 50 deep, in any order. A list's limits only matter when an example is written out. Two types stay quick to compare inside the same fields, items, lists or tagged variants, though each level looks through them again.
+
+Unions of records take quadratic time. So does printing what's left of tagged ones, even inside tuples or lists, where 1,000 can take 3 s. Printing a record that has many rules taken away is quadratic in memory too, and 400 rules take 0.6 GB.
 
 ### What's slow
-- **Intersecting or subtracting deep unions is slow if a level's other cases overlap the one that holds the next level.** That happens with untagged open records, as in `{c: the level below, ...} | {a: x, ...} | {b: x, ...}`, and with a list beside tuples that it could hold. Twice the depth takes 10 to 20 times as long. At 50 deep, the description can run to megabytes, three to five cases in each level can take 20 s, and ten can take a minute.
-- **Two kinds of record with many rules also take longer to print as their fields grow,** which can mean 1.5 s for 200 rules and 400 fields. In both, the rules leave a case or two each. Either the union has other records, tuples or lists too, or those cases only differ in a tag and inside a nested field.
-- **`described_with` is slow wherever `is_equivalent_to` is,** since it compares each part with each name. Names that nearly fit cost the most, so a type that's 50 deep can take over a second with 50 names that only differ from its levels at the bottom.
+- Intersecting or subtracting deep unions is slow if a level's other cases overlap the one that holds the next level. That happens with untagged open records, and with a list beside tuples that it could hold. At 50 deep, it can take a minute and print megabytes.
+- A record with many rules also prints more slowly as its fields grow, if the rules leave a case or two each, and either the union has other records, tuples or lists, or those cases only differ in a tag and inside a nested field.
+- `described_with` is slow wherever `is_equivalent_to` is, since it compares each part with each name. Names that nearly fit a deep type cost the most.
 
-These take exponential time, even when they're easy for a person:
-- **You intersect many unions that name different fields,** such as `{a1: any, ...} | {b1: any, ...}`, then the same with `a2` and `b2`, and so on. Twelve take about 6 s.
-- **You subtract a union of untagged cases that each have an exception on their own fields.** Twelve take about 2 s, and what's left takes 40 s to print.
-- **You use one type several times at each level,** as an unrolled binary tree does. Time goes by its size when it's written out in full. So does an example's size, if those parts are required.
-- **You take many lists away from a list with a small greatest length,** so that each item has to get past several of them.
-- **You nest a type inside a complement or an exception at every level.** In some unions, thirty levels can take over a second, and each further one half as long again.
+The time is exponential if you do any of these:
+- Intersect many unions that name different fields, such as `{a1: any, ...} | {b1: any, ...}`, then the same with `a2` and `b2`. Twelve take about 6 s.
+- Subtract a union of untagged cases that each have an exception on their own fields. Twelve take 40 s to print.
+- Use one type several times at each level, as an unrolled binary tree does. An example is that large too, if those parts are required.
+- Take many lists away from a list with a small greatest length, so that each item has to get past several.
+- Nest a type inside a complement or an exception at every level. In some unions, thirty levels take over a second.
 
 ### What to write instead
-Give each case of a deep union a tag, so that the cases don't overlap.
+Give each case of a deep union a tag.
 
-If you only need to know whether anything is left, call `is_subset_of` or `example_outside`, and not `difference`. That usually avoids subtracting untagged cases, even inside a field, an item or a list. It may not if their union is inside an exception, or in a field or a list that overlapping, untagged cases limit in different ways.
+To learn whether anything is left, call `is_subset_of` and not `difference`. That usually avoids subtracting untagged cases. It may not if their union is inside an exception, or in a field or a list that overlapping, untagged cases limit in different ways.
 
 For rules like "if `a` is there, so is `b`", don't intersect a union for each rule. Write `{...}` less the union of the records that break them. It allows the same values, and 200 such rules are built and printed in about 0.2 s.
 
